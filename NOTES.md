@@ -1,0 +1,14 @@
+# Notes
+
+## Open questions about the spec
+- **What is the tolerance a tolerance of?** It's taken to be a percentage of each room's airflow, above or below. It's held against the airflow that the room would really get, once the fan and all the branches have settled against each other, since a path whose pressure is only a little off can leave a room far short of air.
+- **Does the worst path's loss include its dampers?** It includes them fully open, at the required airflows. What the fan has left over is the path's surplus. A damper has only so many settings, so it may absorb a little more or less than that, as long as every room stays within tolerance.
+- **Where are the dampers?** Each section that ends in a room has one, and no other section does, unless the file says otherwise.
+
+## Rules that must always hold
+1. No duct is deeper than the space above its ceiling.
+2. Air never moves through a duct faster than its limit, at the required airflow or at the one that it really gets.
+3. The path that loses the most pressure loses no more than the fan provides.
+4. With the dampers set as reported, every room gets its air, within tolerance.
+5. Every size and setting is from my catalog, and no loss is guessed from beyond the ends of my tables.
+6. I'm only told that nothing fits when nothing does, and then I'm told which sections are the limit.
