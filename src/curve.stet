@@ -1,0 +1,58 @@
+// A table that turns airflow into pressure: the loss in a duct, a bend or a damper, or what a fan
+// provides.
+import ./units { Flow, Pressure }
+
+pub data Row { flow: Flow, pressure: Pressure }
+
+pub data Curve { rows: List<Row> }
+  where rows.size >= 2, every i in 1..rows.size { rows[i - 1].flow < rows[i].flow }
+
+pub fn Curve.lowest_flow(self) -> Flow { @rows[0].flow }
+pub fn Curve.highest_flow(self) -> Flow { @rows[@rows.size - 1].flow }
+
+// Whether `pressure` is on the straight line between two rows, rounded down to a whole unit.
+spec fn is_on_line(left: Row, right: Row, flow: Int, pressure: Int) -> Bool {
+  width = right.flow - left.flow
+  weighted = left.pressure * (right.flow - flow) + right.pressure * (flow - left.flow)
+  left.flow <= flow <= right.flow and pressure * width <= weighted < (pressure + 1) * width
+}
+
+// Returns the index of the row that begins the span holding `flow`, or the span nearest to it.
+fn Curve.span_of(self, flow: Flow) -> Size {
+  claim result + 1 < @rows.size
+  claim result == 0 or @rows[result].flow <= flow
+  claim result + 2 == @rows.size or flow < @rows[result + 1].flow
+
+  var low = 0, high = @rows.size - 1
+  while high - low > 1 {
+    invariant 0 <= low < high < @rows.size
+    invariant low == 0 or @rows[low].flow <= flow
+    invariant high + 1 == @rows.size or flow < @rows[high].flow
+
+    middle = (low + high) / 2
+    if @rows[middle].flow <= flow { low = middle } else { high = middle }
+  }
+
+  low
+}
+
+fn interpolate(left: Row, right: Row, flow: Flow) -> Pressure {
+  require left.flow <= flow <= right.flow, left.flow < right.flow
+  claim is_on_line(left, right, flow, result)
+  claim min(left.pressure, right.pressure) <= result <= max(left.pressure, right.pressure)
+
+  weighted = i128(left.pressure) * (right.flow - flow) + i128(right.pressure) * (flow - left.flow)
+  Int(weighted / (right.flow - left.flow))
+}
+
+// Returns none beyond the ends of the table.
+pub fn Curve.at(self, flow: Flow) -> Pressure? {
+  claim (result is not none) == (@rows[0].flow <= flow <= @rows[@rows.size - 1].flow)
+  claim if result is some(pressure) {
+    any i in 1..@rows.size { is_on_line(@rows[i - 1], @rows[i], flow, pressure) }
+  }
+
+  if not @lowest_flow() <= flow <= @highest_flow() { return none }
+  span = @span_of(flow)
+  interpolate(@rows[span], @rows[span + 1], flow)
+}

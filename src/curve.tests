@@ -1,0 +1,15 @@
+fn curve_of(rows: [(Flow, Pressure)]) -> Curve {
+  Curve { rows: rows.map(((flow, pressure)) => Row { flow, pressure }) }
+}
+
+test "a table is read at its rows and between them, but not beyond its ends" {
+  curve = curve_of([(10, 100), (20, 400), (40, 1600)])
+  expect curve.at(10) == 100 and curve.at(20) == 400 and curve.at(40) == 1600
+  expect curve.at(15) == 250 and curve.at(39) == 1540
+  expect curve.at(9) is none and curve.at(41) is none
+}
+
+test "a falling table is read at the largest values" {
+  top = Int(1_000_000_000_000)
+  expect curve_of([(0, top), (top, 0)]).at(top / 4) == top / 4 * 3
+}

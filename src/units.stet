@@ -1,0 +1,7 @@
+// Quantities are whole numbers of millionths, so that a rule is decided without rounding errors.
+// The upper limits are far beyond any building, and only keep the arithmetic in range.
+
+pub const million = 1_000_000
+
+pub type Flow = Int where 0 <= it <= 1_000_000 * million  // millionths of a litre a second
+pub type Pressure = Int where 0 <= it <= 1_000_000 * million  // millionths of a pascal
