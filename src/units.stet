@@ -5,3 +5,6 @@ pub const million = 1_000_000
 
 pub type Flow = Int where 0 <= it <= 1_000_000 * million  // millionths of a litre a second
 pub type Pressure = Int where 0 <= it <= 1_000_000 * million  // millionths of a pascal
+pub type Length = Int where 0 <= it <= 1_000_000 * million  // millionths of a metre
+pub type Speed = Int where 0 <= it <= 1_000_000 * million  // millionths of a metre a second
+pub type Millimetres = Int where 1 <= it <= 1_000_000
