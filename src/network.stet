@@ -1,0 +1,137 @@
+// The tree of ducts and its fan, and the reader of the file that describes them.
+import json { Json }
+import ./curve { Curve }
+import ./input { Amount, Invalid, Name, PositiveAmount, Table, millionths }
+import ./units { Flow, Length, Millimetres, Speed, million }
+
+pub type Tolerance = Int where 0 <= it <= million  // millionths of a room's required airflow
+
+pub data Section {
+  name: Text,
+  parent: Size?,  // none if it starts at the fan
+  length: Length,
+  bends: List<Text>,
+  max_speed: Speed,
+  depth: Millimetres,
+  has_damper: Bool,
+  room: Text?,     // the room that it ends in, if it doesn't end in other sections
+  required: Flow,  // the total for all the rooms that it leads to
+}
+
+// A section comes after the one that feeds it. So a loop forward goes from the fan to the rooms,
+// and a loop backward goes from the rooms to the fan.
+pub data Network { fan: Curve, tolerance: Tolerance, sections: List<Section>, required: Flow }
+  where every at, section in sections { (section.parent else -1) < at }
+
+// Returns the sections from the fan to `end`.
+pub fn Network.path_to(self, end: Size) -> List<Size> {
+  var path: List<Size> = [end]
+  while @sections[path[path.size - 1]].parent is some(parent) { path.push(parent) }
+  path.reverse()
+  path
+}
+
+const fan_name = "fan"
+
+type Percent = F64 where 0.0 < it < 100.0, "must be above 0 and below 100"
+
+data NetworkFile is Json {
+  fan: Table,
+  tolerance_percent: Percent,
+  max_speed: PositiveAmount?,
+  depth: Millimetres?,
+  sections: List<SectionEntry>,
+}
+
+data SectionEntry is Json {
+  name: Name,
+  from: Name,
+  length: Amount,
+  bends: List<Text> = [],
+  max_speed: PositiveAmount?,
+  depth: Millimetres?,
+  damper: Bool?,
+  room: Name?,
+  airflow: PositiveAmount?,
+}
+
+fn SectionEntry.mistake(self, message: Str) -> Invalid {
+  Invalid { message: "section \"{@name}\": {message}" }
+}
+
+// Its `required` is only its own room's, until the totals are added up.
+fn SectionEntry.to_section(self, file: NetworkFile, parent: Size?, has_branches: Bool) -> Section {
+  if (@room is none) != (@airflow is none) { fail @mistake("give both a room and its airflow") }
+  if @room is none and not has_branches { fail @mistake("it leads to no room") }
+  if @room is not none and has_branches {
+    fail @mistake("it ends in a room, so no section can come from it")
+  }
+
+  max_speed = @max_speed else file.max_speed else fail @mistake("it has no max_speed")
+  depth = @depth else file.depth else fail @mistake("it has no depth")
+  Section {
+    name: @name,
+    parent,
+    length: millionths(@length),
+    bends: @bends,
+    max_speed: millionths(max_speed),
+    depth,
+    has_damper: @damper else (@room is not none),
+    room: @room,
+    required: if @airflow is some(airflow) { millionths(airflow) } else { 0 },
+  }
+}
+
+// Returns the entries that come from each section, and from the fan, by name.
+fn find_branches(entries: [SectionEntry]) -> Map<Text, List<Size>> {
+  var branches = Map<Text, List<Size>>()
+  branches[fan_name] = []
+  for entry in entries {
+    if entry.name == fan_name { fail entry.mistake("that name is kept for the fan") }
+    if branches.has(entry.name) { fail entry.mistake("there are two with that name") }
+    branches[entry.name] = []
+  }
+
+  for index, entry in entries {
+    edit siblings = branches.get(entry.from)
+      else fail entry.mistake("it comes from \"{entry.from}\", which isn't a section or the fan")
+    siblings.push(index)
+  }
+
+  branches
+}
+
+// Lists the sections depth first, with the branches of each in the file's order.
+fn walk_from_fan(file: NetworkFile) -> List<Section> {
+  branches = find_branches(file.sections)
+  var sections = List<Section>(), is_reached = List.filled(file.sections.size, false)
+  var waiting = List<(Size, Size?)>()
+  for index in reverse branches[fan_name] { waiting.push((index, none)) }
+  while waiting.pop() is some((index, parent)) {
+    entry = file.sections[index]
+    is_reached[index] = true
+    for branch in reverse branches[entry.name] { waiting.push((branch, sections.size)) }
+    sections.push(entry.to_section(file, parent, not branches[entry.name].is_empty()))
+  }
+
+  if is_reached.find(false) is some(index) {
+    fail file.sections[index].mistake("following \"from\" leads round a loop, and never to the fan")
+  }
+
+  sections
+}
+
+pub fn read(text: Str) -> Network {
+  file = input.decode<NetworkFile>(text)
+  fan = input.to_curve(file.fan, "the fan curve")
+  if file.sections.is_empty() { fail Invalid { message: "there are no sections" } }
+
+  var sections = walk_from_fan(file)
+  required = Flow.of(sections.sum(section => i128(section.required)))
+    else fail Invalid { message: "the rooms need more than 1,000,000 L/s in all" }
+  for at in reverse 0..sections.size {
+    if sections[at].parent is some(parent) { sections[parent].required += sections[at].required }
+  }
+
+  Network { fan, tolerance: millionths(file.tolerance_percent) / 100, sections, required }
+}
