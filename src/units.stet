@@ -8,3 +8,6 @@ pub type Pressure = Int where 0 <= it <= 1_000_000 * million  // millionths of a
 pub type Length = Int where 0 <= it <= 1_000_000 * million  // millionths of a metre
 pub type Speed = Int where 0 <= it <= 1_000_000 * million  // millionths of a metre a second
 pub type Millimetres = Int where 1 <= it <= 1_000_000
+
+// Millionths of a pascal, like a Pressure, but wide enough for any sum of losses.
+pub type Loss = i128

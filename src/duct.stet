@@ -1,0 +1,144 @@
+// One section in one stock size: whether it fits, and how much pressure it loses.
+import math { pi }
+import ./catalog { Shape, Stock }
+import ./network { Section }
+import ./units { Flow, Loss, Millimetres, Speed, million }
+
+// A rectangular size is never turned on its side, since its bends would lose a different amount.
+pub spec fn is_within_depth(shape: Shape, depth: Int) -> Bool {
+  match shape {
+    :round(diameter) => diameter <= depth
+    :rectangular(_, height) => height <= depth
+  }
+}
+
+// Airflow is speed times area, and 1 m/s through 1,000 square millimetres is 1 L/s. Pi is rounded
+// down, so that the error is on the safe side.
+pub spec fn is_within_speed(shape: Shape, flow: Int, speed: Int) -> Bool {
+  match shape {
+    :round(diameter) => flow * 1000 * 4 * 1_000_000 <= speed * diameter * diameter * 3_141_592
+    :rectangular(width, height) => flow * 1000 <= speed * width * height
+  }
+}
+
+pub fn height(shape: Shape) -> Millimetres {
+  claim every depth: Int { (result <= depth) == is_within_depth(shape, depth) }
+
+  match shape {
+    :round(diameter) => diameter
+    :rectangular(_, height) => height
+  }
+}
+
+// The most that a duct can carry within a speed limit.
+pub fn capacity(shape: Shape, speed: Speed) -> i128 {
+  claim every flow: Int { (flow <= result) == is_within_speed(shape, flow, speed) }
+
+  match shape {
+    :round(diameter) => i128(speed) * diameter * diameter * 3_141_592 / 4_000_000_000
+    :rectangular(width, height) => i128(speed) * width * height / 1000
+  }
+}
+
+// In metres a second, for reports.
+pub fn air_speed(shape: Shape, flow: Flow) -> F64 {
+  area = match shape {
+    :round(diameter) => pi * F64(diameter * diameter) / 4.0
+    :rectangular(width, height) => F64(width * height)
+  }
+
+  F64(flow) / 1000.0 / area
+}
+
+// The area of the duct's walls, in square millimetres. The search keeps the total small.
+pub fn metal(section: Section, shape: Shape) -> F64 {
+  perimeter = match shape {
+    :round(diameter) => pi * F64(diameter)
+    :rectangular(width, height) => F64(2 * (width + height))
+  }
+
+  (perimeter * F64(section.length) / 1000.0).round()
+}
+
+// The loss in the straight duct and the bends, or none if the tables don't give it.
+pub fn bare_loss(section: Section, stock: Stock, flow: Flow) -> Loss? {
+  claim (result is not none)
+    == (stock.friction.at(flow) is not none
+      and every bend in section.bends { bend_loss(stock, bend, flow) is not none })
+  claim if result is some(total) and stock.friction.at(flow) is some(per_metre) {
+    total
+      == per_metre * section.length / million
+        + section.bends.sum(bend => bend_loss(stock, bend, flow) else 0)
+  }
+
+  per_metre = try stock.friction.at(flow)
+  var total = i128(per_metre) * section.length / million
+  for bend in section.bends { total += try bend_loss(stock, bend, flow) }
+  total
+}
+
+fn bend_loss(stock: Stock, bend: Text, flow: Flow) -> Int? { (try stock.bends.get(bend)).at(flow) }
+
+// The whole loss, with the damper at `setting`. Returns none if the tables don't give it, or if
+// `setting` isn't one of this size's when there's a damper, and none when there isn't.
+pub fn loss(section: Section, stock: Stock, setting: Size?, flow: Flow) -> Loss? {
+  claim if result is not none { section.has_damper == (setting is not none) }
+  claim if result is some(total) {
+    bare_loss(section, stock, flow) is some(bare) and match setting {
+      some(index) =>
+        index < stock.settings.size and stock.settings[index].loss.at(flow) == total - bare
+      none => total == bare
+    }
+  }
+
+  if section.has_damper != (setting is not none) { return none }
+  bare = try bare_loss(section, stock, flow)
+  index = setting else return bare
+  bare + try (try stock.settings.get(index)).loss.at(flow)
+}
+
+// The loss at the required airflow with any damper open, which is at the setting that loses least.
+pub fn open_loss(section: Section, stock: Stock) -> Loss? {
+  claim every setting: Size? {
+    if loss(section, stock, setting, section.required) is some(throttled) {
+      result is some(open) and open <= throttled
+    }
+  }
+
+  claim if result is not none {
+    any setting: Size? { loss(section, stock, setting, section.required) == result }
+  }
+
+  var best: Size? = none, least = loss(section, stock, none, section.required)
+  for index in 0..stock.settings.size {
+    invariant least == loss(section, stock, best, section.required)
+    invariant if not section.has_damper { best is none }
+    invariant every earlier: Size {
+      if earlier < index and loss(section, stock, earlier, section.required) is some(other) {
+        least is some(open) and open <= other
+      }
+    }
+
+    throttled = loss(section, stock, index, section.required) else continue
+    if least is some(open) and open <= throttled { continue }
+    best = index
+    least = throttled
+  }
+
+  least
+}
+
+// Why a size can't be used for a section, whatever is chosen for the others.
+pub type Obstacle = too_deep | too_fast | no_table
+
+pub fn obstacle(section: Section, stock: Stock) -> Obstacle? {
+  claim (result is none)
+    == (is_within_depth(stock.shape, section.depth)
+      and is_within_speed(stock.shape, section.required, section.max_speed)
+      and open_loss(section, stock) is not none)
+
+  if height(stock.shape) > section.depth { return :too_deep }
+  if section.required > capacity(stock.shape, section.max_speed) { return :too_fast }
+  if open_loss(section, stock) is none { return :no_table }
+  none
+}
