@@ -29,7 +29,8 @@ pub fn millionths(amount: Amount) -> Int {
 
 // `label` names the table in a message.
 pub fn to_curve(table: Table, label: Str) -> Curve {
-  rows = table.map(((flow, pressure)) => Row { flow: millionths(flow), pressure: millionths(pressure) })
+  rows =
+    table.map(((flow, pressure)) => Row { flow: millionths(flow), pressure: millionths(pressure) })
   if rows.size < 2 { fail Invalid { message: "{label} needs at least two rows" } }
   for i in 1..rows.size {
     if rows[i].flow <= rows[i - 1].flow {

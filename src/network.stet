@@ -2,7 +2,7 @@
 import json { Json }
 import ./curve { Curve }
 import ./input { Amount, Invalid, Name, PositiveAmount, Table, millionths }
-import ./units { Flow, Length, Millimetres, Speed, million }
+import ./units { Flow, Length, Loss, Millimetres, Speed, million }
 
 pub type Tolerance = Int where 0 <= it <= million  // millionths of a room's required airflow
 
@@ -29,6 +29,30 @@ pub fn Network.path_to(self, end: Size) -> List<Size> {
   while @sections[path[path.size - 1]].parent is some(parent) { path.push(parent) }
   path.reverse()
   path
+}
+
+// The sum of `losses`, which has one for each section, over the path from the fan to `end`.
+pub spec fn path_total(sections: [Section], losses: [Loss], end: Int) -> Int {
+  decreases max(end, 0)
+
+  if not (0 <= end < sections.size and end < losses.size) { return 0 }
+  match sections[end].parent {
+    some(parent) if parent < end => path_total(sections, losses, parent) + losses[end]
+    else => losses[end]
+  }
+}
+
+pub fn Network.path_totals(self, losses: [Loss]) -> List<Loss> {
+  require losses.size == @sections.size
+  claim result.size == @sections.size
+  claim every at in 0..result.size { result[at] == path_total(@sections, losses, at) }
+
+  var totals = List<Loss>()
+  for at, section in @sections {
+    totals.push(losses[at] + if section.parent is some(parent) { totals[parent] } else { 0 })
+  }
+
+  totals
 }
 
 const fan_name = "fan"

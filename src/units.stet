@@ -3,10 +3,10 @@
 
 pub const million = 1_000_000
 
-pub type Flow = Int where 0 <= it <= 1_000_000 * million  // millionths of a litre a second
+pub type Flow = Int where 0 <= it <= 1_000_000 * million      // millionths of a litre a second
 pub type Pressure = Int where 0 <= it <= 1_000_000 * million  // millionths of a pascal
-pub type Length = Int where 0 <= it <= 1_000_000 * million  // millionths of a metre
-pub type Speed = Int where 0 <= it <= 1_000_000 * million  // millionths of a metre a second
+pub type Length = Int where 0 <= it <= 1_000_000 * million    // millionths of a metre
+pub type Speed = Int where 0 <= it <= 1_000_000 * million     // millionths of a metre a second
 pub type Millimetres = Int where 1 <= it <= 1_000_000
 
 // Millionths of a pascal, like a Pressure, but wide enough for any sum of losses.

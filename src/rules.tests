@@ -1,0 +1,87 @@
+import ./samples { job_with, litres }
+
+fn balanced_plan() -> Plan {
+  Plan {
+    picks: [
+      Pick { size: 1, setting: none },
+      Pick { size: 0, setting: 1 },
+      Pick { size: 0, setting: 0 },
+    ],
+    flows: [200 * litres, 100 * litres, 100 * litres],
+    fan_flow: 200 * litres,
+  }
+}
+
+// The same picks settle at these flows if the fan is 5% stronger.
+fn stronger_plan() -> Plan {
+  Plan {
+    ..balanced_plan(),
+    flows: [210 * litres, 105 * litres, 105 * litres],
+    fan_flow: 210 * litres,
+  }
+}
+
+const fan = "[[0, 100], [400, 60]]"
+const stronger_fan = "[[0, 84], [400, 84]]"
+
+test "a plan that was worked by hand passes" {
+  expect check(job_with([]), balanced_plan())
+  expect check(job_with([(fan, stronger_fan)]), stronger_plan())
+}
+
+test "a duct that's too deep, or too fast at either airflow, doesn't pass" {
+  expect not check(job_with([(`"depth": 250`, `"depth": 249`)]), balanced_plan())
+  expect not check(job_with([(`"max_speed": 4`, `"max_speed": 3.18`)]), balanced_plan())
+
+  slow = (`"max_speed": 4`, `"max_speed": 3.19`)
+  expect check(job_with([slow]), balanced_plan())
+  expect not check(job_with([slow, (fan, stronger_fan)]), stronger_plan())
+}
+
+test "a path that loses more than the fan provides doesn't pass, though its room is in tolerance" {
+  plan = Plan {
+    ..balanced_plan(),
+    flows: [190 * litres, 95 * litres, 95 * litres],
+    fan_flow: 190 * litres,
+  }
+
+  job = job_with([(fan, "[[0, 76], [400, 76]]")])
+  expect check_rooms(job.network, plan, settled_losses(job, plan))
+  expect not check(job, plan)
+}
+
+test "a room may be at the edge of its tolerance, but not past it" {
+  expect check(job_with([(fan, stronger_fan), (`percent": 10`, `percent": 5`)]), stronger_plan())
+  expect not check(
+    job_with([(fan, stronger_fan), (`percent": 10`, `percent": 4.99`)]),
+    stronger_plan(),
+  )
+}
+
+test "flows that the network wouldn't settle at don't pass" {
+  expect not check(job_with([]), stronger_plan())
+
+  var plan = balanced_plan()
+  plan.picks[1].setting = 0
+  expect not check(job_with([]), plan)
+
+  // This would balance the pressures, but only by losing air at the junction.
+  leaky = Plan {
+    ..balanced_plan(),
+    flows: [240 * litres, 100 * litres, 100 * litres],
+    fan_flow: 240 * litres,
+  }
+
+  expect not check(job_with([(fan, stronger_fan)]), leaky)
+}
+
+test "a size, a setting or a section that doesn't exist doesn't pass" {
+  var plan = balanced_plan()
+  match each(0..3) {
+    0 => plan.picks[1].size = 2
+    1 => plan.picks[1].setting = 2
+    else => plan.picks.truncate(2)
+  }
+
+  expect not check(job_with([]), plan)
+}
