@@ -56,3 +56,14 @@ pub fn Curve.at(self, flow: Flow) -> Pressure? {
   span = @span_of(flow)
   interpolate(@rows[span], @rows[span + 1], flow)
 }
+
+// A pressure, and how fast it rises with the airflow.
+pub data Tangent { pressure: F64, slope: F64 }
+
+// An estimate for searches, which carries the first and last spans on beyond the table's ends.
+pub fn Curve.tangent(self, flow: F64) -> Tangent {
+  span = @span_of(flow.to_int_clamped(@lowest_flow(), @highest_flow()))
+  (left, right) = (@rows[span], @rows[span + 1])
+  slope = F64(right.pressure - left.pressure) / F64(right.flow - left.flow)
+  Tangent { pressure: F64(left.pressure) + slope * (flow - F64(left.flow)), slope }
+}

@@ -1,6 +1,7 @@
 // One section in one stock size: whether it fits, and how much pressure it loses.
 import math { pi }
 import ./catalog { Shape, Stock }
+import ./curve { Curve, Tangent }
 import ./network { Section }
 import ./units { Flow, Loss, Millimetres, Speed, million }
 
@@ -126,6 +127,26 @@ pub fn open_loss(section: Section, stock: Stock) -> Loss? {
   }
 
   least
+}
+
+// Visits each table that's part of the loss, and says how many times it counts. The size has to
+// have them all.
+pub fn each_table(section: Section, stock: Stock, setting: Size?, visit: fn(Curve, F64)) {
+  visit(stock.friction, F64(section.length) / F64(million))
+  for bend in section.bends { visit(stock.bends[bend], 1.0) }
+  if setting is some(index) { visit(stock.settings[index].loss, 1.0) }
+}
+
+// An estimate of `loss` for searches, which has a value at any airflow.
+pub fn tangent(section: Section, stock: Stock, setting: Size?, flow: F64) -> Tangent {
+  var total = Tangent { pressure: 0.0, slope: 0.0 }
+  each_table(section, stock, setting, (table, times) => {
+    part = table.tangent(flow)
+    total.pressure += part.pressure * times
+    total.slope += part.slope * times
+  })
+
+  total
 }
 
 // Why a size can't be used for a section, whatever is chosen for the others.

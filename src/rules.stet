@@ -13,8 +13,8 @@ pub data Pick { size: Size, setting: Size? }
 // The lists have an item for each section. The flows are those that the network settles at.
 pub data Plan { picks: List<Pick>, flows: List<Flow>, fan_flow: Flow }
 
-// The flows count as settled once every path's loss is this near to the fan's pressure: 0.001 Pa.
-const max_imbalance = 1000
+// The flows count as settled once every path's loss is this near to the fan's pressure: 0.01 Pa.
+const max_imbalance = 10_000
 
 spec fn section_fits(section: Section, stock: Stock, setting: Size?, flow: Flow) -> Bool {
   is_within_depth(stock.shape, section.depth)

@@ -1,0 +1,60 @@
+import ./catalog
+import ./rules
+import ./samples { job_with, litres }
+
+fn picks_with(near_setting: Size) -> List<Pick> {
+  [
+    Pick { size: 1, setting: none },
+    Pick { size: 0, setting: near_setting },
+    Pick { size: 0, setting: 0 },
+  ]
+}
+
+fn settled_plan(job: Job, picks: [Pick]) -> Plan {
+  airflow = settle(job, picks)
+  expect airflow.is_settled
+  airflow.to_plan(job.network, picks) else panic("the flows are in range")
+}
+
+test "a balanced network settles at the required airflows" {
+  plan = settled_plan(job_with([]), picks_with(1))
+  expect plan.flows == [200 * litres, 100 * litres, 100 * litres]
+  expect rules.check(job_with([]), plan)
+}
+
+test "opening one room's damper takes air from the other" {
+  // The branches share 0.15 Pa for each L/s, the main duct loses 0.1 and the fan gives up 0.1.
+  plan = settled_plan(job_with([]), picks_with(0))
+  expect plan.flows == [285_714_285, 214_285_714, 71_428_571]
+  expect plan.fan_flow == plan.flows[0]
+}
+
+test "it settles where the fan curve is flat or rising" {
+  fan = "[[0, 100], [400, 60]]"
+  expect settled_plan(job_with([(fan, "[[0, 88], [400, 88]]")]), picks_with(1)).fan_flow
+    == 220 * litres
+  expect settled_plan(job_with([(fan, "[[0, 25], [400, 145]]")]), picks_with(1)).fan_flow
+    == 250 * litres
+}
+
+test "it settles at a kink that whole steps would jump over" {
+  kinked = `{"diameter": 200, "friction": [[0, 0], [120, 0.1], [121, 9], [400, 9.1]], `
+    + `"bends": {"elbow": [[0, 0], [400, 0]]}, "damper": {"open": [[0, 0], [400, 0]]}}`
+  stock = catalog.read(`{"sizes": [` + kinked + "]}")[0]
+  job = Job {
+    ..job_with([("[[0, 100], [400, 60]]", "[[0, 120], [400, 120]]")]),
+    stock: [stock, stock],
+  }
+
+  plan = settled_plan(job, picks_with(0))
+  expect 120 * litres < plan.flows[1] < 121 * litres and 120 * litres < plan.flows[2] < 121 * litres
+}
+
+test "a network with no losses and a fan that never weakens doesn't settle" {
+  lossless = `{"diameter": 200, "friction": [[0, 0], [400, 0]], `
+    + `"bends": {"elbow": [[0, 0], [400, 0]]}, "damper": {"open": [[0, 0], [400, 0]]}}`
+  stock = catalog.read(`{"sizes": [` + lossless + "]}")[0]
+  job = Job { ..job_with([("[400, 60]", "[400, 100]")]), stock: [stock, stock] }
+  airflow = settle(job, picks_with(0))
+  expect not airflow.is_settled and airflow.to_plan(job.network, picks_with(0)) is none
+}
