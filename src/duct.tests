@@ -48,8 +48,8 @@ test "a size may be exactly at its limits, but not past them" {
 
 test "speeds and areas agree with figures worked by hand" {
   expect capacity(:round(200), 5_000_000) == 157_079_600
-  expect air_speed(:round(200), 100 * litres).to_fixed(3) == "3.183"
-  expect air_speed(:rectangular(200, 100), 50 * litres) == 2.5
+  expect air_speed(:round(200), 100 * litres) == 3_183_099
+  expect air_speed(:rectangular(200, 100), 50 * litres) == 2_500_000
   expect metal(branch(), :rectangular(200, 100)) == 1_500_000.0
   expect metal(branch(), :round(200)) == 1_570_796.0
 }

@@ -9,7 +9,11 @@ pub data Invalid { message: Text }
 
 pub type Amount = F64 where 0.0 <= it <= 1_000_000.0, "must be from 0 to 1,000,000"
 pub type PositiveAmount = F64 where 0.001 <= it <= 1_000_000.0, "must be from 0.001 to 1,000,000"
-pub type Name = Text where not it.is_blank(), "can't be blank"
+pub type Name = Text where is_name(it), "can't be blank, or have a control character"
+
+fn is_name(text: Str) -> Bool {
+  not text.is_blank() and not text.char_list().any(c => c.is_unsafe_to_print())
+}
 
 // Each row is an airflow and a pressure.
 pub type Table = List<(Amount, Amount)>

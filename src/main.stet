@@ -3,7 +3,9 @@ import cli
 import io
 import system
 import ./catalog
+import ./explain
 import ./input { Invalid }
+import ./limits
 import ./network
 import ./rules { Job }
 
@@ -22,17 +24,33 @@ fn read_file<T: Owned>(file: cli.File, parse: fn(Str) -> T fails Invalid) -> T {
 }
 
 fn read_job(options: Options) -> Job {
-  Job {
+  job = Job {
     network: read_file(options.network, text => network.read(text)),
     stock: read_file(options.catalog, text => catalog.read(text)),
   }
+
+  for section in job.network.sections {
+    for bend in section.bends {
+      if job.stock.any(size => size.bends.has(bend)) { continue }
+      fail Invalid {
+        message: "section \"{section.name}\": no size in the catalog has the bend \"{bend}\"",
+      }
+    }
+  }
+
+  job
 }
 
 fn main() -> u8 {
   options = cli.read<Options>("ductsize") catch e { return cli.report(e) }
-  _ = read_job(options) catch e {
+  job = read_job(options) catch e {
     return io.report(2, "ductsize: {system.unquoted_line(e.message)}")
   }
 
-  0
+  limit = limits.find(job) else return 0
+  io.write_stdout(explain.limit(job, limit)) catch e {
+    return io.report(4, "ductsize: the output is incomplete: {e}")
+  }
+
+  1
 }

@@ -71,7 +71,7 @@ data SectionEntry is Json {
   name: Name,
   from: Name,
   length: Amount,
-  bends: List<Text> = [],
+  bends: List<Name> = [],
   max_speed: PositiveAmount?,
   depth: Millimetres?,
   damper: Bool?,

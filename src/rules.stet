@@ -101,7 +101,7 @@ pub spec fn is_within_fan(network: Network, losses: [Loss]) -> Bool {
   }
 }
 
-fn check_fan(network: Network, losses: [Loss]) -> Bool {
+pub fn check_fan(network: Network, losses: [Loss]) -> Bool {
   claim result == is_within_fan(network, losses)
 
   provided = network.fan.at(network.required) else return false

@@ -1,0 +1,129 @@
+// Says why nothing fits, and names the sections that are the limit.
+import unicode
+import ./catalog { Stock }
+import ./duct
+import ./figures
+import ./limits { Limit }
+import ./network { Network, Section }
+import ./rules { Job }
+import ./units { Loss }
+
+fn missing_table(section: Section, stock: Stock) -> Text {
+  if stock.friction.at(section.required) is none {
+    return "its friction table doesn't cover this airflow"
+  }
+
+  for bend in section.bends {
+    table = stock.bends.get(bend) else return "it has no table for the bend \"{bend}\""
+    if table.at(section.required) is none {
+      return "its table for the bend \"{bend}\" doesn't cover this airflow"
+    }
+  }
+
+  if stock.settings.is_empty() {
+    "it has no damper"
+  } else {
+    "its damper's tables don't cover this airflow"
+  }
+}
+
+fn no_size(section: Section, stock: [Stock]) -> Text {
+  var text = "{section.name} carries {figures.flow(section.required)}, at up to "
+    + "{figures.speed(section.max_speed)}, in a depth of {section.depth} mm.\n"
+
+  shallow = stock.filter(size => duct.height(size.shape) <= section.depth)
+  slow = stock.filter(size => section.required <= duct.capacity(size.shape, section.max_speed))
+  lacking = stock.filter(size => duct.obstacle(section, size) == :no_table)
+  for size in lacking {
+    text.add("  {size.shape.label()} is within both, but {missing_table(section, size)}.\n")
+  }
+
+  if not lacking.is_empty() { return text }
+
+  text.add(match shallow.min_by(size => duct.air_speed(size.shape, section.required)) {
+    some(size) => "  The largest size that's shallow enough, {size.shape.label()}, would run at "
+      + "{figures.speed(duct.air_speed(size.shape, section.required))}.\n"
+    none => "  No size is shallow enough.\n"
+  })
+
+  text.add(match slow.min_by(size => duct.height(size.shape)) {
+    some(size) => "  The shallowest size that's slow enough, {size.shape.label()}, needs "
+      + "{duct.height(size.shape)} mm.\n"
+    none => "  No size is slow enough.\n"
+  })
+
+  text
+}
+
+fn off_fan_curve(network: Network) -> Text {
+  first = network.sections.filter(section => section.parent is none).map(section => section.name)
+  "Nothing fits: the fan has to supply {figures.flow(network.required)} to {first.join(", ")}, but its curve only "
+    + "covers {figures.flow(network.fan.lowest_flow())} to {figures.flow(network.fan.highest_flow())}.\n"
+}
+
+// What keeps a section from losing less than `least`.
+fn held_by(section: Section, stock: [Stock], least: Loss) -> Text {
+  is_depth = stock.any(size => {
+    duct.obstacle(section, size) == :too_deep
+      and duct.open_loss(section, size) is some(loss)
+      and loss < least
+  })
+
+  if is_depth { "its depth of {section.depth} mm" } else { "the stock" }
+}
+
+fn fan_too_weak(job: Job, sizes: [Size], losses: [Loss]) -> Text {
+  sections = job.network.sections
+  provided = job.network.fan.at(job.network.required) else panic("that's another limit")
+  totals = job.network.path_totals(losses)
+
+  var rooms = List<Size>(), limiting = List<Size>(), is_limiting = List.filled(sections.size, false)
+  for at, section in reverse sections {
+    if section.room is not none and totals[at] > provided {
+      rooms.push(at)
+    } else if not is_limiting[at] {
+      continue
+    }
+
+    limiting.push(at)
+    if section.parent is some(parent) { is_limiting[parent] = true }
+  }
+
+  var room_rows: List<List<Text>> = [["Room", "Section", "Least path loss", "Too much by"]]
+  for at in rooms.sorted_by(at => (-totals[at], at)) {
+    room_rows.push([
+      sections[at].room else panic("it ends in a room"),
+      sections[at].name,
+      figures.pressure(totals[at]),
+      figures.pressure(totals[at] - provided),
+    ])
+  }
+
+  var section_rows: List<List<Text>> = [
+    ["Limiting section", "Easiest size", "Least loss", "Held by"],
+  ]
+  for at in limiting.sorted_by(at => (-losses[at], at)) {
+    section_rows.push([
+      sections[at].name,
+      job.stock[sizes[at]].shape.label(),
+      figures.pressure(losses[at]),
+      held_by(sections[at], job.stock, losses[at]),
+    ])
+  }
+
+  "Nothing fits: the fan provides {figures.pressure(provided)} at {figures.flow(job.network.required)}. "
+    + "These paths lose more, even in\nthe sizes that lose least and with their dampers open.\n\n"
+    + unicode.format_table(room_rows, [:left, :left, :right, :right])
+    + "\n"
+    + unicode.format_table(section_rows, [:left, :left, :right])
+}
+
+pub fn limit(job: Job, found: Limit) -> Text {
+  match found {
+    :no_size(sections) =>
+      "Nothing fits: no stock size suits {sections.size.with_noun("section", "sections")}.\n\n"
+        + sections.map(at => no_size(job.network.sections[at], job.stock)).join("\n")
+    :off_fan_curve => off_fan_curve(job.network)
+    :fan_too_weak(sizes, losses) => fan_too_weak(job, sizes, losses)
+  }
+}

@@ -1,0 +1,61 @@
+import ./limits
+import ./samples { job_with }
+
+fn explained(changes: [(Str, Str)]) -> Text {
+  job = job_with(changes)
+  if limits.find(job) is some(found) { limit(job, found) } else { "no limit" }
+}
+
+test "a fan that's just strong enough is no limit" { expect explained([]) == "no limit" }
+
+test "a section that's caught between its speed and its depth is named" {
+  expect explained([(`"depth": 250`, `"depth": 200`)]) == """
+    Nothing fits: no stock size suits 1 section.
+
+    main carries 200.0 L/s, at up to 4.00 m/s, in a depth of 200 mm.
+      The largest size that's shallow enough, 200 round, would run at 6.37 m/s.
+      The shallowest size that's slow enough, 400x250, needs 250 mm.
+
+    """
+}
+
+test "every section without a size is named, with any table that's missing" {
+  expect explained([
+    (`"length": 10`, `"length": 10, "depth": 100, "max_speed": 1`),
+    (`"length": 12.5`, `"length": 12.5, "max_speed": 2`),
+  ]) == """
+    Nothing fits: no stock size suits 2 sections.
+
+    main carries 200.0 L/s, at up to 1.00 m/s, in a depth of 100 mm.
+      No size is shallow enough.
+      No size is slow enough.
+
+    far carries 100.0 L/s, at up to 2.00 m/s, in a depth of 250 mm.
+      400x250 is within both, but it has no table for the bend "elbow".
+
+    """
+}
+
+test "the fan curve is never read beyond its ends" {
+  expect explained([("[400, 60]", "[199, 90]")])
+    == "Nothing fits: the fan has to supply 200.0 L/s to main, but its curve only covers 0.0 L/s to 199.0 L/s.\n"
+}
+
+test "only the sections on paths that lose too much are named, the worst first" {
+  expect explained([
+    ("[400, 60]", "[400, 59.9]"),
+    (`"bends": ["elbow"]`, `"depth": 200`),
+    ("12.5", "15"),
+  ]) == """
+    Nothing fits: the fan provides 79.95 Pa at 200.0 L/s. These paths lose more, even in
+    the sizes that lose least and with their dampers open.
+
+    Room  Section  Least path loss  Too much by
+    Lab   far             80.00 Pa      0.05 Pa
+
+    Limiting section  Easiest size  Least loss  Held by
+    far               200 round       60.00 Pa  its depth of 200 mm
+    main              400x250         20.00 Pa  the stock
+
+    """
+}
