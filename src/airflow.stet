@@ -84,10 +84,15 @@ fn newton_step(network: Network, losses: [Tangent]) -> List<F64> {
   changes
 }
 
-// Negative while going further along `changes` brings the network nearer to balance.
-fn overshoot(losses: [Tangent], changes: [F64]) -> F64 {
+// Negative while going further along `changes` brings the network nearer to balance. It's added up
+// by room, as a sum over the sections would be lost in rounding errors near the end.
+fn overshoot(network: Network, losses: [Tangent], changes: [F64]) -> F64 {
+  left = pressures_left(network, losses)
   var total = 0.0
-  for at, change in changes { total += losses[at].pressure * change }
+  for at, section in network.sections {
+    if section.room is not none { total -= left[at] * changes[at] }
+  }
+
   total
 }
 
@@ -98,7 +103,7 @@ pub fn settle(job: Job, picks: [Pick]) -> Airflow {
   for _ in 0..max_steps {
     if is_balanced(job.network, losses) { break }
     changes = newton_step(job.network, losses)
-    allowed = 0.1 * overshoot(losses, changes).abs()
+    allowed = 0.1 * overshoot(job.network, losses, changes).abs()
     start = copy flows
 
     // A whole step can jump to and fro over a kink in a table for ever.
@@ -106,7 +111,7 @@ pub fn settle(job: Job, picks: [Pick]) -> Airflow {
     for _ in 0..max_halvings {
       for at, change in changes { flows[at] = start[at] + share * change }
       losses = losses_at(job, picks, flows)
-      if overshoot(losses, changes) <= allowed { break }
+      if overshoot(job.network, losses, changes) <= allowed { break }
       share /= 2.0
     }
   }

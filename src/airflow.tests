@@ -1,3 +1,4 @@
+import random
 import ./catalog
 import ./rules
 import ./samples { job_with, litres }
@@ -57,4 +58,26 @@ test "a network with no losses and a fan that never weakens doesn't settle" {
   job = Job { ..job_with([("[400, 60]", "[400, 100]")]), stock: [stock, stock] }
   airflow = settle(job, picks_with(0))
   expect not airflow.is_settled and airflow.to_plan(job.network, picks_with(0)) is none
+}
+
+test "a large network settles, however badly its dampers are set" {
+  stock = samples.round_stock([100, 160, 250, 400, 630, 1000, 1600, 2500], [0.2, 1.5, 11.0, 108.0])
+  for seed in 0..300 {
+    var rng = random.new(u64(seed))
+    network = samples.random_network(edit rng, 60, 150, 250, 10)
+    picks = network.sections.map(section => Pick {
+      size: if section.room is none { 7 } else { Size(rng.below(3)) },
+      setting: if section.has_damper { Size(rng.below(4)) } else { none },
+    })
+
+    expect settle(Job { network, stock }, picks).is_settled
+  }
+}
+
+test "a network that starts a hair from balance settles" {
+  for hair in 1..100 {
+    var job = job_with([("[400, 60]", "[{400.0 + F64(hair) / 1e6}, 60]")])
+    job.network.sections[2].length += hair % 3
+    expect settle(job, picks_with(1)).is_settled
+  }
 }

@@ -1,4 +1,5 @@
 // A job that's small enough to work by hand, as its losses are proportional to the airflow.
+import random
 import ./catalog
 import ./network
 import ./rules { Job }
@@ -35,4 +36,65 @@ pub fn job_with(changes: [(Str, Str)]) -> Job {
   }
 
   Job { network: network.read(text), stock: catalog.read(catalog_text) }
+}
+
+// A table for a loss of `factor` times the velocity pressure, in a duct of `area` square metres.
+fn square_law(area: F64, factor: F64) -> Text {
+  rows = [0.0, 1.0, 2.0, 3.0, 4.0, 6.0, 9.0].map(
+    speed => "[{speed * area * 1000.0}, {factor * 0.6 * speed * speed}]"
+  )
+  "[{rows.join(", ")}]"
+}
+
+// A catalog of round sizes, whose dampers have a setting for each of `factors`.
+pub fn round_stock(diameters: [Int], factors: [F64]) -> List<catalog.Stock> {
+  sizes = diameters.map(diameter => {
+    area = 0.7854 * F64(diameter * diameter) / 1e6
+    settings = factors.map(factor => "\"{factor}\": {square_law(area, factor)}")
+    "\{\"diameter\": {diameter}, \"friction\": {square_law(area, 20.0 / F64(diameter))}, "
+      + "\"bends\": \{\"outlet\": {square_law(area, 3.0)}}, \"damper\": \{{settings.join(", ")}}}"
+  })
+
+  catalog.read("\{\"sizes\": [{sizes.join(", ")}]}")
+}
+
+// A random tree, whose fan provides about `pascals`. The first rooms hang one from each trunk.
+pub fn random_network(
+  edit rng: random.Rng,
+  trunks: Size,
+  rooms: Size,
+  pascals: Int,
+  tolerance: Int,
+) -> network.Network {
+  var sections = List<Text>(), total = 0
+  for trunk in 0..trunks {
+    from = if trunk == 0 { "fan" } else { "t{rng.below(trunk)}" }
+    sections.push(
+      "\{\"name\": \"t{trunk}\", \"from\": \"{from}\", \"length\": {rng.between(1, 12)}, "
+        + "\"max_speed\": 6, \"damper\": {rng.chance(0.25)}}"
+    )
+  }
+
+  for room in 0..rooms {
+    from = if trunks == 0 {
+      "fan"
+    } else if room < trunks {
+      "t{room}"
+    } else {
+      "t{rng.below(trunks)}"
+    }
+
+    airflow = rng.between(30, 80)
+    total += airflow
+    sections.push(
+      "\{\"name\": \"r{room}\", \"from\": \"{from}\", \"length\": {rng.between(1, 9)}, "
+        + "\"bends\": [\"outlet\"], \"room\": \"Room {room}\", \"airflow\": {airflow}}"
+    )
+  }
+
+  network.read(
+    "\{\"fan\": [[0, {pascals * 3 / 2}], [{total}, {pascals}], [{total * 2}, 0]], "
+      + "\"tolerance_percent\": {tolerance}, \"max_speed\": 4, \"depth\": 3000, "
+      + "\"sections\": [{sections.join(", ")}]}"
+  )
 }
