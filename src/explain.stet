@@ -1,5 +1,6 @@
-// Says why nothing fits, and names the sections that are the limit.
+// Says why there's no plan, and names the sections that are the limit.
 import unicode
+import ./attempt { Attempt, Fault }
 import ./catalog { Stock }
 import ./duct
 import ./figures
@@ -126,4 +127,45 @@ pub fn limit(job: Job, found: Limit) -> Text {
     :off_fan_curve => off_fan_curve(job.network)
     :fan_too_weak(sizes, losses) => fan_too_weak(job, sizes, losses)
   }
+}
+
+table describe(fault: Fault) -> Str {
+  :too_much_air   => "too much air"
+  :too_little_air => "too little air"
+  :too_fast       => "over its speed limit"
+  :off_table      => "beyond its tables"
+}
+
+// Lists what's wrong with the attempt that came closest.
+fn faults(job: Job, closest: Attempt) -> Text {
+  if not closest.airflow.is_settled {
+    return "The airflows don't settle with this fan and these tables.\n"
+  }
+
+  var rows: List<List<Text>> = [
+    ["Limiting section", "Room", "Size", "Damper", "Needs", "Gets", "Off by", "Fault"],
+  ]
+  for (at, fault) in closest.faults {
+    section = job.network.sections[at]
+    stock = job.stock[closest.picks[at].size]
+    flow = closest.airflow.flows[at]
+    rows.push([
+      section.name,
+      section.room else "-",
+      stock.shape.label(),
+      if closest.picks[at].setting is some(index) { stock.settings[index].name } else { "-" },
+      figures.flow(section.required),
+      "{(flow / 1e6).to_fixed(1)} L/s",
+      figures.deviation(flow, section.required),
+      describe(fault),
+    ])
+  }
+
+  "In the closest attempt:\n\n"
+    + unicode.format_table(rows, [:left, :left, :left, :left, :right, :right, :right])
+}
+
+pub fn not_found(job: Job, closest: Attempt) -> Text {
+  "No plan was found that gives every room its air within {figures.tolerance(job.network.tolerance)}, though one may exist.\n"
+    + faults(job, closest)
 }

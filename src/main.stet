@@ -3,10 +3,11 @@ import cli
 import io
 import system
 import ./catalog
+import ./design
 import ./explain
 import ./input { Invalid }
-import ./limits
 import ./network
+import ./report
 import ./rules { Job }
 
 // Picks stock duct sizes and damper settings, so that every room gets its airflow within the limits
@@ -41,16 +42,25 @@ fn read_job(options: Options) -> Job {
   job
 }
 
+// Returns the exit code and what to print.
+fn answer(job: Job) -> (u8, Text) {
+  match design.design(job) {
+    :sized(plan) => (0, report.sized(job, plan))
+    :limited(limit) => (1, explain.limit(job, limit))
+    :not_found(closest) => (3, explain.not_found(job, closest))
+  }
+}
+
 fn main() -> u8 {
   options = cli.read<Options>("ductsize") catch e { return cli.report(e) }
   job = read_job(options) catch e {
     return io.report(2, "ductsize: {system.unquoted_line(e.message)}")
   }
 
-  limit = limits.find(job) else return 0
-  io.write_stdout(explain.limit(job, limit)) catch e {
+  (code, text) = answer(job)
+  io.write_stdout(text) catch e {
     return io.report(4, "ductsize: the output is incomplete: {e}")
   }
 
-  1
+  code
 }

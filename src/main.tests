@@ -41,3 +41,49 @@ test "when nothing fits, it says why and exits with 1" with scenarios {
     expect outcome.stdout.starts_with("Nothing fits: no stock size suits 1 section.")
   })
 }
+
+test "a plan is reported in full" with scenarios {
+  with_files(() => {
+    write_file(
+      "network.json",
+      network_text.replace("[[0, 100], [400, 60]]", "[[0, 84], [400, 84]]"),
+    )
+    expected = """
+      Every room gets its air, within 10%.
+
+      Section  Size       Damper  Airflow  Speed  Limit  Depth   Loss
+               mm                     L/s    m/s    m/s     mm     Pa
+      main     400x250    -         210.0   2.10   4.00    250  21.00
+      near     200 round  half      105.0   3.34   4.00    250  63.00
+      far      200 round  open      105.0   3.34   4.00    250  63.00
+
+      Room    Section  Needs   Gets  Off by  Path loss  Surplus
+                         L/s    L/s                 Pa       Pa
+      Office  near     100.0  105.0   +5.0%      40.00    44.00
+      Lab     far      100.0  105.0   +5.0%      80.00     4.00
+
+      Worst path: main > far
+      It loses 80.00 Pa of the 84.00 Pa that the fan provides at 200.0 L/s.
+      With the dampers set, the fan runs at 210.0 L/s and 84.00 Pa.
+      Duct surface: 24.00 m2
+
+      """
+    expect run_command("network.json catalog.json") == CommandResult { stdout: expected }
+  })
+}
+
+test "a room that can't be balanced is named" with scenarios {
+  with_files(() => {
+    write_file("network.json", network_text.replace(`"length": 5`, `"length": 1`))
+    expected = """
+      No plan was found that gives every room its air within 10%, though one may exist.
+      In the closest attempt:
+
+      Limiting section  Room    Size       Damper      Needs       Gets  Off by  Fault
+      near              Office  200 round  half    100.0 L/s  127.1 L/s  +27.1%  too much air
+
+      """
+    expect run_command("network.json catalog.json")
+      == CommandResult { exit_code: 3, stdout: expected }
+  })
+}

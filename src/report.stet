@@ -1,0 +1,81 @@
+// Writes out a plan.
+import unicode
+import ./duct
+import ./figures { fixed }
+import ./rules { Job, Plan }
+import ./units { Loss }
+
+fn section_table(job: Job, plan: Plan) -> Text {
+  losses = rules.settled_losses(job, plan)
+  var rows: List<List<Text>> = [
+    ["Section", "Size", "Damper", "Airflow", "Speed", "Limit", "Depth", "Loss"],
+    ["", "mm", "", "L/s", "m/s", "m/s", "mm", "Pa"],
+  ]
+  for at, section in job.network.sections {
+    stock = job.stock[plan.picks[at].size]
+    rows.push([
+      section.name,
+      stock.shape.label(),
+      if plan.picks[at].setting is some(index) { stock.settings[index].name } else { "-" },
+      fixed(plan.flows[at], 1),
+      fixed(duct.air_speed(stock.shape, plan.flows[at]), 2),
+      fixed(section.max_speed, 2),
+      "{section.depth}",
+      fixed(losses[at], 2),
+    ])
+  }
+
+  unicode.format_table(rows, [:left, :left, :left, :right, :right, :right, :right, :right])
+}
+
+fn room_table(job: Job, plan: Plan, path_losses: [Loss], provided: Int) -> Text {
+  var rows: List<List<Text>> = [
+    ["Room", "Section", "Needs", "Gets", "Off by", "Path loss", "Surplus"],
+    ["", "", "L/s", "L/s", "", "Pa", "Pa"],
+  ]
+  for at, section in job.network.sections {
+    room = section.room else continue
+    rows.push([
+      room,
+      section.name,
+      fixed(section.required, 1),
+      fixed(plan.flows[at], 1),
+      figures.deviation(F64(plan.flows[at]), section.required),
+      fixed(path_losses[at], 2),
+      fixed(provided - path_losses[at], 2),
+    ])
+  }
+
+  unicode.format_table(rows, [:left, :left, :right, :right, :right, :right, :right])
+}
+
+pub fn sized(job: Job, plan: Plan) -> Text {
+  proved require rules.check(job, plan)
+
+  network = job.network
+  provided = network.fan.at(network.required) else panic("the plan was checked")
+  running = network.fan.at(plan.fan_flow) else panic("the plan was checked")
+  path_losses = network.path_totals(rules.open_losses(job, plan.picks))
+
+  var worst: Size? = none, metal = 0.0
+  for at, section in network.sections {
+    metal += duct.metal(section, job.stock[plan.picks[at].size].shape)
+    if section.room is none { continue }
+    if worst is some(end) and path_losses[end] >= path_losses[at] { continue }
+    worst = at
+  }
+
+  end = worst else panic("a network has a room")
+  path = network.path_to(end).map(at => network.sections[at].name)
+  """
+    Every room gets its air, within {figures.tolerance(network.tolerance)}.
+
+    {section_table(job, plan)}
+    {room_table(job, plan, path_losses, provided)}
+    Worst path: {path.join(" > ")}
+    It loses {figures.pressure(path_losses[end])} of the {figures.pressure(provided)} that the fan provides at {figures.flow(network.required)}.
+    With the dampers set, the fan runs at {figures.flow(plan.fan_flow)} and {figures.pressure(running)}.
+    Duct surface: {(metal / 1e6).to_fixed(2)} m2
+
+    """
+}
