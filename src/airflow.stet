@@ -19,7 +19,7 @@ pub data Airflow {
   is_settled: Bool,
 }
 
-fn losses_at(job: Job, picks: [Pick], flows: [F64]) -> List<Tangent> {
+pub fn losses_at(job: Job, picks: [Pick], flows: [F64]) -> List<Tangent> {
   var losses = List.filled_by(picks.size, at => {
     duct.tangent(job.network.sections[at], job.stock[picks[at].size], picks[at].setting, flows[at])
   })

@@ -42,6 +42,11 @@ pub fn try_out(job: Job, take picks: List<Pick>) -> Attempt {
   Attempt { picks, airflow: settled, faults, metal }
 }
 
+// If the air didn't settle, nothing is known to be right.
+pub fn Attempt.fault_count(self) -> Size {
+  if @airflow.is_settled { @faults.size } else { @picks.size + 1 }
+}
+
 // The faults only guide the search. It's the check that decides.
 pub fn Attempt.plan(self, job: Job) -> Plan? {
   claim if result is some(plan) { rules.check(job, plan) }

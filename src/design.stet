@@ -1,11 +1,29 @@
 // Decides what to tell the user about a job.
 import ./attempt { Attempt }
-import ./choices
+import ./choices { Choices }
 import ./draft
+import ./lessons { Lessons }
 import ./limits { Limit }
 import ./rules { Job, Plan }
 
 pub type Outcome = sized(Plan) | limited(Limit) | not_found(closest: Attempt)
+
+const max_drafts = 30
+
+// Drafts again until an attempt has no faults. Failing that, returns the one with the fewest.
+fn best_draft(job: Job, options: Choices) -> Attempt {
+  var lessons = Lessons(job)
+  var last = attempt.try_out(job, draft.draft(job, options, lessons))
+  var best = last
+  for _ in 1..max_drafts {
+    if best.fault_count() == 0 { break }
+    lessons.learn(job, last)
+    last = attempt.try_out(job, draft.draft(job, options, lessons))
+    if last.fault_count() < best.fault_count() { best = last }
+  }
+
+  best
+}
 
 pub fn design(job: Job) -> Outcome {
   claim if result is :sized(plan) { rules.check(job, plan) }
@@ -14,6 +32,6 @@ pub fn design(job: Job) -> Outcome {
   }
 
   if limits.find(job) is some(limit) { return :limited(limit) }
-  closest = attempt.try_out(job, draft.draft(job.network, choices.for_job(job)))
+  closest = best_draft(job, choices.for_job(job))
   if closest.plan(job) is some(plan) { :sized(plan) } else { :not_found(closest) }
 }

@@ -1,4 +1,4 @@
-// Drafts sizes and settings for a whole network, as if every section carried its required airflow.
+// Drafts sizes and settings for a whole network, as if the airflow in each trunk were known.
 //
 // It works back from the rooms to the fan, and finds for each junction the least cost of all that
 // lies beyond it, at each pressure that could arrive there. A cost is the metal, plus a penalty for
@@ -6,27 +6,31 @@
 // and takes the cheapest choice at the pressure that does arrive. As every path is weighed at once,
 // it doesn't matter which one ends up losing the most.
 import ./choices { Choice, Choices }
-import ./network { Network, Section }
-import ./rules { Pick }
-
-// The share of its tolerance that a room can use without a penalty. The real airflows differ a
-// little from the required ones, so a draft has to leave some margin.
-const comfort = 0.9
-
-// A room's penalty, as a multiple of the least metal that an average room needs.
-const weight = 3.0
+import ./duct
+import ./lessons { Lessons }
+import ./rules { Job, Pick }
 
 // The pressures from 0 to the fan's are sampled in this many steps.
 const steps = 1024
 
-type Drafter { penalty: F64, step: F64 }
+// The terms on which one section's choices are weighed.
+data Terms {
+  is_room: Bool,
+  comfort: F64,  // the share of its tolerance that a room can use without a penalty
+  penalty: F64,
+  credit: F64,
+  step: F64,
+}
+
+// A choice, with the figures that don't depend on the pressure that arrives.
+data Offer { choice: Choice, price: F64, loss: F64 }
 
 // Rises from 0 toward 1, so that one hopeless room isn't helped at the cost of many others.
 fn leveled(excess: F64) -> F64 {
   if excess > 0.0 { excess / (1.0 + excess) } else { 0.0 }
 }
 
-fn Drafter.room_cost(self, choice: Choice, pressure: F64) -> F64 {
+inline fn Terms.room_cost(self, choice: Choice, pressure: F64) -> F64 {
   reach = if pressure < choice.loss {
     choice.loss - choice.low_loss
   } else {
@@ -34,42 +38,71 @@ fn Drafter.room_cost(self, choice: Choice, pressure: F64) -> F64 {
   }
 
   strain = (pressure - choice.loss).abs() / max(reach, 1.0)  // 1 at the edge of the tolerance
-  starved = if pressure < choice.open_loss { 1.0 } else { 0.0 }
-  trouble = leveled(strain - comfort) + 4.0 * leveled(strain - 1.0) + 4.0 * starved
+  starved = if pressure + @credit < choice.open_loss { 1.0 } else { 0.0 }
+  trouble = leveled(strain - @comfort) + 4.0 * leveled(strain - 1.0) + 4.0 * starved
 
   // The last term is too small to outweigh any metal. It picks the best of a size's settings.
-  choice.metal + @penalty * trouble + leveled(strain)
-}
-
-// Reads between the samples in `costs`.
-fn Drafter.cost_at(self, costs: [F64], pressure: F64) -> F64 {
-  place = max(pressure / @step, 0.0)
-  below = place.to_int_clamped(0, steps - 1)
-  costs[below] + (costs[below + 1] - costs[below]) * (place - F64(below))
+  @penalty * trouble + leveled(strain)
 }
 
 // The least cost of a section and all that it feeds, given the pressure at its start.
-inline fn Drafter.cost(
-  self,
-  section: Section,
-  choice: Choice,
-  beyond: [F64],
-  pressure: F64,
-) -> F64 {
-  if section.room is not none { return @room_cost(choice, pressure) }
-  choice.metal + @cost_at(beyond, pressure - choice.loss)
+inline fn Terms.cost(self, offer: Offer, beyond: [F64], pressure: F64) -> F64 {
+  if @is_room { return offer.price + @room_cost(offer.choice, pressure) }
+
+  place = max((pressure - offer.loss) / @step, 0.0)
+  below = place.to_int_clamped(0, steps - 1)
+  offer.price + beyond[below] + (beyond[below + 1] - beyond[below]) * (place - F64(below))
+}
+
+type Drafter {
+  job: read Job,
+  options: read Choices,
+  lessons: read Lessons,
+  room_metal: F64,  // the least metal that an average room needs, which sets the scale of penalties
+  step: F64,
+}
+
+// A section gets more margin, at a higher price, each time that an attempt has a fault there.
+fn Drafter.terms(self, at: Size) -> Terms {
+  strikes = F64(@lessons.strikes[at])
+  Terms {
+    is_room: @job.network.sections[at].room is not none,
+    comfort: 0.5 + 0.4 * (0.8).pow(strikes),
+    penalty: (2.0).pow(strikes) * @room_metal,
+    credit: @lessons.credits[at],
+    step: @step,
+  }
+}
+
+fn Drafter.offers(self, at: Size, terms: Terms) -> List<Offer> {
+  section = @job.network.sections[at]
+  flow = @lessons.flows[at]
+  (_, most) = rules.allowed_flows(@job.network, section.required)
+  headroom = F64(most - section.required) * 0.05 * F64(@lessons.strikes[at])
+  peak = min(flow + headroom, F64(most))
+  @options.by_section[at].map(choice => {
+    if terms.is_room {
+      return Offer { choice, price: choice.metal, loss: choice.loss }
+    }
+
+    is_tight = flow < choice.low_flow or peak > choice.high_flow
+    price = choice.metal + if is_tight { terms.penalty } else { 0.0 }
+    stock = @job.stock[choice.pick.size]
+    Offer { choice, price, loss: duct.tangent(section, stock, choice.pick.setting, flow).pressure }
+  })
 }
 
 // Returns the least cost of the branches at the end of each section, at each sampled pressure. A
 // room's section has no branches, and an empty list.
-fn Drafter.costs_beyond(self, network: Network, options: Choices) -> List<List<F64>> {
-  var costs = List.filled(network.sections.size, List<F64>())
-  for at, section in reverse network.sections {
+fn Drafter.costs_beyond(self) -> List<List<F64>> {
+  var costs = List.filled(@job.network.sections.size, List<F64>())
+  for at, section in reverse @job.network.sections {
     parent = section.parent else continue
+    terms = @terms(at)
     var least = List.filled(steps + 1, F64.infinity())
-    for choice in options.by_section[at] {
+    for offer in @offers(at, terms) {
       for sample, edit cost in least {
-        cost = min(cost, @cost(section, choice, costs[at], F64(sample) * @step))
+        cost = min(cost, terms.cost(offer, costs[at], F64(sample) * @step))
       }
     }
 
@@ -81,31 +114,31 @@ fn Drafter.costs_beyond(self, network: Network, options: Choices) -> List<List<F
 }
 
 // No path in the result loses more than the fan provides, if that's possible at all.
-pub fn draft(network: Network, options: Choices) -> List<Pick> {
+pub fn draft(job: Job, options: Choices, lessons: Lessons) -> List<Pick> {
+  sections = job.network.sections
   least_metal = options.by_section.sum(each => each[0].metal)
-  room_count = network.sections.count(section => section.room is not none)
-  drafter = Drafter {
-    penalty: weight * max(least_metal / F64(room_count), 100.0),
-    step: max(options.provided, 1.0) / F64(steps),
-  }
-
-  costs = drafter.costs_beyond(network, options)
+  room_metal = max(least_metal / F64(sections.count(section => section.room is not none)), 100.0)
+  fan_pressure = job.network.fan.tangent(lessons.flows[sections.size]).pressure
+  drafter = Drafter { job, options, lessons, room_metal, step: max(fan_pressure, 1.0) / F64(steps) }
+  costs = drafter.costs_beyond()
 
   // What's left at the end of each section, with the dampers as they're set and with them open.
   var picks = List<Pick>(), left = List<(F64, F64)>()
-  for at, section in network.sections {
+  for at, section in sections {
     (pressure, spare) = if section.parent is some(parent) {
       left[parent]
     } else {
-      (options.provided, options.provided)
+      (fan_pressure, options.provided)
     }
 
-    choice = options.by_section[at].min_by(each => {
-      (not options.is_affordable(at, each, spare), drafter.cost(section, each, costs[at], pressure))
+    terms = drafter.terms(at)
+    offers = drafter.offers(at, terms)
+    best = offers.min_by(offer => {
+      (not options.is_affordable(at, offer.choice, spare), terms.cost(offer, costs[at], pressure))
     }) else panic("every section has a choice")
 
-    picks.push(choice.pick)
-    left.push((pressure - choice.loss, spare - choice.open_loss))
+    picks.push(best.choice.pick)
+    left.push((pressure - best.loss, spare - best.choice.open_loss))
   }
 
   picks

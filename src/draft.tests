@@ -1,10 +1,11 @@
 import ./choices
+import ./lessons { Lessons }
 import ./samples { job_with }
 
 // Each section's size and setting, with -1 for no damper.
 fn drafted(changes: [(Str, Str)]) -> List<(Int, Int)> {
   job = job_with(changes)
-  draft(job.network, choices.for_job(job)).map(pick => (Int(pick.size), pick.setting else -1))
+  draft(job, choices.for_job(job), Lessons(job)).map(pick => (Int(pick.size), pick.setting else -1))
 }
 
 test "the near room's damper absorbs its surplus" {

@@ -1,0 +1,50 @@
+// What the attempts so far have shown, for the next draft to go by.
+import ./airflow
+import ./attempt { Attempt }
+import ./rules { Job }
+
+// The lists have an item for each section.
+pub data Lessons {
+  flows: List<F64>,     // the airflow to expect, with one more item for the fan
+  strikes: List<Size>,  // how many attempts have had a fault here
+
+  // How much more pressure reached the section's start at the required airflows and with the
+  // dampers open, which is what the fan's limit is held against, than at the settled ones.
+  credits: List<F64>,
+}
+
+pub fn Lessons.new(job: Job) -> Lessons {
+  sections = job.network.sections
+  Lessons {
+    flows: sections.map(section => F64(section.required)) + [F64(job.network.required)],
+    strikes: List<Size>.filled(sections.size, 0),
+    credits: List.filled(sections.size, 0.0),
+  }
+}
+
+pub fn Lessons.learn(edit self, job: Job, last: Attempt) {
+  network = job.network
+  fan = network.sections.size
+  for (at, _) in last.faults { @strikes[at] += 1 }
+  if not last.airflow.is_settled { return }
+
+  // A room that was out of tolerance is expected at the edge of it.
+  var flows = List.filled(fan + 1, 0.0)
+  for at, section in reverse network.sections {
+    if section.room is not none {
+      (least, most) = rules.allowed_flows(network, section.required)
+      flows[at] = last.airflow.flows[at].clamp(F64(least), F64(most))
+    }
+
+    flows[section.parent else fan] += flows[at]
+  }
+
+  @flows = flows
+  left = airflow.pressures_left(network, airflow.losses_at(job, last.picks, @flows))
+  lost = network.path_totals(rules.open_losses(job, last.picks))
+  provided = network.fan.at(network.required) else panic("the fan curve was checked")
+  for at, section in network.sections {
+    spare = provided - if section.parent is some(parent) { lost[parent] } else { 0 }
+    @credits[at] = F64(spare) - left[section.parent else fan]
+  }
+}
