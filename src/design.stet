@@ -1,12 +1,17 @@
 // Decides what to tell the user about a job.
 import ./attempt { Attempt }
+import ./bounds { Bounds }
 import ./choices { Choices }
 import ./draft
 import ./lessons { Lessons }
 import ./limits { Limit }
 import ./rules { Job, Plan }
 
-pub type Outcome = sized(Plan) | limited(Limit) | not_found(closest: Attempt)
+pub type Outcome =
+  | sized(Plan)
+  | limited(Limit)
+  | unbalanced(closest: Attempt)
+  | not_found(closest: Attempt)
 
 const max_drafts = 30
 
@@ -32,6 +37,12 @@ pub fn design(job: Job) -> Outcome {
   }
 
   if limits.find(job) is some(limit) { return :limited(limit) }
-  closest = best_draft(job, choices.for_job(job))
-  if closest.plan(job) is some(plan) { :sized(plan) } else { :not_found(closest) }
+  options = choices.for_job(job)
+  closest = best_draft(job, options)
+  if closest.plan(job) is some(plan) { return :sized(plan) }
+  if Bounds(job.network, options).at_fan() is none {
+    :unbalanced(closest)
+  } else {
+    :not_found(closest)
+  }
 }

@@ -138,7 +138,7 @@ table describe(fault: Fault) -> Str {
 
 // Lists what's wrong with the attempt that came closest.
 fn faults(job: Job, closest: Attempt) -> Text {
-  if not closest.airflow.is_settled {
+  if not closest.airflow.is_settled or closest.faults.is_empty() {
     return "The airflows don't settle with this fan and these tables.\n"
   }
 
@@ -163,6 +163,11 @@ fn faults(job: Job, closest: Attempt) -> Text {
 
   "In the closest attempt:\n\n"
     + unicode.format_table(rows, [:left, :left, :left, :left, :right, :right, :right])
+}
+
+pub fn unbalanced(job: Job, closest: Attempt) -> Text {
+  "Nothing fits: no sizes and settings give every room its air within {figures.tolerance(job.network.tolerance)}.\n"
+    + faults(job, closest)
 }
 
 pub fn not_found(job: Job, closest: Attempt) -> Text {

@@ -76,7 +76,7 @@ test "a room that can't be balanced is named" with scenarios {
   with_files(() => {
     write_file("network.json", network_text.replace(`"length": 5`, `"length": 1`))
     expected = """
-      No plan was found that gives every room its air within 10%, though one may exist.
+      Nothing fits: no sizes and settings give every room its air within 10%.
       In the closest attempt:
 
       Limiting section  Room    Size       Damper      Needs       Gets  Off by  Fault
@@ -84,6 +84,6 @@ test "a room that can't be balanced is named" with scenarios {
 
       """
     expect run_command("network.json catalog.json")
-      == CommandResult { exit_code: 3, stdout: expected }
+      == CommandResult { exit_code: 1, stdout: expected }
   })
 }

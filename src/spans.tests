@@ -1,0 +1,32 @@
+type Small = Int where 0 <= it <= 12
+
+fn spans_of(ends: [(Small, Small)]) -> List<Span> {
+  ends.map(((a, b)) => Span { low: F64(min(a, b)), high: F64(max(a, b)) })
+}
+
+// The whole and half numbers that are in any of the spans.
+fn points_in(spans: [Span]) -> List<F64> {
+  points = List.filled_by(25, halves => F64(halves) / 2.0)
+  points.filter(point => spans.any(span => span.low <= point <= span.high))
+}
+
+test "a union and an intersection hold the right points" (
+  a: List<(Small, Small)>,
+  b: List<(Small, Small)>,
+) {
+  (left, right) = (union(spans_of(a)), union(spans_of(b)))
+  expect points_in(left) == points_in(spans_of(a))
+  for i in 1..left.size { expect left[i - 1].high < left[i].low }
+  expect points_in(intersection(left, right))
+    == points_in(left).filter(point => points_in(right).has(point))
+}
+
+test "a span is narrowed to its first and last points in the set" (
+  limits: (Small, Small),
+  set: List<(Small, Small)>,
+) {
+  (span, spans) = (spans_of([limits])[0], union(spans_of(set)))
+  common = points_in([span]).filter(point => points_in(spans).has(point))
+  expect narrow(span, spans)
+    == common.first().map(low => Span { low, high: common[common.size - 1] })
+}
