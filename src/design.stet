@@ -1,8 +1,8 @@
 // Decides what to tell the user about a job.
 import ./attempt { Attempt }
-import ./bounds { Bounds }
 import ./choices { Choices }
 import ./draft
+import ./exhaustive
 import ./lessons { Lessons }
 import ./limits { Limit }
 import ./rules { Job, Plan }
@@ -14,6 +14,9 @@ pub type Outcome =
   | not_found(closest: Attempt)
 
 const max_drafts = 30
+
+// About half a second's work. It isn't a time limit, so that a job always gets the same answer.
+const default_effort = 20_000_000
 
 // Drafts again until an attempt has no faults. Failing that, returns the one with the fewest.
 fn best_draft(job: Job, options: Choices) -> Attempt {
@@ -30,7 +33,7 @@ fn best_draft(job: Job, options: Choices) -> Attempt {
   best
 }
 
-pub fn design(job: Job) -> Outcome {
+pub fn design(job: Job, effort: Int = default_effort) -> Outcome {
   claim if result is :sized(plan) { rules.check(job, plan) }
   claim if result is :limited(_) {
     every plan: Plan { not rules.check(job, plan) }
@@ -39,10 +42,11 @@ pub fn design(job: Job) -> Outcome {
   if limits.find(job) is some(limit) { return :limited(limit) }
   options = choices.for_job(job)
   closest = best_draft(job, options)
-  if closest.plan(job) is some(plan) { return :sized(plan) }
-  if Bounds(job.network, options).at_fan() is none {
-    :unbalanced(closest)
-  } else {
-    :not_found(closest)
+  to_beat = if closest.plan(job) is none { none } else { some(closest) }
+  findings = exhaustive.search(job, options, to_beat, effort)
+  if findings.best is some(best) {
+    return :sized(best.plan(job) else panic("it has passed the check"))
   }
+
+  if findings.is_complete { :unbalanced(closest) } else { :not_found(closest) }
 }

@@ -87,3 +87,27 @@ test "a room that can't be balanced is named" with scenarios {
       == CommandResult { exit_code: 1, stdout: expected }
   })
 }
+
+test "a network that's too large to settle the question exits with 3" with scenarios {
+  // The main duct is cut into 25 pieces, of which all but the last have no length.
+  pieces = List.filled_by(24, at => {
+    from = if at == 0 { "fan" } else { "m{at - 1}" }
+    "\{\"name\": \"m{at}\", \"from\": \"{from}\", \"length\": 0},"
+  })
+
+  text =
+    network_text.replace(`"from": "fan"`, `"from": "m23"`).replace(`"length": 5`, `"length": 3`)
+  with_files(() => {
+    write_file("network.json", text.replace(`"sections": [`, `"sections": [` + pieces.join("")))
+    expected = """
+      No plan was found that gives every room its air within 10%, though one may exist.
+      In the closest attempt:
+
+      Limiting section  Room    Size       Damper      Needs       Gets  Off by  Fault
+      near              Office  200 round  half    100.0 L/s  111.9 L/s  +11.9%  too much air
+
+      """
+    expect run_command("network.json catalog.json")
+      == CommandResult { exit_code: 3, stdout: expected }
+  })
+}

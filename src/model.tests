@@ -1,0 +1,117 @@
+// A slow, plain reading of the spec, which tries every size and setting for every section. It reads
+// a Job's data, and calls none of the program's code.
+import math { pi }
+import ./catalog { Stock }
+import ./curve { Curve }
+import ./network { Section }
+import ./rules { Job, Pick }
+
+// Carries the last rows on, since the flows may pass the end of a table on the way to settling.
+fn look_up(table: Curve, flow: F64) -> F64 {
+  var next = 1
+  while next + 1 < table.rows.size and F64(table.rows[next].flow) < flow { next += 1 }
+  (a, b) = (table.rows[next - 1], table.rows[next])
+  F64(a.pressure) + F64(b.pressure - a.pressure) * (flow - F64(a.flow)) / F64(b.flow - a.flow)
+}
+
+fn loss(section: Section, stock: Stock, setting: Size?, flow: F64) -> F64 {
+  look_up(stock.friction, flow) * F64(section.length) / 1e6
+    + section.bends.sum(bend => look_up(stock.bends[bend], flow))
+    + if setting is some(index) { look_up(stock.settings[index].loss, flow) } else { 0.0 }
+}
+
+// A size's height, area and perimeter.
+fn measure(stock: Stock) -> (Int, F64, F64) {
+  match stock.shape {
+    :round(diameter) => (diameter, pi * F64(diameter * diameter) / 4.0, pi * F64(diameter))
+    :rectangular(width, height) => (height, F64(width * height), F64(2 * (width + height)))
+  }
+}
+
+fn is_slow_enough(section: Section, stock: Stock, flow: F64) -> Bool {
+  flow * 1000.0 / measure(stock).1 <= F64(section.max_speed)
+}
+
+fn is_within_fan(job: Job, picks: [Pick]) -> Bool {
+  var lost = List<F64>()
+  for at, section in job.network.sections {
+    open: Size? = if section.has_damper { 0 } else { none }
+    before = if section.parent is some(parent) { lost[parent] } else { 0.0 }
+    lost.push(before + loss(section, job.stock[picks[at].size], open, F64(section.required)))
+  }
+
+  lost.all(total => total <= look_up(job.network.fan, F64(job.network.required)))
+}
+
+// Treats the sections as resistors, and corrects their resistances until the flows hold still.
+fn settle(job: Job, picks: [Pick]) -> List<F64> {
+  sections = job.network.sections
+  fan = sections.size
+  var flows = sections.map(section => F64(section.required)) + [F64(job.network.required)]
+  for _ in 0..60 {
+    var resistance = List.filled(fan, 0.0), conductance = List.filled(fan + 1, 0.0)
+    for at, section in reverse sections {
+      own = loss(section, job.stock[picks[at].size], picks[at].setting, flows[at]) / flows[at]
+      resistance[at] = own + if section.room is none { 1.0 / conductance[at] } else { 0.0 }
+      conductance[section.parent else fan] += 1.0 / resistance[at]
+    }
+
+    // The fan is a fixed pressure, less a resistance of its own.
+    shut_off = look_up(job.network.fan, 0.0)
+    own = (shut_off - look_up(job.network.fan, flows[fan])) / flows[fan]
+    var better = List.filled(fan + 1, shut_off / (own + 1.0 / conductance[fan]))
+    for at, section in sections {
+      source = section.parent else fan
+      better[at] = better[source] / conductance[source] / resistance[at]
+    }
+
+    for at, flow in better { flows[at] = (flows[at] + flow) / 2.0 }
+  }
+
+  flows
+}
+
+// The first setting has to be the open one, and the tables have to reach past the speed limits.
+pub fn is_sound(job: Job, picks: [Pick]) -> Bool {
+  for at, section in job.network.sections {
+    stock = job.stock[picks[at].size]
+    if measure(stock).0 > section.depth { return false }
+    if not is_slow_enough(section, stock, F64(section.required)) { return false }
+  }
+
+  if not is_within_fan(job, picks) { return false }
+  flows = settle(job, picks)
+  for at, section in job.network.sections {
+    if not is_slow_enough(section, job.stock[picks[at].size], flows[at]) { return false }
+    error = (flows[at] / F64(section.required) - 1.0).abs()
+    if section.room is not none and error > F64(job.network.tolerance) / 1e6 { return false }
+  }
+
+  true
+}
+
+// In square metres.
+pub fn metal(job: Job, picks: [Pick]) -> F64 {
+  var total = 0.0
+  for at, section in job.network.sections {
+    total += measure(job.stock[picks[at].size]).2 * F64(section.length) / 1e9
+  }
+
+  total
+}
+
+// The least metal in any sound plan that begins with `picks`.
+pub fn least_metal(job: Job, picks: [Pick]) -> F64? {
+  section = job.network.sections.get(picks.size)
+    else return if is_sound(job, picks) { metal(job, picks) } else { none }
+
+  var found = List<F64>()
+  for size, stock in job.stock {
+    for index in 0..if section.has_damper { stock.settings.size } else { 1 } {
+      pick = Pick { size, setting: if section.has_damper { index } else { none } }
+      if least_metal(job, picks + [pick]) is some(least) { found.push(least) }
+    }
+  }
+
+  found.min_by(least => least)
+}
