@@ -1,4 +1,5 @@
 // These tests run the real main on a simulated machine.
+import random
 import server/scenarios { CommandResult, run_command, write_file }
 import ./samples { catalog_text, network_text }
 
@@ -110,4 +111,43 @@ test "a network that's too large to settle the question exits with 3" with scena
     expect run_command("network.json catalog.json")
       == CommandResult { exit_code: 3, stdout: expected }
   })
+}
+
+// Any plan that's printed has passed the check, so this looks for crashes and endless loops.
+fn expect_an_answer(network_file: Str, catalog_file: Str) {
+  job = Job { network: network.read(network_file), stock: catalog.read(catalog_file) } catch _ {
+    return
+  }
+
+  expect not answer(job).1.is_empty()
+}
+
+test "a damaged file is refused or answered" (is_network: Bool, position: u16, new_byte: u8?) {
+  var damaged = copy (if is_network { network_text } else { catalog_text }).bytes
+  index = Int(position) % damaged.size
+  if new_byte is some(byte) { damaged[index] = byte } else { damaged.truncate(index) }
+  text = damaged.utf8_lossy()
+  if is_network {
+    expect_an_answer(text, catalog_text)
+  } else {
+    expect_an_answer(network_text, text)
+  }
+}
+
+const punctuation = ascii_set("[]\{},\n")
+
+// Swaps about one in ten of the numbers in `text` for one at the edge of what's allowed.
+fn with_extremes(text: Str, edit rng: random.Rng) -> Text {
+  words = text.split(' ').map(word => {
+    number = word.trim_chars(punctuation)
+    if number.to_float() is none or not rng.chance(0.1) { return copy word }
+    word.replace(number, ["0", "0.000001", "0.001", "1", "99.999999", "1000000"][rng.below(6)])
+  })
+
+  words.join(" ")
+}
+
+test "extreme numbers are refused or answered" (seed: u64) {
+  var rng = random.new(seed)
+  expect_an_answer(with_extremes(network_text, edit rng), with_extremes(catalog_text, edit rng))
 }
