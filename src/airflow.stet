@@ -17,6 +17,7 @@ pub data Airflow {
   flows: List<F64>,
   losses: List<Tangent>,  // The fan's is negative, as it adds pressure.
   is_settled: Bool,
+  passes: Int,  // how many times the losses were worked out
 }
 
 pub fn losses_at(job: Job, picks: [Pick], flows: [F64]) -> List<Tangent> {
@@ -99,7 +100,7 @@ fn overshoot(network: Network, losses: [Tangent], changes: [F64]) -> F64 {
 pub fn settle(job: Job, picks: [Pick]) -> Airflow {
   var flows = job.network.sections.map(section => F64(section.required))
   flows.push(F64(job.network.required))
-  var losses = losses_at(job, picks, flows)
+  var losses = losses_at(job, picks, flows), passes = 1
   for _ in 0..max_steps {
     if is_balanced(job.network, losses) { break }
     changes = newton_step(job.network, losses)
@@ -111,12 +112,13 @@ pub fn settle(job: Job, picks: [Pick]) -> Airflow {
     for _ in 0..max_halvings {
       for at, change in changes { flows[at] = start[at] + share * change }
       losses = losses_at(job, picks, flows)
+      passes += 1
       if overshoot(job.network, losses, changes) <= allowed { break }
       share /= 2.0
     }
   }
 
-  Airflow { is_settled: is_balanced(job.network, losses), flows, losses }
+  Airflow { is_settled: is_balanced(job.network, losses), flows, losses, passes }
 }
 
 // Rounds the rooms' flows to whole units, and adds them up again so that no air is lost. Returns

@@ -51,6 +51,7 @@ pub fn Attempt.fault_count(self) -> Size {
 pub fn Attempt.plan(self, job: Job) -> Plan? {
   claim if result is some(plan) { rules.check(job, plan) }
 
+  if not @airflow.is_settled { return none }
   plan = try @airflow.to_plan(job.network, @picks)
   if rules.check(job, plan) { plan } else { none }
 }

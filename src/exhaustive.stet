@@ -41,8 +41,8 @@ fn rank(job: Job, tried: Attempt) -> (F64, F64) {
 }
 
 fn Search.try_picks(edit self) {
-  @effort_left -= 10 * @picks.size
   tried = attempt.try_out(@job, @picks)
+  @effort_left -= (7 + tried.airflow.passes) * @picks.size
   if tried.airflow.is_settled and not tried.faults.is_empty() { return }
   if @findings.best is some(best) and rank(@job, best) <= rank(@job, tried) { return }
 
