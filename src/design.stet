@@ -1,5 +1,6 @@
 // Decides what to tell the user about a job.
 import ./attempt { Attempt }
+import ./bounds { Bounds }
 import ./choices { Choices }
 import ./draft
 import ./exhaustive
@@ -13,13 +14,11 @@ pub type Outcome =
   | unbalanced(closest: Attempt)
   | not_found(closest: Attempt)
 
-const max_drafts = 30
-
 // About half a second's work. It isn't a time limit, so that a job always gets the same answer.
 const default_effort = 20_000_000
 
 // Drafts again until an attempt has no faults. Failing that, returns the one with the fewest.
-fn best_draft(job: Job, options: Choices) -> Attempt {
+fn best_draft(job: Job, options: Choices, max_drafts: Int) -> Attempt {
   var lessons = Lessons(job)
   var last = attempt.try_out(job, draft.draft(job, options, lessons))
   var best = last
@@ -41,9 +40,12 @@ pub fn design(job: Job, effort: Int = default_effort) -> Outcome {
 
   if limits.find(job) is some(limit) { return :limited(limit) }
   options = choices.for_job(job)
-  closest = best_draft(job, options)
+  bounds = Bounds(job.network, options)
+
+  // If the bounds rule out every plan, a few drafts are enough to show where the trouble is.
+  closest = best_draft(job, options, if bounds.at_fan() is none { 15 } else { 60 })
   to_beat = if closest.plan(job) is none { none } else { some(closest) }
-  findings = exhaustive.search(job, options, to_beat, effort)
+  findings = exhaustive.search(job, options, bounds, to_beat, effort)
   if findings.best is some(best) {
     return :sized(best.plan(job) else panic("it has passed the check"))
   }

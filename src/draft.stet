@@ -19,6 +19,8 @@ data Terms {
   comfort: F64,  // the share of its tolerance that a room can use without a penalty
   penalty: F64,
   credit: F64,
+  lean: F64,
+  pull: F64,  // the cost of being a whole tolerance away from `lean`
   step: F64,
 }
 
@@ -37,12 +39,13 @@ inline fn Terms.room_cost(self, choice: Choice, pressure: F64) -> F64 {
     choice.high_loss - choice.loss
   }
 
-  strain = (pressure - choice.loss).abs() / max(reach, 1.0)  // 1 at the edge of the tolerance
+  offset = (pressure - choice.loss) / max(reach, 1.0)  // -1 and 1 at the edges of the tolerance
+  strain = offset.abs()
   starved = if pressure + @credit < choice.open_loss { 1.0 } else { 0.0 }
   trouble = leveled(strain - @comfort) + 4.0 * leveled(strain - 1.0) + 4.0 * starved
 
-  // The last term is too small to outweigh any metal. It picks the best of a size's settings.
-  @penalty * trouble + leveled(strain)
+  // With no lean, the pull is too small to outweigh any metal. It picks among a size's settings.
+  @penalty * trouble + @pull * leveled((offset - @lean).abs())
 }
 
 // The least cost of a section and all that it feeds, given the pressure at its start.
@@ -69,6 +72,8 @@ fn Drafter.terms(self, at: Size) -> Terms {
     is_room: @job.network.sections[at].room is not none,
     comfort: 0.5 + 0.4 * (0.8).pow(strikes),
     penalty: (2.0).pow(strikes) * @room_metal,
+    lean: @lessons.lean,
+    pull: 1.0 + @lessons.lean.abs() * @room_metal,
     credit: @lessons.credits[at],
     step: @step,
   }
@@ -81,12 +86,13 @@ fn Drafter.offers(self, at: Size, terms: Terms) -> List<Offer> {
   headroom = F64(most - section.required) * 0.05 * F64(@lessons.strikes[at])
   peak = min(flow + headroom, F64(most))
   @options.by_section[at].map(choice => {
-    if terms.is_room {
-      return Offer { choice, price: choice.metal, loss: choice.loss }
-    }
+    // Keeping a pick is worth a little, as every change moves the airflows that are expected.
+    base = choice.metal
+      - if @lessons.picks.get(at) == choice.pick { 0.1 * @room_metal } else { 0.0 }
+    if terms.is_room { return Offer { choice, price: base, loss: choice.loss } }
 
     is_tight = flow < choice.low_flow or peak > choice.high_flow
-    price = choice.metal + if is_tight { terms.penalty } else { 0.0 }
+    price = base + if is_tight { terms.penalty } else { 0.0 }
     stock = @job.stock[choice.pick.size]
     Offer { choice, price, loss: duct.tangent(section, stock, choice.pick.setting, flow).pressure }
   })

@@ -79,8 +79,13 @@ fn Search.extend(edit self, metal: F64) {
 }
 
 // `best` is a plan to beat, and `effort` is about how many choices to look at before giving up.
-pub fn search(job: Job, options: Choices, take best: Attempt?, effort: Int) -> Findings {
-  bounds = Bounds(job.network, options)
+pub fn search(
+  job: Job,
+  options: Choices,
+  bounds: Bounds,
+  take best: Attempt?,
+  effort: Int,
+) -> Findings {
   pressure = bounds.at_fan() else return Findings { best, is_complete: true }
   count = job.network.sections.size
   if count > max_sections { return Findings { best, is_complete: false } }

@@ -1,7 +1,7 @@
 // What the attempts so far have shown, for the next draft to go by.
 import ./airflow
 import ./attempt { Attempt }
-import ./rules { Job }
+import ./rules { Job, Pick }
 
 // The lists have an item for each section.
 pub data Lessons {
@@ -11,6 +11,11 @@ pub data Lessons {
   // How much more pressure reached the section's start at the required airflows and with the
   // dampers open, which is what the fan's limit is held against, than at the settled ones.
   credits: List<F64>,
+
+  picks: List<Pick> = [],  // the last attempt's, if there was one
+
+  // Where in its tolerance a room should aim, from -1 to 1.
+  lean: F64 = 0.0,
 }
 
 pub fn Lessons.new(job: Job) -> Lessons {
@@ -26,7 +31,15 @@ pub fn Lessons.learn(edit self, job: Job, last: Attempt) {
   network = job.network
   fan = network.sections.size
   for (at, _) in last.faults { @strikes[at] += 1 }
+  @picks = last.picks
   if not last.airflow.is_settled { return }
+
+  // When rooms keep getting too much air, the others can lower the pressure by taking more, and
+  // the other way round.
+  stubborn = last.faults.filter(((at, _)) => @strikes[at] >= 3).map(((_, fault)) => fault)
+  excess = stubborn.count(fault => fault == :too_much_air)
+    - stubborn.count(fault => fault == :too_little_air)
+  @lean = (@lean + 0.1 * F64(excess.sign())).clamp(-0.8, 0.8)
 
   // A room that was out of tolerance is expected at the edge of it.
   var flows = List.filled(fan + 1, 0.0)

@@ -1,0 +1,6 @@
+#!/usr/bin/env python3
+"""A building far larger than one fan would serve: 2,000 rooms and 3,999 sections."""
+import jobs
+
+catalog = jobs.make_catalog(jobs.FINE_DAMPER)
+jobs.expect_sound_plan(jobs.plant(1, 2000, 10, 10, catalog), catalog)
