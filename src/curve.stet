@@ -1,6 +1,6 @@
 // A table that turns airflow into pressure: the loss in a duct, a bend or a damper, or what a fan
 // provides.
-import ./units { Flow, Pressure }
+import ./units { Flow, Length, Pressure, million }
 
 pub data Row { flow: Flow, pressure: Pressure }
 
@@ -10,11 +10,12 @@ pub data Curve { rows: List<Row> }
 pub fn Curve.lowest_flow(self) -> Flow { @rows[0].flow }
 pub fn Curve.highest_flow(self) -> Flow { @rows[@rows.size - 1].flow }
 
-// Whether `pressure` is on the straight line between two rows, rounded down to a whole unit.
-spec fn is_on_line(left: Row, right: Row, flow: Int, pressure: Int) -> Bool {
-  width = right.flow - left.flow
+// Whether `pressure` is `times` millionths of the value on the straight line between two rows,
+// rounded down to a whole unit.
+spec fn is_on_line(left: Row, right: Row, flow: Int, times: Int, pressure: Int) -> Bool {
+  scale = (right.flow - left.flow) * million
   weighted = left.pressure * (right.flow - flow) + right.pressure * (flow - left.flow)
-  left.flow <= flow <= right.flow and pressure * width <= weighted < (pressure + 1) * width
+  left.flow <= flow <= right.flow and pressure * scale <= weighted * times < (pressure + 1) * scale
 }
 
 // Returns the index of the row that begins the span holding `flow`, or the span nearest to it.
@@ -36,26 +37,28 @@ fn Curve.span_of(self, flow: Flow) -> Size {
   low
 }
 
-fn interpolate(left: Row, right: Row, flow: Flow) -> Pressure {
+fn interpolate(left: Row, right: Row, flow: Flow, times: Length) -> Int {
   require left.flow <= flow <= right.flow, left.flow < right.flow
-  claim is_on_line(left, right, flow, result)
-  claim min(left.pressure, right.pressure) <= result <= max(left.pressure, right.pressure)
+  claim is_on_line(left, right, flow, times, result)
 
   weighted = i128(left.pressure) * (right.flow - flow) + i128(right.pressure) * (flow - left.flow)
-  Int(weighted / (right.flow - left.flow))
+  Int(weighted * times / ((right.flow - left.flow) * million))
 }
 
-// Returns none beyond the ends of the table.
-pub fn Curve.at(self, flow: Flow) -> Pressure? {
+// Reads a table that's for one metre. It rounds only once, so the error doesn't grow with the
+// length. Returns none beyond the ends of the table.
+pub fn Curve.along(self, length: Length, flow: Flow) -> Int? {
   claim (result is not none) == (@rows[0].flow <= flow <= @rows[@rows.size - 1].flow)
   claim if result is some(pressure) {
-    any i in 1..@rows.size { is_on_line(@rows[i - 1], @rows[i], flow, pressure) }
+    any i in 1..@rows.size { is_on_line(@rows[i - 1], @rows[i], flow, length, pressure) }
   }
 
   if not @lowest_flow() <= flow <= @highest_flow() { return none }
   span = @span_of(flow)
-  interpolate(@rows[span], @rows[span + 1], flow)
+  interpolate(@rows[span], @rows[span + 1], flow, length)
 }
+
+pub fn Curve.at(self, flow: Flow) -> Int? { @along(million, flow) }
 
 // A pressure, and how fast it rises with the airflow.
 pub data Tangent { pressure: F64, slope: F64 }

@@ -13,3 +13,9 @@ test "a falling table is read at the largest values" {
   top = Int(1_000_000_000_000)
   expect curve_of([(0, top), (top, 0)]).at(top / 4) == top / 4 * 3
 }
+
+test "a loss along a duct is rounded once, and not for each metre" {
+  expect curve_of([(0, 0), (3, 2)]).along(3000 * million, 1) == 2000
+  top = Int(1_000_000_000_000)
+  expect curve_of([(0, top), (top, top)]).along(top, 1) == top * million
+}

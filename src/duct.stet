@@ -64,16 +64,13 @@ pub fn metal(section: Section, shape: Shape) -> F64 {
 // The loss in the straight duct and the bends, or none if the tables don't give it.
 pub fn bare_loss(section: Section, stock: Stock, flow: Flow) -> Loss? {
   claim (result is not none)
-    == (stock.friction.at(flow) is not none
+    == (stock.friction.along(section.length, flow) is not none
       and every bend in section.bends { bend_loss(stock, bend, flow) is not none })
-  claim if result is some(total) and stock.friction.at(flow) is some(per_metre) {
-    total
-      == per_metre * section.length / million
-        + section.bends.sum(bend => bend_loss(stock, bend, flow) else 0)
+  claim if result is some(total) and stock.friction.along(section.length, flow) is some(straight) {
+    total == straight + section.bends.sum(bend => bend_loss(stock, bend, flow) else 0)
   }
 
-  per_metre = try stock.friction.at(flow)
-  var total = i128(per_metre) * section.length / million
+  var total = i128(try stock.friction.along(section.length, flow))
   for bend in section.bends { total += try bend_loss(stock, bend, flow) }
   total
 }

@@ -4,3 +4,6 @@ import jobs
 
 catalog = jobs.make_catalog(jobs.FINE_DAMPER)
 jobs.expect_sound_plan(jobs.plant(1, 2000, 10, 10, catalog), catalog)
+
+# One corridor of 500 rooms, where rounding errors have the longest paths to add up along.
+jobs.expect_sound_plan(jobs.plant(1, 500, 500, 10, catalog), catalog)
