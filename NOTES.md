@@ -12,3 +12,14 @@
 4. With the dampers set as reported, every room gets its air, within tolerance.
 5. Every size and setting is from my catalog, and no loss is guessed from beyond the ends of my tables.
 6. I'm only told that nothing fits when nothing does, and then I'm told which sections are the limit.
+
+## Other rules that a user would notice
+- "Smaller" means less duct surface, which is perimeter times length. A duct may be larger than the one that feeds it.
+- A rectangular size is never turned on its side. List it both ways if it may be. Depth has no allowance for insulation or flanges.
+- A size isn't used for a section if it lacks a table for one of its bends, or lacks a damper that the section has. A bend that no size has is a mistake in the file.
+- A damper's open position is the setting that loses least at the required airflow, wherever it's listed.
+- Only the losses in the tables count. None is added for a junction or a change of size.
+- A loss table may not fall as the airflow rises. A fan curve may rise, and if the network could then settle in more than one way, the one that's reached from the required airflows is taken.
+- Several sections may come from the fan, and several may name the same room. Each is held to the tolerance by itself.
+- Numbers are rounded to six decimal places, and can't be over 1,000,000. Nor can the total airflow. A room's airflow and a speed limit are at least 0.001.
+- Sections are reported from the fan outward, depth first, with branches in the file's order. The same files always give the same report.

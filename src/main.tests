@@ -64,7 +64,7 @@ test "a plan is reported in full" with scenarios {
       Lab     far      100.0  105.0   +5.0%      80.00     4.00
 
       Worst path: main > far
-      It loses 80.00 Pa of the 84.00 Pa that the fan provides at 200.0 L/s.
+      With its dampers open, it loses 80.00 Pa of the 84.00 Pa that the fan provides at 200.0 L/s.
       With the dampers set, the fan runs at 210.0 L/s and 84.00 Pa.
       Duct surface: 24.00 m2
 

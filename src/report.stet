@@ -73,7 +73,7 @@ pub fn sized(job: Job, plan: Plan) -> Text {
     {section_table(job, plan)}
     {room_table(job, plan, path_losses, provided)}
     Worst path: {path.join(" > ")}
-    It loses {figures.pressure(path_losses[end])} of the {figures.pressure(provided)} that the fan provides at {figures.flow(network.required)}.
+    With its dampers open, it loses {figures.pressure(path_losses[end])} of the {figures.pressure(provided)} that the fan provides at {figures.flow(network.required)}.
     With the dampers set, the fan runs at {figures.flow(plan.fan_flow)} and {figures.pressure(running)}.
     Duct surface: {(metal / 1e6).to_fixed(2)} m2
 

@@ -23,3 +23,17 @@ expect_text err 'no such file or folder'
 
 expect_exit 0 "$PROGRAM" --help
 expect_text out usage
+
+examples=$(dirname "$0")/../examples
+expect_exit 0 "$PROGRAM" "$examples/office.json" "$examples/catalog.json"
+expect_text out 'Worst path: riser > east > e1'
+expect_text out 'Duct surface: 42.16 m2'
+
+sed 's/"depth": 220/"depth": 140/' "$examples/office.json" > shallow.json
+expect_exit 1 "$PROGRAM" shallow.json "$examples/catalog.json"
+expect_text out 'east carries 200.0 L/s'
+
+if [ -w /dev/full ]; then
+  expect_exit 4 sh -c '"$@" > /dev/full' sh "$PROGRAM" "$examples/office.json" "$examples/catalog.json"
+  expect_text err 'the output is incomplete'
+fi
