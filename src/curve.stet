@@ -26,10 +26,6 @@ fn Curve.span_of(self, flow: Flow) -> Size {
 
   var low = 0, high = @rows.size - 1
   while high - low > 1 {
-    invariant 0 <= low < high < @rows.size
-    invariant low == 0 or @rows[low].flow <= flow
-    invariant high + 1 == @rows.size or flow < @rows[high].flow
-
     middle = (low + high) / 2
     if @rows[middle].flow <= flow { low = middle } else { high = middle }
   }

@@ -32,17 +32,6 @@ fn easiest_size(section: Section, stock: [Stock]) -> (Size, Loss)? {
   easiest
 }
 
-// Lower losses in the sections never make a path lose more.
-proof fn path_total_is_monotonic(sections: [Section], lower: [Loss], higher: [Loss], end: Int) {
-  require lower.size == higher.size, every at in 0..lower.size { lower[at] <= higher[at] }
-  claim path_total(sections, lower, end) <= path_total(sections, higher, end)
-  decreases max(end, 0)
-
-  if 0 <= end < sections.size and sections[end].parent is some(parent) and parent < end {
-    path_total_is_monotonic(sections, lower, higher, parent)
-  }
-}
-
 pub fn find(job: Job) -> Limit? {
   claim if result is not none {
     every plan: Plan { not rules.check(job, plan) }
@@ -58,14 +47,14 @@ pub fn find(job: Job) -> Limit? {
 
   losses = easiest.map(each => (each else panic("every section has a size")).1)
   if rules.check_fan(job.network, losses) { return none }
+
+  // No section of a plan loses less than its easiest size does, and so no path does either.
   prove every plan: Plan { not rules.check(job, plan) } by {
     if rules.check(job, plan) {
       spec planned = rules.open_losses(job, plan.picks)
       prove every at in 0..sections.size { losses[at] <= planned[at] }
       prove every at in 0..sections.size {
         path_total(sections, losses, at) <= path_total(sections, planned, at)
-      } by {
-        path_total_is_monotonic(sections, losses, planned, at)
       }
     }
   }

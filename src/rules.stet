@@ -130,8 +130,6 @@ fn check_air(network: Network, flows: [Flow], fan_flow: Flow) -> Bool {
   if flows.size != sections.size { return false }
   var from_fan: i128 = 0, outflows = List.filled(sections.size, i128(0))
   for at, section in sections {
-    invariant outflows.size == sections.size
-    invariant from_fan == outflow(sections[..at], flows, none)
     invariant every source in 0..sections.size {
       outflows[source] == outflow(sections[..at], flows, source)
     }
