@@ -65,7 +65,7 @@ fn off_fan_curve(network: Network) -> Text {
 // What keeps a section from losing less than `least`.
 fn held_by(section: Section, stock: [Stock], least: Loss) -> Text {
   is_depth = stock.any(size => {
-    duct.obstacle(section, size) == :too_deep
+    duct.obstacle(Section { ..section, depth: duct.height(size.shape) }, size) is none
       and duct.open_loss(section, size) is some(loss)
       and loss < least
   })

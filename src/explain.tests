@@ -59,3 +59,9 @@ test "only the sections on paths that lose too much are named, the worst first" 
 
     """
 }
+
+test "the depth isn't blamed if the deeper size would be too fast anyway" {
+  var job = job_with([(`"depth": 250`, `"depth": 200`)])
+  job.stock[1].shape = :rectangular(50, 250)
+  expect held_by(job.network.sections[1], job.stock, 20_000_000) == "the stock"
+}
