@@ -62,10 +62,11 @@ fn off_fan_curve(network: Network) -> Text {
     + "covers {figures.flow(network.fan.lowest_flow())} to {figures.flow(network.fan.highest_flow())}.\n"
 }
 
-// What keeps a section from losing less than `least`.
+// What keeps a section from losing less than `least`, the loss in the easiest size that fits. A
+// size that's slow enough and loses less can only have been too deep.
 fn held_by(section: Section, stock: [Stock], least: Loss) -> Text {
   is_depth = stock.any(size => {
-    duct.obstacle(Section { ..section, depth: duct.height(size.shape) }, size) is none
+    section.required <= duct.capacity(size.shape, section.max_speed)
       and duct.open_loss(section, size) is some(loss)
       and loss < least
   })
