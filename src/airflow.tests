@@ -77,8 +77,10 @@ test "a large network settles, however badly its dampers are set" {
 
 test "a network that starts a hair from balance settles" {
   for hair in 1..100 {
-    var job = job_with([("[400, 60]", "[{400.0 + F64(hair) / 1e6}, 60]")])
-    job.network.sections[2].length += hair % 3
+    job = job_with([
+      ("[400, 60]", "[{400.0 + F64(hair) / 1e6}, 60]"),
+      ("12.5", "12.50000{hair % 3}"),
+    ])
     expect settle(job, picks_with(1)).is_settled
   }
 }

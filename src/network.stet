@@ -1,4 +1,6 @@
 // The tree of ducts and its fan, and the reader of the file that describes them.
+part proofs/network
+
 import json { Json }
 import ./curve { Curve }
 import ./input { Amount, Invalid, Name, PositiveAmount, Table, millionths }
@@ -20,8 +22,107 @@ pub data Section {
 
 // A section comes after the one that feeds it. So a loop forward goes from the fan to the rooms,
 // and a loop backward goes from the rooms to the fan.
-pub data Network { fan: Curve, tolerance: Tolerance, sections: List<Section>, required: Flow }
-  where every at, section in sections { (section.parent else -1) < at }
+pub type Network {
+  pub readonly fan: Curve,
+  pub readonly tolerance: Tolerance,
+  pub readonly sections: List<Section>,
+  pub readonly required: Flow,  // the total for all the rooms
+} where every at, section in sections { (section.parent else -1) < at }
+  claim ends_in_rooms(@sections)
+
+  // A trunk has to carry just what its branches do, and so has the fan.
+  claim every at, section in @sections {
+    if section.room is none { section.required == required_from(@sections, at) }
+  }
+  claim @required == required_from(@sections, none)
+
+// There's a section, and each one either ends in a room or feeds others, but not both.
+pub spec fn ends_in_rooms(sections: [Section]) -> Bool {
+  sections.size > 0 and every at, section in sections {
+    (section.room is none) == any branch in sections { branch.parent == at }
+  }
+}
+
+// What's required of the sections that come from `source`, which is none for the fan.
+pub spec fn required_from(sections: [Section], source: Size?) -> Int {
+  sections.sum(section => if section.parent == source { section.required } else { 0 })
+}
+
+fn is_tree(sections: [Section]) -> Bool {
+  claim if result { ends_in_rooms(sections) }
+
+  var has_branches = List.filled(sections.size, false)
+  for at, section in sections {
+    invariant has_branches.size == sections.size
+    invariant every source in 0..sections.size {
+      has_branches[source] == any branch in 0..at { sections[branch].parent == source }
+    }
+
+    if section.parent is some(parent) { has_branches[parent] = true }
+  }
+
+  for at, section in sections {
+    if (section.room is none) != has_branches[at] { return false }
+  }
+
+  not sections.is_empty()
+}
+
+// Works out each trunk's required airflow, and the fan's, from the rooms'.
+pub fn Network.new(take fan: Curve, tolerance: Tolerance, given: [Section]) -> Network {
+  require every at, section in given { (section.parent else -1) < at }
+  require is_tree(given)
+
+  // Nothing else is changed.
+  claim if succeeds {
+    result.fan == fan
+      and result.tolerance == tolerance
+      and result.sections.size == given.size
+      and every at, section in result.sections {
+        section == Section { ..given[at], required: section.required }
+          and if section.room is not none { section.required == given[at].required }
+      }
+  }
+
+  var sections = copy given, beyond = List.filled(given.size, i128(0)), from_fan: i128 = 0
+  for at in reverse 0..given.size {
+    invariant sections.size == given.size and beyond.size == given.size
+    invariant every other, section in sections {
+      section == Section { ..given[other], required: section.required }
+        and if section.room is not none { section.required == given[other].required }
+    }
+
+    invariant from_fan == required_from(sections[at..], none)
+    invariant every source in 0..given.size {
+      beyond[source] == required_from(sections[at..], source)
+    }
+
+    invariant every trunk in at..given.size {
+      if sections[trunk].room is none { sections[trunk].required == beyond[trunk] }
+    }
+
+    spec done = sections[at + 1..]
+    if sections[at].room is none { sections[at].required = to_flow(beyond[at]) }
+    prove sections[at..] == [sections[at]] + done
+    prove every source: Size? {
+      required_from(sections[at..], source)
+        == required_from(done, source)
+          + if sections[at].parent == source { sections[at].required } else { 0 }
+    }
+
+    if sections[at].parent is some(parent) {
+      beyond[parent] += sections[at].required
+    } else {
+      from_fan += sections[at].required
+    }
+  }
+
+  Network { fan, tolerance, required: to_flow(from_fan), sections }
+}
+
+fn to_flow(total: i128) -> Flow {
+  Flow.of(total) else fail Invalid { message: "the rooms need more than 1,000,000 L/s in all" }
+}
 
 // Returns the sections from the fan to `end`.
 pub fn Network.path_to(self, end: Size) -> List<Size> {
@@ -29,6 +130,17 @@ pub fn Network.path_to(self, end: Size) -> List<Size> {
   while @sections[path[path.size - 1]].parent is some(parent) { path.push(parent) }
   path.reverse()
   path
+}
+
+// Whether `source` is on the path to `end`, or is `end`. It's none for the fan.
+pub spec fn leads_to(sections: [Section], source: Size?, end: Int) -> Bool {
+  decreases max(end, 0)
+  claim if result { (source else -1) <= end }
+
+  section = sections.get(end) else return false
+  first = source else return true
+  first == end
+    or section.parent is some(parent) and parent < end and leads_to(sections, source, parent)
 }
 
 // The sum of `losses`, which has one for each section, over the path from the fan to `end`.
@@ -150,12 +262,5 @@ pub fn read(text: Str) -> Network {
   fan = input.to_curve(file.fan, "the fan curve")
   if file.sections.is_empty() { fail Invalid { message: "there are no sections" } }
 
-  var sections = walk_from_fan(file)
-  required = Flow.of(sections.sum(section => i128(section.required)))
-    else fail Invalid { message: "the rooms need more than 1,000,000 L/s in all" }
-  for at in reverse 0..sections.size {
-    if sections[at].parent is some(parent) { sections[parent].required += sections[at].required }
-  }
-
-  Network { fan, tolerance: millionths(file.tolerance_percent) / 100, sections, required }
+  Network(fan, millionths(file.tolerance_percent) / 100, walk_from_fan(file))
 }

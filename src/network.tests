@@ -62,4 +62,6 @@ test "the total airflow has to be in range" {
   expect mistake_in(file_with([main_duct, hall])) == "no mistake"
   expect mistake_in(file_with([main_duct, hall, office]))
     == "the rooms need more than 1,000,000 L/s in all"
+  expect mistake_in(file_with([main_duct, hall, office.replace("main", "fan")]))
+    == "the rooms need more than 1,000,000 L/s in all"
 }

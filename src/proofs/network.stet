@@ -1,0 +1,82 @@
+// Shows that totals which add up at each junction are the totals of the rooms beyond.
+part of network
+
+// No room is left out of a trunk's required airflow or the fan's, and none is counted twice.
+pub proof fn carries_the_rooms_beyond(network: Network) {
+  claim network.required == rooms_beyond(network.sections, none)
+  claim every at, section in network.sections {
+    section.required == rooms_beyond(network.sections, at)
+  }
+
+  cut_is_level(network, none, network.sections.size)
+  prove every at, section in network.sections {
+    section.required == rooms_beyond(network.sections, at)
+  } by {
+    cut_is_level(network, at, network.sections.size)
+  }
+}
+
+spec fn rooms_beyond(sections: [Section], source: Size?) -> Int {
+  range_list(0, sections.size).sum(end => {
+    if sections[end].room is not none and leads_to(sections, source, end) {
+      sections[end].required
+    } else {
+      0
+    }
+  })
+}
+
+// If the tree is cut off just before index `cut`, this is the air from `source` that leaves it by
+// section `at`, into a room or across the cut.
+spec fn leaving(sections: [Section], source: Size?, cut: Int, at: Int) -> Int {
+  section = sections.get(at) else return 0
+  is_end = (section.parent else -1) < cut and (at >= cut or section.room is not none)
+  if is_end and leads_to(sections, source, at) { section.required } else { 0 }
+}
+
+// Wherever the tree is cut, the same air leaves it.
+proof fn cut_is_level(network: Network, source: Size?, cut: Int) {
+  require (source else 0) <= cut <= network.sections.size, (source else 0) < network.sections.size
+  decreases cut
+  claim range_list(0, network.sections.size).sum(at => leaving(network.sections, source, cut, at))
+    == if source is some(at) { network.sections[at].required } else { network.required }
+
+  sections = network.sections
+  all = range_list(0, sections.size)
+  if cut == (source else 0) {
+    if source is some(first) {
+      sum_differs_at(all, first, at => leaving(sections, source, cut, at), _ => 0)
+    } else {
+      prove all.sum(at => if sections[at].parent is none { sections[at].required } else { 0 })
+        == required_from(sections, none)
+      sum_same(
+        all,
+        at => leaving(sections, source, cut, at),
+        at => if sections[at].parent is none { sections[at].required } else { 0 },
+      )
+    }
+  } else {
+    cut_is_level(network, source, cut - 1)
+    last = Size(cut - 1)
+    if sections[last].room is none and leads_to(sections, source, last) {
+      prove all.sum(at => if sections[at].parent == last { sections[at].required } else { 0 })
+        == required_from(sections, last)
+      prove required_from(sections, last) == sections[last].required
+      prove leaving(sections, source, cut, last) == 0
+      prove leaving(sections, source, last, last) == sections[last].required
+      sum_differs_at(
+        all,
+        last,
+        at => leaving(sections, source, cut, at),
+        at => leaving(sections, source, last, at)
+          + if sections[at].parent == last { sections[at].required } else { 0 },
+      )
+    } else {
+      sum_same(
+        all,
+        at => leaving(sections, source, cut, at),
+        at => leaving(sections, source, last, at),
+      )
+    }
+  }
+}
