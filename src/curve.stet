@@ -36,6 +36,7 @@ fn Curve.span_of(self, flow: Flow) -> Size {
 fn interpolate(left: Row, right: Row, flow: Flow, times: Length) -> Int {
   require left.flow <= flow <= right.flow, left.flow < right.flow
   claim is_on_line(left, right, flow, times, result)
+  claim result >= 0
 
   weighted = i128(left.pressure) * (right.flow - flow) + i128(right.pressure) * (flow - left.flow)
   Int(weighted * times / ((right.flow - left.flow) * million))
@@ -45,6 +46,7 @@ fn interpolate(left: Row, right: Row, flow: Flow, times: Length) -> Int {
 // length. Returns none beyond the ends of the table.
 pub fn Curve.along(self, length: Length, flow: Flow) -> Int? {
   claim (result is not none) == (@rows[0].flow <= flow <= @rows[@rows.size - 1].flow)
+  claim if result is some(pressure) { pressure >= 0 }
   claim if result is some(pressure) {
     any i in 1..@rows.size { is_on_line(@rows[i - 1], @rows[i], flow, length, pressure) }
   }

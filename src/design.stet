@@ -38,6 +38,8 @@ pub fn design(job: Job, effort: Int = default_effort) -> Outcome {
     every plan: Plan { not rules.check(job, plan) }
   }
 
+  claim if result is :limited(limit) { limits.names_its_cause(job, limit) }
+
   if limits.find(job) is some(limit) { return :limited(limit) }
   options = choices.for_job(job)
   bounds = Bounds(job.network, options)

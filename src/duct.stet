@@ -70,6 +70,8 @@ pub fn bare_loss(section: Section, stock: Stock, flow: Flow) -> Loss? {
     total == straight + section.bends.sum(bend => bend_loss(stock, bend, flow) else 0)
   }
 
+  claim if result is some(total) { total >= 0 }
+
   var total = i128(try stock.friction.along(section.length, flow))
   for bend in section.bends { total += try bend_loss(stock, bend, flow) }
   total
@@ -80,7 +82,15 @@ fn bend_loss(stock: Stock, bend: Text, flow: Flow) -> Int? { (try stock.bends.ge
 // The whole loss, with the damper at `setting`. Returns none if the tables don't give it, or if
 // `setting` isn't one of this size's when there's a damper, and none when there isn't.
 pub fn loss(section: Section, stock: Stock, setting: Size?, flow: Flow) -> Loss? {
-  claim if result is not none { section.has_damper == (setting is not none) }
+  claim (result is not none)
+    == (bare_loss(section, stock, flow) is not none and match setting {
+      some(index) => section.has_damper
+        and index < stock.settings.size
+        and stock.settings[index].loss.at(flow) is not none
+      none => not section.has_damper
+    })
+
+  claim if result is some(total) { total >= 0 }
   claim if result is some(total) {
     bare_loss(section, stock, flow) is some(bare) and match setting {
       some(index) =>

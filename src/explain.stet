@@ -4,7 +4,7 @@ import ./attempt { Attempt, Fault }
 import ./catalog { Stock }
 import ./duct
 import ./figures
-import ./limits { Limit }
+import ./limits { Limit, Shortfall }
 import ./network { Network, Section }
 import ./rules { Job }
 import ./units { Loss }
@@ -56,8 +56,8 @@ fn no_size(section: Section, stock: [Stock]) -> Text {
   text
 }
 
-fn off_fan_curve(network: Network) -> Text {
-  first = network.sections.filter(section => section.parent is none).map(section => section.name)
+fn off_fan_curve(network: Network, sections: [Size]) -> Text {
+  first = sections.map(at => network.sections[at].name)
   "Nothing fits: the fan has to supply {figures.flow(network.required)} to {first.join(", ")}, but its curve only "
     + "covers {figures.flow(network.fan.lowest_flow())} to {figures.flow(network.fan.highest_flow())}.\n"
 }
@@ -74,25 +74,14 @@ fn held_by(section: Section, stock: [Stock], least: Loss) -> Text {
   if is_depth { "its depth of {section.depth} mm" } else { "the stock" }
 }
 
-fn fan_too_weak(job: Job, sizes: [Size], losses: [Loss]) -> Text {
+fn fan_too_weak(job: Job, short: Shortfall) -> Text {
+  (sizes, losses) = (short.sizes, short.losses)
   sections = job.network.sections
   provided = job.network.fan.at(job.network.required) else panic("that's another limit")
   totals = job.network.path_totals(losses)
 
-  var rooms = List<Size>(), limiting = List<Size>(), is_limiting = List.filled(sections.size, false)
-  for at, section in reverse sections {
-    if section.room is not none and totals[at] > provided {
-      rooms.push(at)
-    } else if not is_limiting[at] {
-      continue
-    }
-
-    limiting.push(at)
-    if section.parent is some(parent) { is_limiting[parent] = true }
-  }
-
   var room_rows: List<List<Text>> = [["Room", "Section", "Least path loss", "Too much by"]]
-  for at in rooms.sorted_by(at => (-totals[at], at)) {
+  for at in short.rooms.sorted_by(at => (-totals[at], at)) {
     room_rows.push([
       sections[at].room else panic("it ends in a room"),
       sections[at].name,
@@ -104,7 +93,7 @@ fn fan_too_weak(job: Job, sizes: [Size], losses: [Loss]) -> Text {
   var section_rows: List<List<Text>> = [
     ["Limiting section", "Easiest size", "Least loss", "Held by"],
   ]
-  for at in limiting.sorted_by(at => (-losses[at], at)) {
+  for at in short.sections.sorted_by(at => (-losses[at], at)) {
     section_rows.push([
       sections[at].name,
       job.stock[sizes[at]].shape.label(),
@@ -121,12 +110,14 @@ fn fan_too_weak(job: Job, sizes: [Size], losses: [Loss]) -> Text {
 }
 
 pub fn limit(job: Job, found: Limit) -> Text {
+  proved require limits.names_its_cause(job, found)
+
   match found {
     :no_size(sections) =>
       "Nothing fits: no stock size suits {sections.size.with_noun("section", "sections")}.\n\n"
         + sections.map(at => no_size(job.network.sections[at], job.stock)).join("\n")
-    :off_fan_curve => off_fan_curve(job.network)
-    :fan_too_weak(sizes, losses) => fan_too_weak(job, sizes, losses)
+    :off_fan_curve(sections) => off_fan_curve(job.network, sections)
+    :fan_too_weak(short) => fan_too_weak(job, short)
   }
 }
 

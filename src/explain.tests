@@ -65,3 +65,20 @@ test "the depth isn't blamed if the deeper size would be too fast anyway" {
   job.stock[1].shape = :rectangular(50, 250)
   expect held_by(job.network.sections[1], job.stock, 20_000_000) == "the stock"
 }
+
+test "a trunk is named once for all the rooms that it starves" {
+  expect explained([("[[0, 100], [400, 60]]", "[[0, 24], [400, 24]]")]) == """
+    Nothing fits: the fan provides 24.00 Pa at 200.0 L/s. These paths lose more, even in
+    the sizes that lose least and with their dampers open.
+
+    Room    Section  Least path loss  Too much by
+    Lab     far             80.00 Pa     56.00 Pa
+    Office  near            25.00 Pa      1.00 Pa
+
+    Limiting section  Easiest size  Least loss  Held by
+    far               200 round       60.00 Pa  the stock
+    main              400x250         20.00 Pa  the stock
+    near              400x250          5.00 Pa  the stock
+
+    """
+}

@@ -143,6 +143,61 @@ pub spec fn leads_to(sections: [Section], source: Size?, end: Int) -> Bool {
     or section.parent is some(parent) and parent < end and leads_to(sections, source, parent)
 }
 
+pub fn Network.indexes(self) -> List<Size> {
+  claim result.size == @sections.size and every at, index in result { index == at }
+  claim every at: Size { result.has(at) == (at < @sections.size) }
+
+  List<Size>.filled_by(@sections.size, at => at)
+}
+
+// Returns the sections that are on a path from the fan to any of `ends`.
+pub fn Network.on_paths_to(self, ends: [Size]) -> List<Size> {
+  require every end in ends { end < @sections.size }
+  claim every at: Size {
+    result.has(at) == any end in ends { leads_to(@sections, at, end) }
+  }
+
+  var is_on_path = List.filled(@sections.size, false)
+  for done, end in ends {
+    invariant is_on_path.size == @sections.size
+    invariant every at in 0..@sections.size { is_on_path[at] == ends[..done].has(at) }
+
+    is_on_path[end] = true
+  }
+
+  for at, section in reverse @sections {
+    invariant is_on_path.size == @sections.size
+    invariant every other in 0..@sections.size {
+      if is_on_path[other] {
+        any end in ends { leads_to(@sections, other, end) }
+      }
+    }
+
+    invariant every end in ends { is_on_path[end] }
+    invariant every done in at..@sections.size {
+      if is_on_path[done] and @sections[done].parent is some(parent) { is_on_path[parent] }
+    }
+
+    if is_on_path[at] and section.parent is some(parent) {
+      prove every end in ends {
+        if leads_to(@sections, at, end) { leads_to(@sections, parent, end) }
+      } by {
+        parent_leads_there_too(@sections, at, parent, end)
+      }
+
+      is_on_path[parent] = true
+    }
+  }
+
+  prove every at: Size {
+    every end in 0..@sections.size {
+      if is_on_path[end] and leads_to(@sections, at, end) { is_on_path[at] }
+    }
+  }
+
+  @indexes().filter(at => is_on_path[at])
+}
+
 // The sum of `losses`, which has one for each section, over the path from the fan to `end`.
 pub spec fn path_total(sections: [Section], losses: [Loss], end: Int) -> Int {
   decreases max(end, 0)

@@ -1,4 +1,4 @@
-// Shows that totals which add up at each junction are the totals of the rooms beyond.
+// Facts about the tree of ducts.
 part of network
 
 // No room is left out of a trunk's required airflow or the fan's, and none is counted twice.
@@ -78,5 +78,32 @@ proof fn cut_is_level(network: Network, source: Size?, cut: Int) {
         at => leaving(sections, source, last, at),
       )
     }
+  }
+}
+
+// Losses only add up along a path, so some room's path loses as much as the one to `at`.
+pub proof fn has_room_beyond(network: Network, losses: [Loss], at: Int) {
+  require 0 <= at < network.sections.size, losses.size == network.sections.size
+  require every loss in losses { loss >= 0 }
+  decreases network.sections.size - at
+  claim any end in 0..network.sections.size {
+    network.sections[end].room is not none
+      and path_total(network.sections, losses, end) >= path_total(network.sections, losses, at)
+  }
+
+  if network.sections.find_where(section => section.parent == at) is some(branch) {
+    has_room_beyond(network, losses, branch)
+  }
+}
+
+proof fn parent_leads_there_too(sections: [Section], at: Size, parent: Size, end: Int) {
+  require parent < at < sections.size, sections[at].parent == parent
+  decreases max(end, 0)
+  claim if leads_to(sections, at, end) { leads_to(sections, parent, end) }
+
+  prove leads_to(sections, parent, parent)
+
+  if sections.get(end)?.parent is some(before) and before < end {
+    parent_leads_there_too(sections, at, parent, before)
   }
 }
