@@ -20,6 +20,12 @@ pub data Airflow {
   passes: Int,  // how many times the losses were worked out
 }
 
+// The flow in section `at`, or the fan's, to the nearest unit. It may be negative or beyond any
+// table.
+pub fn Airflow.whole_flow(self, at: Int) -> Int {
+  @flows[at].round().to_int_clamped(Int.min_value(), Int.max_value())
+}
+
 pub fn losses_at(job: Job, picks: [Pick], flows: [F64]) -> List<Tangent> {
   var losses = List.filled_by(picks.size, at => {
     duct.tangent(job.network.sections[at], job.stock[picks[at].size], picks[at].setting, flows[at])

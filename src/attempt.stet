@@ -2,8 +2,9 @@
 import ./airflow { Airflow }
 import ./duct
 import ./rules { Job, Pick, Plan }
+import ./units { Flow }
 
-pub type Fault = too_much_air | too_little_air | too_fast | off_table
+pub type Fault = too_much_air | too_little_air | too_fast | off_table | off_fan_curve
 
 pub data Attempt {
   picks: List<Pick>,
@@ -12,30 +13,80 @@ pub data Attempt {
   metal: F64,
 }
 
-fn fault_in(job: Job, at: Size, pick: Pick, flow: F64) -> Fault? {
+// Whether section `at` has a fault, in the words of the rules.
+spec fn has_fault(job: Job, picks: [Pick], settled: Airflow, at: Int, fault: Fault) -> Bool {
+  section = job.network.sections.get(at) else return false
+  pick = picks.get(at) else return false
+  stock = job.stock.get(pick.size) else return false
+  flow = settled.whole_flow(at)
+  is_off = section.room is not none
+    and not rules.is_within_tolerance(flow, section.required, job.network.tolerance)
+  match fault {
+    :too_much_air => is_off and flow > section.required
+    :too_little_air => is_off and flow < section.required
+    :too_fast => not duct.is_within_speed(stock.shape, flow, section.max_speed)
+    :off_table =>
+      Flow.of(flow) is none or duct.loss(section, stock, pick.setting, Flow(flow)) is none
+    :off_fan_curve => section.parent is none
+      and not job.network.fan.lowest_flow()
+        <= settled.whole_flow(picks.size)
+        <= job.network.fan.highest_flow()
+  }
+}
+
+// Whether each fault that's listed is real, and each section that has a fault is listed.
+pub spec fn lists_its_faults(job: Job, tried: Attempt) -> Bool {
+  every listed in tried.faults {
+    has_fault(job, tried.picks, tried.airflow, listed.0, listed.1)
+  }
+    and every at in 0..tried.picks.size {
+      every fault: Fault {
+        if has_fault(job, tried.picks, tried.airflow, at, fault) {
+          any listed in tried.faults { listed.0 == at }
+        }
+      }
+    }
+}
+
+fn fault_in(job: Job, picks: [Pick], settled: Airflow, at: Size) -> Fault? {
+  claim match result {
+    some(fault) => has_fault(job, picks, settled, at, fault)
+    none => every fault: Fault { not has_fault(job, picks, settled, at, fault) }
+  }
+
   section = job.network.sections[at]
-  stock = job.stock[pick.size]
+  stock = job.stock[picks[at].size]
+  flow = settled.whole_flow(at)
   (least, most) = rules.allowed_flows(job.network, section.required)
-  if section.room is not none and flow > F64(most) { return :too_much_air }
-  if section.room is not none and flow < F64(least) { return :too_little_air }
-  if flow > F64(duct.capacity(stock.shape, section.max_speed)) { return :too_fast }
+  if section.room is not none and flow > most { return :too_much_air }
+  if section.room is not none and flow < least { return :too_little_air }
+  if flow > duct.capacity(stock.shape, section.max_speed) { return :too_fast }
 
-  var is_covered = true
-  duct.each_table(section, stock, pick.setting, (table, _) => {
-    if not F64(table.lowest_flow()) <= flow <= F64(table.highest_flow()) { is_covered = false }
-  })
+  (lowest, highest) = duct.covered_flows(section, stock, picks[at].setting)
+  if not lowest <= flow <= highest { return :off_table }
 
-  if is_covered { none } else { :off_table }
+  fan = job.network.fan
+  is_on_curve = fan.lowest_flow() <= settled.whole_flow(picks.size) <= fan.highest_flow()
+  if section.parent is none and not is_on_curve { :off_fan_curve } else { none }
 }
 
 pub fn try_out(job: Job, take picks: List<Pick>) -> Attempt {
+  claim result.picks == picks
+  claim lists_its_faults(job, result)
+
   settled = airflow.settle(job, picks)
   var faults = List<(Size, Fault)>(), metal = 0.0
   for at, pick in picks {
-    if fault_in(job, at, pick, settled.flows[at].round()) is some(fault) {
-      faults.push((at, fault))
+    invariant every listed in faults { has_fault(job, picks, settled, listed.0, listed.1) }
+    invariant every done in 0..at {
+      every fault: Fault {
+        if has_fault(job, picks, settled, done, fault) {
+          any listed in faults { listed.0 == done }
+        }
+      }
     }
 
+    if fault_in(job, picks, settled, at) is some(fault) { faults.push((at, fault)) }
     metal += duct.metal(job.network.sections[at], job.stock[pick.size].shape)
   }
 

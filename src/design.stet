@@ -1,5 +1,6 @@
 // Decides what to tell the user about a job.
 import ./attempt { Attempt }
+import ./blame { Blame }
 import ./bounds { Bounds }
 import ./choices { Choices }
 import ./draft
@@ -8,21 +9,21 @@ import ./lessons { Lessons }
 import ./limits { Limit }
 import ./rules { Job, Plan }
 
-pub type Outcome =
-  | sized(Plan)
-  | limited(Limit)
-  | unbalanced(closest: Attempt)
-  | not_found(closest: Attempt)
+pub type Outcome = sized(Plan) | limited(Limit) | unbalanced(Blame) | not_found(Blame)
 
 // About half a second's work. It isn't a time limit, so that a job always gets the same answer.
 const default_effort = 20_000_000
 
 // Drafts again until an attempt has no faults. Failing that, returns the one with the fewest.
 fn best_draft(job: Job, options: Choices, max_drafts: Int) -> Attempt {
+  claim attempt.lists_its_faults(job, result)
+
   var lessons = Lessons(job)
   var last = attempt.try_out(job, draft.draft(job, options, lessons))
   var best = last
   for _ in 1..max_drafts {
+    invariant attempt.lists_its_faults(job, best)
+
     if best.fault_count() == 0 { break }
     lessons.learn(job, last)
     last = attempt.try_out(job, draft.draft(job, options, lessons))
@@ -39,6 +40,7 @@ pub fn design(job: Job, effort: Int = default_effort) -> Outcome {
   }
 
   claim if result is :limited(limit) { limits.names_its_cause(job, limit) }
+  claim if result is :unbalanced(cause) | :not_found(cause) { blame.names_its_cause(job, cause) }
 
   if limits.find(job) is some(limit) { return :limited(limit) }
   options = choices.for_job(job)
@@ -52,5 +54,6 @@ pub fn design(job: Job, effort: Int = default_effort) -> Outcome {
     return :sized(best.plan(job) else panic("it has passed the check"))
   }
 
-  if findings.is_complete { :unbalanced(closest) } else { :not_found(closest) }
+  cause = blame.find(job, closest)
+  if findings.is_complete { :unbalanced(cause) } else { :not_found(cause) }
 }

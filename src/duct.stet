@@ -136,6 +136,31 @@ pub fn open_loss(section: Section, stock: Stock) -> Loss? {
   least
 }
 
+// The least and the most air that all the tables cover. The size has to have them all.
+pub fn covered_flows(section: Section, stock: Stock, setting: Size?) -> (Flow, Flow) {
+  require section.has_damper == (setting is not none)
+  claim every flow: Flow {
+    (result.0 <= flow <= result.1) == (loss(section, stock, setting, flow) is not none)
+  }
+
+  var lowest = stock.friction.lowest_flow(), highest = stock.friction.highest_flow()
+  for at, bend in section.bends {
+    invariant every flow: Flow {
+      (lowest <= flow <= highest)
+        == (stock.friction.along(section.length, flow) is not none
+          and every done in section.bends[..at] { bend_loss(stock, done, flow) is not none })
+    }
+
+    table = stock.bends[bend]
+    lowest = max(lowest, table.lowest_flow())
+    highest = min(highest, table.highest_flow())
+  }
+
+  index = setting else return (lowest, highest)
+  damper = stock.settings[index].loss
+  (max(lowest, damper.lowest_flow()), min(highest, damper.highest_flow()))
+}
+
 // Visits each table that's part of the loss, and says how many times it counts. The size has to
 // have them all.
 pub fn each_table(section: Section, stock: Stock, setting: Size?, visit: fn(Curve, F64)) {

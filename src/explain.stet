@@ -1,6 +1,7 @@
 // Says why there's no plan, and names the sections that are the limit.
 import unicode
 import ./attempt { Attempt, Fault }
+import ./blame { Blame, Imbalance }
 import ./catalog { Stock }
 import ./duct
 import ./figures
@@ -126,29 +127,26 @@ table describe(fault: Fault) -> Str {
   :too_little_air => "too little air"
   :too_fast       => "over its speed limit"
   :off_table      => "beyond its tables"
+  :off_fan_curve  => "beyond the fan curve"
 }
 
 // Lists what's wrong with the attempt that came closest.
 fn faults(job: Job, closest: Attempt) -> Text {
-  if not closest.airflow.is_settled or closest.faults.is_empty() {
-    return "The airflows don't settle with this fan and these tables.\n"
-  }
-
   var rows: List<List<Text>> = [
     ["Limiting section", "Room", "Size", "Damper", "Needs", "Gets", "Off by", "Fault"],
   ]
   for (at, fault) in closest.faults {
     section = job.network.sections[at]
     stock = job.stock[closest.picks[at].size]
-    flow = closest.airflow.flows[at]
+    flow = closest.airflow.whole_flow(at)
     rows.push([
       section.name,
       section.room else "-",
       stock.shape.label(),
       if closest.picks[at].setting is some(index) { stock.settings[index].name } else { "-" },
       figures.flow(section.required),
-      "{(flow / 1e6).to_fixed(1)} L/s",
-      figures.deviation(flow, section.required),
+      figures.flow(flow),
+      figures.deviation(F64(flow), section.required),
       describe(fault),
     ])
   }
@@ -157,12 +155,35 @@ fn faults(job: Job, closest: Attempt) -> Text {
     + unicode.format_table(rows, [:left, :left, :left, :left, :right, :right, :right])
 }
 
-pub fn unbalanced(job: Job, closest: Attempt) -> Text {
-  "Nothing fits: no sizes and settings give every room its air within {figures.tolerance(job.network.tolerance)}.\n"
-    + faults(job, closest)
+fn unsettled(network: Network, worst: Imbalance) -> Text {
+  provided = network.fan.at(network.required) else panic("that's another limit")
+  path = network.path_to(worst.room).map(at => network.sections[at].name)
+  """
+    The airflows don't settle with this fan and these tables.
+
+    Furthest from balance: {path.join(" > ")}
+    In the closest attempt, it loses {figures.pressure(worst.loss)} of the {figures.pressure(provided)} that the fan provides at {figures.flow(network.required)}.
+
+    """
 }
 
-pub fn not_found(job: Job, closest: Attempt) -> Text {
+fn culprits(job: Job, cause: Blame) -> Text {
+  match cause {
+    :faults(closest) => faults(job, closest)
+    :unsettled(worst) => unsettled(job.network, worst)
+  }
+}
+
+pub fn unbalanced(job: Job, cause: Blame) -> Text {
+  proved require blame.names_its_cause(job, cause)
+
+  "Nothing fits: no sizes and settings give every room its air within {figures.tolerance(job.network.tolerance)}.\n"
+    + culprits(job, cause)
+}
+
+pub fn not_found(job: Job, cause: Blame) -> Text {
+  proved require blame.names_its_cause(job, cause)
+
   "No plan was found that gives every room its air within {figures.tolerance(job.network.tolerance)}, though one may exist.\n"
-    + faults(job, closest)
+    + culprits(job, cause)
 }

@@ -47,8 +47,8 @@ fn answer(job: Job) -> (u8, Text) {
   match design.design(job) {
     :sized(plan) => (0, report.sized(job, plan))
     :limited(limit) => (1, explain.limit(job, limit))
-    :unbalanced(closest) => (1, explain.unbalanced(job, closest))
-    :not_found(closest) => (3, explain.not_found(job, closest))
+    :unbalanced(cause) => (1, explain.unbalanced(job, cause))
+    :not_found(cause) => (3, explain.not_found(job, cause))
   }
 }
 

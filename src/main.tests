@@ -89,6 +89,48 @@ test "a room that can't be balanced is named" with scenarios {
   })
 }
 
+test "a fan that would run past the end of its curve has its duct named" with scenarios {
+  with_files(() => {
+    write_file(
+      "network.json",
+      network_text.replace("[[0, 100], [400, 60]]", "[[0, 86], [202, 86]]"),
+    )
+    expected = """
+      Nothing fits: no sizes and settings give every room its air within 10%.
+      In the closest attempt:
+
+      Limiting section  Room  Size     Damper      Needs       Gets  Off by  Fault
+      main              -     400x250  -       200.0 L/s  215.0 L/s   +7.5%  beyond the fan curve
+
+      """
+    expect run_command("network.json catalog.json")
+      == CommandResult { exit_code: 1, stdout: expected }
+  })
+}
+
+test "if the air never settles, the path that's furthest from balance is named" with scenarios {
+  // These losses don't rise with the airflow, and the fan never weakens.
+  flat = `{"sizes": [{"diameter": 250, "friction": [[0, 1], [400, 1]], `
+    + `"bends": {"elbow": [[0, 0], [400, 0]]}, "damper": {"open": [[0, 0], [400, 0]]}}]}`
+  with_files(() => {
+    write_file("catalog.json", flat)
+    write_file(
+      "network.json",
+      network_text.replace("60]]", "100]]").replace(`speed": 4`, `speed": 5`),
+    )
+    expected = """
+      Nothing fits: no sizes and settings give every room its air within 10%.
+      The airflows don't settle with this fan and these tables.
+
+      Furthest from balance: main > near
+      In the closest attempt, it loses 15.00 Pa of the 100.00 Pa that the fan provides at 200.0 L/s.
+
+      """
+    expect run_command("network.json catalog.json")
+      == CommandResult { exit_code: 1, stdout: expected }
+  })
+}
+
 test "a network that's too large to settle the question exits with 3" with scenarios {
   // The main duct is cut into 25 pieces, of which all but the last have no length.
   pieces = List.filled_by(24, at => {

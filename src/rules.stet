@@ -148,7 +148,7 @@ fn check_air(network: Network, flows: [Flow], fan_flow: Flow) -> Bool {
   fan_flow == from_fan
 }
 
-spec fn is_within_tolerance(flow: Int, required: Int, tolerance: Int) -> Bool {
+pub spec fn is_within_tolerance(flow: Int, required: Int, tolerance: Int) -> Bool {
   required * (million - tolerance) <= flow * million <= required * (million + tolerance)
 }
 
