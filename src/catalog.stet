@@ -1,17 +1,17 @@
 // The stock sizes and their loss tables, and the reader of the file that lists them.
 import json { Json }
-import ./curve { Curve }
+import ./curve { LossCurve }
 import ./input { Invalid, Name, Table }
 import ./units { Millimetres }
 
 pub type Shape = round(diameter: Millimetres) | rectangular(width: Millimetres, height: Millimetres)
 
-pub data Setting { name: Text, loss: Curve }
+pub data Setting { name: Text, loss: LossCurve }
 
 pub data Stock {
   shape: Shape,
-  friction: Curve,  // the loss in one metre of straight duct
-  bends: Map<Text, Curve>,
+  friction: LossCurve,  // the loss in one metre of straight duct
+  bends: Map<Text, LossCurve>,
   settings: List<Setting>,  // empty if no damper comes in this size
 }
 
@@ -33,7 +33,7 @@ data SizeEntry is Json {
   damper: Map<Text, Table> = Map(),
 }
 
-fn to_loss_curve(table: Table, label: Str) -> Curve {
+fn to_loss_curve(table: Table, label: Str) -> LossCurve {
   curve = input.to_curve(table, label)
   for i in 1..curve.rows.size {
     if curve.rows[i].pressure < curve.rows[i - 1].pressure {
@@ -55,7 +55,7 @@ fn SizeEntry.shape(self) -> Shape? {
 fn SizeEntry.to_stock(self, shape: Shape) -> Stock {
   label = "size {shape.label()}"
   friction = to_loss_curve(@friction, "{label}: friction")
-  var bends = Map<Text, Curve>(), settings = List<Setting>()
+  var bends = Map<Text, LossCurve>(), settings = List<Setting>()
   for name, table in @bends {
     bends[name] = to_loss_curve(table, "{label}: bend \"{name}\"")
   }

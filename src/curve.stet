@@ -1,11 +1,17 @@
 // A table that turns airflow into pressure: the loss in a duct, a bend or a damper, or what a fan
 // provides.
+part proofs/curve
+
 import ./units { Flow, Length, Pressure, million }
 
 pub data Row { flow: Flow, pressure: Pressure }
 
 pub data Curve { rows: List<Row> }
   where rows.size >= 2, every i in 1..rows.size { rows[i - 1].flow < rows[i].flow }
+
+// A table of losses, which never fall as the airflow rises.
+pub type LossCurve = Curve
+  where every i in 1..it.rows.size { it.rows[i - 1].pressure <= it.rows[i].pressure }
 
 pub fn Curve.lowest_flow(self) -> Flow { @rows[0].flow }
 pub fn Curve.highest_flow(self) -> Flow { @rows[@rows.size - 1].flow }

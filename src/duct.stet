@@ -1,4 +1,6 @@
 // One section in one stock size: whether it fits, and how much pressure it loses.
+part proofs/duct
+
 import math { pi }
 import ./catalog { Shape, Stock }
 import ./curve { Curve, Tangent }

@@ -1,0 +1,61 @@
+// How a table's pressure changes with the airflow.
+part of curve
+
+pub proof fn loss_never_falls(table: LossCurve, length: Length, less: Flow, more: Flow) {
+  require less <= more
+  claim if table.along(length, less) is some(low) and table.along(length, more) is some(high) {
+    low <= high
+  }
+
+  if table.along(length, less) is some(low) and table.along(length, more) is some(high) {
+    rows = table.rows
+    (i, j) = (table.span_of(less), table.span_of(more))
+    prove is_on_line(rows[i], rows[i + 1], less, length, low)
+    prove is_on_line(rows[j], rows[j + 1], more, length, high)
+    if i == j {
+      line_is_straight(rows[i], rows[i + 1], length, less, low, more, high)
+    } else {
+      rows_are_in_order(table, min(i, j) + 1, max(i, j))
+      prove i < j
+      pressures_are_in_order(table, i + 1, j)
+      line_is_between_rows(rows[i], rows[i + 1], length, less, low)
+      line_is_between_rows(rows[j], rows[j + 1], length, more, high)
+      mul_monotonic(rows[i + 1].pressure, rows[j].pressure, length)
+    }
+  }
+}
+
+proof fn rows_are_in_order(table: Curve, first: Int, last: Int) {
+  require 0 <= first <= last < table.rows.size
+  claim table.rows[first].flow + (last - first) <= table.rows[last].flow
+}
+
+proof fn pressures_are_in_order(table: LossCurve, first: Int, last: Int) {
+  require 0 <= first <= last < table.rows.size
+  claim table.rows[first].pressure <= table.rows[last].pressure
+}
+
+proof fn line_is_straight(
+  left: Row,
+  right: Row,
+  times: Int,
+  less: Int,
+  at_less: Int,
+  more: Int,
+  at_more: Int,
+) {
+  require left.flow < right.flow, times >= 0, less <= more
+  require is_on_line(left, right, less, times, at_less),
+    is_on_line(left, right, more, times, at_more)
+  claim if left.pressure <= right.pressure { at_less <= at_more }
+  claim if left.pressure >= right.pressure { at_less >= at_more }
+}
+
+proof fn line_is_between_rows(left: Row, right: Row, times: Int, flow: Int, pressure: Int) {
+  require left.flow < right.flow, times >= 0, left.pressure <= right.pressure
+  require is_on_line(left, right, flow, times, pressure)
+  claim left.pressure * times / million <= pressure <= right.pressure * times / million
+
+  line_is_straight(left, right, times, left.flow, left.pressure * times / million, flow, pressure)
+  line_is_straight(left, right, times, flow, pressure, right.flow, right.pressure * times / million)
+}
