@@ -3,11 +3,11 @@ import ./samples { job_with }
 
 fn bounds_for(changes: [(Str, Str)]) -> Bounds {
   job = job_with(changes)
-  Bounds(job.network, choices.for_job(job))
+  Bounds(job, choices.for_job(job))
 }
 
 fn in_pascals(span: Span) -> Text {
-  "{(span.low / 1e6).to_fixed(1)} to {(span.high / 1e6).to_fixed(1)}"
+  "{(F64(span.low) / 1e6).to_fixed(1)} to {(F64(span.high) / 1e6).to_fixed(1)}"
 }
 
 test "a junction's pressure has to suit every room beyond it" {

@@ -64,6 +64,23 @@ pub fn Curve.along(self, length: Length, flow: Flow) -> Int? {
 
 pub fn Curve.at(self, flow: Flow) -> Int? { @along(million, flow) }
 
+// The least and the most pressure at any airflow from `low` to `high`, which have to be in the
+// table.
+pub fn Curve.extremes(self, low: Flow, high: Flow) -> (Int, Int) {
+  first = @at(low) else panic("it's in the table")
+  last = @at(high) else panic("it's in the table")
+  var least = min(first, last), most = max(first, last)
+
+  // A fan curve may have a hump, or a dip.
+  for row in @rows {
+    if not low < row.flow < high { continue }
+    least = min(least, row.pressure)
+    most = max(most, row.pressure)
+  }
+
+  (least, most)
+}
+
 // A pressure, and how fast it rises with the airflow.
 pub data Tangent { pressure: F64, slope: F64 }
 

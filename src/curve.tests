@@ -19,3 +19,11 @@ test "a loss along a duct is rounded once, and not for each metre" {
   top = Int(1_000_000_000_000)
   expect curve_of([(0, top), (top, top)]).along(top, 1) == top * million
 }
+
+test "the extremes of a table are at the ends of the range, or at a row between them" {
+  curve = curve_of([(10, 100), (20, 400), (30, 50), (40, 250)])
+  expect curve.extremes(12, 18) == (160, 340)
+  expect curve.extremes(15, 22) == (250, 400)
+  expect curve.extremes(15, 35) == (50, 400)
+  expect curve.extremes(20, 20) == (400, 400)
+}

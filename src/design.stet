@@ -44,7 +44,7 @@ pub fn design(job: Job, effort: Int = default_effort) -> Outcome {
 
   if limits.find(job) is some(limit) { return :limited(limit) }
   options = choices.for_job(job)
-  bounds = Bounds(job.network, options)
+  bounds = Bounds(job, options)
 
   // If the bounds rule out every plan, a few drafts are enough to show where the trouble is.
   closest = best_draft(job, options, if bounds.at_fan() is none { 15 } else { 60 })

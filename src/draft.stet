@@ -9,6 +9,7 @@ import ./choices { Choice, Choices }
 import ./duct
 import ./lessons { Lessons }
 import ./rules { Job, Pick }
+import ./units { Loss }
 
 // The pressures from 0 to the fan's are sampled in this many steps.
 const steps = 1024
@@ -25,23 +26,38 @@ data Terms {
 }
 
 // A choice, with the figures that don't depend on the pressure that arrives.
-data Offer { choice: Choice, price: F64, loss: F64 }
+data Offer {
+  choice: Choice,
+  price: F64,
+  loss: F64,
+  open_loss: F64,
+
+  // How far the loss can fall and rise, and the airflow still be allowed.
+  reach_down: F64,
+  reach_up: F64,
+}
+
+fn Offer.new(choice: Choice, price: F64, loss: F64) -> Offer {
+  Offer {
+    choice,
+    price,
+    loss,
+    open_loss: F64(choice.open_loss),
+    reach_down: F64(choice.loss - choice.losses.low),
+    reach_up: F64(choice.losses.high - choice.loss),
+  }
+}
 
 // Rises from 0 toward 1, so that one hopeless room isn't helped at the cost of many others.
 fn leveled(excess: F64) -> F64 {
   if excess > 0.0 { excess / (1.0 + excess) } else { 0.0 }
 }
 
-inline fn Terms.room_cost(self, choice: Choice, pressure: F64) -> F64 {
-  reach = if pressure < choice.loss {
-    choice.loss - choice.low_loss
-  } else {
-    choice.high_loss - choice.loss
-  }
-
-  offset = (pressure - choice.loss) / max(reach, 1.0)  // -1 and 1 at the edges of the tolerance
+inline fn Terms.room_cost(self, offer: Offer, pressure: F64) -> F64 {
+  reach = if pressure < offer.loss { offer.reach_down } else { offer.reach_up }
+  offset = (pressure - offer.loss) / max(reach, 1.0)  // -1 and 1 at the edges of the tolerance
   strain = offset.abs()
-  starved = if pressure + @credit < choice.open_loss { 1.0 } else { 0.0 }
+  starved = if pressure + @credit < offer.open_loss { 1.0 } else { 0.0 }
   trouble = leveled(strain - @comfort) + 4.0 * leveled(strain - 1.0) + 4.0 * starved
 
   // With no lean, the pull is too small to outweigh any metal. It picks among a size's settings.
@@ -50,7 +66,7 @@ inline fn Terms.room_cost(self, choice: Choice, pressure: F64) -> F64 {
 
 // The least cost of a section and all that it feeds, given the pressure at its start.
 inline fn Terms.cost(self, offer: Offer, beyond: [F64], pressure: F64) -> F64 {
-  if @is_room { return offer.price + @room_cost(offer.choice, pressure) }
+  if @is_room { return offer.price + @room_cost(offer, pressure) }
 
   place = max((pressure - offer.loss) / @step, 0.0)
   below = place.to_int_clamped(0, steps - 1)
@@ -89,12 +105,12 @@ fn Drafter.offers(self, at: Size, terms: Terms) -> List<Offer> {
     // Keeping a pick is worth a little, as every change moves the airflows that are expected.
     base = choice.metal
       - if @lessons.picks.get(at) == choice.pick { 0.1 * @room_metal } else { 0.0 }
-    if terms.is_room { return Offer { choice, price: base, loss: choice.loss } }
+    if terms.is_room { return Offer(choice, base, F64(choice.loss)) }
 
-    is_tight = flow < choice.low_flow or peak > choice.high_flow
+    is_tight = flow < F64(choice.flows.low) or peak > F64(choice.flows.high)
     price = base + if is_tight { terms.penalty } else { 0.0 }
     stock = @job.stock[choice.pick.size]
-    Offer { choice, price, loss: duct.tangent(section, stock, choice.pick.setting, flow).pressure }
+    Offer(choice, price, duct.tangent(section, stock, choice.pick.setting, flow).pressure)
   })
 }
 
@@ -129,7 +145,7 @@ pub fn draft(job: Job, options: Choices, lessons: Lessons) -> List<Pick> {
   costs = drafter.costs_beyond()
 
   // What's left at the end of each section, with the dampers as they're set and with them open.
-  var picks = List<Pick>(), left = List<(F64, F64)>()
+  var picks = List<Pick>(), left = List<(F64, Loss)>()
   for at, section in sections {
     (pressure, spare) = if section.parent is some(parent) {
       left[parent]

@@ -5,6 +5,7 @@ import ./bounds { Bounds }
 import ./choices { Choices }
 import ./rules { Job, Pick }
 import ./spans { Span }
+import ./units { Loss }
 
 // With more sections than this it would never finish, so it isn't begun.
 const max_sections = 24
@@ -16,7 +17,7 @@ pub data Findings {
 
 // What's left at the end of a section: the pressures that there could be, and what the fan can
 // spare with the dampers open.
-data Left { pressure: Span, spare: F64 }
+data Left { pressure: Span, spare: Loss }
 
 type Search {
   job: read Job,

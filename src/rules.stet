@@ -14,7 +14,7 @@ pub data Pick { size: Size, setting: Size? }
 pub data Plan { picks: List<Pick>, flows: List<Flow>, fan_flow: Flow }
 
 // The flows count as settled once every path's loss is this near to the fan's pressure: 0.01 Pa.
-const max_imbalance = 10_000
+pub const max_imbalance = 10_000
 
 spec fn section_fits(section: Section, stock: Stock, setting: Size?, flow: Flow) -> Bool {
   is_within_depth(stock.shape, section.depth)

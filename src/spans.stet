@@ -1,12 +1,57 @@
-// Sets of pressures, as lists of spans that are in order and don't overlap.
+// Ranges of pressures or airflows, and sets of them as lists of spans that are in order and don't
+// overlap.
 
-pub data Span { low: F64, high: F64 }
+pub data Span { low: i128, high: i128 } where low <= high
 
-pub fn union(take spans: List<Span>) -> List<Span> {
+pub spec fn Span.has(self, point: Int) -> Bool { @low <= point <= @high }
+
+pub spec fn holds(spans: [Span], point: Int) -> Bool {
+  any span in spans { span.has(point) }
+}
+
+pub spec fn is_in_order(spans: [Span]) -> Bool {
+  every later in 0..spans.size {
+    every earlier in 0..later { spans[earlier].high < spans[later].low }
+  }
+}
+
+pub fn between(low: i128, high: i128) -> Span? {
+  if low <= high { Span { low, high } } else { none }
+}
+
+pub fn Span.overlap(self, other: Span) -> Span? {
+  between(max(@low, other.low), min(@high, other.high))
+}
+
+// All that could come of adding a point in each span, or of subtracting one.
+pub fn Span.plus(self, other: Span) -> Span {
+  Span { low: @low + other.low, high: @high + other.high }
+}
+
+pub fn Span.minus(self, other: Span) -> Span {
+  Span { low: @low - other.high, high: @high - other.low }
+}
+
+pub fn union(spans: [Span]) -> List<Span> {
+  claim is_in_order(result)
+  claim every point: i128 {
+    if holds(spans, point) { holds(result, point) }
+  }
+
+  sorted = spans.sorted_by(span => span.low)
   var merged = List<Span>()
-  for span in spans.sorted_by(span => span.low) {
+  for at, span in sorted {
+    invariant is_in_order(merged)
+    invariant every later in at..sorted.size {
+      every done in merged { done.low <= sorted[later].low }
+    }
+
+    invariant every done in sorted[..at] {
+      any outer in merged { outer.low <= done.low and done.high <= outer.high }
+    }
+
     if edit merged.last() is some(last) and span.low <= last.high {
-      last.high = max(last.high, span.high)
+      last = Span { low: last.low, high: max(last.high, span.high) }
     } else {
       merged.push(span)
     }
@@ -16,10 +61,26 @@ pub fn union(take spans: List<Span>) -> List<Span> {
 }
 
 pub fn intersection(left: [Span], right: [Span]) -> List<Span> {
+  proved require is_in_order(left), is_in_order(right)
+  claim is_in_order(result)
+  claim every point: i128 {
+    if holds(left, point) and holds(right, point) { holds(result, point) }
+  }
+
   var common = List<Span>(), i = 0, j = 0
   while i < left.size and j < right.size {
-    span = Span { low: max(left[i].low, right[j].low), high: min(left[i].high, right[j].high) }
-    if span.low <= span.high { common.push(span) }
+    invariant is_in_order(common)
+    invariant if i < left.size and j < right.size {
+      every done in common { done.high < max(left[i].low, right[j].low) }
+    }
+
+    invariant every a in 0..left.size {
+      every b in 0..right.size {
+        if (a < i or b < j) and left[a].overlap(right[b]) is some(span) { common.has(span) }
+      }
+    }
+
+    if left[i].overlap(right[j]) is some(span) { common.push(span) }
     if left[i].high < right[j].high { i += 1 } else { j += 1 }
   }
 
@@ -28,8 +89,12 @@ pub fn intersection(left: [Span], right: [Span]) -> List<Span> {
 
 // Returns the smallest span that holds all that `spans` has within `limits`.
 pub fn narrow(limits: Span, spans: [Span]) -> Span? {
+  proved require is_in_order(spans)
+  claim every point: i128 {
+    if limits.has(point) and holds(spans, point) { result is some(span) and span.has(point) }
+  }
+
   first = try spans.first_where(span => span.high >= limits.low)
   last = try spans.last_where(span => span.low <= limits.high)
-  if first.low > limits.high { return none }
-  Span { low: max(first.low, limits.low), high: min(last.high, limits.high) }
+  between(max(first.low, limits.low), min(last.high, limits.high))
 }

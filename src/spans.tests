@@ -1,12 +1,12 @@
 type Small = Int where 0 <= it <= 12
 
 fn spans_of(ends: [(Small, Small)]) -> List<Span> {
-  ends.map(((a, b)) => Span { low: F64(min(a, b)), high: F64(max(a, b)) })
+  ends.map(((a, b)) => Span { low: 2 * min(a, b), high: 2 * max(a, b) })
 }
 
-// The whole and half numbers that are in any of the spans.
-fn points_in(spans: [Span]) -> List<F64> {
-  points = List.filled_by(25, halves => F64(halves) / 2.0)
+// The numbers that are in any of the spans. Their ends are even, so a gap always has one in it.
+fn points_in(spans: [Span]) -> List<i128> {
+  points = List.filled_by(25, point => i128(point))
   points.filter(point => spans.any(span => span.low <= point <= span.high))
 }
 
