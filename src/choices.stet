@@ -1,6 +1,7 @@
 // The sizes and settings that a section could have, with the figures that the searches go by.
 import ./duct
-import ./rules { Job, Pick }
+import ./rules { Job, Pick, Plan }
+import ./sound { is_sound, loss_in, open_loss_in, spare_after }
 import ./spans { Span }
 import ./units { Flow, Loss }
 
@@ -13,8 +14,19 @@ pub data Choice {
   losses: Span,     // at those airflows
 }
 
+// Whether `plan` makes this choice for section `at`, and its figures are true of the plan.
+pub spec fn Choice.is_made(self, job: Job, plan: Plan, at: Int) -> Bool {
+  plan.picks.get(at) == @pick
+    and @open_loss == open_loss_in(job, plan, at)
+    and @losses.has(loss_in(job, plan, at))
+}
+
 // The airflows that section `at` may have. The size has to fit, and have all its tables.
 pub fn allowed_flows(job: Job, at: Size, pick: Pick) -> Span {
+  claim every plan: Plan {
+    if is_sound(job, plan) and plan.picks[at] == pick { result.has(plan.flows[at]) }
+  }
+
   section = job.network.sections[at]
   stock = job.stock[pick.size]
   (least, most) = rules.allowed_flows(job.network, section.required)
@@ -27,6 +39,29 @@ pub fn allowed_flows(job: Job, at: Size, pick: Pick) -> Span {
 
 // What section `at` could lose at any of `flows`, which its tables have to cover.
 pub fn losses_over(job: Job, at: Size, pick: Pick, flows: Span) -> Span {
+  claim every plan: Plan {
+    if is_sound(job, plan) and plan.picks[at] == pick and flows.has(plan.flows[at]) {
+      result.has(loss_in(job, plan, at))
+    }
+  } by {
+    if is_sound(job, plan) and plan.picks[at] == pick and flows.has(plan.flows[at]) {
+      duct.loss_never_falls(
+        job.network.sections[at],
+        job.stock[pick.size],
+        pick.setting,
+        Flow(flows.low),
+        plan.flows[at],
+      )
+      duct.loss_never_falls(
+        job.network.sections[at],
+        job.stock[pick.size],
+        pick.setting,
+        plan.flows[at],
+        Flow(flows.high),
+      )
+    }
+  }
+
   section = job.network.sections[at]
   stock = job.stock[pick.size]
   Span {
@@ -38,6 +73,12 @@ pub fn losses_over(job: Job, at: Size, pick: Pick, flows: Span) -> Span {
 
 // Returns none if the tables don't cover the required airflow.
 fn choice_of(job: Job, at: Size, pick: Pick, open_loss: Loss) -> Choice? {
+  claim every plan: Plan {
+    if is_sound(job, plan) and plan.picks[at] == pick and open_loss == open_loss_in(job, plan, at) {
+      result is some(choice) and choice.is_made(job, plan, at)
+    }
+  }
+
   section = job.network.sections[at]
   stock = job.stock[pick.size]
   loss = try duct.loss(section, stock, pick.setting, section.required)
@@ -46,22 +87,52 @@ fn choice_of(job: Job, at: Size, pick: Pick, open_loss: Loss) -> Choice? {
   Choice { pick, metal: duct.metal(section, stock.shape), open_loss, loss, flows, losses }
 }
 
-// Lists them from the least metal to the most.
-pub fn for_section(job: Job, at: Size) -> List<Choice> {
+// Whether the choice that `plan` makes for section `at` is among `choices`.
+pub spec fn has_choice(choices: [Choice], job: Job, plan: Plan, at: Int) -> Bool {
+  any choice in choices { choice.is_made(job, plan, at) }
+}
+
+fn for_size(job: Job, at: Size, size: Size) -> List<Choice> {
+  require at < job.network.sections.size
+  claim every plan: Plan {
+    if is_sound(job, plan) and plan.picks[at].size == size { has_choice(result, job, plan, at) }
+  }
+
   section = job.network.sections[at]
+  stock = job.stock[size]
   var choices = List<Choice>()
-  for size, stock in job.stock {
-    if duct.obstacle(section, stock) is not none { continue }
-    open_loss = duct.open_loss(section, stock) else panic("a size that fits has its tables")
-    settings: List<Size?> = if section.has_damper {
-      List<Size?>.filled_by(stock.settings.size, index => index)
-    } else {
-      [none]
+  if duct.obstacle(section, stock) is not none { return choices }
+  open_loss = duct.open_loss(section, stock) else panic("a size that fits has its tables")
+  for index in 0..if section.has_damper { stock.settings.size } else { 1 } {
+    invariant every plan: Plan {
+      if is_sound(job, plan)
+          and plan.picks[at].size == size
+          and (plan.picks[at].setting else 0) < index {
+        has_choice(choices, job, plan, at)
+      }
     }
 
-    choices.append(
-      settings.filter_map(setting => choice_of(job, at, Pick { size, setting }, open_loss))
-    )
+    pick = Pick { size, setting: if section.has_damper { index } else { none } }
+    if choice_of(job, at, pick, open_loss) is some(choice) { choices.push(choice) }
+  }
+
+  choices
+}
+
+// Lists them from the least metal to the most.
+pub fn for_section(job: Job, at: Size) -> List<Choice> {
+  require at < job.network.sections.size
+  claim every plan: Plan {
+    if is_sound(job, plan) { has_choice(result, job, plan, at) }
+  }
+
+  var choices = List<Choice>()
+  for size in 0..job.stock.size {
+    invariant every plan: Plan {
+      if is_sound(job, plan) and plan.picks[at].size < size { has_choice(choices, job, plan, at) }
+    }
+
+    choices.append(for_size(job, at, size))
   }
 
   choices.sorted_by(choice => choice.metal)
@@ -74,13 +145,38 @@ pub data Choices {
   needed_beyond: List<Loss>,  // the least that a section's worst path can lose after it
 }
 
+// Whether they leave room for `plan`.
+pub spec fn Choices.allow(self, job: Job, plan: Plan) -> Bool {
+  count = job.network.sections.size
+  @by_section.size == count
+    and @needed_beyond.size == count
+    and @provided == spare_after(job, plan, none)
+    and every at in 0..count {
+      has_choice(@by_section[at], job, plan, at)
+        and @needed_beyond[at] <= spare_after(job, plan, Size(at))
+    }
+}
+
 pub fn for_job(job: Job) -> Choices {
+  claim every plan: Plan {
+    if is_sound(job, plan) { result.allow(job, plan) }
+  }
+
   sections = job.network.sections
   by_section = List.filled_by(sections.size, at => for_section(job, at))
   provided = job.network.fan.at(job.network.required) else panic("the fan curve was checked")
 
   var needed_beyond = List.filled(sections.size, Loss(0))
   for at, section in reverse sections {
+    invariant needed_beyond.size == sections.size
+    invariant every plan: Plan {
+      if is_sound(job, plan) {
+        every other in 0..sections.size {
+          needed_beyond[other] <= spare_after(job, plan, Size(other))
+        }
+      }
+    }
+
     parent = section.parent else continue
     easiest = by_section[at].min_by(choice => choice.open_loss) else panic("the sizes were checked")
     needed_beyond[parent] = max(needed_beyond[parent], easiest.open_loss + needed_beyond[at])

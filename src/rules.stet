@@ -109,13 +109,13 @@ pub fn check_fan(network: Network, losses: [Loss]) -> Bool {
 }
 
 // The airflow in the sections that come from `source`, which is none for the fan.
-spec fn outflow(sections: [Section], flows: [Flow], source: Size?) -> Int {
+pub spec fn outflow(sections: [Section], flows: [Flow], source: Size?) -> Int {
   range_list(0, min(sections.size, flows.size))
     .sum(at => if sections[at].parent == source { flows[at] } else { 0 })
 }
 
 // The air that leaves the fan or a junction is the air that enters its branches.
-spec fn loses_no_air(sections: [Section], flows: [Flow], fan_flow: Flow) -> Bool {
+pub spec fn loses_no_air(sections: [Section], flows: [Flow], fan_flow: Flow) -> Bool {
   flows.size == sections.size
     and fan_flow == outflow(sections, flows, none)
     and every at, section in sections {
