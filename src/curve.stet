@@ -67,15 +67,30 @@ pub fn Curve.at(self, flow: Flow) -> Int? { @along(million, flow) }
 // The least and the most pressure at any airflow from `low` to `high`, which have to be in the
 // table.
 pub fn Curve.extremes(self, low: Flow, high: Flow) -> (Int, Int) {
+  claim every flow: Flow {
+    if low <= flow <= high and @at(flow) is some(pressure) { result.0 <= pressure <= result.1 }
+  }
+
   first = @at(low) else panic("it's in the table")
   last = @at(high) else panic("it's in the table")
   var least = min(first, last), most = max(first, last)
 
   // A fan curve may have a hump, or a dip.
-  for row in @rows {
+  for at, row in @rows {
+    invariant least <= min(first, last) and max(first, last) <= most
+    invariant every done in @rows[..at] {
+      if low < done.flow < high { least <= done.pressure <= most }
+    }
+
     if not low < row.flow < high { continue }
     least = min(least, row.pressure)
     most = max(most, row.pressure)
+  }
+
+  prove every flow: Flow {
+    if low <= flow <= high and @at(flow) is some(pressure) { least <= pressure <= most }
+  } by {
+    stays_between(self, low, high, least, most, flow)
   }
 
   (least, most)

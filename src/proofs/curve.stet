@@ -59,3 +59,44 @@ proof fn line_is_between_rows(left: Row, right: Row, times: Int, flow: Int, pres
   line_is_straight(left, right, times, left.flow, left.pressure * times / million, flow, pressure)
   line_is_straight(left, right, times, flow, pressure, right.flow, right.pressure * times / million)
 }
+
+// Between two airflows, a table stays within any bounds that hold at them and at the rows between.
+proof fn stays_between(table: Curve, low: Flow, high: Flow, least: Int, most: Int, flow: Flow) {
+  require table.at(low) is some(first) and least <= first <= most
+  require table.at(high) is some(last) and least <= last <= most
+  require every row in table.rows {
+    if low < row.flow < high { least <= row.pressure <= most }
+  }
+
+  claim if low <= flow <= high and table.at(flow) is some(pressure) { least <= pressure <= most }
+
+  if low < flow < high and table.at(flow) is some(pressure) {
+    span = table.span_of(flow)
+    (left, right) = (table.rows[span], table.rows[span + 1])
+    (start, end) = (max(low, left.flow), min(high, right.flow))
+    (at_start, at_end) = (table.at(start) else 0, table.at(end) else 0)
+    is_read_on_its_line(table, span, start)
+    is_read_on_its_line(table, span, flow)
+    is_read_on_its_line(table, span, end)
+    prove if start == left.flow { at_start == left.pressure }
+    prove if end == right.flow { at_end == right.pressure }
+    line_is_straight(left, right, million, start, at_start, flow, pressure)
+    line_is_straight(left, right, million, flow, pressure, end, at_end)
+  }
+}
+
+// At a row, the lines on both sides of it agree.
+proof fn is_read_on_its_line(table: Curve, span: Size, flow: Flow) {
+  require span + 1 < table.rows.size, table.rows[span].flow <= flow <= table.rows[span + 1].flow
+  claim table.at(flow) is some(pressure)
+    and is_on_line(table.rows[span], table.rows[span + 1], flow, million, pressure)
+
+  found = table.span_of(flow)
+  rows_are_in_order(table, 0, span)
+  rows_are_in_order(table, span + 1, table.rows.size - 1)
+  if found < span { rows_are_in_order(table, found + 1, span) }
+  if found > span {
+    rows_are_in_order(table, span + 1, found)
+    prove table.at(flow) == table.rows[found].pressure
+  }
+}
