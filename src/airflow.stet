@@ -1,7 +1,7 @@
 // Works out the airflows that a network settles at, once its sizes and settings are chosen. They're
 // the ones at which every path loses just what the fan provides. Air that one room takes changes
 // the pressure for all the others, so they're found together, by Newton's method.
-import ./curve { Tangent }
+import ./curve { Curve, Tangent }
 import ./duct
 import ./network { Network }
 import ./rules { Job, Pick, Plan }
@@ -103,18 +103,33 @@ fn overshoot(network: Network, losses: [Tangent], changes: [F64]) -> F64 {
   total
 }
 
+// How much of a `change` in the fan's airflow to take at once. A step stops just inside any stretch
+// where the curve rises, or it could jump over the place where the air would settle, to a later
+// one.
+fn share_to_take(fan: Curve, flow: F64, change: F64) -> F64 {
+  var share = 1.0
+  for at in 1..fan.rows.size {
+    (left, right) = (fan.rows[at - 1], fan.rows[at])
+    if right.pressure <= left.pressure { continue }
+    distance = if change > 0.0 { F64(left.flow) - flow } else { flow - F64(right.flow) }
+    if distance > 0.0 { share = min(share, (distance + 0.5) / change.abs()) }
+  }
+
+  share
+}
+
 pub fn settle(job: Job, picks: [Pick]) -> Airflow {
   var flows = job.network.sections.map(section => F64(section.required))
   flows.push(F64(job.network.required))
   var losses = losses_at(job, picks, flows), passes = 1
-  for _ in 0..max_steps {
+  for _ in 0..max_steps + job.network.fan.rows.size {
     if is_balanced(job.network, losses) { break }
     changes = newton_step(job.network, losses)
     allowed = 0.1 * overshoot(job.network, losses, changes).abs()
     start = copy flows
 
     // A whole step can jump to and fro over a kink in a table for ever.
-    var share = 1.0
+    var share = share_to_take(job.network.fan, flows[picks.size], changes[picks.size])
     for _ in 0..max_halvings {
       for at, change in changes { flows[at] = start[at] + share * change }
       losses = losses_at(job, picks, flows)

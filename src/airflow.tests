@@ -38,6 +38,13 @@ test "it settles where the fan curve is flat or rising" {
     == 250 * litres
 }
 
+test "it settles at the first balance that it comes to, and not at one on a later hump" {
+  // The network loses 0.4 Pa for each L/s, so it would balance at 237.5 L/s too.
+  fan = "[[190, 78], [202, 82.2], [204, 81], [215, 80], [225, 95], [260, 95]]"
+  job = job_with([("[[0, 100], [400, 60]]", fan)])
+  expect settled_plan(job, picks_with(1)).fan_flow == 203_400_000
+}
+
 test "it settles at a kink that whole steps would jump over" {
   kinked = `{"diameter": 200, "friction": [[0, 0], [120, 0.1], [121, 9], [400, 9.1]], `
     + `"bends": {"elbow": [[0, 0], [400, 0]]}, "damper": {"open": [[0, 0], [400, 0]]}}`

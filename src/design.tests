@@ -1,4 +1,5 @@
 import random
+import ./awkward
 import ./model
 import ./samples { job_with }
 
@@ -42,6 +43,16 @@ test "a small network gets the least metal, and is refused only if no plan is so
   }
 
   expect sized >= 20 and limited >= 10 and unbalanced >= 20
+}
+
+test "a small network with awkward tables gets a plan, with no more metal than the known one" {
+  set_time_limit(120s)
+  for seed in 0..400 {
+    var rng = random.new(u64(seed))
+    known = awkward.plant(edit rng, [awkward.Kind.falling, :humped][seed % 2], Size(1 + seed % 5))
+    expect design(known.job) is :sized(plan)
+      and model.metal(known.job, plan.picks) <= model.metal(known.job, known.plan.picks) + 1e-4
+  }
 }
 
 test "a search that runs out of effort doesn't say that nothing fits" {
