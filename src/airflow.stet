@@ -26,13 +26,13 @@ pub fn Airflow.whole_flow(self, at: Int) -> Int {
   @flows[at].round().to_int_clamped(Int.min_value(), Int.max_value())
 }
 
-pub fn losses_at(job: Job, picks: [Pick], flows: [F64]) -> List<Tangent> {
+pub fn losses_at(job: Job, fan: Curve, picks: [Pick], flows: [F64]) -> List<Tangent> {
   var losses = List.filled_by(picks.size, at => {
     duct.tangent(job.network.sections[at], job.stock[picks[at].size], picks[at].setting, flows[at])
   })
 
-  fan = job.network.fan.tangent(flows[picks.size])
-  losses.push(Tangent { pressure: -fan.pressure, slope: -fan.slope })
+  added = fan.tangent(flows[picks.size])
+  losses.push(Tangent { pressure: -added.pressure, slope: -added.slope })
   losses
 }
 
@@ -118,21 +118,24 @@ fn share_to_take(fan: Curve, flow: F64, change: F64) -> F64 {
   share
 }
 
-pub fn settle(job: Job, picks: [Pick]) -> Airflow {
+pub fn settle(job: Job, picks: [Pick]) -> Airflow { settle_with(job, job.network.fan, picks) }
+
+// The airflows that there would be with another fan.
+pub fn settle_with(job: Job, fan: Curve, picks: [Pick]) -> Airflow {
   var flows = job.network.sections.map(section => F64(section.required))
   flows.push(F64(job.network.required))
-  var losses = losses_at(job, picks, flows), passes = 1
-  for _ in 0..max_steps + job.network.fan.rows.size {
+  var losses = losses_at(job, fan, picks, flows), passes = 1
+  for _ in 0..max_steps + fan.rows.size {
     if is_balanced(job.network, losses) { break }
     changes = newton_step(job.network, losses)
     allowed = 0.1 * overshoot(job.network, losses, changes).abs()
     start = copy flows
 
     // A whole step can jump to and fro over a kink in a table for ever.
-    var share = share_to_take(job.network.fan, flows[picks.size], changes[picks.size])
+    var share = share_to_take(fan, flows[picks.size], changes[picks.size])
     for _ in 0..max_halvings {
       for at, change in changes { flows[at] = start[at] + share * change }
-      losses = losses_at(job, picks, flows)
+      losses = losses_at(job, fan, picks, flows)
       passes += 1
       if overshoot(job.network, losses, changes) <= allowed { break }
       share /= 2.0

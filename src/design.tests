@@ -1,5 +1,6 @@
 import random
 import ./awkward
+import ./curve { Curve, Row }
 import ./model
 import ./samples { job_with }
 
@@ -53,6 +54,45 @@ test "a small network with awkward tables gets a plan, with no more metal than t
     expect design(known.job) is :sized(plan)
       and model.metal(known.job, plan.picks) <= model.metal(known.job, known.plan.picks) + 1e-4
   }
+}
+
+test "a job that has a plan is never refused, however its air could settle" {
+  set_time_limit(120s)
+  var sized = 0
+  for seed in 0..200 {
+    var rng = random.new(u64(seed))
+    outcome = design(awkward.plant(edit rng, :wild, Size(1 + seed % 5)).job)
+    expect outcome is :sized(_) | :not_found(_)
+    if outcome is :sized(_) { sized += 1 }
+  }
+
+  expect sized >= 50
+}
+
+test "a second balance that the solver doesn't reach leaves the question open" {
+  // The air runs on to 250 L/s, but would also balance at 190, where the fan curve is rising.
+  job = job_with([("[[0, 100], [400, 60]]", "[[180, 60], [200, 92], [250, 100], [400, 0]]")])
+  expect design(job) is :not_found(_)
+}
+
+test "a fan curve that rises more slowly than the losses can still be ruled out" {
+  job = job_with([("[[0, 100], [400, 60]]", "[[180, 81], [220, 91], [400, 0]]")])
+  expect Bounds(job, choices.for_job(job)).at_fan() is not none
+  expect design(job) is :unbalanced(_)
+}
+
+test "a table that's too steep to balance in whole units isn't a reason to refuse" {
+  var job = job_with([("[[0, 100], [400, 60]]", "[[0, 82], [400, 82]]")])
+  job.stock[0].bends["elbow"] = Curve {
+    rows: [
+      Row { flow: 0, pressure: 0 },
+      Row { flow: 100_000_000, pressure: 10_000_000 },
+      Row { flow: 100_000_001, pressure: 20_000_000 },
+      Row { flow: 400_000_000, pressure: 40_000_000 },
+    ],
+  }
+
+  expect design(job) is :not_found(_)
 }
 
 test "a search that runs out of effort doesn't say that nothing fits" {

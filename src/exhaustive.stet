@@ -3,6 +3,7 @@
 import ./attempt { Attempt }
 import ./bounds { Bounds }
 import ./choices { Choices }
+import ./refute
 import ./rules { Job, Pick }
 import ./spans { Span }
 import ./units { Loss }
@@ -12,7 +13,7 @@ const max_sections = 24
 
 pub data Findings {
   best: Attempt?,     // It has passed the check.
-  is_complete: Bool,  // whether every other plan was ruled out or is no better
+  is_complete: Bool,  // If there's no best, this says whether every plan was ruled out.
 }
 
 // What's left at the end of a section: the pressures that there could be, and what the fan can
@@ -27,6 +28,7 @@ type Search {
   picks: List<Pick> = [],
   left: List<Left>,  // for each section, and then for the fan
   effort_left: Int,
+  refuting_effort_left: Int,  // It's kept apart, so that refuting never costs a plan.
   findings: Findings,
 }
 
@@ -44,11 +46,18 @@ fn rank(job: Job, tried: Attempt) -> (F64, F64) {
 fn Search.try_picks(edit self) {
   tried = attempt.try_out(@job, @picks)
   @effort_left -= (7 + tried.airflow.passes) * @picks.size
-  if tried.airflow.is_settled and not tried.faults.is_empty() { return }
-  if @findings.best is some(best) and rank(@job, best) <= rank(@job, tried) { return }
+  if tried.faults.is_empty() and @is_better(tried) and tried.plan(@job) is not none {
+    @findings.best = tried
+  } else if @findings.best is none and @findings.is_complete {
+    // With no fault to show for it, a plan that fails the check may only have been rounded badly.
+    @findings.is_complete = tried.fault_count() > 0
+      and refute.rules_out(@job, @picks, tried.airflow, edit @refuting_effort_left)
+  }
+}
 
-  // With no fault to show for it, a plan that fails the check hasn't been ruled out.
-  if tried.plan(@job) is none { @findings.is_complete = false } else { @findings.best = tried }
+fn Search.is_better(self, tried: Attempt) -> Bool {
+  best = @findings.best else return true
+  rank(@job, tried) < rank(@job, best)
 }
 
 // Tries each way to go on from `picks`, which use `metal`.
@@ -101,6 +110,7 @@ pub fn search(
     ),
     left: List.filled(count + 1, Left { pressure, spare: options.provided }),
     effort_left: effort,
+    refuting_effort_left: effort,
     findings: Findings { best, is_complete: true },
   }
 

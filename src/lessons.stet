@@ -53,7 +53,7 @@ pub fn Lessons.learn(edit self, job: Job, last: Attempt) {
   }
 
   @flows = flows
-  left = airflow.pressures_left(network, airflow.losses_at(job, last.picks, @flows))
+  left = airflow.pressures_left(network, airflow.losses_at(job, network.fan, last.picks, @flows))
   lost = network.path_totals(rules.open_losses(job, last.picks))
   provided = network.fan.at(network.required) else panic("the fan curve was checked")
   for at, section in network.sections {

@@ -23,6 +23,21 @@ pub fn Span.overlap(self, other: Span) -> Span? {
   between(max(@low, other.low), min(@high, other.high))
 }
 
+// These two take none for a span with no points.
+pub fn common(left: Span?, right: Span?) -> Span? { (try left).overlap(try right) }
+
+pub fn hull(left: Span?, right: Span?) -> Span? {
+  a = left else return right
+  b = right else return a
+  Span { low: min(a.low, b.low), high: max(a.high, b.high) }
+}
+
+// Returns the parts up to `point` and from it on. Both have it, so that nothing falls between two
+// whole numbers.
+pub fn Span.cut_at(self, point: i128) -> (Span?, Span?) {
+  (between(@low, min(@high, point)), between(max(@low, point), @high))
+}
+
 // All that could come of adding a point in each span, or of subtracting one.
 pub fn Span.plus(self, other: Span) -> Span {
   Span { low: @low + other.low, high: @high + other.high }
@@ -67,24 +82,24 @@ pub fn intersection(left: [Span], right: [Span]) -> List<Span> {
     if holds(left, point) and holds(right, point) { holds(result, point) }
   }
 
-  var common = List<Span>(), i = 0, j = 0
+  var both = List<Span>(), i = 0, j = 0
   while i < left.size and j < right.size {
-    invariant is_in_order(common)
+    invariant is_in_order(both)
     invariant if i < left.size and j < right.size {
-      every done in common { done.high < max(left[i].low, right[j].low) }
+      every done in both { done.high < max(left[i].low, right[j].low) }
     }
 
     invariant every a in 0..left.size {
       every b in 0..right.size {
-        if (a < i or b < j) and left[a].overlap(right[b]) is some(span) { common.has(span) }
+        if (a < i or b < j) and left[a].overlap(right[b]) is some(span) { both.has(span) }
       }
     }
 
-    if left[i].overlap(right[j]) is some(span) { common.push(span) }
+    if left[i].overlap(right[j]) is some(span) { both.push(span) }
     if left[i].high < right[j].high { i += 1 } else { j += 1 }
   }
 
-  common
+  both
 }
 
 // Returns the smallest span that holds all that `spans` has within `limits`.

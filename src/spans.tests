@@ -26,7 +26,7 @@ test "a span is narrowed to its first and last points in the set" (
   set: List<(Small, Small)>,
 ) {
   (span, spans) = (spans_of([limits])[0], union(spans_of(set)))
-  common = points_in([span]).filter(point => points_in(spans).has(point))
+  inside = points_in([span]).filter(point => points_in(spans).has(point))
   expect narrow(span, spans)
-    == common.first().map(low => Span { low, high: common[common.size - 1] })
+    == inside.first().map(low => Span { low, high: inside[inside.size - 1] })
 }
