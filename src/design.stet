@@ -7,7 +7,9 @@ import ./draft
 import ./exhaustive
 import ./lessons { Lessons }
 import ./limits { Limit }
+import ./refute
 import ./rules { Job, Plan }
+import ./sound
 
 pub type Outcome = sized(Plan) | limited(Limit) | unbalanced(Blame) | not_found(Blame)
 
@@ -39,6 +41,12 @@ pub fn design(job: Job, effort: Int = default_effort) -> Outcome {
     every plan: Plan { not rules.check(job, plan) }
   }
 
+  claim if result is :unbalanced(_) {
+    every plan: Plan {
+      not (rules.check(job, plan) and refute.has_settled(job, plan))
+    }
+  }
+
   claim if result is :limited(limit) { limits.names_its_cause(job, limit) }
   claim if result is :unbalanced(cause) | :not_found(cause) { blame.names_its_cause(job, cause) }
 
@@ -52,6 +60,12 @@ pub fn design(job: Job, effort: Int = default_effort) -> Outcome {
   findings = exhaustive.search(job, options, bounds, to_beat, effort)
   if findings.best is some(best) {
     return :sized(best.plan(job) else panic("it has passed the check"))
+  }
+
+  prove every plan: Plan {
+    if rules.check(job, plan) { sound.is_sound(job, plan) }
+  } by {
+    sound.follows_from_check(job, plan)
   }
 
   cause = blame.find(job, closest)

@@ -4,7 +4,8 @@ import ./attempt { Attempt }
 import ./bounds { Bounds }
 import ./choices { Choices }
 import ./refute
-import ./rules { Job, Pick }
+import ./rules { Job, Pick, Plan }
+import ./sound { is_sound, pressure_after, spare_after }
 import ./spans { Span }
 import ./units { Loss }
 
@@ -16,9 +17,23 @@ pub data Findings {
   is_complete: Bool,  // If there's no best, this says whether every plan was ruled out.
 }
 
+pub spec fn Findings.is_refusal(self) -> Bool { @best is none and @is_complete }
+
 // What's left at the end of a section: the pressures that there could be, and what the fan can
 // spare with the dampers open.
 data Left { pressure: Span, spare: Loss }
+
+spec fn Left.is_true_of(self, job: Job, plan: Plan, source: Size?) -> Bool {
+  @pressure.has(pressure_after(job, plan, source)) and @spare == spare_after(job, plan, source)
+}
+
+// A plan that the search mustn't rule out.
+pub spec fn is_to_be_found(job: Job, options: Choices, bounds: Bounds, plan: Plan) -> Bool {
+  is_sound(job, plan)
+    and refute.has_settled(job, plan)
+    and options.allow(job, plan)
+    and bounds.allow(job, plan)
+}
 
 type Search {
   job: read Job,
@@ -30,6 +45,19 @@ type Search {
   effort_left: Int,
   refuting_effort_left: Int,  // It's kept apart, so that refuting never costs a plan.
   findings: Findings,
+}
+
+// Whether the picks so far are the first of `plan`'s.
+spec fn Search.is_on_way_to(self, plan: Plan) -> Bool {
+  fan = @job.network.sections.size
+  is_to_be_found(@job, @options, @bounds, plan)
+    and plan.picks.size == fan
+    and @picks.size <= fan
+    and @left.size == fan + 1
+    and @left[fan].is_true_of(@job, plan, none)
+    and every at, pick in @picks {
+      plan.picks[at] == pick and @left[at].is_true_of(@job, plan, Size(at))
+    }
 }
 
 // Less metal is better, and then the worst room being nearer to its airflow.
@@ -44,6 +72,18 @@ fn rank(job: Job, tried: Attempt) -> (F64, F64) {
 }
 
 fn Search.try_picks(edit self) {
+  claim identical(self, Search {
+    ..old self,
+    effort_left: @effort_left,
+    refuting_effort_left: @refuting_effort_left,
+    findings: @findings,
+  })
+
+  claim if @findings.is_refusal() { (old @findings).is_refusal() }
+  claim every plan: Plan {
+    if refute.is_solution(@job, @picks, plan) { not @findings.is_refusal() }
+  }
+
   tried = attempt.try_out(@job, @picks)
   @effort_left -= (7 + tried.airflow.passes) * @picks.size
   if tried.faults.is_empty() and @is_better(tried) and tried.plan(@job) is not none {
@@ -62,12 +102,40 @@ fn Search.is_better(self, tried: Attempt) -> Bool {
 
 // Tries each way to go on from `picks`, which use `metal`.
 fn Search.extend(edit self, metal: F64) {
+  claim identical(@job, old @job)
+    and identical(@options, old @options)
+    and identical(@bounds, old @bounds)
+    and @picks == old @picks
+  claim if @findings.is_refusal() { (old @findings).is_refusal() }
+  claim every plan: Plan {
+    if (old self).is_on_way_to(plan) { @is_on_way_to(plan) and not @findings.is_refusal() }
+  }
+
+  claim @left.size == (old @left).size and every at, left in @left {
+    if at < @picks.size or at == @job.network.sections.size { left == (old @left)[at] }
+  }
+
   sections = @job.network.sections
   at = @picks.size
   if at == sections.size { return @try_picks() }
 
   start = @left[sections[at].parent else sections.size]
-  for choice in @options.by_section[at] {
+  for index, choice in @options.by_section[at] {
+    invariant identical(@job, old @job)
+      and identical(@options, old @options)
+      and identical(@bounds, old @bounds)
+      and @picks == old @picks
+    invariant if @findings.is_refusal() { (old @findings).is_refusal() }
+    invariant @left.size == (old @left).size and every other, left in @left {
+      if other < at or other == sections.size { left == (old @left)[other] }
+    }
+
+    invariant every plan: Plan {
+      if (old self).is_on_way_to(plan) and @findings.is_refusal() {
+        every done in 0..index { not @options.by_section[at][done].is_made(@job, plan, at) }
+      }
+    }
+
     if @findings.best is some(best)
         and metal + choice.metal + @least_metal_from[at + 1] > best.metal {
       return
@@ -96,6 +164,10 @@ pub fn search(
   take best: Attempt?,
   effort: Int,
 ) -> Findings {
+  claim every plan: Plan {
+    if is_to_be_found(job, options, bounds, plan) { not result.is_refusal() }
+  }
+
   pressure = bounds.at_fan() else return Findings { best, is_complete: true }
   count = job.network.sections.size
   if count > max_sections { return Findings { best, is_complete: false } }

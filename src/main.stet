@@ -7,8 +7,9 @@ import ./design
 import ./explain
 import ./input { Invalid }
 import ./network
+import ./refute
 import ./report
-import ./rules { Job }
+import ./rules { Job, Plan }
 
 // Picks stock duct sizes and damper settings, so that every room gets its airflow within the limits
 // on air speed, ceiling depth and fan pressure.
@@ -44,6 +45,13 @@ fn read_job(options: Options) -> Job {
 
 // Returns the exit code and what to print.
 fn answer(job: Job) -> (u8, Text) {
+  // The code that says that nothing fits is only given when nothing does.
+  claim if result.0 == 1 {
+    every plan: Plan {
+      not (rules.check(job, plan) and refute.has_settled(job, plan))
+    }
+  }
+
   match design.design(job) {
     :sized(plan) => (0, report.sized(job, plan))
     :limited(limit) => (1, explain.limit(job, limit))
