@@ -2,6 +2,7 @@ import random
 import ./awkward
 import ./curve { Curve, Row }
 import ./model
+import ./network { Network }
 import ./samples { job_with }
 
 fn first_draft(job: Job) -> Attempt {
@@ -67,6 +68,39 @@ test "a job that has a plan is never refused, however its air could settle" {
   }
 
   expect sized >= 50
+}
+
+test "a job that's too large to search in full isn't refused if it has a plan" {
+  set_time_limit(120s)
+  for seed in 0..6 {
+    var rng = random.new(u64(seed))
+    job = awkward.plant(edit rng, awkward.Kind.all[seed % 3], 25).job
+    expect design(job) is :sized(_) | :not_found(_)
+  }
+}
+
+// The proof that a refusal is right would hold of a search that never refused.
+test "a small network with awkward tables and a falling fan curve gets a definite answer" {
+  set_time_limit(120s)
+  var beyond_the_bounds = 0
+  for seed in 0..300 {
+    var rng = random.new(u64(seed))
+    var job = awkward.plant(edit rng, :falling, Size(1 + seed % 4)).job
+    percent = rng.between(90, 110)
+    fan = Curve {
+      rows: job.network.fan.rows.map(row => Row { ..row, pressure: row.pressure * percent / 100 }),
+    }
+
+    job.network = Network(fan, job.network.tolerance, job.network.sections)
+
+    outcome = design(job)
+    expect outcome is not :not_found(_)
+    if outcome is :unbalanced(_) and Bounds(job, choices.for_job(job)).at_fan() is not none {
+      beyond_the_bounds += 1
+    }
+  }
+
+  expect beyond_the_bounds >= 30
 }
 
 test "a second balance that the solver doesn't reach leaves the question open" {
