@@ -123,12 +123,17 @@ def plant(seed, rooms, corridor, tolerance, catalog):
     return network
 
 
-def is_within_fan(network, sizes):
+def path_losses(network, sizes):
     required, lost = required_flows(network["sections"]), {"fan": 0}
     for section in network["sections"]:
         name = section["name"]
         lost[name] = lost[section["from"]] + loss(section, sizes[name], open_setting(section), required[name])
-    return max(lost.values()) <= look_up(network["fan"], required["fan"])
+    return lost
+
+
+def is_within_fan(network, sizes):
+    provided = look_up(network["fan"], required_flows(network["sections"])["fan"])
+    return max(path_losses(network, sizes).values()) <= provided
 
 
 def settle(network, sizes, settings):
@@ -183,3 +188,8 @@ def expect_sound_plan(network, catalog):
         assert height(sizes[name]) <= section["depth"], name
         assert max(flows[name], required[name]) * 1000 / area(sizes[name]) <= section["max_speed"], name
         assert abs(flows[name] / required[name] - 1) * 100 <= network["tolerance_percent"], name
+
+    lost, sources = path_losses(network, sizes), {s["name"]: s["from"] for s in network["sections"]}
+    worst = re.search(r"Worst path: (.*)", outcome.stdout)[1].split(" > ")
+    assert [sources[name] for name in worst] == ["fan"] + worst[:-1]
+    assert lost[worst[-1]] > max(lost.values()) - 0.01, "another path loses more"
