@@ -4,6 +4,7 @@
 - **What is the tolerance a tolerance of?** It's taken to be a percentage of each room's airflow, above or below. It's held against the airflow that the room would really get, once the fan and all the branches have settled against each other, since a path whose pressure is only a little off can leave a room far short of air.
 - **Does the worst path's loss include its dampers?** It includes them fully open, at the required airflows. What the fan has left over is the path's surplus. A damper has only so many settings, so it may absorb a little more or less than that, as long as every room stays within tolerance.
 - **Where are the dampers?** Each section that ends in a room has one, and no other section does, unless the file says otherwise.
+- **Does a plan "fit" if the air could balance there, but wouldn't get there from the required airflows?** That can happen with a hump in the fan curve, or with losses that don't rise with the airflow. Such a plan isn't reported, but nor is it said that nothing fits. If there's no other, the answer is that none was found, with exit code 3.
 
 ## Rules that must always hold
 1. No duct is deeper than the space above its ceiling.
@@ -20,6 +21,7 @@
 - A damper's open position is the setting that loses least at the required airflow, wherever it's listed.
 - Only the losses in the tables count. None is added for a junction or a change of size.
 - A loss table may not fall as the airflow rises. A fan curve may rise, and if the network could then settle in more than one way, the one that's reached from the required airflows is taken.
+- If the fan would settle beyond an end of its curve, the sections that come from it are named as the limit.
 - Several sections may come from the fan, and several may name the same room. Each is held to the tolerance by itself.
 - Numbers are rounded to six decimal places, and can't be over 1,000,000. Nor can the total airflow. A room's airflow and a speed limit are at least 0.001.
 - Sections are reported from the fan outward, depth first, with branches in the file's order. The same files always give the same report.

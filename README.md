@@ -36,9 +36,9 @@ Duct surface: 42.16 m2
 | Exit code | Meaning |
 |-|-|
 | 0 | It printed a plan. |
-| 1 | Nothing fits. It names the sections that no size suits, or those on the paths that lose too much, or those that are at fault in the closest attempt to balance the rooms. |
+| 1 | Nothing fits. It names the sections that no size suits, or those on the paths that lose too much, or those that are at fault in the closest attempt to balance the rooms. If that attempt's air doesn't settle, it names the path that's furthest from balance. |
 | 2 | A file or the command line has a mistake. |
-| 3 | It found no balanced plan, but couldn't rule one out. It names the sections that are at fault in the closest attempt. |
+| 3 | It found no balanced plan, but couldn't rule one out. It names sections from the closest attempt, in the same way. |
 | 4 | The output couldn't be written. |
 
 ## The files
@@ -69,7 +69,7 @@ Both are JSON. Airflows are in L/s, pressures in Pa, speeds in m/s, lengths in m
 | `damper` | A table for each setting, by name. |
 
 ## How it searches
-It drafts the whole tree at once by dynamic programming over the pressure at each junction, works out the airflows that the draft would really have, and drafts again where they're wrong. A network of up to 24 sections is then searched exhaustively, for about half a second. If that finishes, as it usually does for a few rooms, no plan has less metal. Otherwise the plan is sound, but may not be the very smallest. A few hundred rooms take up to a few seconds, and 4,000 took under a minute.
+It drafts the whole tree at once by dynamic programming over the pressure at each junction, works out the airflows that the draft would really have, and drafts again where they're wrong. A network of up to 24 sections is then searched exhaustively, for up to about a second. If that finishes, as it usually does for a few rooms, no plan has less metal. Otherwise the plan is sound, but may not be the very smallest. It only says that nothing fits if bounds on the pressures rule out every plan, or if the exhaustive search finishes and refutes each one that's left. A few hundred rooms take up to a few seconds, and 4,000 took under a minute.
 
 ## What's proved, and what's only tested
 **Checked on every run.** A plan is only printed after it passes a check, and the check is proved to pass exactly the plans in which:
@@ -78,6 +78,24 @@ It drafts the whole tree at once by dynamic programming over the pressure at eac
 - no path loses more than the fan provides, at the required airflows and with its dampers open
 - no air is lost at a junction, every room's path uses up the fan's pressure to within 0.01 Pa, and every room's airflow is within tolerance.
 
-**Proved.** A table is read on the line between its rows, and a section's loss is the sum of its duct's, its bends' and its damper's. When it says that no size suits a section, that the fan curve doesn't cover the airflow, or that paths lose more than the fan provides, no plan could pass the check.
+Reading a network also checks that there's a section, and that each one either ends in a room or feeds others.
 
-**Only tested.** Reading the files, which includes adding up each trunk's required airflow. The text of the reports, and which sections they name. That it finds a plan when there is one, that the plan is small, and that it's right when it says that no sizes and settings can balance the rooms. For those, small networks are compared with a model that tries every plan, and networks of up to 2,000 rooms are built around a known plan, and judged by a separate solver.
+**Proved.**
+- The required airflow of each trunk, and of the fan, is the sum of the rooms beyond it, each counted once.
+- A table is read on the line between its rows, and never beyond its ends. A section's loss is the sum of its duct's, its bends' and its damper's, and never falls as the airflow rises.
+- When it says that no size suits a section, that the fan curve doesn't cover the airflow, or that paths lose more than the fan provides, no plan could pass the check.
+- When it says that no sizes and settings give every room its air, no plan could pass the check with every room's path balanced to within 0.001 Pa. That's for any network, shapes, tables and fan curve. A near miss that only balances to within the check's 0.01 Pa may be refused.
+- Whenever there's no plan, at least one section is chosen to be named. They're exactly:
+  - those that no size suits, or
+  - those that come from the fan, if its curve doesn't cover the required airflow, or
+  - the rooms whose paths lose too much in the sizes that lose least, and the sections on those paths, or
+  - those that have a fault at the airflows worked out for the closest attempt, each with a fault that it really has there, or
+  - if that attempt has no such fault or didn't settle, a room whose path is furthest from balance at the required airflows.
+
+The proofs are about the numbers once they're read, in whole millionths, and about runs that finish without a crash. They stop before the report is written.
+
+**Only tested.**
+- Reading the files, and the text of the reports. That includes the worst path, the path to the room that's furthest from balance, and the reasons given beside a limiting section. For up to 200 rooms, the sections that a refusal prints are compared with a separate reckoning.
+- The airflows that are worked out for an attempt that fails, and that the attempt is a close one. A room can be at fault there because of a choice that was made elsewhere.
+- That it takes the balance that's reached from the required airflows, where a fan curve allows several.
+- That it finds a plan when there is one, that the plan is small, and that a small network gets a definite answer and not exit code 3. Networks of up to three rooms are compared with a model that tries every plan. Networks of up to five are built around a known plan, with rectangular sizes, tables that start and end near the airflows, and humped fan curves. So are plainer ones of up to 2,000 rooms, which are judged by a separate solver.
