@@ -66,6 +66,8 @@ pub fn Bounds.new(job: Job, options: Choices) -> Bounds {
 
   for at, section in reverse network.sections {
     invariant usable.size == fan + 1 and every set in usable { spans.is_in_order(set) }
+
+    // Each section narrows the pressures at its start, but never past those of a real plan.
     invariant every plan: Plan {
       if is_sound(job, plan) and options.allow(job, plan) { holds_all(usable, job, plan) }
     }

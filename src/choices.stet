@@ -168,7 +168,6 @@ pub fn for_job(job: Job) -> Choices {
 
   var needed_beyond = List.filled(sections.size, Loss(0))
   for at, section in reverse sections {
-    invariant needed_beyond.size == sections.size
     invariant every plan: Plan {
       if is_sound(job, plan) {
         every other in 0..sections.size {

@@ -76,12 +76,7 @@ pub fn Curve.extremes(self, low: Flow, high: Flow) -> (Int, Int) {
   var least = min(first, last), most = max(first, last)
 
   // A fan curve may have a hump, or a dip.
-  for at, row in @rows {
-    invariant least <= min(first, last) and max(first, last) <= most
-    invariant every done in @rows[..at] {
-      if low < done.flow < high { least <= done.pressure <= most }
-    }
-
+  for row in @rows {
     if not low < row.flow < high { continue }
     least = min(least, row.pressure)
     most = max(most, row.pressure)

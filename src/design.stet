@@ -24,8 +24,6 @@ fn best_draft(job: Job, options: Choices, max_drafts: Int) -> Attempt {
   var last = attempt.try_out(job, draft.draft(job, options, lessons))
   var best = last
   for _ in 1..max_drafts {
-    invariant attempt.lists_its_faults(job, best)
-
     if best.fault_count() == 0 { break }
     lessons.learn(job, last)
     last = attempt.try_out(job, draft.draft(job, options, lessons))

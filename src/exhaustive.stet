@@ -125,7 +125,6 @@ fn Search.extend(edit self, metal: F64) {
       and identical(@options, old @options)
       and identical(@bounds, old @bounds)
       and @picks == old @picks
-    invariant if @findings.is_refusal() { (old @findings).is_refusal() }
     invariant @left.size == (old @left).size and every other, left in @left {
       if other < at or other == sections.size { left == (old @left)[other] }
     }

@@ -112,7 +112,6 @@ pub fn find(job: Job) -> Limit? {
   }
 
   if job.network.fan.at(job.network.required) is none {
-    prove sections[0].parent is none
     return :off_fan_curve(job.network.indexes().filter(at => sections[at].parent is none))
   }
 

@@ -53,7 +53,6 @@ fn is_tree(sections: [Section]) -> Bool {
 
   var has_branches = List.filled(sections.size, false)
   for at, section in sections {
-    invariant has_branches.size == sections.size
     invariant every source in 0..sections.size {
       has_branches[source] == any branch in 0..at { sections[branch].parent == source }
     }
@@ -86,12 +85,6 @@ pub fn Network.new(take fan: Curve, tolerance: Tolerance, given: [Section]) -> N
 
   var sections = copy given, beyond = List.filled(given.size, i128(0)), from_fan: i128 = 0
   for at in reverse 0..given.size {
-    invariant sections.size == given.size and beyond.size == given.size
-    invariant every other, section in sections {
-      section == Section { ..given[other], required: section.required }
-        and if section.room is not none { section.required == given[other].required }
-    }
-
     invariant from_fan == required_from(sections[at..], none)
     invariant every source in 0..given.size {
       beyond[source] == required_from(sections[at..], source)
@@ -104,11 +97,6 @@ pub fn Network.new(take fan: Curve, tolerance: Tolerance, given: [Section]) -> N
     spec done = sections[at + 1..]
     if sections[at].room is none { sections[at].required = to_flow(beyond[at]) }
     prove sections[at..] == [sections[at]] + done
-    prove every source: Size? {
-      required_from(sections[at..], source)
-        == required_from(done, source)
-          + if sections[at].parent == source { sections[at].required } else { 0 }
-    }
 
     if sections[at].parent is some(parent) {
       beyond[parent] += sections[at].required
@@ -159,14 +147,12 @@ pub fn Network.on_paths_to(self, ends: [Size]) -> List<Size> {
 
   var is_on_path = List.filled(@sections.size, false)
   for done, end in ends {
-    invariant is_on_path.size == @sections.size
     invariant every at in 0..@sections.size { is_on_path[at] == ends[..done].has(at) }
 
     is_on_path[end] = true
   }
 
   for at, section in reverse @sections {
-    invariant is_on_path.size == @sections.size
     invariant every other in 0..@sections.size {
       if is_on_path[other] {
         any end in ends { leads_to(@sections, other, end) }

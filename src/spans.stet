@@ -56,7 +56,6 @@ pub fn union(spans: [Span]) -> List<Span> {
   sorted = spans.sorted_by(span => span.low)
   var merged = List<Span>()
   for at, span in sorted {
-    invariant is_in_order(merged)
     invariant every later in at..sorted.size {
       every done in merged { done.low <= sorted[later].low }
     }
@@ -84,11 +83,11 @@ pub fn intersection(left: [Span], right: [Span]) -> List<Span> {
 
   var both = List<Span>(), i = 0, j = 0
   while i < left.size and j < right.size {
-    invariant is_in_order(both)
     invariant if i < left.size and j < right.size {
       every done in both { done.high < max(left[i].low, right[j].low) }
     }
 
+    // A span is only passed over once all its overlaps have been kept.
     invariant every a in 0..left.size {
       every b in 0..right.size {
         if (a < i or b < j) and left[a].overlap(right[b]) is some(span) { both.has(span) }

@@ -15,12 +15,9 @@ pub proof fn loss_never_falls(table: LossCurve, length: Length, less: Flow, more
     if i == j {
       line_is_straight(rows[i], rows[i + 1], length, less, low, more, high)
     } else {
-      rows_are_in_order(table, min(i, j) + 1, max(i, j))
-      prove i < j
       pressures_are_in_order(table, i + 1, j)
       line_is_between_rows(rows[i], rows[i + 1], length, less, low)
       line_is_between_rows(rows[j], rows[j + 1], length, more, high)
-      mul_monotonic(rows[i + 1].pressure, rows[j].pressure, length)
     }
   }
 }
@@ -80,8 +77,10 @@ proof fn stays_between(table: Curve, low: Flow, high: Flow, least: Int, most: In
     is_read_on_its_line(table, span, end)
     prove if start == left.flow { at_start == left.pressure }
     prove if end == right.flow { at_end == right.pressure }
+
+    // The pressure is between those at the two ends of this piece of the line.
     line_is_straight(left, right, million, start, at_start, flow, pressure)
-    line_is_straight(left, right, million, flow, pressure, end, at_end)
+    line_is_straight(left, right, million, flow, pressure, end, at_end)  // for the far end
   }
 }
 
@@ -95,8 +94,5 @@ proof fn is_read_on_its_line(table: Curve, span: Size, flow: Flow) {
   rows_are_in_order(table, 0, span)
   rows_are_in_order(table, span + 1, table.rows.size - 1)
   if found < span { rows_are_in_order(table, found + 1, span) }
-  if found > span {
-    rows_are_in_order(table, span + 1, found)
-    prove table.at(flow) == table.rows[found].pressure
-  }
+  if found > span { rows_are_in_order(table, span + 1, found) }
 }

@@ -49,11 +49,6 @@ proof fn cut_is_level(network: Network, source: Size?, cut: Int) {
     } else {
       prove all.sum(at => if sections[at].parent is none { sections[at].required } else { 0 })
         == required_from(sections, none)
-      sum_same(
-        all,
-        at => leaving(sections, source, cut, at),
-        at => if sections[at].parent is none { sections[at].required } else { 0 },
-      )
     }
   } else {
     cut_is_level(network, source, cut - 1)
@@ -61,9 +56,6 @@ proof fn cut_is_level(network: Network, source: Size?, cut: Int) {
     if sections[last].room is none and leads_to(sections, source, last) {
       prove all.sum(at => if sections[at].parent == last { sections[at].required } else { 0 })
         == required_from(sections, last)
-      prove required_from(sections, last) == sections[last].required
-      prove leaving(sections, source, cut, last) == 0
-      prove leaving(sections, source, last, last) == sections[last].required
       sum_differs_at(
         all,
         last,
@@ -100,8 +92,6 @@ proof fn parent_leads_there_too(sections: [Section], at: Size, parent: Size, end
   require parent < at < sections.size, sections[at].parent == parent
   decreases max(end, 0)
   claim if leads_to(sections, at, end) { leads_to(sections, parent, end) }
-
-  prove leads_to(sections, parent, parent)
 
   if sections.get(end)?.parent is some(before) and before < end {
     parent_leads_there_too(sections, at, parent, before)
