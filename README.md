@@ -82,7 +82,7 @@ Reading a network also checks that there's a section, and that each one either e
 
 **Proved.**
 - The required airflow of each trunk, and of the fan, is the sum of the rooms beyond it, each counted once.
-- A table is read on the line between its rows, and never beyond its ends. A section's loss is the sum of its duct's, its bends' and its damper's, and never falls as the airflow rises.
+- The check reads a table on the line between its rows, and never beyond its ends. A section's loss is the sum of its duct's, its bends' and its damper's, and never falls as the airflow rises.
 - When it says that no size suits a section, that the fan curve doesn't cover the airflow, or that paths lose more than the fan provides, no plan could pass the check.
 - When it says that no sizes and settings give every room its air, no plan could pass the check with every room's path balanced to within 0.001 Pa. That's for any network, shapes, tables and fan curve. A near miss that only balances to within the check's 0.01 Pa may be refused.
 - Whenever there's no plan, at least one section is chosen to be named. They're exactly:
@@ -98,4 +98,4 @@ The proofs are about the numbers once they're read, in whole millionths, and abo
 - Reading the files, and the text of the reports. That includes the worst path, the path to the room that's furthest from balance, and the reasons given beside a limiting section. For up to 200 rooms, the sections that a refusal prints are compared with a separate reckoning.
 - The airflows that are worked out for an attempt that fails, and that the attempt is a close one. A room can be at fault there because of a choice that was made elsewhere.
 - That it takes the balance that's reached from the required airflows, where a fan curve allows several.
-- That it finds a plan when there is one, that the plan is small, and that a small network gets a definite answer and not exit code 3. Networks of up to three rooms are compared with a model that tries every plan. Networks of up to five are built around a known plan, with rectangular sizes, tables that start and end near the airflows, and humped fan curves. So are plainer ones of up to 2,000 rooms, which are judged by a separate solver.
+- That it finds a plan when there is one, that the plan is small, and that a small network gets a definite answer and not exit code 3. Networks of up to three rooms are compared with a model that tries every plan. Networks of up to five are built around a known plan, with rectangular sizes, tables that start and end near the airflows, and humped fan curves. Plainer ones of up to 2,000 rooms are built the same way, and judged by a separate solver.
