@@ -86,7 +86,7 @@ def make_tree(rng, rooms, corridor):
     return sections
 
 
-def try_to_plant(rng, rooms, corridor, tolerance, catalog):
+def try_to_plant(rng, rooms, corridor, tolerance, catalog, tighten):
     """Picks sizes, settings and flows first, and then the rooms' duct lengths that balance them."""
     sections = make_tree(rng, rooms, corridor)
     required = required_flows(sections)
@@ -113,12 +113,15 @@ def try_to_plant(rng, rooms, corridor, tolerance, catalog):
 
     fan = [[flows["fan"] * x, pressure * y] for x, y in [(0, 1.4), (0.8, 1.16), (1.2, 0.84), (1.6, 0)]]
     network = {"fan": fan, "tolerance_percent": tolerance, "sections": sections}
+    if tighten:
+        tighten(network, sizes, flows)
     return network if is_within_fan(network, sizes) else None
 
 
-def plant(seed, rooms, corridor, tolerance, catalog):
+def plant(seed, rooms, corridor, tolerance, catalog, tighten=None):
+    """`tighten` may change the network's limits, given the known plan's sizes and flows."""
     rng = random.Random(seed)
-    while not (network := try_to_plant(rng, rooms, corridor, tolerance, catalog)):
+    while not (network := try_to_plant(rng, rooms, corridor, tolerance, catalog, tighten)):
         pass
     return network
 
@@ -183,6 +186,7 @@ def expect_sound_plan(network, catalog):
     assert len(rows) == len(network["sections"])
     assert all(abs(float(row[3]) - flows[row[0]]) < 0.06 for row in rows), "the airflows are misreported"
     assert is_within_fan(network, sizes)
+    assert network["fan"][0][0] <= flows["fan"] <= network["fan"][-1][0], "the fan is off its curve"
     for section in network["sections"]:
         name = section["name"]
         assert height(sizes[name]) <= section["depth"], name

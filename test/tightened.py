@@ -1,0 +1,39 @@
+#!/usr/bin/env python3
+"""Each of these networks has a limit drawn tight around a known plan. The program still has to find one."""
+import itertools
+
+import jobs
+
+
+def at_speed_limit(network, sizes, flows, trunks):
+    """Leaves each of `trunks` no deeper size, and 0.1% to spare in its speed."""
+    required = jobs.required_flows(network["sections"])
+    for trunk in trunks:
+        name = trunk["name"]
+        trunk["depth"] = jobs.height(sizes[name])
+        trunk["max_speed"] = 1.001 * max(required[name], flows[name]) * 1000 / jobs.area(sizes[name])
+
+
+def full_riser(network, sizes, flows):
+    at_speed_limit(network, sizes, flows, network["sections"][:1])
+
+
+def full_branch(network, sizes, flows):
+    at_speed_limit(network, sizes, flows, [s for s in network["sections"] if "room" not in s][1:2])
+
+
+def fan_curve_ends(network, _sizes, flows):
+    last = 1.001 * max(flows["fan"], jobs.required_flows(network["sections"])["fan"])
+    network["fan"][2:] = [[last, jobs.look_up(network["fan"], last)]]
+
+
+def fan_curve_starts(network, _sizes, flows):
+    first = 0.999 * min(flows["fan"], jobs.required_flows(network["sections"])["fan"])
+    network["fan"][:2] = [[first, jobs.look_up(network["fan"], first)]]
+
+
+catalogs = [jobs.make_catalog(damper) for damper in [jobs.FINE_DAMPER, jobs.COARSE_DAMPER]]
+for tighten in [full_riser, full_branch, fan_curve_ends, fan_curve_starts]:
+    for seed, (catalog, rooms, tolerance, _) in enumerate(itertools.product(catalogs, [15, 40], [5, 10], range(8))):
+        print(f"seed {seed}: {rooms} rooms, within {tolerance}%, {tighten.__name__}", flush=True)
+        jobs.expect_sound_plan(jobs.plant(seed, rooms, 10, tolerance, catalog, tighten), catalog)
