@@ -88,8 +88,8 @@ fn Drafter.terms(self, at: Size) -> Terms {
     is_room: @job.network.sections[at].room is not none,
     comfort: 0.5 + 0.4 * (0.8).pow(strikes),
     penalty: (2.0).pow(strikes) * @room_metal,
-    lean: @lessons.lean,
-    pull: 1.0 + @lessons.lean.abs() * @room_metal,
+    lean: @lessons.leans[at],
+    pull: 1.0 + @lessons.leans[at].abs() * @room_metal,
     credit: @lessons.credits[at],
     step: @step,
   }

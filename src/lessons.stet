@@ -1,6 +1,7 @@
 // What the attempts so far have shown, for the next draft to go by.
 import ./airflow
 import ./attempt { Attempt }
+import ./network { Network }
 import ./rules { Job, Pick }
 
 // The lists have an item for each section.
@@ -15,7 +16,7 @@ pub data Lessons {
   picks: List<Pick> = [],  // the last attempt's, if there was one
 
   // Where in its tolerance a room should aim, from -1 to 1.
-  lean: F64 = 0.0,
+  leans: List<F64>,
 }
 
 pub fn Lessons.new(job: Job) -> Lessons {
@@ -24,6 +25,33 @@ pub fn Lessons.new(job: Job) -> Lessons {
     flows: sections.map(section => F64(section.required)) + [F64(job.network.required)],
     strikes: List<Size>.filled(sections.size, 0),
     credits: List.filled(sections.size, 0.0),
+    leans: List.filled(sections.size, 0.0),
+  }
+}
+
+// A fault that keeps coming back can't be mended where it is, so other rooms have to help.
+fn Lessons.lean_against_faults(edit self, network: Network, last: Attempt) {
+  // Above 0 where the rooms beyond a section, or the fan, should take more air.
+  fan = network.sections.size
+  var votes = List.filled(fan + 1, 0)
+  for (at, fault) in last.faults {
+    if @strikes[at] < 3 { continue }
+    section = network.sections[at]
+    excess = if last.airflow.whole_flow(at) > section.required { 1 } else { -1 }
+    if fault == :off_fan_curve {
+      votes[at] = if last.airflow.whole_flow(fan) > network.required { -1 } else { 1 }
+    } else if section.room is none {
+      votes[at] = -excess
+    } else {
+      // If a room gets too much air, the others can lower the pressure by taking more.
+      votes[fan] += excess
+    }
+  }
+
+  // A room goes by the nearest vote on its way back to the fan.
+  for at, section in network.sections {
+    if votes[at] == 0 { votes[at] = votes[section.parent else fan] }
+    @leans[at] = (@leans[at] + 0.1 * F64(votes[at].sign())).clamp(-0.8, 0.8)
   }
 }
 
@@ -34,12 +62,7 @@ pub fn Lessons.learn(edit self, job: Job, last: Attempt) {
   @picks = last.picks
   if not last.airflow.is_settled { return }
 
-  // When rooms keep getting too much air, the others can lower the pressure by taking more, and
-  // the other way round.
-  stubborn = last.faults.filter(((at, _)) => @strikes[at] >= 3).map(((_, fault)) => fault)
-  excess = stubborn.count(fault => fault == :too_much_air)
-    - stubborn.count(fault => fault == :too_little_air)
-  @lean = (@lean + 0.1 * F64(excess.sign())).clamp(-0.8, 0.8)
+  @lean_against_faults(network, last)
 
   // A room that was out of tolerance is expected at the edge of it.
   var flows = List.filled(fan + 1, 0.0)
