@@ -32,8 +32,13 @@ def fan_curve_starts(network, _sizes, flows):
     network["fan"][:2] = [[first, jobs.look_up(network["fan"], first)]]
 
 
+def steep_fan(network, _sizes, flows):
+    pressure = jobs.look_up(network["fan"], flows["fan"])
+    network["fan"] = [[flows["fan"] * x, pressure * y] for x, y in [(0, 3), (0.9, 2), (1.1, 0)]]
+
+
 catalogs = [jobs.make_catalog(damper) for damper in [jobs.FINE_DAMPER, jobs.COARSE_DAMPER]]
-for tighten in [full_riser, full_branch, fan_curve_ends, fan_curve_starts]:
+for tighten in [full_riser, full_branch, fan_curve_ends, fan_curve_starts, steep_fan]:
     for seed, (catalog, rooms, tolerance, _) in enumerate(itertools.product(catalogs, [15, 40], [5, 10], range(8))):
         print(f"seed {seed}: {rooms} rooms, within {tolerance}%, {tighten.__name__}", flush=True)
         jobs.expect_sound_plan(jobs.plant(seed, rooms, 10, tolerance, catalog, tighten), catalog)
