@@ -16,11 +16,14 @@ pub type Outcome = sized(Plan) | limited(Limit) | unbalanced(Blame) | not_found(
 // About half a second's work. It isn't a time limit, so that a job always gets the same answer.
 const default_effort = 20_000_000
 
+// With more sections than this, the fresh starts could take minutes, so they aren't made.
+const max_sections_to_restart = 1000
+
 // Drafts again until an attempt has no faults. Failing that, returns the one with the fewest.
-fn best_draft(job: Job, options: Choices, max_drafts: Int) -> Attempt {
+fn best_draft(job: Job, options: Choices, max_drafts: Int, lean: F64 = 0.0) -> Attempt {
   claim attempt.lists_its_faults(job, result)
 
-  var lessons = Lessons(job)
+  var lessons = Lessons(job, lean)
   var last = attempt.try_out(job, draft.draft(job, options, lessons))
   var best = last
   for _ in 1..max_drafts {
@@ -31,6 +34,22 @@ fn best_draft(job: Job, options: Choices, max_drafts: Int) -> Attempt {
   }
 
   best
+}
+
+// Each draft stays near the airflows of the one before, so they can all miss a plan that runs the
+// fan elsewhere on its curve. This starts afresh from airflows across the tolerance, the nearest
+// first.
+fn draft_afresh(job: Job, options: Choices) -> Plan? {
+  claim if result is some(plan) { rules.check(job, plan) }
+
+  if job.network.sections.size > max_sections_to_restart { return none }
+  for tenths in 1..=8 {
+    for lean in [F64(tenths) / 10.0, -F64(tenths) / 10.0] {
+      if best_draft(job, options, 8, lean).plan(job) is some(plan) { return plan }
+    }
+  }
+
+  none
 }
 
 pub fn design(job: Job, effort: Int = default_effort) -> Outcome {
@@ -59,6 +78,8 @@ pub fn design(job: Job, effort: Int = default_effort) -> Outcome {
   if findings.best is some(best) {
     return :sized(best.plan(job) else panic("it has passed the check"))
   }
+
+  if not findings.is_complete and draft_afresh(job, options) is some(found) { return :sized(found) }
 
   prove every plan: Plan {
     if rules.check(job, plan) { sound.is_sound(job, plan) }

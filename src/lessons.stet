@@ -3,6 +3,7 @@ import ./airflow
 import ./attempt { Attempt }
 import ./network { Network }
 import ./rules { Job, Pick }
+import ./units { million }
 
 // The lists have an item for each section.
 pub data Lessons {
@@ -19,13 +20,16 @@ pub data Lessons {
   leans: List<F64>,
 }
 
-pub fn Lessons.new(job: Job) -> Lessons {
+// At first, every room aims at `lean`, and is expected to get there.
+pub fn Lessons.new(job: Job, lean: F64 = 0.0) -> Lessons {
   sections = job.network.sections
+  required = sections.map(section => section.required) + [job.network.required]
+  share = 1.0 + lean * F64(job.network.tolerance) / F64(million)
   Lessons {
-    flows: sections.map(section => F64(section.required)) + [F64(job.network.required)],
+    flows: required.map(flow => F64(flow) * share),
     strikes: List<Size>.filled(sections.size, 0),
     credits: List.filled(sections.size, 0.0),
-    leans: List.filled(sections.size, 0.0),
+    leans: List.filled(sections.size, lean),
   }
 }
 
