@@ -48,3 +48,10 @@ test "a number out of range or a misspelled field is named, with its line" {
   expect mistake_in("\{\"diameter\": 80, {friction}, \"dampers\": \{}}")
     == "line 1: sizes[0].dampers: dampers isn't allowed here. Did you mean damper?"
 }
+
+test "a damper's setting needs a name that the report can show" {
+  name = each("", " ", `a\nb`, `\u001b[2J`)
+  damper = "\"damper\": \{\"{name}\": [[0, 0], [50, 1]]}"
+  expect mistake_in("\{\"diameter\": 80, {friction}, {damper}}")
+    .ends_with("can't be blank, or have a control character")
+}
