@@ -6,7 +6,7 @@ import ./units { Millimetres }
 
 pub type Shape = round(diameter: Millimetres) | rectangular(width: Millimetres, height: Millimetres)
 
-pub data Setting { name: Text, loss: LossCurve }
+pub data Setting { name: Name, loss: LossCurve }
 
 pub data Stock {
   shape: Shape,

@@ -9,14 +9,14 @@ import ./units { Flow, Length, Loss, Millimetres, Speed, million }
 pub type Tolerance = Int where 0 <= it <= million  // millionths of a room's required airflow
 
 pub data Section {
-  name: Text,
+  name: Name,
   parent: Size?,  // none if it starts at the fan
   length: Length,
-  bends: List<Text>,
+  bends: List<Name>,
   max_speed: Speed,
   depth: Millimetres,
   has_damper: Bool,
-  room: Text?,     // the room that it ends in, if it doesn't end in other sections
+  room: Name?,     // the room that it ends in, if it doesn't end in other sections
   required: Flow,  // the total for all the rooms that it leads to
 }
 
