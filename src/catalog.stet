@@ -30,7 +30,7 @@ data SizeEntry is Json {
   height: Millimetres?,
   friction: Table,
   bends: Map<Text, Table> = Map(),
-  damper: Map<Text, Table> = Map(),
+  damper: Map<Name, Table> = Map(),
 }
 
 fn to_loss_curve(table: Table, label: Str) -> LossCurve {
