@@ -5,6 +5,8 @@
 - **Does the worst path's loss include its dampers?** It includes them fully open, at the required airflows. What the fan has left over is the path's surplus. A damper has only so many settings, so it may absorb a little more or less than that, as long as every room stays within tolerance.
 - **Where are the dampers?** Each section that ends in a room has one, and no other section does, unless the file says otherwise.
 - **Does a plan "fit" if the air could balance there, but wouldn't get there from the required airflows?** That can happen with a hump in the fan curve, or with losses that don't rise with the airflow. Such a plan isn't reported, but nor is it said that nothing fits. If there's no other, the answer is that none was found, with exit code 3.
+- **Should a plan be refused, or carry a warning, if the fan might stall?** Today it's reported like any other. A fan that starts from rest could stick at a dip in its curve, far short of the plan's airflow. And it wouldn't stay at a balance where its curve rises faster than the losses.
+- **Should a near miss be shown with more digits?** Limits are held exactly, but figures are rounded for printing. So a refusal can say that a size "would run at 2.20 m/s" against a limit of 2.20, or that +10.0% is too much air at a tolerance of 10%.
 
 ## Rules that must always hold
 1. No duct is deeper than the space above its ceiling.
@@ -24,5 +26,6 @@
 - The airflows shown for a closest attempt are only estimates where they're beyond a table, whose nearest two rows are carried on. No plan or refusal rests on them.
 - If the fan would settle beyond an end of its curve, the sections that come from it are named as the limit.
 - Several sections may come from the fan, and several may name the same room. Each is held to the tolerance by itself.
-- Numbers are rounded to six decimal places, and can't be over 1,000,000. Nor can the total airflow. A room's airflow and a speed limit are at least 0.001.
+- Numbers are rounded to six decimal places, and can't be over 1,000,000. Nor can the total airflow. A room's airflow and a speed limit are at least 0.001. The tolerance is rounded down to four places.
+- The name of a section, a room or a damper's setting can't be blank, or have a control character.
 - Sections are reported from the fan outward, depth first, with branches in the file's order. The same files always give the same report.

@@ -78,6 +78,8 @@ It drafts the whole tree at once by dynamic programming over the pressure at eac
 - no path loses more than the fan provides, at the required airflows and with its dampers open
 - no air is lost at a junction, every room's path uses up the fan's pressure to within 0.01 Pa, and every room's airflow is within tolerance.
 
+The check shows that the air could balance as reported. If the fan curve rises anywhere, it doesn't show that the fan would get there from rest, or stay there.
+
 Reading a network also checks that there's a section, and that each one either ends in a room or feeds others.
 
 **Proved.**
@@ -98,4 +100,4 @@ The proofs are about the numbers once they're read, in whole millionths, and abo
 - Reading the files, and the text of the reports. That includes the worst path, the path to the room that's furthest from balance, and the reasons given beside a limiting section. For up to 200 rooms, the sections that a refusal prints are compared with a separate reckoning.
 - The airflows that are worked out for an attempt that fails, and that the attempt is a close one. A room can be at fault there because of a choice that was made elsewhere.
 - That it takes the balance that's reached from the required airflows, where a fan curve allows several.
-- That it finds a plan when there is one, that the plan is small, and that a small network gets a definite answer and not exit code 3. Networks of up to three rooms are compared with a model that tries every plan. Networks of up to five are built around a known plan, with rectangular sizes, tables that start and end near the airflows, and humped fan curves. Plainer ones of up to 2,000 rooms are built the same way, and judged by a separate solver.
+- That it finds a plan when there is one, that the plan is small, and that a small network gets a definite answer and not exit code 3. Networks of up to three rooms are compared with a model that tries every plan. Networks of up to five are built around a known plan, with rectangular sizes, tables that start and end near the airflows, and humped fan curves. Plainer ones of up to 2,000 rooms are built the same way, and judged by a separate solver. So are ones of up to 40 rooms with a trunk at its speed limit, or a fan curve that's steep or ends near the airflow. It can still miss a plan and exit with 3, above all when many trunks are at their speed limits.
