@@ -69,7 +69,7 @@ Both are JSON. Airflows are in L/s, pressures in Pa, speeds in m/s, lengths in m
 | `damper` | A table for each setting, by name. |
 
 ## How it searches
-It drafts the whole tree at once by dynamic programming over the pressure at each junction, works out the airflows that the draft would really have, and drafts again where they're wrong. A network of up to 24 sections is then searched exhaustively, for up to about a second. If that finishes, as it usually does for a few rooms, no plan has less metal. Otherwise the plan is sound, but may not be the very smallest. If the question is still open, a network of up to 1,000 sections is drafted afresh from other airflows within the tolerance. It only says that nothing fits if bounds on the pressures rule out every plan, or if the exhaustive search finishes and refutes each one that's left. A few hundred rooms take up to a few seconds, and 4,000 took under a minute.
+It drafts the whole tree at once by dynamic programming over the pressure at each junction, works out the airflows that the draft would really have, and drafts again where they're wrong. A network of up to 24 sections is then searched exhaustively, for up to about a second. If that finishes, as it usually does for a few rooms, no plan has less metal. Otherwise the plan is sound, but may not be the very smallest. If the question is still open, a network of up to 1,000 sections is drafted afresh from other airflows within the tolerance. It only says that nothing fits if bounds on the pressures rule out every plan, or if the exhaustive search finishes and refutes each one that's left. A few hundred rooms take up to a few seconds, or about 12 if it ends up exiting with 3, and 4,000 took under a minute.
 
 ## What's proved, and what's only tested
 **Checked on every run.** A plan is only printed after it passes a check, and the check is proved to pass exactly the plans in which:
