@@ -1,12 +1,7 @@
 # Notes
 
 ## Open questions about the spec
-- **What is the tolerance a tolerance of?** It's taken to be a percentage of each room's airflow, above or below. It's held against the airflow that the room would really get, once the fan and all the branches have settled against each other, since a path whose pressure is only a little off can leave a room far short of air.
-- **Does the worst path's loss include its dampers?** It includes them fully open, at the required airflows. What the fan has left over is the path's surplus. A damper has only so many settings, so it may absorb a little more or less than that, as long as every room stays within tolerance.
-- **Where are the dampers?** Each section that ends in a room has one, and no other section does, unless the file says otherwise.
-- **Does a plan "fit" if the air could balance there, but wouldn't get there from the required airflows?** That can happen with a hump in the fan curve, or with losses that don't rise with the airflow. Such a plan isn't reported, but nor is it said that nothing fits. If there's no other, the answer is that none was found, with exit code 3.
-- **Should a plan be refused, or carry a warning, if the fan might stall?** Today it's reported like any other. A fan that starts from rest could stick at a dip in its curve, far short of the plan's airflow. And it wouldn't stay at a balance where its curve rises faster than the losses.
-- **Should a near miss be shown with more digits?** Limits are held exactly, but figures are rounded for printing. So a refusal can say that a size "would run at 2.20 m/s" against a limit of 2.20, or that +10.0% is too much air at a tolerance of 10%.
+None.
 
 ## Rules that must always hold
 1. No duct is deeper than the space above its ceiling.
@@ -15,8 +10,15 @@
 4. With the dampers set as reported, every room gets its air, within tolerance.
 5. Every size and setting is from my catalog, and no loss is guessed from beyond the ends of my tables.
 6. I'm only told that nothing fits when nothing does, and then I'm told which sections are the limit.
+7. In a job of up to 10,000 combinations, no attempt is closer than the one that I'm shown.
+8. A plan carries the stall warning exactly when its fan gives less pressure at some lower airflow than where it runs.
 
 ## Other rules that a user would notice
+- The tolerance is a percentage of each room's airflow, above or below. It's held against the airflow that the room really gets, once the fan and all the branches have settled.
+- The worst path's loss is at the required airflows, and includes its dampers fully open. What the fan has left over is the path's surplus. A damper may absorb a little more or less than that, as long as every room stays within tolerance.
+- Each section that ends in a room has a damper, and no other section does, unless the file says otherwise.
+- If the air could balance in a plan, but wouldn't get there from the required airflows, the plan isn't reported, but nor is it said that nothing fits. If there's no other, the exit code is 3. So it is for a plan that the search misses.
+- The "would run at" speed, the "Off by" of a room that's out of tolerance, and "Too much by" get the fewest decimals, from the usual number up to six, at which the printed figure is beyond its limit. A refusal for a size gives the speed limit in full, with at least two decimals.
 - "Smaller" means less duct surface, which is perimeter times length. A duct may be larger than the one that feeds it.
 - A rectangular size is never turned on its side. List it both ways if it may be. Depth has no allowance for insulation or flanges.
 - A size isn't used for a section if it lacks a table for one of its bends, or lacks a damper that the section has. A bend that no size has is a mistake in the file.
