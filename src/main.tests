@@ -89,6 +89,69 @@ test "a room that can't be balanced is named" with scenarios {
   })
 }
 
+// A round size whose tables are straight lines, given by what they lose at 200 L/s.
+fn straight_size(diameter: Int, friction: Int, damper: [Int]) -> Text {
+  names = ["open", "half", "low"]
+  settings = List.filled_by(damper.size, at => "\"{names[at]}\": [[0, 0], [200, {damper[at]}]]")
+  "\{\"diameter\": {diameter}, \"friction\": [[0, 0], [200, {friction}]], "
+    + "\"damper\": \{{settings.join(", ")}}}"
+}
+
+fn run_job(network_file: Str, sizes: [Text]) -> CommandResult {
+  write_file("network.json", network_file)
+  write_file("catalog.json", "\{\"sizes\": [{sizes.join(", ")}]}")
+  run_command("network.json catalog.json")
+}
+
+test "two rooms that miss by a hair are shown, and not two that are far out" with scenarios {
+  text = """
+    \{"fan": [[0, 100], [200, 0]], "tolerance_percent": 5, "max_speed": 6, "depth": 300,
+      "sections": [
+        \{"name": "main", "from": "fan", "length": 10},
+        \{"name": "a", "from": "main", "length": 15, "room": "Office", "airflow": 50},
+        \{"name": "b", "from": "main", "length": 5, "room": "Store", "airflow": 30}
+    ]}
+    """
+  sizes = [straight_size(160, 8, [110, 240, 270]), straight_size(200, 4, [30, 240, 320])]
+  expected = """
+    Nothing fits: no sizes and settings give every room its air within 5%.
+    In the closest attempt:
+
+    Limiting section  Room    Size       Damper     Needs      Gets  Off by  Fault
+    a                 Office  200 round  open    50.0 L/s  52.9 L/s   +5.8%  too much air
+    b                 Store   160 round  open    30.0 L/s  31.7 L/s   +5.8%  too much air
+
+    """
+  with_files(() => {
+    expect run_job(text, sizes) == CommandResult { exit_code: 1, stdout: expected }
+  })
+}
+
+test "a room that the closest attempt supplies isn't blamed" with scenarios {
+  text = """
+    \{"fan": [[0, 160], [200, 0]], "tolerance_percent": 5, "max_speed": 6, "depth": 300,
+      "sections": [
+        \{"name": "main", "from": "fan", "length": 10},
+        \{"name": "a", "from": "main", "length": 2, "room": "Office", "airflow": 40},
+        \{"name": "b", "from": "main", "length": 10, "room": "Store", "airflow": 50},
+        \{"name": "c", "from": "main", "length": 2, "room": "Lab", "airflow": 40}
+    ]}
+    """
+  sizes = [straight_size(160, 8, [100, 210, 310]), straight_size(200, 4, [60, 190, 380])]
+  expected = """
+    Nothing fits: no sizes and settings give every room its air within 5%.
+    In the closest attempt:
+
+    Limiting section  Room    Size       Damper     Needs      Gets  Off by  Fault
+    a                 Office  160 round  open    40.0 L/s  42.8 L/s   +7.0%  too much air
+    c                 Lab     160 round  open    40.0 L/s  42.8 L/s   +7.0%  too much air
+
+    """
+  with_files(() => {
+    expect run_job(text, sizes) == CommandResult { exit_code: 1, stdout: expected }
+  })
+}
+
 test "a fan that would run past the end of its curve has its duct named" with scenarios {
   with_files(() => {
     write_file(
