@@ -1,5 +1,6 @@
 import random
 import ./awkward
+import ./catalog { Stock }
 import ./curve { Curve, Row }
 import ./model
 import ./network { Network }
@@ -45,6 +46,47 @@ test "a small network gets the least metal, and is refused only if no plan is so
   }
 
   expect sized >= 20 and limited >= 10 and unbalanced >= 20
+}
+
+// A job in which the air can easily run past a speed limit, a table or the fan curve.
+fn cramped_job(seed: Int) -> Job {
+  var rng = random.new(u64(seed))
+  var stock = samples.round_stock([140, 170, 250], [0.3, 6.0])
+  stock[1].friction = Curve { rows: stock[1].friction.rows[..4] }
+  stock[2].settings[1].loss = Curve { rows: stock[2].settings[1].loss.rows[1..] }
+
+  // This loses just what the largest size does, so only the metal tells their attempts apart.
+  stock.insert(0, Stock { ..stock[2], shape: :round(260) })
+
+  (trunks, rooms) = [(0, 2), (1, 2), (1, 3), (2, 2)][seed % 4]
+  wide = samples.random_network(edit rng, trunks, rooms, rng.between(10, 90), 2)
+  rows = [[0, 97][rng.below(2)], [103, 200][rng.below(2)]].map(percent => {
+    pressure = wide.fan.rows[1].pressure * (300 - percent) / 200
+    Row { flow: wide.required * percent / 100, pressure }
+  })
+
+  Job { network: Network(Curve { rows }, wide.tolerance, wide.sections), stock }
+}
+
+test "a small job's refusal shows the attempt with the least miss, and then the least metal" {
+  set_time_limit(120s)
+  var refused = 0
+  for seed in 0..100 {
+    job = cramped_job(seed)
+    :unbalanced(cause) | :not_found(cause) = design(job) else continue
+    :faults(shown) = cause else panic("these losses rise, so the air settles")
+    expect model.is_attempt(job, shown.picks)
+
+    (miss, metal) = (model.miss(job, shown.picks), model.metal(job, shown.picks))
+    for (other_miss, other_metal) in model.attempts(job, []) {
+      expect miss <= other_miss + 1e-6
+      if miss == other_miss { expect metal <= other_metal + 1e-4 }
+    }
+
+    refused += 1
+  }
+
+  expect refused >= 50
 }
 
 test "a small network with awkward tables gets a plan, with no more metal than the known one" {

@@ -71,15 +71,33 @@ fn settle(job: Job, picks: [Pick]) -> List<F64> {
   flows
 }
 
-// The first setting has to be the open one, and the tables have to reach past the speed limits.
-pub fn is_sound(job: Job, picks: [Pick]) -> Bool {
+fn beyond_ends(table: Curve, flow: F64) -> F64 {
+  (flow - flow.clamp(F64(table.rows[0].flow), F64(table.rows[table.rows.size - 1].flow))).abs()
+}
+
+fn beyond_tables(section: Section, stock: Stock, setting: Size?, flow: F64) -> F64 {
+  var most = beyond_ends(stock.friction, flow)
+  for bend in section.bends { most = max(most, beyond_ends(stock.bends[bend], flow)) }
+  index = setting else return most
+  max(most, beyond_ends(stock.settings[index].loss, flow))
+}
+
+// Whether the picks keep every limit at the required airflows.
+pub fn is_attempt(job: Job, picks: [Pick]) -> Bool {
   for at, section in job.network.sections {
     stock = job.stock[picks[at].size]
+    flow = F64(section.required)
     if measure(stock).0 > section.depth { return false }
-    if not is_slow_enough(section, stock, F64(section.required)) { return false }
+    if not is_slow_enough(section, stock, flow) { return false }
+    if beyond_tables(section, stock, picks[at].setting, flow) > 0.0 { return false }
   }
 
-  if not is_within_fan(job, picks) { return false }
+  is_within_fan(job, picks)
+}
+
+// The first setting has to be the open one, and the tables have to reach past the speed limits.
+pub fn is_sound(job: Job, picks: [Pick]) -> Bool {
+  if not is_attempt(job, picks) { return false }
   flows = settle(job, picks)
   for at, section in job.network.sections {
     if not is_slow_enough(section, job.stock[picks[at].size], flows[at]) { return false }
@@ -114,4 +132,38 @@ pub fn least_metal(job: Job, picks: [Pick]) -> F64? {
   }
 
   found.min_by(least => least)
+}
+
+// In percent.
+pub fn miss(job: Job, picks: [Pick]) -> F64 {
+  flows = settle(job, picks)
+  var total = beyond_ends(job.network.fan, flows[picks.size]) / F64(job.network.required)
+  for at, section in job.network.sections {
+    stock = job.stock[picks[at].size]
+    (flow, required) = (flows[at], F64(section.required))
+    too_fast = flow - F64(section.max_speed) * measure(stock).1 / 1000.0
+    off = (flow - required).abs() - required * F64(job.network.tolerance) / 1e6
+    outside = max(too_fast, beyond_tables(section, stock, picks[at].setting, flow))
+    total += (if section.room is none { outside } else { max(outside, off) }) / required
+  }
+
+  100.0 * total
+}
+
+// The miss and the metal of every attempt that begins with `picks`.
+pub fn attempts(job: Job, picks: [Pick]) -> List<(F64, F64)> {
+  var found = List<(F64, F64)>()
+  section = job.network.sections.get(picks.size) else {
+    if is_attempt(job, picks) { found.push((miss(job, picks), metal(job, picks))) }
+    return found
+  }
+
+  for size, stock in job.stock {
+    for index in 0..if section.has_damper { stock.settings.size } else { 1 } {
+      pick = Pick { size, setting: if section.has_damper { index } else { none } }
+      found.append(attempts(job, picks + [pick]))
+    }
+  }
+
+  found
 }
