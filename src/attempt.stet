@@ -10,6 +10,7 @@ pub data Attempt {
   picks: List<Pick>,
   airflow: Airflow,
   faults: List<(Size, Fault)>,  // each with its section
+  miss: F64,                    // infinite if the air didn't settle
   metal: F64,
 }
 
@@ -70,6 +71,33 @@ fn fault_in(job: Job, picks: [Pick], settled: Airflow, at: Size) -> Fault? {
   if section.parent is none and not is_on_curve { :off_fan_curve } else { none }
 }
 
+fn outside(flow: F64, low: i128, high: i128) -> F64 {
+  max(max(F64(low) - flow, flow - F64(high)), 0.0)
+}
+
+// Adds up how far each section's airflow, and the fan's, is outside what's allowed, as a share of
+// what's required. It's in whole billionths, so that the solver's rounding errors don't break ties.
+fn miss(job: Job, picks: [Pick], settled: Airflow) -> F64 {
+  if not settled.is_settled { return F64.infinity() }
+
+  network = job.network
+  off_curve =
+    outside(settled.flows[picks.size], network.fan.lowest_flow(), network.fan.highest_flow())
+  var total = off_curve / F64(network.required)
+  for at, section in network.sections {
+    stock = job.stock[picks[at].size]
+    flow = settled.flows[at]
+    (lowest, highest) = duct.covered_flows(section, stock, picks[at].setting)
+    capacity = duct.capacity(stock.shape, section.max_speed)
+    (least, most) = rules.allowed_flows(network, section.required)
+    off_tolerance = if section.room is none { 0.0 } else { outside(flow, least, most) }
+    total += max(outside(flow, lowest, min(i128(highest), capacity)), off_tolerance)
+      / F64(section.required)
+  }
+
+  (total * 1e9).round()
+}
+
 pub fn try_out(job: Job, take picks: List<Pick>) -> Attempt {
   claim result.picks == picks
   claim lists_its_faults(job, result)
@@ -90,7 +118,7 @@ pub fn try_out(job: Job, take picks: List<Pick>) -> Attempt {
     metal += duct.metal(job.network.sections[at], job.stock[pick.size].shape)
   }
 
-  Attempt { picks, airflow: settled, faults, metal }
+  Attempt { miss: miss(job, picks, settled), picks, airflow: settled, faults, metal }
 }
 
 // If the air didn't settle, nothing is known to be right.
@@ -105,4 +133,17 @@ pub fn Attempt.plan(self, job: Job) -> Plan? {
   if not @airflow.is_settled { return none }
   plan = try @airflow.to_plan(job.network, @picks)
   if rules.check(job, plan) { plan } else { none }
+}
+
+pub fn Attempt.is_plan(self, job: Job) -> Bool { @faults.is_empty() and @plan(job) is not none }
+
+pub fn Attempt.is_closer_than(self, other: Attempt) -> Bool {
+  @miss < other.miss or @miss == other.miss and @metal < other.metal
+}
+
+// A plan comes first. An attempt can miss by nothing and still not be one, if its tables are too
+// steep to balance in whole units.
+pub fn Attempt.beats(self, job: Job, other: Attempt) -> Bool {
+  is_plan = @is_plan(job)
+  if is_plan == other.is_plan(job) { @is_closer_than(other) } else { is_plan }
 }

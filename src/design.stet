@@ -3,6 +3,7 @@ import ./attempt { Attempt }
 import ./blame { Blame }
 import ./bounds { Bounds }
 import ./choices { Choices }
+import ./closest
 import ./draft
 import ./exhaustive
 import ./lessons { Lessons }
@@ -72,8 +73,8 @@ pub fn design(job: Job, effort: Int = default_effort) -> Outcome {
   bounds = Bounds(job, options)
 
   // If the bounds rule out every plan, a few drafts are enough to show where the trouble is.
-  closest = best_draft(job, options, if bounds.at_fan() is none { 15 } else { 60 })
-  to_beat = if closest.plan(job) is none { none } else { some(closest) }
+  drafted = best_draft(job, options, if bounds.at_fan() is none { 15 } else { 60 })
+  to_beat = if drafted.plan(job) is none { none } else { some(drafted) }
   findings = exhaustive.search(job, options, bounds, to_beat, effort)
   if findings.best is some(best) {
     return :sized(best.plan(job) else panic("it has passed the check"))
@@ -81,12 +82,15 @@ pub fn design(job: Job, effort: Int = default_effort) -> Outcome {
 
   if not findings.is_complete and draft_afresh(job, options) is some(found) { return :sized(found) }
 
+  shown = closest.find(job, options, drafted)
+  if shown.plan(job) is some(found) { return :sized(found) }
+
   prove every plan: Plan {
     if rules.check(job, plan) { sound.is_sound(job, plan) }
   } by {
     sound.follows_from_check(job, plan)
   }
 
-  cause = blame.find(job, closest)
+  cause = blame.find(job, shown)
   if findings.is_complete { :unbalanced(cause) } else { :not_found(cause) }
 }

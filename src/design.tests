@@ -100,7 +100,7 @@ test "a small network with awkward tables gets a plan, with no more metal than t
 }
 
 test "a job that has a plan is never refused, however its air could settle" {
-  set_time_limit(120s)
+  set_time_limit(600s)  // Many of these jobs' attempts don't settle, and those are slow to try.
   var sized = 0
   for seed in 0..200 {
     var rng = random.new(u64(seed))
@@ -176,4 +176,22 @@ test "a search that runs out of effort doesn't say that nothing fits" {
   job = job_with([(`"length": 5`, `"length": 3`)])
   expect design(job, effort: 0) is :not_found(_)
   expect design(job) is :unbalanced(_)
+}
+
+test "an attempt that turns out to be a plan is given as one" {
+  set_time_limit(120s)
+  var missed_by_drafts = 0
+  for seed in 0..300 {
+    var rng = random.new(u64(seed))
+    job = awkward.plant(edit rng, :falling, 2).job
+    options = choices.for_job(job)
+    if best_draft(job, options, 60).is_plan(job) or draft_afresh(job, options) is not none {
+      continue
+    }
+
+    expect design(job, effort: 0) is :sized(_)
+    missed_by_drafts += 1
+  }
+
+  expect missed_by_drafts >= 5
 }
