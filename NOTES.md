@@ -25,7 +25,9 @@ None.
 - A damper's open position is the setting that loses least at the required airflow, wherever it's listed.
 - Only the losses in the tables count. None is added for a junction or a change of size.
 - A loss table may not fall as the airflow rises. A fan curve may rise, and if the network could then settle in more than one way, the one that's reached from the required airflows is taken.
-- The airflows shown for a closest attempt are only estimates where they're beyond a table, whose nearest two rows are carried on. No plan or refusal rests on them.
+- A job's combinations are counted by multiplying together each section's number of usable sizes and settings. Those are the ones within its depth, its speed limit and their tables at its required airflow, whether or not the fan could afford them.
+- Misses are compared to seven decimal places of a percent. Of attempts that don't settle, the one with the least metal is the closest.
+- The airflows shown for a closest attempt are only estimates where they're beyond a table, whose nearest two rows are carried on. So is its miss. No plan or refusal rests on them.
 - If the fan would settle beyond an end of its curve, the sections that come from it are named as the limit.
 - Several sections may come from the fan, and several may name the same room. Each is held to the tolerance by itself.
 - Numbers are rounded to six decimal places, and can't be over 1,000,000. Nor can the total airflow. A room's airflow and a speed limit are at least 0.001. The tolerance is rounded down to four places.

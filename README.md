@@ -71,6 +71,11 @@ Both are JSON. Airflows are in L/s, pressures in Pa, speeds in m/s, lengths in m
 ## How it searches
 It drafts the whole tree at once by dynamic programming over the pressure at each junction, works out the airflows that the draft would really have, and drafts again where they're wrong. A network of up to 24 sections is then searched exhaustively, for up to about a second. If that finishes, as it usually does for a few rooms, no plan has less metal. Otherwise the plan is sound, but may not be the very smallest. If the question is still open, a network of up to 1,000 sections is drafted afresh from other airflows within the tolerance. It only says that nothing fits if bounds on the pressures rule out every plan, or if the exhaustive search finishes and refutes each one that's left. A few hundred rooms take up to a few seconds, or about 12 if it ends up exiting with 3, and 4,000 took under a minute.
 
+## The closest attempt
+An *attempt* has a size and setting for each section that keep every limit at the required airflows, the fan's included. Its *miss* is worked out once its air settles. For each section, take how far its airflow is outside what its speed limit, its tables and, for a room, the tolerance allow, as a percentage of its required airflow. Do the same for the fan and the ends of its curve, and add these up. The closest attempt has the least miss, and then the least metal. One that settles is closer than one that doesn't.
+
+**If a job has at most 10,000 combinations** of usable sizes and settings, they're all tried before it's refused, and the closest of all is shown. That usually takes well under a second. It took 7 seconds with 4,000 sections, and can take as long or longer if the air seldom settles. For a larger job, it spends up to about half a second improving on the closest draft, so a closer attempt may exist. If an attempt turns out to be a plan, the plan is printed.
+
 ## What's proved, and what's only tested
 **Checked on every run.** A plan is only printed after it passes a check, and the check is proved to pass exactly the plans in which:
 - every size and setting is in the catalog, and their tables cover the required and the settled airflows

@@ -122,9 +122,7 @@ pub fn try_out(job: Job, take picks: List<Pick>) -> Attempt {
 }
 
 // If the air didn't settle, nothing is known to be right.
-pub fn Attempt.fault_count(self) -> Size {
-  if @airflow.is_settled { @faults.size } else { @picks.size + 1 }
-}
+pub fn Attempt.is_faultless(self) -> Bool { @airflow.is_settled and @faults.is_empty() }
 
 // The faults only guide the search. It's the check that decides.
 pub fn Attempt.plan(self, job: Job) -> Plan? {
@@ -135,7 +133,7 @@ pub fn Attempt.plan(self, job: Job) -> Plan? {
   if rules.check(job, plan) { plan } else { none }
 }
 
-pub fn Attempt.is_plan(self, job: Job) -> Bool { @faults.is_empty() and @plan(job) is not none }
+pub fn Attempt.is_plan(self, job: Job) -> Bool { @is_faultless() and @plan(job) is not none }
 
 pub fn Attempt.is_closer_than(self, other: Attempt) -> Bool {
   @miss < other.miss or @miss == other.miss and @metal < other.metal

@@ -1,11 +1,21 @@
 // Finds the attempt to show when the other searches have found no plan. They pass over whatever
 // can't be a plan, so they may never have tried it.
+import random
 import ./attempt { Attempt }
 import ./choices { Choice, Choices }
 import ./rules { Job, Pick }
 
 // Up to this many combinations of sizes and settings, every one is tried.
 const max_combinations = 10_000
+
+// How many times the search of a larger job starts again, if it has the effort left.
+const max_restarts = 100
+
+// Returns none if a path would lose more than the fan provides.
+fn try_within_fan(job: Job, take picks: List<Pick>) -> Attempt? {
+  if not rules.check_fan(job.network, rules.open_losses(job, picks)) { return none }
+  attempt.try_out(job, picks)
+}
 
 // Returns none if there are too many to try.
 fn count_combinations(by_section: [List<Choice>]) -> Int? {
@@ -32,9 +42,7 @@ fn combination(by_section: [List<Choice>], number: Int) -> List<Pick> {
 fn best_of_all(job: Job, options: Choices, count: Int) -> Attempt {
   var best: Attempt? = none
   for number in 0..count {
-    picks = combination(options.by_section, number)
-    if not rules.check_fan(job.network, rules.open_losses(job, picks)) { continue }
-    tried = attempt.try_out(job, picks)
+    tried = try_within_fan(job, combination(options.by_section, number)) else continue
     if best is some(other) and not tried.beats(job, other) { continue }
     best = tried
   }
@@ -42,8 +50,85 @@ fn best_of_all(job: Job, options: Choices, count: Int) -> Attempt {
   best else panic("the easiest sizes are within the fan's pressure")
 }
 
-// `drafted` is the closest so far. The result may turn out to be a plan.
-pub fn find(job: Job, options: Choices, take drafted: Attempt) -> Attempt {
-  count = count_combinations(options.by_section) else return drafted
-  best_of_all(job, options, count)
+// Searches near an attempt, in a job that has too many to try them all.
+type Tuner { job: read Job, options: read Choices, effort_left: Int }
+
+// About what a try costs. It reads each section's tables in each of the solver's `passes`, for each
+// setting to find the open one, and a few times more.
+fn effort_of_try(job: Job, passes: Int) -> Int {
+  settings = job.stock.map(size => size.settings.size).max() else panic("a catalog has a size")
+  tables = job.network.sections.sum(section => 2 + section.bends.size)
+  (passes + settings + 3) * (2 * tables + job.network.fan.rows.size)
+}
+
+// Returns none if the picks aren't an attempt, or if the effort is used up.
+fn Tuner.try_picks(edit self, take picks: List<Pick>) -> Attempt? {
+  if @effort_left <= 0 { return none }
+  tried = try_within_fan(@job, picks)
+  @effort_left -= effort_of_try(@job, tried?.airflow.passes else 0)
+  tried
+}
+
+fn Tuner.try_change(edit self, from: Attempt, at: Size, pick: Pick) -> Attempt? {
+  if @effort_left <= 0 or from.picks[at] == pick { return none }
+  var picks = from.picks
+  picks[at] = pick
+  @try_picks(picks)
+}
+
+// The effort may not reach every section, so those with a fault come first.
+fn faulty_first(job: Job, tried: Attempt) -> List<Size> {
+  Set.of(tried.faults.map(fault => fault.0) + job.network.indexes()).keys()
+}
+
+// Changes one section at a time, other than `held`, for as long as that helps.
+fn Tuner.descend(edit self, take start: Attempt, held: Size?) -> Attempt {
+  var best = start
+  loop {
+    before = copy best.picks
+    for at in faulty_first(@job, best) {
+      if at == held { continue }
+      for choice in @options.by_section[at] {
+        tried = @try_change(best, at, choice.pick) else continue
+        if tried.beats(@job, best) { best = tried }
+      }
+    }
+
+    if best.picks == before { return best }
+  }
+}
+
+fn Tuner.improve(edit self, take start: Attempt) -> Attempt {
+  var best = @descend(start, none)
+
+  // A change that's no help alone may help once the other sections are changed to suit it.
+  for at in faulty_first(@job, best) {
+    for choice in @options.by_section[at] {
+      changed = @try_change(best, at, choice.pick) else continue
+      tried = @descend(changed, at)
+      if tried.beats(@job, best) { best = @descend(tried, none) }
+    }
+  }
+
+  // A closer attempt may differ in every room. The seed is fixed, so that the report is too.
+  var rng = random.new(0)
+  for _ in 0..max_restarts {
+    picks = @options.by_section.map(each => each[rng.below(each.size)].pick)
+    fresh = @try_picks(picks) else continue
+    tried = @descend(fresh, none)
+    if tried.beats(@job, best) { best = tried }
+  }
+
+  best
+}
+
+// `drafted` is the closest so far. `effort` only limits a job with too many combinations to try
+// them all. The result may turn out to be a plan.
+pub fn find(job: Job, options: Choices, take drafted: Attempt, effort: Int) -> Attempt {
+  if count_combinations(options.by_section) is some(count) {
+    return best_of_all(job, options, count)
+  }
+
+  var tuner = Tuner { job, options, effort_left: effort }
+  tuner.improve(drafted)
 }

@@ -1,4 +1,5 @@
 import random
+import ./model
 import ./samples
 
 test "10,000 combinations are all tried, each once, and more aren't" {
@@ -14,4 +15,37 @@ test "10,000 combinations are all tried, each once, and more aren't" {
 
   by_section[0].push(by_section[0][0])
   expect count_combinations(by_section) is none
+}
+
+test "the search for larger jobs mostly finds the closest attempt, and never loses ground" {
+  set_time_limit(120s)
+  stock = samples.round_stock([170, 250], [0.3, 2.5, 8.0])
+  var found = 0
+  for seed in 0..40 {
+    var rng = random.new(u64(seed))
+    job = Job { network: samples.random_network(edit rng, 1, 3, rng.between(60, 120), 2), stock }
+    options = choices.for_job(job)
+    start = attempt.try_out(job, options.by_section.map(each => each[each.size - 1].pick))
+    var tuner = Tuner { job, options, effort_left: 1_000_000 }
+    tuned = tuner.improve(start)
+
+    expect model.is_attempt(job, tuned.picks) and not start.is_closer_than(tuned)
+    if not find(job, options, start, 0).is_closer_than(tuned) { found += 1 }
+  }
+
+  expect found >= 38
+}
+
+test "the search for larger jobs stops when its effort is used up" {
+  var rng = random.new(1)
+  job = Job {
+    network: samples.random_network(edit rng, 0, 40, 90, 2),
+    stock: samples.round_stock([170, 250], [0.3, 2.5, 8.0]),
+  }
+
+  options = choices.for_job(job)
+  start = attempt.try_out(job, combination(options.by_section, 0))
+  var tuner = Tuner { job, options, effort_left: 100_000 }
+  expect tuner.improve(start).is_closer_than(start)
+  expect -10_000 < tuner.effort_left <= 0
 }

@@ -20,7 +20,7 @@ const default_effort = 20_000_000
 // With more sections than this, the fresh starts could take minutes, so they aren't made.
 const max_sections_to_restart = 1000
 
-// Drafts again until an attempt has no faults. Failing that, returns the one with the fewest.
+// Drafts again until an attempt has no faults. Failing that, returns the closest.
 fn best_draft(job: Job, options: Choices, max_drafts: Int, lean: F64 = 0.0) -> Attempt {
   claim attempt.lists_its_faults(job, result)
 
@@ -28,10 +28,10 @@ fn best_draft(job: Job, options: Choices, max_drafts: Int, lean: F64 = 0.0) -> A
   var last = attempt.try_out(job, draft.draft(job, options, lessons))
   var best = last
   for _ in 1..max_drafts {
-    if best.fault_count() == 0 { break }
+    if best.is_faultless() { break }
     lessons.learn(job, last)
     last = attempt.try_out(job, draft.draft(job, options, lessons))
-    if last.fault_count() < best.fault_count() { best = last }
+    if last.is_faultless() or last.is_closer_than(best) { best = last }
   }
 
   best
@@ -39,18 +39,19 @@ fn best_draft(job: Job, options: Choices, max_drafts: Int, lean: F64 = 0.0) -> A
 
 // Each draft stays near the airflows of the one before, so they can all miss a plan that runs the
 // fan elsewhere on its curve. This starts afresh from airflows across the tolerance, the nearest
-// first.
-fn draft_afresh(job: Job, options: Choices) -> Plan? {
-  claim if result is some(plan) { rules.check(job, plan) }
-
-  if job.network.sections.size > max_sections_to_restart { return none }
+// first. It returns the first plan, or else the closest of its attempts and `drafted`.
+fn draft_afresh(job: Job, options: Choices, take drafted: Attempt) -> Attempt {
+  if job.network.sections.size > max_sections_to_restart { return drafted }
+  var best = drafted
   for tenths in 1..=8 {
     for lean in [F64(tenths) / 10.0, -F64(tenths) / 10.0] {
-      if best_draft(job, options, 8, lean).plan(job) is some(plan) { return plan }
+      tried = best_draft(job, options, 8, lean)
+      if tried.plan(job) is not none { return tried }
+      if tried.is_closer_than(best) { best = tried }
     }
   }
 
-  none
+  best
 }
 
 pub fn design(job: Job, effort: Int = default_effort) -> Outcome {
@@ -73,16 +74,19 @@ pub fn design(job: Job, effort: Int = default_effort) -> Outcome {
   bounds = Bounds(job, options)
 
   // If the bounds rule out every plan, a few drafts are enough to show where the trouble is.
-  drafted = best_draft(job, options, if bounds.at_fan() is none { 15 } else { 60 })
+  var drafted = best_draft(job, options, if bounds.at_fan() is none { 15 } else { 60 })
   to_beat = if drafted.plan(job) is none { none } else { some(drafted) }
   findings = exhaustive.search(job, options, bounds, to_beat, effort)
   if findings.best is some(best) {
     return :sized(best.plan(job) else panic("it has passed the check"))
   }
 
-  if not findings.is_complete and draft_afresh(job, options) is some(found) { return :sized(found) }
+  if not findings.is_complete {
+    drafted = draft_afresh(job, options, drafted)
+    if drafted.plan(job) is some(found) { return :sized(found) }
+  }
 
-  shown = closest.find(job, options, drafted)
+  shown = closest.find(job, options, drafted, effort)
   if shown.plan(job) is some(found) { return :sized(found) }
 
   prove every plan: Plan {

@@ -185,9 +185,7 @@ test "an attempt that turns out to be a plan is given as one" {
     var rng = random.new(u64(seed))
     job = awkward.plant(edit rng, :falling, 2).job
     options = choices.for_job(job)
-    if best_draft(job, options, 60).is_plan(job) or draft_afresh(job, options) is not none {
-      continue
-    }
+    if draft_afresh(job, options, best_draft(job, options, 60)).is_plan(job) { continue }
 
     expect design(job, effort: 0) is :sized(_)
     missed_by_drafts += 1

@@ -90,7 +90,7 @@ fn Search.try_picks(edit self) {
     @findings.best = tried
   } else if @findings.best is none and @findings.is_complete {
     // With no fault to show for it, a plan that fails the check may only have been rounded badly.
-    @findings.is_complete = tried.fault_count() > 0
+    @findings.is_complete = not tried.is_faultless()
       and refute.rules_out(@job, @picks, tried.airflow, edit @refuting_effort_left)
   }
 }
