@@ -33,6 +33,12 @@ Duct surface: 42.16 m2
 
 **Airflow**, **Speed**, **Loss** and **Gets** are what the network really settles at, with the dampers set as shown and the fan on its curve. **Path loss** is from the fan to the room, at the required airflows and with the dampers open. **Surplus** is what the fan has left over for that path's dampers to absorb.
 
+If the fan gives less pressure at some lower airflow than where it runs, it might stick at a dip, or not stay where it's said to run. The plan stands, with exit code 0, but it ends with a line like this:
+
+    Warning: the fan may stall. It gives only 10.00 Pa at 40.0 L/s.
+
+That's the row of the fan curve with the least pressure among those at a lower airflow, and the first on a tie. The rule is cautious, and may warn of a fan that would be fine. A curve that never rises gets no warning.
+
 | Exit code | Meaning |
 |-|-|
 | 0 | It printed a plan. |
@@ -90,6 +96,7 @@ Reading a network also checks that there's a section, and that each one either e
 **Proved.**
 - The required airflow of each trunk, and of the fan, is the sum of the rooms beyond it, each counted once.
 - The check reads a table on the line between its rows, and never beyond its ends. A section's loss is the sum of its duct's, its bends' and its damper's, and never falls as the airflow rises.
+- The stall warning is made exactly when the fan gives less pressure at some lower airflow than the plan's, whether at a row or between rows. The row that's chosen is the first with the least pressure.
 - When it says that no size suits a section, that the fan curve doesn't cover the airflow, or that paths lose more than the fan provides, no plan could pass the check.
 - When it says that no sizes and settings give every room its air, no plan could pass the check with every room's path balanced to within 0.001 Pa. That's for any network, shapes, tables and fan curve. A near miss that only balances to within the check's 0.01 Pa may be refused.
 - Whenever there's no plan, at least one section is chosen to be named. They're exactly:
@@ -102,7 +109,7 @@ Reading a network also checks that there's a section, and that each one either e
 The proofs are about the numbers once they're read, in whole millionths, and about runs that finish without a crash. They stop before the report is written.
 
 **Only tested.**
-- Reading the files, and the text of the reports. That includes the worst path, the path to the room that's furthest from balance, and the reasons given beside a limiting section. For up to 200 rooms, the sections that a refusal prints are compared with a separate reckoning.
+- Reading the files, and the text of the reports. That includes ending a plan with its warning, the worst path, the path to the room that's furthest from balance, and the reasons given beside a limiting section. For up to 200 rooms, the sections that a refusal prints are compared with a separate reckoning.
 - The airflows that are worked out for an attempt that fails, and that the attempt is a close one. A room can be at fault there because of a choice that was made elsewhere.
 - That it takes the balance that's reached from the required airflows, where a fan curve allows several.
 - That it finds a plan when there is one, that the plan is small, and that a small network gets a definite answer and not exit code 3. Networks of up to three rooms are compared with a model that tries every plan. Networks of up to five are built around a known plan, with rectangular sizes, tables that start and end near the airflows, and humped fan curves. Plainer ones of up to 2,000 rooms are built the same way, and judged by a separate solver. So are ones of up to 40 rooms with a trunk at its speed limit, or a fan curve that's steep or ends near the airflow. It can still miss a plan and exit with 3, above all when many trunks are at their speed limits.

@@ -91,6 +91,31 @@ pub fn Curve.extremes(self, low: Flow, high: Flow) -> (Int, Int) {
   (least, most)
 }
 
+pub spec fn Curve.gives_less_below(self, flow: Flow) -> Bool {
+  @at(flow) is some(pressure) and any lower: Flow {
+    lower < flow and @at(lower) is some(less) and less < pressure
+  }
+}
+
+// The first row with the least pressure among those below `flow`, if that's less than the pressure
+// at `flow`, which has to be in the table.
+pub fn Curve.dip_below(self, flow: Flow) -> Row? {
+  claim (result is not none) == @gives_less_below(flow)
+  claim if result is some(dip) {
+    @rows.has(dip) and dip.flow < flow and every row in @rows {
+      if row.flow < flow {
+        dip.pressure < row.pressure or dip.pressure == row.pressure and dip.flow <= row.flow
+      }
+    }
+  }
+
+  pressure = @at(flow) else panic("it's in the table")
+  proof rows_show_any_dip(self, flow, pressure)
+  @rows
+    .filter(row => row.flow < flow and row.pressure < pressure)
+    .min_by(row => (row.pressure, row.flow))
+}
+
 // A pressure, and how fast it rises with the airflow.
 pub data Tangent { pressure: F64, slope: F64 }
 

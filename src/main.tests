@@ -152,6 +152,68 @@ test "a room that the closest attempt supplies isn't blamed" with scenarios {
   })
 }
 
+// One room, whose duct loses 0.5 Pa for each L/s.
+fn run_one_room(
+  fan: Str,
+  tolerance: Str = "10",
+  speed: Str = "6",
+  airflow: Str = "100",
+) -> CommandResult {
+  text = """
+    \{"fan": {fan}, "tolerance_percent": {tolerance}, "max_speed": {speed}, "depth": 300,
+      "sections": [\{"name": "a", "from": "fan", "length": 10, "room": "Office", "airflow": {airflow}}]}
+    """
+  run_job(text, [straight_size(200, 4, [60])])
+}
+
+test "a plan ends with a warning if its fan gives less pressure at a lower airflow" with scenarios {
+  plan = """
+    Every room gets its air, within 10%.
+
+    Section  Size       Damper  Airflow  Speed  Limit  Depth   Loss
+             mm                     L/s    m/s    m/s     mm     Pa
+    a        200 round  open      100.0   3.18   6.00    300  50.00
+
+    Room    Section  Needs   Gets  Off by  Path loss  Surplus
+                       L/s    L/s                 Pa       Pa
+    Office  a        100.0  100.0    0.0%      50.00     0.00
+
+    Worst path: a
+    With its dampers open, it loses 50.00 Pa of the 50.00 Pa that the fan provides at 100.0 L/s.
+    With the dampers set, the fan runs at 100.0 L/s and 50.00 Pa.
+    Duct surface: 6.28 m2
+
+    """
+  with_files(() => {
+    for (fan, row) in [
+      ("[[0, 60], [40, 10], [80, 60], [120, 40], [160, 0]]", "10.00 Pa at 40.0 L/s"),
+      ("[[0, 10], [80, 20], [120, 80], [200, 0]]", "10.00 Pa at 0.0 L/s"),
+      ("[[0, 45], [20, 40], [40, 70], [60, 40], [100, 50]]", "40.00 Pa at 20.0 L/s"),
+    ] {
+      expect run_one_room(fan)
+        == CommandResult { stdout: "{plan}Warning: the fan may stall. It gives only {row}.\n" }
+    }
+
+    for fan in [
+      "[[0, 55], [40, 70], [100, 50], [160, 0]]",
+      "[[0, 50], [40, 70], [100, 50], [160, 0]]",
+      "[[0, 50], [200, 50]]",
+      "[[100, 50], [120, 10], [200, 60]]",
+    ] {
+      expect run_one_room(fan) == CommandResult { stdout: plan }
+    }
+  })
+}
+
+test "the warning goes by where the fan settles, and not by the required airflow" with scenarios {
+  with_files(() => {
+    // These settle at 52 Pa and at 54.
+    expect run_one_room("[[0, 53], [100, 56], [156, 0]]").stdout.ends_with("m2\n")
+    expect run_one_room("[[0, 53], [100, 52], [104, 54], [200, 54]]").stdout
+      .ends_with("It gives only 52.00 Pa at 100.0 L/s.\n")
+  })
+}
+
 test "a fan that would run past the end of its curve has its duct named" with scenarios {
   with_files(() => {
     write_file(

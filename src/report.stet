@@ -49,6 +49,15 @@ fn room_table(job: Job, plan: Plan, path_losses: [Loss], provided: Int) -> Text 
   unicode.format_table(rows, [:left, :left, :right, :right, :right, :right, :right])
 }
 
+// A fan could stick at a dip in its curve, or not stay where its curve rises. This is cautious, and
+// doesn't ask whether it would with these losses.
+fn stall_warning(job: Job, plan: Plan) -> Text {
+  claim result.is_empty() != job.network.fan.gives_less_below(plan.fan_flow)
+
+  dip = job.network.fan.dip_below(plan.fan_flow) else return ""
+  "Warning: the fan may stall. It gives only {figures.pressure(dip.pressure)} at {figures.flow(dip.flow)}.\n"
+}
+
 pub fn sized(job: Job, plan: Plan) -> Text {
   proved require rules.check(job, plan)
 
@@ -76,6 +85,6 @@ pub fn sized(job: Job, plan: Plan) -> Text {
     With its dampers open, it loses {figures.pressure(path_losses[end])} of the {figures.pressure(provided)} that the fan provides at {figures.flow(network.required)}.
     With the dampers set, the fan runs at {figures.flow(plan.fan_flow)} and {figures.pressure(running)}.
     Duct surface: {(metal / 1e6).to_fixed(2)} m2
-
+    {stall_warning(job, plan)}
     """
 }

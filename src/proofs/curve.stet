@@ -96,3 +96,35 @@ proof fn is_read_on_its_line(table: Curve, span: Size, flow: Flow) {
   if found < span { rows_are_in_order(table, found + 1, span) }
   if found > span { rows_are_in_order(table, span + 1, found) }
 }
+
+// Only the rows need to be looked at, to see whether a table gives less at any lower airflow.
+proof fn rows_show_any_dip(table: Curve, flow: Flow, pressure: Int) {
+  require table.at(flow) == pressure
+  claim table.gives_less_below(flow)
+    == any row in table.rows { row.flow < flow and row.pressure < pressure }
+
+  if table.rows.find_where(row => row.flow < flow and row.pressure < pressure) is some(dip) {
+    is_read_at_its_row(table, dip)
+  } else if table.lowest_flow() < flow {
+    is_read_at_its_row(table, 0)
+    prove every lower: Flow {
+      if lower < flow and table.at(lower) is some(other) { pressure <= other }
+    } by {
+      stays_between(
+        table,
+        table.lowest_flow(),
+        flow,
+        pressure,
+        max(pressure, million * million),
+        lower,
+      )
+    }
+  }
+}
+
+proof fn is_read_at_its_row(table: Curve, at: Size) {
+  require at + 1 < table.rows.size
+  claim table.at(table.rows[at].flow) == table.rows[at].pressure
+
+  is_read_on_its_line(table, at, table.rows[at].flow)
+}
