@@ -18,7 +18,7 @@ None.
 - The worst path's loss is at the required airflows, and includes its dampers fully open. What the fan has left over is the path's surplus. A damper may absorb a little more or less than that, as long as every room stays within tolerance.
 - Each section that ends in a room has a damper, and no other section does, unless the file says otherwise.
 - If the air could balance in a plan, but wouldn't get there from the required airflows, the plan isn't reported, but nor is it said that nothing fits. If there's no other, the exit code is 3. So it is for a plan that the search misses.
-- The "would run at" speed, the "Off by" of a room that's out of tolerance, and "Too much by" get the fewest decimals, from the usual number up to six, at which the printed figure is beyond its limit. A refusal for a size gives the speed limit in full, with at least two decimals.
+- The "would run at" speed, the "Off by" of a room that's out of tolerance, and "Too much by" get the fewest decimals, from the usual number up to six, at which the printed figure is beyond its limit. A miss that's too small to show even then gets six. A refusal for a size gives the speed limit in full, with at least two decimals.
 - "Smaller" means less duct surface, which is perimeter times length. A duct may be larger than the one that feeds it.
 - A rectangular size is never turned on its side. List it both ways if it may be. Depth has no allowance for insulation or flanges.
 - A size isn't used for a section if it lacks a table for one of its bends, or lacks a damper that the section has. A bend that no size has is a mistake in the file.

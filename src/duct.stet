@@ -44,13 +44,17 @@ pub fn capacity(shape: Shape, speed: Speed) -> i128 {
 }
 
 // In millionths of a metre a second, for reports.
-pub fn air_speed(shape: Shape, flow: Flow) -> Int {
+pub fn exact_air_speed(shape: Shape, flow: Flow) -> F64 {
   area = match shape {
     :round(diameter) => pi * F64(diameter * diameter) / 4.0
     :rectangular(width, height) => F64(width * height)
   }
 
-  (F64(flow) * 1000.0 / area).round().to_int() else panic("an area is at least 0.7")
+  F64(flow) * 1000.0 / area
+}
+
+pub fn air_speed(shape: Shape, flow: Flow) -> Int {
+  exact_air_speed(shape, flow).round().to_int() else panic("an area is at least 0.7")
 }
 
 // The area of the duct's walls, in square millimetres. The search keeps the total small.

@@ -31,7 +31,7 @@ fn missing_table(section: Section, stock: Stock) -> Text {
 
 fn no_size(section: Section, stock: [Stock]) -> Text {
   var text = "{section.name} carries {figures.flow(section.required)}, at up to "
-    + "{figures.speed(section.max_speed)}, in a depth of {section.depth} mm.\n"
+    + "{figures.speed_in_full(section.max_speed)}, in a depth of {section.depth} mm.\n"
 
   shallow = stock.filter(size => duct.height(size.shape) <= section.depth)
   slow = stock.filter(size => section.required <= duct.capacity(size.shape, section.max_speed))
@@ -44,7 +44,7 @@ fn no_size(section: Section, stock: [Stock]) -> Text {
 
   text.add(match shallow.min_by(size => duct.air_speed(size.shape, section.required)) {
     some(size) => "  The largest size that's shallow enough, {size.shape.label()}, would run at "
-      + "{figures.speed(duct.air_speed(size.shape, section.required))}.\n"
+      + "{figures.speed_over(duct.exact_air_speed(size.shape, section.required), section.max_speed)}.\n"
     none => "  No size is shallow enough.\n"
   })
 
@@ -87,7 +87,7 @@ fn fan_too_weak(job: Job, short: Shortfall) -> Text {
       sections[at].room else panic("it ends in a room"),
       sections[at].name,
       figures.pressure(totals[at]),
-      figures.pressure(totals[at] - provided),
+      figures.excess_pressure(totals[at] - provided),
     ])
   }
 
@@ -139,6 +139,12 @@ fn faults(job: Job, closest: Attempt) -> Text {
     section = job.network.sections[at]
     stock = job.stock[closest.picks[at].size]
     flow = closest.airflow.whole_flow(at)
+    off_by = if fault is :too_much_air | :too_little_air {
+      figures.deviation_over(F64(flow), section.required, job.network.tolerance)
+    } else {
+      figures.deviation(F64(flow), section.required)
+    }
+
     rows.push([
       section.name,
       section.room else "-",
@@ -146,7 +152,7 @@ fn faults(job: Job, closest: Attempt) -> Text {
       if closest.picks[at].setting is some(index) { stock.settings[index].name } else { "-" },
       figures.flow(section.required),
       figures.flow(flow),
-      figures.deviation(F64(flow), section.required),
+      off_by,
       describe(fault),
     ])
   }

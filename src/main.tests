@@ -214,6 +214,50 @@ test "the warning goes by where the fan settles, and not by the required airflow
   })
 }
 
+test "a near miss is shown with enough decimals to be one" with scenarios {
+  too_much_air = """
+    Nothing fits: no sizes and settings give every room its air within 10%.
+    In the closest attempt:
+
+    Limiting section  Room    Size       Damper      Needs       Gets   Off by  Fault
+    a                 Office  200 round  open    100.0 L/s  110.0 L/s  +10.04%  too much air
+
+    """
+  too_fast = """
+    Nothing fits: no stock size suits 1 section.
+
+    a carries 69.2 L/s, at up to 2.20 m/s, in a depth of 300 mm.
+      The largest size that's shallow enough, 200 round, would run at 2.203 m/s.
+      No size is slow enough.
+
+    """
+  too_weak = """
+    Nothing fits: the fan provides 50.00 Pa at 100.0 L/s. These paths lose more, even in
+    the sizes that lose least and with their dampers open.
+
+    Room    Section  Least path loss  Too much by
+    Office  a               50.00 Pa     0.003 Pa
+
+    Limiting section  Easiest size  Least loss  Held by
+    a                 200 round       50.00 Pa  the stock
+
+    """
+  with_files(() => {
+    expect run_one_room("[[0, 55.02], [200, 55.02]]")
+      == CommandResult { exit_code: 1, stdout: too_much_air }
+    expect run_one_room("[[0, 100], [200, 0]]", speed: "2.2", airflow: "69.2")
+      == CommandResult { exit_code: 1, stdout: too_fast }
+    expect run_one_room("[[0, 49.997], [200, 49.997]]")
+      == CommandResult { exit_code: 1, stdout: too_weak }
+
+    expect run_one_room("[[0, 100], [200, 0]]", speed: "3.183").stdout.contains("up to 3.183 m/s")
+
+    // This room is within tolerance, so its figure stays short.
+    expect run_one_room("[[0, 52.02], [200, 52.02]]", speed: "3.2").stdout
+      .ends_with(" +4.0%  over its speed limit\n")
+  })
+}
+
 test "a fan that would run past the end of its curve has its duct named" with scenarios {
   with_files(() => {
     write_file(
