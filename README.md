@@ -89,7 +89,7 @@ An *attempt* has a size and setting for each section that keep every limit at th
 - no path loses more than the fan provides, at the required airflows and with its dampers open
 - no air is lost at a junction, every room's path uses up the fan's pressure to within 0.01 Pa, and every room's airflow is within tolerance.
 
-The check shows that the air could balance as reported. If the fan curve rises anywhere, it doesn't show that the fan would get there from rest, or stay there.
+The check shows that the air could balance as reported. If the fan curve rises anywhere, it doesn't show that the fan would get there from rest, or stay there. That's what the stall warning is for.
 
 Reading a network also checks that there's a section, and that each one either ends in a room or feeds others.
 
@@ -99,6 +99,7 @@ Reading a network also checks that there's a section, and that each one either e
 - The stall warning is made exactly when the fan gives less pressure at some lower airflow than the plan's, whether at a row or between rows. The row that's chosen is the first with the least pressure.
 - When it says that no size suits a section, that the fan curve doesn't cover the airflow, or that paths lose more than the fan provides, no plan could pass the check.
 - When it says that no sizes and settings give every room its air, no plan could pass the check with every room's path balanced to within 0.001 Pa. That's for any network, shapes, tables and fan curve. A near miss that only balances to within the check's 0.01 Pa may be refused.
+- In a job of up to 10,000 combinations, the sizes and settings that are chosen to be shown are an attempt, and no attempt is closer. That goes by the airflows, the miss and the metal as the program works them out, which is only tested.
 - Whenever there's no plan, at least one section is chosen to be named. They're exactly:
   - those that no size suits, or
   - those that come from the fan, if its curve doesn't cover the required airflow, or
@@ -110,6 +111,7 @@ The proofs are about the numbers once they're read, in whole millionths, and abo
 
 **Only tested.**
 - Reading the files, and the text of the reports. That includes ending a plan with its warning, the worst path, the path to the room that's furthest from balance, and the reasons given beside a limiting section. For up to 200 rooms, the sections that a refusal prints are compared with a separate reckoning.
-- The airflows that are worked out for an attempt that fails, and that the attempt is a close one. A room can be at fault there because of a choice that was made elsewhere.
+- The airflows, the miss and the metal that are worked out for an attempt that fails, and that no combination is counted twice. Refusals for up to three rooms are compared with a model that works out every attempt's miss by itself.
+- That the attempt shown for a larger job is a close one. In any attempt, a room can be at fault because of a choice that was made elsewhere.
 - That it takes the balance that's reached from the required airflows, where a fan curve allows several.
 - That it finds a plan when there is one, that the plan is small, and that a small network gets a definite answer and not exit code 3. Networks of up to three rooms are compared with a model that tries every plan. Networks of up to five are built around a known plan, with rectangular sizes, tables that start and end near the airflows, and humped fan curves. Plainer ones of up to 2,000 rooms are built the same way, and judged by a separate solver. So are ones of up to 40 rooms with a trunk at its speed limit, or a fan curve that's steep or ends near the airflow. It can still miss a plan and exit with 3, above all when many trunks are at their speed limits.

@@ -9,6 +9,13 @@ pub type Blame = faults(closest: Attempt) | unsettled(Imbalance)
 // The path that's furthest from using up the fan's pressure, at the required airflows.
 pub data Imbalance { picks: List<Pick>, room: Size, loss: Loss }
 
+pub spec fn Blame.picks(self) -> List<Pick> {
+  match self {
+    :faults(closest) => closest.picks
+    :unsettled(path) => path.picks
+  }
+}
+
 spec fn is_furthest(network: Network, losses: [Loss], room: Size, loss: Loss) -> Bool {
   room < network.sections.size
     and network.sections[room].room is not none
@@ -52,6 +59,7 @@ fn furthest_room(network: Network, losses: [Loss]) -> (Size, Loss) {
 pub fn find(job: Job, take closest: Attempt) -> Blame {
   proved require attempt.lists_its_faults(job, closest)
   claim names_its_cause(job, result)
+  claim result.picks() == closest.picks
   claim (result is :faults(_)) == (closest.airflow.is_settled and closest.faults.size > 0)
 
   if closest.airflow.is_settled and not closest.faults.is_empty() { return :faults(closest) }

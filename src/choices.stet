@@ -92,10 +92,27 @@ pub spec fn has_choice(choices: [Choice], job: Job, plan: Plan, at: Int) -> Bool
   any choice in choices { choice.is_made(job, plan, at) }
 }
 
+// Whether a size and setting keep section `at` within its own limits, at its required airflow.
+pub spec fn is_usable(job: Job, at: Int, pick: Pick) -> Bool {
+  section = job.network.sections.get(at) else return false
+  stock = job.stock.get(pick.size) else return false
+  duct.is_within_depth(stock.shape, section.depth)
+    and duct.is_within_speed(stock.shape, section.required, section.max_speed)
+    and duct.loss(section, stock, pick.setting, section.required) is not none
+}
+
+pub spec fn has_pick(choices: [Choice], pick: Pick) -> Bool {
+  any choice in choices { choice.pick == pick }
+}
+
 fn for_size(job: Job, at: Size, size: Size) -> List<Choice> {
   require at < job.network.sections.size
   claim every plan: Plan {
     if is_sound(job, plan) and plan.picks[at].size == size { has_choice(result, job, plan, at) }
+  }
+
+  claim every pick: Pick {
+    has_pick(result, pick) == (is_usable(job, at, pick) and pick.size == size)
   }
 
   section = job.network.sections[at]
@@ -112,6 +129,11 @@ fn for_size(job: Job, at: Size, size: Size) -> List<Choice> {
       }
     }
 
+    invariant every done: Pick {
+      has_pick(choices, done)
+        == (is_usable(job, at, done) and done.size == size and (done.setting else 0) < index)
+    }
+
     pick = Pick { size, setting: if section.has_damper { index } else { none } }
     if choice_of(job, at, pick, open_loss) is some(choice) { choices.push(choice) }
   }
@@ -126,10 +148,16 @@ pub fn for_section(job: Job, at: Size) -> List<Choice> {
     if is_sound(job, plan) { has_choice(result, job, plan, at) }
   }
 
+  claim every pick: Pick { has_pick(result, pick) == is_usable(job, at, pick) }
+
   var choices = List<Choice>()
   for size in 0..job.stock.size {
     invariant every plan: Plan {
       if is_sound(job, plan) and plan.picks[at].size < size { has_choice(choices, job, plan, at) }
+    }
+
+    invariant every pick: Pick {
+      has_pick(choices, pick) == (is_usable(job, at, pick) and pick.size < size)
     }
 
     choices.append(for_size(job, at, size))
@@ -157,7 +185,14 @@ pub spec fn Choices.allow(self, job: Job, plan: Plan) -> Bool {
     }
 }
 
+pub spec fn Choices.are_the_usable_ones(self, job: Job) -> Bool {
+  @by_section.size == job.network.sections.size and every at, each in @by_section {
+    every pick: Pick { has_pick(each, pick) == is_usable(job, at, pick) }
+  }
+}
+
 pub fn for_job(job: Job) -> Choices {
+  claim result.are_the_usable_ones(job)
   claim every plan: Plan {
     if is_sound(job, plan) { result.allow(job, plan) }
   }

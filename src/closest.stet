@@ -1,5 +1,7 @@
 // Finds the attempt to show when the other searches have found no plan. They pass over whatever
 // can't be a plan, so they may never have tried it.
+part proofs/closest
+
 import random
 import ./attempt { Attempt }
 import ./choices { Choice, Choices }
@@ -11,6 +13,28 @@ const max_combinations = 10_000
 // How many times the search of a larger job starts again, if it has the effort left.
 const max_restarts = 100
 
+// Whether the picks keep every limit at the required airflows, the fan's included.
+spec fn is_attempt(job: Job, picks: List<Pick>) -> Bool {
+  picks.size == job.network.sections.size
+    and every at, pick in picks { choices.is_usable(job, at, pick) }
+    and rules.is_within_fan(job.network, rules.open_losses(job, picks))
+}
+
+pub spec fn is_closest(job: Job, picks: List<Pick>) -> Bool {
+  is_attempt(job, picks) and every other: List<Pick> {
+    if is_attempt(job, other) {
+      not attempt.try_out(job, other).is_closer_than(attempt.try_out(job, picks))
+    }
+  }
+}
+
+pub spec fn combinations(by_section: [List<Choice>]) -> Int {
+  claim result >= 0
+
+  each = by_section.first() else return 1
+  each.size * combinations(by_section[1..])
+}
+
 // Returns none if a path would lose more than the fan provides.
 fn try_within_fan(job: Job, take picks: List<Pick>) -> Attempt? {
   if not rules.check_fan(job.network, rules.open_losses(job, picks)) { return none }
@@ -19,8 +43,17 @@ fn try_within_fan(job: Job, take picks: List<Pick>) -> Attempt? {
 
 // Returns none if there are too many to try.
 fn count_combinations(by_section: [List<Choice>]) -> Int? {
+  require every each in by_section { each.size > 0 }
+  claim match result {
+    some(count) => count == combinations(by_section)
+    none => combinations(by_section) > max_combinations
+  }
+
   var count = 1
-  for each in by_section {
+  for at, each in by_section {
+    invariant count >= 1 and count * combinations(by_section[at..]) == combinations(by_section)
+
+    proof has_a_combination(by_section[at + 1..])
     count *= each.size
     if count > max_combinations { return none }
   }
@@ -30,8 +63,14 @@ fn count_combinations(by_section: [List<Choice>]) -> Int? {
 
 // Reads `number` as having a digit for each section, which says what its choice is.
 fn combination(by_section: [List<Choice>], number: Int) -> List<Pick> {
+  require number >= 0
+  claim is_combination(by_section, result) and result == numbered(by_section, number)
+
   var picks = List<Pick>(), rest = number
-  for each in by_section {
+  for at, each in by_section {
+    invariant is_combination(by_section[..at], picks) and rest >= 0
+    invariant picks + numbered(by_section[at..], rest) == numbered(by_section, number)
+
     picks.push(each[rest % each.size].pick)
     rest /= each.size
   }
@@ -40,8 +79,22 @@ fn combination(by_section: [List<Choice>], number: Int) -> List<Pick> {
 }
 
 fn best_of_all(job: Job, options: Choices, count: Int) -> Attempt {
+  proved require options.are_the_usable_ones(job), count == combinations(options.by_section)
+  claim is_closest(job, result.picks) or result.is_plan(job)
+
   var best: Attempt? = none
   for number in 0..count {
+    invariant if best is some(found) {
+      is_attempt(job, found.picks) and identical(found, attempt.try_out(job, found.picks))
+    }
+
+    invariant every picks: List<Pick> {
+      if is_attempt(job, picks) and number_of(options.by_section, picks) < number {
+        best is some(found)
+          and (found.is_plan(job) or not attempt.try_out(job, picks).is_closer_than(found))
+      }
+    }
+
     tried = try_within_fan(job, combination(options.by_section, number)) else continue
     if best is some(other) and not tried.beats(job, other) { continue }
     best = tried
@@ -124,11 +177,16 @@ fn Tuner.improve(edit self, take start: Attempt) -> Attempt {
 
 // `drafted` is the closest so far. `effort` only limits a job with too many combinations to try
 // them all. The result may turn out to be a plan.
-pub fn find(job: Job, options: Choices, take drafted: Attempt, effort: Int) -> Attempt {
+pub fn find(job: Job, options: Choices, take drafted: Attempt, effort: Int) -> List<Pick> {
+  proved require options.are_the_usable_ones(job)
+  claim if combinations(options.by_section) <= max_combinations {
+    is_closest(job, result) or attempt.try_out(job, result).is_plan(job)
+  }
+
   if count_combinations(options.by_section) is some(count) {
-    return best_of_all(job, options, count)
+    return best_of_all(job, options, count).picks
   }
 
   var tuner = Tuner { job, options, effort_left: effort }
-  tuner.improve(drafted)
+  tuner.improve(drafted).picks
 }

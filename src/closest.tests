@@ -30,7 +30,7 @@ test "the search for larger jobs mostly finds the closest attempt, and never los
     tuned = tuner.improve(start)
 
     expect model.is_attempt(job, tuned.picks) and not start.is_closer_than(tuned)
-    if not find(job, options, start, 0).is_closer_than(tuned) { found += 1 }
+    if not attempt.try_out(job, find(job, options, start, 0)).is_closer_than(tuned) { found += 1 }
   }
 
   expect found >= 38

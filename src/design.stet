@@ -68,6 +68,10 @@ pub fn design(job: Job, effort: Int = default_effort) -> Outcome {
 
   claim if result is :limited(limit) { limits.names_its_cause(job, limit) }
   claim if result is :unbalanced(cause) | :not_found(cause) { blame.names_its_cause(job, cause) }
+  claim if result is :unbalanced(cause) | :not_found(cause)
+      and closest.combinations(choices.for_job(job).by_section) <= 10_000 {
+    closest.is_closest(job, cause.picks())
+  }
 
   if limits.find(job) is some(limit) { return :limited(limit) }
   options = choices.for_job(job)
@@ -86,7 +90,7 @@ pub fn design(job: Job, effort: Int = default_effort) -> Outcome {
     if drafted.plan(job) is some(found) { return :sized(found) }
   }
 
-  shown = closest.find(job, options, drafted, effort)
+  shown = attempt.try_out(job, closest.find(job, options, drafted, effort))
   if shown.plan(job) is some(found) { return :sized(found) }
 
   prove every plan: Plan {
