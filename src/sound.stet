@@ -175,6 +175,8 @@ proof fn prefix_is_within_tolerance(network: Network, flows: [Flow], source: Siz
     is_branch = sections[last].parent == source
     prove outflow(sections[..count], flows, source)
       == outflow(sections[..last], flows, source) + if is_branch { flows[last] } else { 0 }
+
+    // What's required grows in step with what flows.
     prove required_from(sections[..count], source)
       == required_from(sections[..last], source)
         + if is_branch { sections[last].required } else { 0 }

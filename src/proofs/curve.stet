@@ -73,7 +73,7 @@ proof fn stays_between(table: Curve, low: Flow, high: Flow, least: Int, most: In
     (start, end) = (max(low, left.flow), min(high, right.flow))
     (at_start, at_end) = (table.at(start) else 0, table.at(end) else 0)
     is_read_on_its_line(table, span, start)
-    is_read_on_its_line(table, span, flow)
+    is_read_on_its_line(table, span, flow)  // All three are on one line.
     is_read_on_its_line(table, span, end)
     prove if start == left.flow { at_start == left.pressure }
     prove if end == right.flow { at_end == right.pressure }
@@ -92,7 +92,7 @@ proof fn is_read_on_its_line(table: Curve, span: Size, flow: Flow) {
 
   found = table.span_of(flow)
   rows_are_in_order(table, 0, span)
-  rows_are_in_order(table, span + 1, table.rows.size - 1)
+  rows_are_in_order(table, span + 1, table.rows.size - 1)  // So `flow` is in the table.
   if found < span { rows_are_in_order(table, found + 1, span) }
   if found > span { rows_are_in_order(table, span + 1, found) }
 }
@@ -106,7 +106,6 @@ proof fn rows_show_any_dip(table: Curve, flow: Flow, pressure: Int) {
   if table.rows.find_where(row => row.flow < flow and row.pressure < pressure) is some(dip) {
     is_read_at_its_row(table, dip)
   } else if table.lowest_flow() < flow {
-    is_read_at_its_row(table, 0)
     prove every lower: Flow {
       if lower < flow and table.at(lower) is some(other) { pressure <= other }
     } by {
