@@ -12,6 +12,8 @@ None.
 6. I'm only told that nothing fits when nothing does, and then I'm told which sections are the limit.
 7. In a job of up to 10,000 combinations, no attempt is closer than the one that I'm shown.
 8. A plan carries the stall warning exactly when its fan gives less pressure at some lower airflow than where it runs.
+9. Every plan keeps every size, setting, shape and joint that I ask for, and asking excuses none of the rules above. An attempt has to keep them too, and "nothing fits" and "closest" are among those that do.
+10. If I fix all of a plan's sizes and settings in its file, I get the same report.
 
 ## Other rules that a user would notice
 - The tolerance is a percentage of each room's airflow, above or below. It's held against the airflow that the room really gets, once the fan and all the branches have settled.
@@ -19,13 +21,17 @@ None.
 - Each section that ends in a room has a damper, and no other section does, unless the file says otherwise.
 - If the air could balance in a plan, but wouldn't get there from the required airflows, the plan isn't reported, but nor is it said that nothing fits. If there's no other, the exit code is 3. So it is for a plan that the search misses.
 - The "would run at" speed, the "Off by" of a room that's out of tolerance, and "Too much by" get the fewest decimals, from the usual number up to six, at which the printed figure is beyond its limit. A miss that's too small to show even then gets six. A refusal for a size gives the speed limit in full, with at least two decimals.
-- "Smaller" means less duct surface, which is perimeter times length. A duct may be larger than the one that feeds it.
+- "Smaller" means less duct surface, which is perimeter times length. A duct may be larger than the one that feeds it, unless its joint says otherwise.
 - A rectangular size is never turned on its side. List it both ways if it may be. Depth has no allowance for insulation or flanges.
 - A size isn't used for a section if it lacks a table for one of its bends, or lacks a damper that the section has. A bend that no size has is a mistake in the file.
-- A damper's open position is the setting that loses least at the required airflow, wherever it's listed.
+- A damper's open position is the setting that loses least at the required airflow, wherever it's listed, and even if another setting is fixed.
+- Two sizes with equal areas, such as 300x150 and 150x300, keep a reducing joint either way round, but aren't the same size.
+- A wrong word for `shape` or `joint` is a mistake even where the field would be ignored. A `size` has to be spelled just as the report spells it.
+- Where a setting is fixed, a size with no damper at all also gets the reason `it has no setting "low"`. One whose table for that setting doesn't cover the airflow gets "its damper's tables don't cover this airflow".
+- "Held by" names the depth if a deeper size would lose less and no shallow one would, even if the section's `size`, `shape` or `setting` rules that size out too.
 - Only the losses in the tables count. None is added for a junction or a change of size.
 - A loss table may not fall as the airflow rises. A fan curve may rise, and if the network could then settle in more than one way, the one that's reached from the required airflows is taken.
-- A job's combinations are counted by multiplying together each section's number of usable sizes and settings. Those are the ones within its depth, its speed limit and their tables at its required airflow, whether or not the fan could afford them.
+- A job's combinations are counted by multiplying together each section's number of usable sizes and settings. Those are the ones that its `size`, `shape` and `setting` allow, and that are within its depth, its speed limit and their tables at its required airflow, whether or not the fan could afford them or the joints could be kept.
 - Misses are compared to seven decimal places of a percent. Of attempts that don't settle, the one with the least metal is the closest.
 - The airflows shown for a closest attempt are only estimates where they're beyond a table, whose nearest two rows are carried on. So is its miss. No plan or refusal rests on them.
 - If the fan would settle beyond an end of its curve, the sections that come from it are named as the limit.
