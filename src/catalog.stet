@@ -22,6 +22,20 @@ pub fn Shape.label(self) -> Text {
   }
 }
 
+// Reads a size that's written just as `label` writes it.
+pub fn Shape.from_label(label: Str) -> Shape? {
+  shape: Shape = if label.strip_suffix(" round") is some(diameter) {
+    :round(try to_millimetres(diameter))
+  } else {
+    (width, height) = label.cut('x')
+    :rectangular(try to_millimetres(width), try to_millimetres(try height))
+  }
+
+  if shape.label() == label { shape } else { none }
+}
+
+fn to_millimetres(digits: Str) -> Millimetres? { Millimetres.of(try digits.to_int()) }
+
 data CatalogFile is Json { sizes: List<SizeEntry> }
 
 data SizeEntry is Json {

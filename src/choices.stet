@@ -96,7 +96,8 @@ pub spec fn has_choice(choices: [Choice], job: Job, plan: Plan, at: Int) -> Bool
 pub spec fn is_usable(job: Job, at: Int, pick: Pick) -> Bool {
   section = job.network.sections.get(at) else return false
   stock = job.stock.get(pick.size) else return false
-  duct.is_within_depth(stock.shape, section.depth)
+  duct.has_form(stock.shape, section.form)
+    and duct.is_within_depth(stock.shape, section.depth)
     and duct.is_within_speed(stock.shape, section.required, section.max_speed)
     and duct.loss(section, stock, pick.setting, section.required) is not none
 }

@@ -4,7 +4,7 @@ part proofs/duct
 import math { pi }
 import ./catalog { Shape, Stock }
 import ./curve { Curve, Tangent }
-import ./network { Section }
+import ./network { Form, Section }
 import ./units { Flow, Loss, Millimetres, Speed, million }
 
 // A rectangular size is never turned on its side, since its bends would lose a different amount.
@@ -21,6 +21,15 @@ pub spec fn is_within_speed(shape: Shape, flow: Int, speed: Int) -> Bool {
   match shape {
     :round(diameter) => flow * 1000 * 4 * 1_000_000 <= speed * diameter * diameter * 3_141_592
     :rectangular(width, height) => flow * 1000 <= speed * width * height
+  }
+}
+
+pub fn has_form(shape: Shape, form: Form) -> Bool {
+  match form {
+    :any => true
+    :round => shape is :round(_)
+    :rectangular => shape is :rectangular(_, _)
+    :exactly(fixed) => shape == fixed
   }
 }
 
@@ -188,14 +197,16 @@ pub fn tangent(section: Section, stock: Stock, setting: Size?, flow: F64) -> Tan
 }
 
 // Why a size can't be used for a section, whatever is chosen for the others.
-pub type Obstacle = too_deep | too_fast | no_table
+pub type Obstacle = wrong_form | too_deep | too_fast | no_table
 
 pub fn obstacle(section: Section, stock: Stock) -> Obstacle? {
   claim (result is none)
-    == (is_within_depth(stock.shape, section.depth)
+    == (has_form(stock.shape, section.form)
+      and is_within_depth(stock.shape, section.depth)
       and is_within_speed(stock.shape, section.required, section.max_speed)
       and open_loss(section, stock) is not none)
 
+  if not has_form(stock.shape, section.form) { return :wrong_form }
   if height(stock.shape) > section.depth { return :too_deep }
   if section.required > capacity(stock.shape, section.max_speed) { return :too_fast }
   if open_loss(section, stock) is none { return :no_table }

@@ -6,7 +6,7 @@ import ./catalog { Stock }
 import ./duct
 import ./figures
 import ./limits { Limit, Shortfall }
-import ./network { Network, Section }
+import ./network { Form, Network, Section }
 import ./rules { Job }
 import ./units { Loss }
 
@@ -29,10 +29,21 @@ fn missing_table(section: Section, stock: Stock) -> Text {
   }
 }
 
-fn no_size(section: Section, stock: [Stock]) -> Text {
+fn form_line(form: Form) -> Text {
+  match form {
+    :any => ""
+    :round => "  It has to be round.\n"
+    :rectangular => "  It has to be rectangular.\n"
+    :exactly(shape) => "  It has to be {shape.label()}.\n"
+  }
+}
+
+fn no_size(section: Section, all_stock: [Stock]) -> Text {
   var text = "{section.name} carries {figures.flow(section.required)}, at up to "
     + "{figures.speed_in_full(section.max_speed)}, in a depth of {section.depth} mm.\n"
+    + form_line(section.form)
 
+  stock = all_stock.filter(size => duct.has_form(size.shape, section.form))
   shallow = stock.filter(size => duct.height(size.shape) <= section.depth)
   slow = stock.filter(size => section.required <= duct.capacity(size.shape, section.max_speed))
   lacking = stock.filter(size => duct.obstacle(section, size) == :no_table)
@@ -63,9 +74,19 @@ fn off_fan_curve(network: Network, sections: [Size]) -> Text {
     + "covers {figures.flow(network.fan.lowest_flow())} to {figures.flow(network.fan.highest_flow())}.\n"
 }
 
-// What keeps a section from losing less than `least`, the loss in the easiest size that fits. A
-// size that's slow enough and loses less can only have been too deep.
+fn could_lose_less(section: Section, stock: [Stock], least: Loss) -> Bool {
+  stock.any(size => {
+    duct.obstacle(section, size) is none
+      and duct.open_loss(section, size) is some(loss)
+      and loss < least
+  })
+}
+
+// What keeps a section from losing less than `least`, the loss in its easiest size.
 fn held_by(section: Section, stock: [Stock], least: Loss) -> Text {
+  if could_lose_less(Section { ..section, form: :any }, stock, least) { return "what's fixed" }
+
+  // A size that's slow enough and loses less can only have been too deep.
   is_depth = stock.any(size => {
     section.required <= duct.capacity(size.shape, section.max_speed)
       and duct.open_loss(section, size) is some(loss)

@@ -82,3 +82,39 @@ test "a trunk is named once for all the rooms that it starves" {
 
     """
 }
+
+test "only the sizes that a section's size or shape allows are looked at" {
+  expect explained([
+    (`"length": 10`, `"length": 10, "size": "200 round"`),
+    (`"length": 5`, `"length": 5, "shape": "rectangular", "depth": 200`),
+  ]) == """
+    Nothing fits: no stock size suits 2 sections.
+
+    main carries 200.0 L/s, at up to 4.00 m/s, in a depth of 250 mm.
+      It has to be 200 round.
+      The largest size that's shallow enough, 200 round, would run at 6.37 m/s.
+      No size is slow enough.
+
+    near carries 100.0 L/s, at up to 4.00 m/s, in a depth of 200 mm.
+      It has to be rectangular.
+      No size is shallow enough.
+      The shallowest size that's slow enough, 400x250, needs 250 mm.
+
+    """
+}
+
+// What holds the near room's duct, with more fields for it, if the fan is far too weak.
+fn near_held_by(fields: Str) -> Text {
+  text = explained([
+    ("[[0, 100], [400, 60]]", "[[0, 1], [400, 1]]"),
+    (`"length": 5`, "\"length\": 5, {fields}"),
+  ])
+  row = text.lines().first_where(line => line.starts_with("near")) else panic("it's named")
+  row.cut_text(" Pa  ").1 else panic("it has a loss")
+}
+
+test "what's fixed is only blamed if freeing it would help" {
+  expect near_held_by(each(`"size": "200 round"`, `"shape": "round"`)) == "what's fixed"
+  expect near_held_by(`"size": "200 round", "depth": 200`) == "its depth of 200 mm"
+  expect near_held_by(`"size": "400x250"`) == "the stock"
+}

@@ -2,11 +2,11 @@
 import cli
 import io
 import system
-import ./catalog
+import ./catalog { Stock }
 import ./design
 import ./explain
 import ./input { Invalid }
-import ./network
+import ./network { Section }
 import ./refute
 import ./report
 import ./rules { Job, Plan }
@@ -25,6 +25,20 @@ fn read_file<T: Owned>(file: cli.File, parse: fn(Str) -> T fails Invalid) -> T {
   parse(text) catch e { fail Invalid { message: "{file.text()}: {e.message}" } }
 }
 
+// Says what a section names that the catalog lacks, if anything.
+fn not_in_catalog(section: Section, stock: [Stock]) -> Text? {
+  for bend in section.bends {
+    if stock.any(size => size.bends.has(bend)) { continue }
+    return "no size in the catalog has the bend \"{bend}\""
+  }
+
+  if section.form is :exactly(shape) and not stock.any(size => size.shape == shape) {
+    return "the size \"{shape.label()}\" isn't in the catalog"
+  }
+
+  none
+}
+
 fn read_job(options: Options) -> Job {
   job = Job {
     network: read_file(options.network, text => network.read(text)),
@@ -32,12 +46,8 @@ fn read_job(options: Options) -> Job {
   }
 
   for section in job.network.sections {
-    for bend in section.bends {
-      if job.stock.any(size => size.bends.has(bend)) { continue }
-      fail Invalid {
-        message: "section \"{section.name}\": no size in the catalog has the bend \"{bend}\"",
-      }
-    }
+    mistake = not_in_catalog(section, job.stock) else continue
+    fail Invalid { message: "section \"{section.name}\": {mistake}" }
   }
 
   job

@@ -362,3 +362,26 @@ test "extreme numbers are refused or answered" (seed: u64) {
   var rng = random.new(seed)
   expect_an_answer(with_extremes(network_text, edit rng), with_extremes(catalog_text, edit rng))
 }
+
+fn mixed_sizes() -> List<Text> {
+  [
+    straight_size(160, 10, [40, 110]),
+    straight_size(200, 4, [24, 90]),
+    straight_size(250, 2, [12, 70, 150]),
+    straight_size(300, 3, [16, 80]).replace(`"diameter": 300`, `"width": 300, "height": 150`),
+  ]
+}
+
+test "a fixed size that isn't in the catalog is a mistake" with scenarios {
+  text = """
+    \{"fan": [[0, 62], [200, 22]], "tolerance_percent": 10, "max_speed": 4, "depth": 300,
+      "sections": [
+        \{"name": "trunk", "from": "fan", "length": 10},
+        \{"name": "branch7", "from": "trunk", "length": 5, "room": "Office", "airflow": 100, "size": "225 round"}
+    ]}
+    """
+  with_files(() => {
+    expect run_job(text, mixed_sizes())
+      == refused(`section "branch7": the size "225 round" isn't in the catalog`)
+  })
+}

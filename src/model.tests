@@ -82,11 +82,20 @@ fn beyond_tables(section: Section, stock: Stock, setting: Size?, flow: F64) -> F
   max(most, beyond_ends(stock.settings[index].loss, flow))
 }
 
+fn is_as_asked(job: Job, picks: [Pick], at: Size) -> Bool {
+  section = job.network.sections[at]
+  stock = job.stock[picks[at].size]
+  if section.form is :exactly(shape) and stock.shape != shape { return false }
+  if section.form == (if stock.shape is :round(_) { :rectangular } else { :round }) { return false }
+  true
+}
+
 // Whether the picks keep every limit at the required airflows.
 pub fn is_attempt(job: Job, picks: [Pick]) -> Bool {
   for at, section in job.network.sections {
     stock = job.stock[picks[at].size]
     flow = F64(section.required)
+    if not is_as_asked(job, picks, at) { return false }
     if measure(stock).0 > section.depth { return false }
     if not is_slow_enough(section, stock, flow) { return false }
     if beyond_tables(section, stock, picks[at].setting, flow) > 0.0 { return false }

@@ -2,11 +2,15 @@
 part proofs/network
 
 import json { Json }
+import ./catalog { Shape }
 import ./curve { Curve }
 import ./input { Amount, Invalid, Name, PositiveAmount, Table, millionths }
 import ./units { Flow, Length, Loss, Millimetres, Speed, million }
 
 pub type Tolerance = Int where 0 <= it <= million  // millionths of a room's required airflow
+
+// The sizes that a section's `size` or `shape` allows.
+pub type Form = any | round | rectangular | exactly(Shape)
 
 pub data Section {
   name: Name,
@@ -18,6 +22,7 @@ pub data Section {
   has_damper: Bool,
   room: Name?,     // the room that it ends in, if it doesn't end in other sections
   required: Flow,  // the total for all the rooms that it leads to
+  form: Form = :any,
 }
 
 // A section comes after the one that feeds it. So a loop forward goes from the fan to the rooms,
@@ -217,6 +222,7 @@ data NetworkFile is Json {
   tolerance_percent: Percent,
   max_speed: PositiveAmount?,
   depth: Millimetres?,
+  shape: Text?,
   sections: List<SectionEntry>,
 }
 
@@ -230,10 +236,29 @@ data SectionEntry is Json {
   damper: Bool?,
   room: Name?,
   airflow: PositiveAmount?,
+  size: Text?,
+  shape: Text?,
+}
+
+fn to_form(shape: Str) -> Form {
+  match shape {
+    "any" => :any
+    "round" => :round
+    "rectangular" => :rectangular
+    else => fail Invalid { message: `the shape must be "round", "rectangular" or "any"` }
+  }
 }
 
 fn SectionEntry.mistake(self, message: Str) -> Invalid {
   Invalid { message: "section \"{@name}\": {message}" }
+}
+
+fn SectionEntry.form(self, file: NetworkFile) -> Form {
+  by_shape = to_form(@shape else file.shape else "any") catch e { fail @mistake(e.message) }
+  label = @size else return by_shape
+  shape = Shape.from_label(label)
+    else fail @mistake("the size \"{label}\" isn't written like \"250 round\" or \"300x150\"")
+  :exactly(shape)
 }
 
 // Its `required` is only its own room's, until the totals are added up.
@@ -256,6 +281,7 @@ fn SectionEntry.to_section(self, file: NetworkFile, parent: Size?, has_branches:
     has_damper: @damper else (@room is not none),
     room: @room,
     required: if @airflow is some(airflow) { millionths(airflow) } else { 0 },
+    form: @form(file),
   }
 }
 
@@ -302,6 +328,9 @@ pub fn read(text: Str) -> Network {
   file = input.decode<NetworkFile>(text)
   fan = input.to_curve(file.fan, "the fan curve")
   if file.sections.is_empty() { fail Invalid { message: "there are no sections" } }
+
+  // A wrong word here is no section's mistake, and is one even if no section goes by it.
+  if file.shape is some(shape) { _ = to_form(shape) }
 
   Network(fan, millionths(file.tolerance_percent) / 100, walk_from_fan(file))
 }

@@ -65,3 +65,35 @@ test "the total airflow has to be in range" {
   expect mistake_in(file_with([main_duct, hall, office.replace("main", "fan")]))
     == "the rooms need more than 1,000,000 L/s in all"
 }
+
+// A main duct and an office, with more fields for the network and for the office.
+fn file_asking(for_all: Str, for_office: Str) -> Text {
+  file_with([main_duct, office.replace(`"room"`, for_office + `"room"`)])
+    .replace(`"sections"`, for_all + `"sections"`)
+}
+
+test "a section's size comes before its shape, and that before the file's" {
+  for (own, form) in [
+    ("", Form.round),
+    (`"shape": "any", `, Form.any),
+    (`"shape": "rectangular", `, Form.rectangular),
+    (`"size": "300x150", `, Form.exactly(:rectangular(300, 150))),
+    (`"size": "250 round", "shape": "rectangular", `, Form.exactly(:round(250))),
+  ] {
+    sections = read(file_asking(`"shape": "round", `, own)).sections
+    expect sections[0].form == :round and sections[1].form == form
+  }
+}
+
+test "a wrong word for a shape is a mistake, even where it would be ignored" {
+  message = `the shape must be "round", "rectangular" or "any"`
+  expect mistake_in(file_asking(`"shape": "oval", `, "")) == message
+  expect mistake_in(file_asking("", `"size": "250 round", "shape": "Round", `))
+    == `section "a": ` + message
+}
+
+test "a size has to be written as in the report" {
+  label = each("", "250", "0 round", "0250 round", "+250 round", "300 x 150", "300x", "3x2x1")
+  expect mistake_in(file_asking("", "\"size\": \"{label}\", "))
+    == "section \"a\": the size \"{label}\" isn't written like \"250 round\" or \"300x150\""
+}

@@ -17,7 +17,8 @@ pub data Plan { picks: List<Pick>, flows: List<Flow>, fan_flow: Flow }
 pub const max_imbalance = 10_000
 
 spec fn section_fits(section: Section, stock: Stock, setting: Size?, flow: Flow) -> Bool {
-  is_within_depth(stock.shape, section.depth)
+  duct.has_form(stock.shape, section.form)
+    and is_within_depth(stock.shape, section.depth)
     and is_within_speed(stock.shape, section.required, section.max_speed)
     and is_within_speed(stock.shape, flow, section.max_speed)
     and duct.loss(section, stock, setting, section.required) is not none
@@ -41,7 +42,8 @@ pub spec fn every_section_fits(job: Job, plan: Plan) -> Bool {
 fn fits(section: Section, stock: Stock, setting: Size?, flow: Flow) -> Bool {
   claim result == section_fits(section, stock, setting, flow)
 
-  duct.height(stock.shape) <= section.depth
+  duct.has_form(stock.shape, section.form)
+    and duct.height(stock.shape) <= section.depth
     and max(section.required, flow) <= duct.capacity(stock.shape, section.max_speed)
     and duct.loss(section, stock, setting, section.required) is not none
     and duct.loss(section, stock, setting, flow) is not none

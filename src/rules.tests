@@ -85,3 +85,13 @@ test "a size, a setting or a section that doesn't exist doesn't pass" {
 
   expect not check(job_with([]), plan)
 }
+
+// Whether the plan that was worked by hand passes, with one more field for the near room.
+fn passes_with(field: Str) -> Bool {
+  check(job_with([(`"length": 5`, "\"length\": 5, {field}")]), balanced_plan())
+}
+
+test "a plan only passes in the size or shape that's asked for" {
+  expect passes_with(each(`"size": "200 round"`, `"shape": "round"`))
+  expect not passes_with(each(`"size": "400x250"`, `"shape": "rectangular"`))
+}
