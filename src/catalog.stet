@@ -15,6 +15,8 @@ pub data Stock {
   settings: List<Setting>,  // empty if no damper comes in this size
 }
 
+pub fn Stock.has_setting(self, name: Str) -> Bool { @settings.any(each => each.name == name) }
+
 pub fn Shape.label(self) -> Text {
   match self {
     :round(diameter) => "{diameter} round"

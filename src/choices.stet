@@ -97,6 +97,7 @@ pub spec fn is_usable(job: Job, at: Int, pick: Pick) -> Bool {
   section = job.network.sections.get(at) else return false
   stock = job.stock.get(pick.size) else return false
   duct.has_form(stock.shape, section.form)
+    and duct.keeps_setting(section, stock, pick.setting)
     and duct.is_within_depth(stock.shape, section.depth)
     and duct.is_within_speed(stock.shape, section.required, section.max_speed)
     and duct.loss(section, stock, pick.setting, section.required) is not none
@@ -136,6 +137,7 @@ fn for_size(job: Job, at: Size, size: Size) -> List<Choice> {
     }
 
     pick = Pick { size, setting: if section.has_damper { index } else { none } }
+    if not duct.keeps_setting(section, stock, pick.setting) { continue }
     if choice_of(job, at, pick, open_loss) is some(choice) { choices.push(choice) }
   }
 

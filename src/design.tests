@@ -68,21 +68,24 @@ fn cramped_job(seed: Int) -> Job {
   Job { network: Network(Curve { rows }, wide.tolerance, wide.sections), stock }
 }
 
+fn expect_closest(job: Job, cause: Blame) {
+  :faults(shown) = cause else panic("these losses rise, so the air settles")
+  expect model.is_attempt(job, shown.picks)
+
+  (miss, metal) = (model.miss(job, shown.picks), model.metal(job, shown.picks))
+  for (other_miss, other_metal) in model.attempts(job, []) {
+    expect miss <= other_miss + 1e-6
+    if miss == other_miss { expect metal <= other_metal + 1e-4 }
+  }
+}
+
 test "a small job's refusal shows the attempt with the least miss, and then the least metal" {
   set_time_limit(120s)
   var refused = 0
   for seed in 0..100 {
     job = cramped_job(seed)
     :unbalanced(cause) | :not_found(cause) = design(job) else continue
-    :faults(shown) = cause else panic("these losses rise, so the air settles")
-    expect model.is_attempt(job, shown.picks)
-
-    (miss, metal) = (model.miss(job, shown.picks), model.metal(job, shown.picks))
-    for (other_miss, other_metal) in model.attempts(job, []) {
-      expect miss <= other_miss + 1e-6
-      if miss == other_miss { expect metal <= other_metal + 1e-4 }
-    }
-
+    expect_closest(job, cause)
     refused += 1
   }
 
@@ -192,4 +195,33 @@ test "an attempt that turns out to be a plan is given as one" {
   }
 
   expect missed_by_drafts >= 5
+}
+
+test "least metal, closest and nothing fits are among the plans that keep what's asked for" {
+  set_time_limit(120s)
+  var sized = 0, limited = 0, unbalanced = 0
+  for seed in 0..300 {
+    job = samples.demanding_job(seed)
+    least = model.least_metal(job, [])
+    outcome = design(job)
+    expect (outcome is :sized(_)) == (least is not none)
+    match outcome {
+      :sized(plan) => {
+        expect model.is_sound(job, plan.picks)
+        expect least is some(metal) and (model.metal(job, plan.picks) - metal).abs() < 1e-4
+        sized += 1
+      }
+      :limited(_) => {
+        expect model.attempts(job, []).is_empty()
+        limited += 1
+      }
+      :unbalanced(cause) => {
+        expect_closest(job, cause)
+        unbalanced += 1
+      }
+      :not_found(_) => panic("a network this small is searched in full")
+    }
+  }
+
+  expect sized >= 40 and limited >= 40 and unbalanced >= 40
 }

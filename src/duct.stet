@@ -33,6 +33,12 @@ pub fn has_form(shape: Shape, form: Form) -> Bool {
   }
 }
 
+// Whether `setting` is the one that's fixed for the section, if any is.
+pub fn keeps_setting(section: Section, stock: Stock, setting: Size?) -> Bool {
+  name = section.setting else return true
+  setting is some(index) and index < stock.settings.size and stock.settings[index].name == name
+}
+
 pub fn height(shape: Shape) -> Millimetres {
   claim every depth: Int { (result <= depth) == is_within_depth(shape, depth) }
 
@@ -196,6 +202,24 @@ pub fn tangent(section: Section, stock: Stock, setting: Size?, flow: F64) -> Tan
   total
 }
 
+// Whether the tables cover the required airflow, at a setting that the section may have.
+fn has_tables(section: Section, stock: Stock) -> Bool {
+  claim result == any setting: Size? {
+    keeps_setting(section, stock, setting)
+      and loss(section, stock, setting, section.required) is not none
+  }
+
+  if section.setting is none { return open_loss(section, stock) is not none }
+  for index in 0..stock.settings.size {
+    if keeps_setting(section, stock, index)
+        and loss(section, stock, index, section.required) is not none {
+      return true
+    }
+  }
+
+  false
+}
+
 // Why a size can't be used for a section, whatever is chosen for the others.
 pub type Obstacle = wrong_form | too_deep | too_fast | no_table
 
@@ -204,11 +228,12 @@ pub fn obstacle(section: Section, stock: Stock) -> Obstacle? {
     == (has_form(stock.shape, section.form)
       and is_within_depth(stock.shape, section.depth)
       and is_within_speed(stock.shape, section.required, section.max_speed)
-      and open_loss(section, stock) is not none)
+      and has_tables(section, stock))
+  claim if result is none { open_loss(section, stock) is not none }
 
   if not has_form(stock.shape, section.form) { return :wrong_form }
   if height(stock.shape) > section.depth { return :too_deep }
   if section.required > capacity(stock.shape, section.max_speed) { return :too_fast }
-  if open_loss(section, stock) is none { return :no_table }
+  if not has_tables(section, stock) { return :no_table }
   none
 }

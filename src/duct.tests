@@ -53,3 +53,10 @@ test "speeds and areas agree with figures worked by hand" {
   expect metal(branch(), :rectangular(200, 100)) == 1_500_000.0
   expect metal(branch(), :round(200)) == 1_570_796.0
 }
+
+test "a fixed setting needs its own table, but the open loss is still the least of them all" {
+  half = Section { ..branch(), setting: "half" }
+  expect obstacle(half, flat_stock()) is none and open_loss(half, flat_stock()) == 9_500_000
+  expect obstacle(Section { ..branch(), setting: "shut" }, flat_stock()) == :no_table
+  expect obstacle(Section { ..branch(), setting: "low" }, flat_stock()) == :no_table
+}

@@ -22,7 +22,9 @@ fn missing_table(section: Section, stock: Stock) -> Text {
     }
   }
 
-  if stock.settings.is_empty() {
+  if section.setting is some(name) and not stock.has_setting(name) {
+    "it has no setting \"{name}\""
+  } else if stock.settings.is_empty() {
     "it has no damper"
   } else {
     "its damper's tables don't cover this airflow"
@@ -84,7 +86,9 @@ fn could_lose_less(section: Section, stock: [Stock], least: Loss) -> Bool {
 
 // What keeps a section from losing less than `least`, the loss in its easiest size.
 fn held_by(section: Section, stock: [Stock], least: Loss) -> Text {
-  if could_lose_less(Section { ..section, form: :any }, stock, least) { return "what's fixed" }
+  if could_lose_less(Section { ..section, form: :any, setting: none }, stock, least) {
+    return "what's fixed"
+  }
 
   // A size that's slow enough and loses less can only have been too deep.
   is_depth = stock.any(size => {

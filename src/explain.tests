@@ -118,3 +118,17 @@ test "what's fixed is only blamed if freeing it would help" {
   expect near_held_by(`"size": "200 round", "depth": 200`) == "its depth of 200 mm"
   expect near_held_by(`"size": "400x250"`) == "the stock"
 }
+
+test "a missing setting is the reason, unless a friction or bend table is" {
+  job = job_with([(`"airflow": 100`, `"airflow": 100, "setting": "low"`)])
+  (near, far) = (job.network.sections[1], job.network.sections[2])
+  expect missing_table(near, job.stock[1]) == `it has no setting "low"`
+  expect missing_table(near, Stock { ..job.stock[1], settings: [] }) == `it has no setting "low"`
+  expect missing_table(far, job.stock[1]) == `it has no table for the bend "elbow"`
+}
+
+test "a setting that only a smaller size has is blamed as what's fixed" {
+  var job = job_with([(`"length": 5`, `"length": 5, "setting": "half"`)])
+  job.stock[1].settings.truncate(1)
+  expect held_by(job.network.sections[1], job.stock, 20_000_000) == "what's fixed"
+}

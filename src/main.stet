@@ -32,8 +32,16 @@ fn not_in_catalog(section: Section, stock: [Stock]) -> Text? {
     return "no size in the catalog has the bend \"{bend}\""
   }
 
-  if section.form is :exactly(shape) and not stock.any(size => size.shape == shape) {
-    return "the size \"{shape.label()}\" isn't in the catalog"
+  if section.form is :exactly(shape) {
+    fixed = stock.first_where(size => size.shape == shape)
+      else return "the size \"{shape.label()}\" isn't in the catalog"
+    if section.setting is some(name) and not fixed.has_setting(name) {
+      return "the size \"{shape.label()}\" has no setting \"{name}\""
+    }
+  }
+
+  if section.setting is some(name) and not stock.any(size => size.has_setting(name)) {
+    return "no size in the catalog has the setting \"{name}\""
   }
 
   none

@@ -1,6 +1,7 @@
 // These tests run the real main on a simulated machine.
 import random
 import server/scenarios { CommandResult, run_command, write_file }
+import ./network { Network }
 import ./samples { catalog_text, network_text }
 
 fn with_files(scene: fn()) {
@@ -384,4 +385,105 @@ test "a fixed size that isn't in the catalog is a mistake" with scenarios {
     expect run_job(text, mixed_sizes())
       == refused(`section "branch7": the size "225 round" isn't in the catalog`)
   })
+}
+
+test "a plan keeps a size, a setting and a shape" with scenarios {
+  text = """
+    \{"fan": [[0, 62], [170, 22]], "tolerance_percent": 10, "max_speed": 4, "depth": 300, "shape": "rectangular",
+      "sections": [
+        \{"name": "trunk", "from": "fan", "length": 10},
+        \{"name": "a", "from": "trunk", "length": 5, "room": "Office", "airflow": 40, "size": "250 round", "setting": "low"},
+        \{"name": "b", "from": "trunk", "length": 4, "room": "Store", "airflow": 45, "shape": "any"}
+    ]}
+    """
+  expected = """
+    Every room gets its air, within 10%.
+
+    Section  Size       Damper  Airflow  Speed  Limit  Depth   Loss
+             mm                     L/s    m/s    m/s     mm     Pa
+    trunk    300x150    -          80.3   1.78   4.00    300  12.04
+    a        250 round  low        38.8   0.79   4.00    300  31.07
+    b        160 round  half       41.4   2.06   4.00    300  31.07
+
+    Room    Section  Needs  Gets  Off by  Path loss  Surplus
+                       L/s   L/s                 Pa       Pa
+    Office  a         40.0  38.8   -2.9%      17.15    24.85
+    Store   b         45.0  41.4   -7.9%      30.75    11.25
+
+    Worst path: trunk > b
+    With its dampers open, it loses 30.75 Pa of the 42.00 Pa that the fan provides at 85.0 L/s.
+    With the dampers set, the fan runs at 80.3 L/s and 43.11 Pa.
+    Duct surface: 14.94 m2
+
+    """
+  with_files(() => {
+    expect run_job(text, mixed_sizes()) == CommandResult { stdout: expected }
+  })
+}
+
+test "a section with no usable size says what it has to be" with scenarios {
+  text = """
+    \{"fan": [[0, 62], [300, 22]], "tolerance_percent": 10, "max_speed": 4, "depth": 300,
+      "sections": [
+        \{"name": "trunk", "from": "fan", "length": 10, "depth": 180, "shape": "round"},
+        \{"name": "a", "from": "trunk", "length": 5, "room": "Office", "airflow": 100, "size": "160 round"},
+        \{"name": "b", "from": "trunk", "length": 4, "room": "Store", "airflow": 50, "depth": 180, "setting": "low"}
+    ]}
+    """
+  expected = """
+    Nothing fits: no stock size suits 3 sections.
+
+    trunk carries 150.0 L/s, at up to 4.00 m/s, in a depth of 180 mm.
+      It has to be round.
+      The largest size that's shallow enough, 160 round, would run at 7.46 m/s.
+      The shallowest size that's slow enough, 250 round, needs 250 mm.
+
+    a carries 100.0 L/s, at up to 4.00 m/s, in a depth of 300 mm.
+      It has to be 160 round.
+      The largest size that's shallow enough, 160 round, would run at 4.97 m/s.
+      No size is slow enough.
+
+    b carries 50.0 L/s, at up to 4.00 m/s, in a depth of 180 mm.
+      160 round is within both, but it has no setting "low".
+      300x150 is within both, but it has no setting "low".
+
+    """
+  with_files(() => {
+    expect run_job(text, mixed_sizes()) == CommandResult { exit_code: 1, stdout: expected }
+  })
+}
+
+test "a setting that the section couldn't have is a mistake" with scenarios {
+  with_files(() => {
+    for (fields, mistake) in [
+      (`"setting": "open", "damper": false`, "it has a setting, but no damper"),
+      (`"setting": "shut"`, `no size in the catalog has the setting "shut"`),
+      (`"setting": "low", "size": "200 round"`, `the size "200 round" has no setting "low"`),
+    ] {
+      outcome = run_job(network_text.replace(`"bends": ["elbow"]`, fields), mixed_sizes())
+      expect outcome.exit_code == 2 and outcome.stdout == ""
+      expect outcome.stderr.ends_with("section \"far\": {mistake}\n")
+    }
+  })
+}
+
+test "fixing all of a plan's sizes and settings gives the same report" {
+  set_time_limit(120s)
+  var sized = 0
+  for seed in 0..150 {
+    job = samples.demanding_job(seed)
+    :sized(plan) = design.design(job) else continue
+    var sections = copy job.network.sections
+    for at, pick in plan.picks {
+      stock = job.stock[pick.size]
+      sections[at].form = :exactly(stock.shape)
+      if pick.setting is some(index) { sections[at].setting = stock.settings[index].name }
+    }
+
+    fixed = Job { ..job, network: Network(job.network.fan, job.network.tolerance, sections) }
+    expect answer(fixed) == answer(job)
+    sized += 1
+  }
+
+  expect sized >= 20
 }

@@ -87,6 +87,10 @@ fn is_as_asked(job: Job, picks: [Pick], at: Size) -> Bool {
   stock = job.stock[picks[at].size]
   if section.form is :exactly(shape) and stock.shape != shape { return false }
   if section.form == (if stock.shape is :round(_) { :rectangular } else { :round }) { return false }
+  if section.setting is some(name) and picks[at].setting.map(i => stock.settings[i].name) != name {
+    return false
+  }
+
   true
 }
 

@@ -23,6 +23,7 @@ pub data Section {
   room: Name?,     // the room that it ends in, if it doesn't end in other sections
   required: Flow,  // the total for all the rooms that it leads to
   form: Form = :any,
+  setting: Text? = none,  // the name of its damper's setting, if that's fixed
 }
 
 // A section comes after the one that feeds it. So a loop forward goes from the fan to the rooms,
@@ -237,6 +238,7 @@ data SectionEntry is Json {
   room: Name?,
   airflow: PositiveAmount?,
   size: Text?,
+  setting: Text?,
   shape: Text?,
 }
 
@@ -271,6 +273,9 @@ fn SectionEntry.to_section(self, file: NetworkFile, parent: Size?, has_branches:
 
   max_speed = @max_speed else file.max_speed else fail @mistake("it has no max_speed")
   depth = @depth else file.depth else fail @mistake("it has no depth")
+  has_damper = @damper else (@room is not none)
+  if @setting is not none and not has_damper { fail @mistake("it has a setting, but no damper") }
+
   Section {
     name: @name,
     parent,
@@ -278,10 +283,11 @@ fn SectionEntry.to_section(self, file: NetworkFile, parent: Size?, has_branches:
     bends: @bends,
     max_speed: millionths(max_speed),
     depth,
-    has_damper: @damper else (@room is not none),
+    has_damper,
     room: @room,
     required: if @airflow is some(airflow) { millionths(airflow) } else { 0 },
     form: @form(file),
+    setting: @setting,
   }
 }
 

@@ -18,6 +18,7 @@ pub const max_imbalance = 10_000
 
 spec fn section_fits(section: Section, stock: Stock, setting: Size?, flow: Flow) -> Bool {
   duct.has_form(stock.shape, section.form)
+    and duct.keeps_setting(section, stock, setting)
     and is_within_depth(stock.shape, section.depth)
     and is_within_speed(stock.shape, section.required, section.max_speed)
     and is_within_speed(stock.shape, flow, section.max_speed)
@@ -43,6 +44,7 @@ fn fits(section: Section, stock: Stock, setting: Size?, flow: Flow) -> Bool {
   claim result == section_fits(section, stock, setting, flow)
 
   duct.has_form(stock.shape, section.form)
+    and duct.keeps_setting(section, stock, setting)
     and duct.height(stock.shape) <= section.depth
     and max(section.required, flow) <= duct.capacity(stock.shape, section.max_speed)
     and duct.loss(section, stock, setting, section.required) is not none

@@ -95,3 +95,7 @@ test "a plan only passes in the size or shape that's asked for" {
   expect passes_with(each(`"size": "200 round"`, `"shape": "round"`))
   expect not passes_with(each(`"size": "400x250"`, `"shape": "rectangular"`))
 }
+
+test "a plan only passes at the setting that's asked for" {
+  expect passes_with(`"setting": "half"`) and not passes_with(`"setting": "open"`)
+}

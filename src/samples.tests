@@ -98,3 +98,30 @@ pub fn random_network(
       + "\"sections\": [{sections.join(", ")}]}"
   )
 }
+
+// A small job with sizes of both shapes, in which each section may ask for anything. Two of the
+// sizes have the same area, and one lacks a setting.
+pub fn demanding_job(seed: Int) -> Job {
+  var rng = random.new(u64(seed))
+  var stock = round_stock([200, 160, 250, 210], [0.3, 2.5, 8.0])
+  stock[0].shape = :rectangular(250, 130)
+  stock[3].shape = :rectangular(130, 250)
+  stock[2].settings.truncate(2)
+
+  (trunks, rooms) = [(0, 2), (1, 2), (1, 2), (2, 2), (1, 3)][seed % 5]
+  pascals = if seed % 3 == 0 { rng.between(1, 15) } else { rng.between(10, 45) }
+  plain = random_network(edit rng, trunks, rooms, pascals, 15)
+  var sections = copy plain.sections
+  for edit section in sections {
+    size = stock[rng.below(stock.size)]
+    if rng.chance(0.3) {
+      section.form = [network.Form.round, :rectangular, :exactly(size.shape)][rng.below(3)]
+    }
+
+    if section.has_damper and rng.chance(0.25) {
+      section.setting = stock[0].settings[rng.below(3)].name
+    }
+  }
+
+  Job { network: network.Network(plain.fan, plain.tolerance, sections), stock }
+}
