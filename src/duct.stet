@@ -58,6 +58,15 @@ pub fn capacity(shape: Shape, speed: Speed) -> i128 {
   }
 }
 
+// The cross-section's area, in square millimetres to 26 decimal places. That's enough to put any
+// round size and any rectangular one in their true order.
+pub fn fine_area(shape: Shape) -> i128 {
+  match shape {
+    :round(diameter) => i128(diameter * diameter) * 78_539_816_339_744_830_961_566_085
+    :rectangular(width, height) => i128(width * height) * 100_000_000_000_000_000_000_000_000
+  }
+}
+
 // In millionths of a metre a second, for reports.
 pub fn exact_air_speed(shape: Shape, flow: Flow) -> F64 {
   area = match shape {

@@ -60,3 +60,12 @@ test "a fixed setting needs its own table, but the open loss is still the least 
   expect obstacle(Section { ..branch(), setting: "shut" }, flat_stock()) == :no_table
   expect obstacle(Section { ..branch(), setting: "low" }, flat_stock()) == :no_table
 }
+
+test "areas are put in order however near they are" {
+  expect fine_area(:rectangular(300, 150)) == fine_area(:rectangular(100, 450))
+  expect fine_area(:rectangular(31_415, 1)) < fine_area(:round(200))
+  expect fine_area(:round(200)) < fine_area(:rectangular(187, 168))
+
+  // This rectangle is larger by 0.003 of a square millimetre.
+  expect fine_area(:round(226)) < fine_area(:rectangular(355, 113))
+}

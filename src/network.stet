@@ -12,6 +12,9 @@ pub type Tolerance = Int where 0 <= it <= million  // millionths of a room's req
 // The sizes that a section's `size` or `shape` allows.
 pub type Form = any | round | rectangular | exactly(Shape)
 
+// How a section's size has to compare with that of the section that feeds it.
+pub type Joint = any | reducing | same
+
 pub data Section {
   name: Name,
   parent: Size?,  // none if it starts at the fan
@@ -24,6 +27,7 @@ pub data Section {
   required: Flow,  // the total for all the rooms that it leads to
   form: Form = :any,
   setting: Text? = none,  // the name of its damper's setting, if that's fixed
+  joint: Joint = :any,
 }
 
 // A section comes after the one that feeds it. So a loop forward goes from the fan to the rooms,

@@ -64,6 +64,52 @@ fn check_sections(job: Job, plan: Plan) -> Bool {
   true
 }
 
+// Whether section `at` may have `size`, after a duct of size `feeder`, which is none for the fan.
+pub spec fn is_joint_kept(job: Job, at: Int, feeder: Size?, size: Int) -> Bool {
+  before = feeder else return true
+  section = job.network.sections.get(at) else return false
+  match section.joint {
+    :any => true
+    :same => size == before
+    :reducing => job.stock.get(size) is some(own)
+      and job.stock.get(before) is some(other)
+      and duct.fine_area(own.shape) <= duct.fine_area(other.shape)
+  }
+}
+
+pub fn keeps_joint(job: Job, at: Size, feeder: Size?, size: Size) -> Bool {
+  claim result == is_joint_kept(job, at, feeder, size)
+
+  before = feeder else return true
+  match job.network.sections[at].joint {
+    :any => true
+    :same => size == before
+    :reducing => duct.fine_area(job.stock[size].shape) <= duct.fine_area(job.stock[before].shape)
+  }
+}
+
+// The size that's picked for the section that feeds `at`, or none if the fan does.
+pub fn feeder_size(job: Job, picks: [Pick], at: Size) -> Size? {
+  picks[try job.network.sections[at].parent].size
+}
+
+pub spec fn every_joint_is_kept(job: Job, picks: [Pick]) -> Bool {
+  picks.size == job.network.sections.size and every at, section in job.network.sections {
+    if section.parent is some(parent) { is_joint_kept(job, at, picks[parent].size, picks[at].size) }
+  }
+}
+
+pub fn check_joints(job: Job, picks: [Pick]) -> Bool {
+  claim result == every_joint_is_kept(job, picks)
+
+  if picks.size != job.network.sections.size { return false }
+  for at, pick in picks {
+    if not keeps_joint(job, at, feeder_size(job, picks, at), pick.size) { return false }
+  }
+
+  true
+}
+
 // Each section's loss at its required airflow, with any damper open.
 pub fn open_losses(job: Job, picks: [Pick]) -> List<Loss> {
   claim result.size == job.network.sections.size
@@ -200,10 +246,12 @@ fn check_rooms(network: Network, plan: Plan, losses: [Loss]) -> Bool {
 pub fn check(job: Job, plan: Plan) -> Bool {
   claim result
     == (every_section_fits(job, plan)
+      and every_joint_is_kept(job, plan.picks)
       and is_within_fan(job.network, open_losses(job, plan.picks))
       and supplies_every_room(job.network, plan, settled_losses(job, plan)))
 
   check_sections(job, plan)
+    and check_joints(job, plan.picks)
     and check_fan(job.network, open_losses(job, plan.picks))
     and check_rooms(job.network, plan, settled_losses(job, plan))
 }

@@ -46,6 +46,7 @@ pub spec fn is_sound(job: Job, plan: Plan) -> Bool {
 
   network = job.network
   rules.every_section_fits(job, plan)
+    and rules.every_joint_is_kept(job, plan.picks)
     and rules.loses_no_air(network.sections, plan.flows, plan.fan_flow)
     and network.fan.at(plan.fan_flow) is not none
     and is_within_tolerance(plan.fan_flow, network.required, network.tolerance)
