@@ -1,5 +1,6 @@
 // The sizes and settings that a section could have, with the figures that the searches go by.
 import ./duct
+import ./joints { Possible }
 import ./rules { Job, Pick, Plan }
 import ./sound { is_sound, loss_in, open_loss_in, spare_after }
 import ./spans { Span }
@@ -172,20 +173,17 @@ pub fn for_section(job: Job, at: Size) -> List<Choice> {
 // The choices for a whole network in which every section has at least one.
 pub data Choices {
   by_section: List<List<Choice>>,
-  provided: Loss,             // the fan's pressure at the required airflow
-  needed_beyond: List<Loss>,  // the least that a section's worst path can lose after it
+  provided: Loss,            // the fan's pressure at the required airflow
+  possible: List<Possible>,  // the sizes that the joints leave each section
 }
 
 // Whether they leave room for `plan`.
 pub spec fn Choices.allow(self, job: Job, plan: Plan) -> Bool {
   count = job.network.sections.size
   @by_section.size == count
-    and @needed_beyond.size == count
+    and joints.leave_room_for(job, @possible, plan)
     and @provided == spare_after(job, plan, none)
-    and every at in 0..count {
-      has_choice(@by_section[at], job, plan, at)
-        and @needed_beyond[at] <= spare_after(job, plan, Size(at))
-    }
+    and every at in 0..count { has_choice(@by_section[at], job, plan, at) }
 }
 
 pub spec fn Choices.are_the_usable_ones(self, job: Job) -> Bool {
@@ -203,27 +201,11 @@ pub fn for_job(job: Job) -> Choices {
   sections = job.network.sections
   by_section = List.filled_by(sections.size, at => for_section(job, at))
   provided = job.network.fan.at(job.network.required) else panic("the fan curve was checked")
-
-  var needed_beyond = List.filled(sections.size, Loss(0))
-  for at, section in reverse sections {
-    invariant every plan: Plan {
-      if is_sound(job, plan) {
-        every other in 0..sections.size {
-          needed_beyond[other] <= spare_after(job, plan, Size(other))
-        }
-      }
-    }
-
-    parent = section.parent else continue
-    easiest = by_section[at].min_by(choice => choice.open_loss) else panic("the sizes were checked")
-    needed_beyond[parent] = max(needed_beyond[parent], easiest.open_loss + needed_beyond[at])
-  }
-
-  Choices { by_section, provided, needed_beyond }
+  Choices { by_section, provided, possible: joints.possible_sizes(job) }
 }
 
-// Whether every path through section `at` can still be kept within the fan's pressure, if `spare`
-// is what the sections before it have left with their dampers open.
+// Whether every path through section `at` can still keep its joints and stay within the fan's
+// pressure, if `spare` is what the sections before it have left with their dampers open.
 pub fn Choices.is_affordable(self, at: Size, choice: Choice, spare: Loss) -> Bool {
-  choice.open_loss + @needed_beyond[at] <= spare
+  @possible[at][choice.pick.size] is some(least) and choice.open_loss + least.beyond <= spare
 }

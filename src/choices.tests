@@ -5,7 +5,8 @@ test "a section's choices are its sizes that fit, smallest first, at each settin
   expect options.by_section[0].map(choice => choice.pick) == [Pick { size: 1, setting: none }]
   expect options.by_section[1].map(choice => F64(choice.loss) / 1e6) == [20.0, 60.0, 5.0, 25.0]
   expect options.by_section[1].map(choice => F64(choice.open_loss) / 1e6) == [20.0, 20.0, 5.0, 5.0]
-  expect options.needed_beyond == [60_000_000, 0, 0]
+  expect options.possible.map(sizes => sizes.filter_map(least => least?.beyond))
+    == [[60_000_000], [0, 0], [0]]
 }
 
 test "a choice's airflows stop at the tolerance, the speed limit or the end of a table" {

@@ -13,10 +13,11 @@ const max_combinations = 10_000
 // How many times the search of a larger job starts again, if it has the effort left.
 const max_restarts = 100
 
-// Whether the picks keep every limit at the required airflows, the fan's included.
+// Whether the picks keep every joint, and every limit at the required airflows, the fan's included.
 spec fn is_attempt(job: Job, picks: List<Pick>) -> Bool {
   picks.size == job.network.sections.size
     and every at, pick in picks { choices.is_usable(job, at, pick) }
+    and rules.every_joint_is_kept(job, picks)
     and rules.is_within_fan(job.network, rules.open_losses(job, picks))
 }
 
@@ -35,8 +36,9 @@ pub spec fn combinations(by_section: [List<Choice>]) -> Int {
   each.size * combinations(by_section[1..])
 }
 
-// Returns none if a path would lose more than the fan provides.
-fn try_within_fan(job: Job, take picks: List<Pick>) -> Attempt? {
+// Returns none if a joint is broken, or a path would lose more than the fan provides.
+fn try_if_attempt(job: Job, take picks: List<Pick>) -> Attempt? {
+  if not rules.check_joints(job, picks) { return none }
   if not rules.check_fan(job.network, rules.open_losses(job, picks)) { return none }
   attempt.try_out(job, picks)
 }
@@ -95,7 +97,7 @@ fn best_of_all(job: Job, options: Choices, count: Int) -> Attempt {
       }
     }
 
-    tried = try_within_fan(job, combination(options.by_section, number)) else continue
+    tried = try_if_attempt(job, combination(options.by_section, number)) else continue
     if best is some(other) and not tried.beats(job, other) { continue }
     best = tried
   }
@@ -117,7 +119,7 @@ fn effort_of_try(job: Job, passes: Int) -> Int {
 // Returns none if the picks aren't an attempt, or if the effort is used up.
 fn Tuner.try_picks(edit self, take picks: List<Pick>) -> Attempt? {
   if @effort_left <= 0 { return none }
-  tried = try_within_fan(@job, picks)
+  tried = try_if_attempt(@job, picks)
   @effort_left -= effort_of_try(@job, tried?.airflow.passes else 0)
   tried
 }

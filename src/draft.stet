@@ -135,7 +135,8 @@ fn Drafter.costs_beyond(self) -> List<List<F64>> {
   costs
 }
 
-// No path in the result loses more than the fan provides, if that's possible at all.
+// The result keeps every joint. No path in it loses more than the fan provides, if that's possible
+// at all.
 pub fn draft(job: Job, options: Choices, lessons: Lessons) -> List<Pick> {
   sections = job.network.sections
   least_metal = options.by_section.sum(each => each[0].metal)
@@ -154,10 +155,16 @@ pub fn draft(job: Job, options: Choices, lessons: Lessons) -> List<Pick> {
     }
 
     terms = drafter.terms(at)
-    offers = drafter.offers(at, terms)
+    feeder = rules.feeder_size(job, picks, at)
+    var offers = drafter.offers(at, terms)
+    offers.retain(offer => {
+      size = offer.choice.pick.size
+      options.possible[at][size] is not none and rules.keeps_joint(job, at, feeder, size)
+    })
+
     best = offers.min_by(offer => {
       (not options.is_affordable(at, offer.choice, spare), terms.cost(offer, costs[at], pressure))
-    }) else panic("every section has a choice")
+    }) else panic("a possible size leaves each of its branches a choice")
 
     picks.push(best.choice.pick)
     left.push((pressure - best.loss, spare - best.choice.open_loss))

@@ -120,6 +120,7 @@ fn Search.extend(edit self, metal: F64) {
   if at == sections.size { return @try_picks() }
 
   start = @left[sections[at].parent else sections.size]
+  feeder = rules.feeder_size(@job, @picks, at)
   for index, choice in @options.by_section[at] {
     invariant identical(@job, old @job)
       and identical(@options, old @options)
@@ -146,6 +147,7 @@ fn Search.extend(edit self, metal: F64) {
     }
 
     @effort_left -= 1
+    if not rules.keeps_joint(@job, at, feeder, choice.pick.size) { continue }
     if not @options.is_affordable(at, choice, start.spare) { continue }
     pressure = @bounds.after(at, choice, start.pressure) else continue
     @left[at] = Left { pressure, spare: start.spare - choice.open_loss }

@@ -5,6 +5,7 @@ import ./blame { Blame, Imbalance }
 import ./catalog { Stock }
 import ./duct
 import ./figures
+import ./joints { Possible }
 import ./limits { Limit, Shortfall }
 import ./network { Form, Network, Section }
 import ./rules { Job }
@@ -70,6 +71,34 @@ fn no_size(section: Section, all_stock: [Stock]) -> Text {
   text
 }
 
+fn possible_labels(stock: [Stock], sizes: Possible) -> Text {
+  var labels = List<Text>()
+  for size, each in sizes {
+    if each is not none { labels.push(stock[size].shape.label()) }
+  }
+
+  labels.join(", ")
+}
+
+fn broken_joints(job: Job, at: Size, possible: [Possible]) -> Text {
+  section = job.network.sections[at]
+  usable = job.stock.filter(size => duct.obstacle(section, size) is none)
+  var text = "{section.name} could be {usable.map(size => size.shape.label()).join(", ")}.\n"
+  for index, branch in job.network.sections {
+    if branch.parent != at { continue }
+    rule = match branch.joint {
+      :any => continue
+      :reducing => "no larger"
+      :same => "the same size"
+    }
+
+    labels = possible_labels(job.stock, possible[index])
+    text.add("  {branch.name} has to be {rule}, and could be {labels}.\n")
+  }
+
+  text
+}
+
 fn off_fan_curve(network: Network, sections: [Size]) -> Text {
   first = sections.map(at => network.sections[at].name)
   "Nothing fits: the fan has to supply {figures.flow(network.required)} to {first.join(", ")}, but its curve only "
@@ -86,6 +115,7 @@ fn could_lose_less(section: Section, stock: [Stock], least: Loss) -> Bool {
 
 // What keeps a section from losing less than `least`, the loss in its easiest size.
 fn held_by(section: Section, stock: [Stock], least: Loss) -> Text {
+  if could_lose_less(section, stock, least) { return "a joint" }
   if could_lose_less(Section { ..section, form: :any, setting: none }, stock, least) {
     return "what's fixed"
   }
@@ -142,6 +172,8 @@ pub fn limit(job: Job, found: Limit) -> Text {
     :no_size(sections) =>
       "Nothing fits: no stock size suits {sections.size.with_noun("section", "sections")}.\n\n"
         + sections.map(at => no_size(job.network.sections[at], job.stock)).join("\n")
+    :broken_joints(sections, possible) => "Nothing fits: no sizes keep the joints after {sections.size.with_noun("section", "sections")}.\n\n"
+      + sections.map(at => broken_joints(job, at, possible)).join("\n")
     :off_fan_curve(sections) => off_fan_curve(job.network, sections)
     :fan_too_weak(short) => fan_too_weak(job, short)
   }

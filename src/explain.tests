@@ -132,3 +132,23 @@ test "a setting that only a smaller size has is blamed as what's fixed" {
   job.stock[1].settings.truncate(1)
   expect held_by(job.network.sections[1], job.stock, 20_000_000) == "what's fixed"
 }
+
+test "each broken joint is named before the fan curve is, and the sections before it aren't" {
+  wings = `{"name": "east", "from": "main", "length": 1, "shape": "round"}, `
+    + `{"name": "west", "from": "main", "length": 1, "shape": "rectangular"}, `
+  expect explained([
+    ("[400, 60]", "[199, 90]"),
+    (`"sections": [`, `"sections": [` + wings),
+    (`"near", "from": "main"`, `"near", "from": "east", "size": "400x250", "joint": "reducing"`),
+    (`"far", "from": "main"`, `"far", "from": "west", "joint": "same"`),
+  ]) == """
+    Nothing fits: no sizes keep the joints after 2 sections.
+
+    east could be 200 round.
+      near has to be no larger, and could be 400x250.
+
+    west could be 400x250.
+      far has to be the same size, and could be 200 round.
+
+    """
+}

@@ -1,6 +1,7 @@
 // Works out which sizes the joints leave each section, and how little its paths could lose in each.
 import ./duct
-import ./rules { Job }
+import ./rules { Job, Plan }
+import ./sound { spare_after }
 import ./units { Loss }
 
 // A section's loss in one size, and the least that its worst path can lose after it. Both are at
@@ -11,8 +12,20 @@ pub data Least { own: Loss, beyond: Loss }
 // is a usable one, for which each section that it feeds has a possible size that keeps its joint.
 pub type Possible = List<Least?>
 
-// Returns the possible size that keeps the joint of section `at`, and lets the worst path through
-// it lose least. It's the first on a tie, and needn't be the largest.
+// Whether `size` is the possible one that keeps the joint of section `at`, and lets the worst path
+// through it lose least. It's the first on a tie, and needn't be the largest.
+pub spec fn is_easiest(job: Job, at: Int, sizes: Possible, feeder: Size?, size: Size) -> Bool {
+  size < sizes.size
+    and sizes[size] is some(least)
+    and rules.is_joint_kept(job, at, feeder, size)
+    and every rival, each in sizes {
+      if each is some(other) and rules.is_joint_kept(job, at, feeder, rival) {
+        more = other.own + other.beyond - (least.own + least.beyond)
+        more > 0 or more == 0 and size <= rival
+      }
+    }
+}
+
 pub fn easiest(job: Job, at: Size, sizes: Possible, feeder: Size?) -> (Size, Least)? {
   var best: (Size, Least)? = none
   for size, each in sizes {
@@ -42,6 +55,15 @@ fn with_branch(job: Job, sizes: Possible, branch: Size, branch_sizes: Possible) 
     (_, next) = try easiest(job, branch, branch_sizes, size)
     Least { own: least.own, beyond: max(least.beyond, next.own + next.beyond) }
   })
+}
+
+// Whether each of the sizes in `plan` is possible, and needs no more than the plan has to spare.
+pub spec fn leave_room_for(job: Job, possible: [Possible], plan: Plan) -> Bool {
+  possible.size == plan.picks.size and every at, pick in plan.picks {
+    pick.size < possible[at].size
+      and possible[at][pick.size] is some(least)
+      and least.beyond <= spare_after(job, plan, Size(at))
+  }
 }
 
 // Returns each section's possible sizes.

@@ -1,13 +1,15 @@
-// Finds what rules out every plan, whatever the dampers do: a section that no size fits, or a path
-// that loses too much even in its easiest sizes.
+// Finds what rules out every plan, whatever the dampers do: a section that no size fits, joints
+// that can't be kept, or a path that loses too much even in its easiest sizes.
 import ./catalog { Stock }
 import ./duct
+import ./joints { Possible }
 import ./network { Network, Section, leads_to, path_total }
 import ./rules { Job, Plan }
 import ./units { Loss }
 
 pub type Limit =
   | no_size(sections: List<Size>)
+  | broken_joints(sections: List<Size>, possible: List<Possible>)
   | off_fan_curve(sections: List<Size>)
   | fan_too_weak(Shortfall)
 
@@ -22,15 +24,27 @@ spec fn has_size(section: Section, stock: [Stock]) -> Bool {
   any size in 0..stock.size { duct.obstacle(section, stock[size]) is none }
 }
 
-spec fn is_easiest(section: Section, stock: [Stock], size: Size, least: Loss) -> Bool {
-  size < stock.size
-    and duct.obstacle(section, stock[size]) is none
-    and duct.open_loss(section, stock[size]) == least
-    and every other in 0..stock.size {
-      if duct.obstacle(section, stock[other]) is none
-          and duct.open_loss(section, stock[other]) is some(loss) {
-        least <= loss
-      }
+// Whether `named` has just the sections with no possible size, though all that they feed have one.
+spec fn names_broken_joints(job: Job, possible: [Possible], named: [Size]) -> Bool {
+  sections = job.network.sections
+  possible.size == sections.size and every at: Size {
+    named.has(at)
+      == (at < sections.size and is_stuck(possible[at]) and every branch, section in sections {
+        if section.parent == at { not is_stuck(possible[branch]) }
+      })
+  }
+}
+
+// Whether each of the first sections has its easiest size, given that of the one that feeds it.
+spec fn are_easiest(job: Job, possible: [Possible], sizes: [Size], losses: [Loss]) -> Bool {
+  sections = job.network.sections
+  losses.size == sizes.size
+    and sizes.size <= sections.size
+    and possible.size == sections.size
+    and every at, size in sizes {
+      feeder: Size? = if sections[at].parent is some(parent) { sizes[parent] } else { none }
+      joints.is_easiest(job, at, possible[at], feeder, size)
+        and possible[at][size]?.own == losses[at]
     }
 }
 
@@ -51,16 +65,14 @@ pub spec fn names_its_cause(job: Job, limit: Limit) -> Bool {
     :no_size(named) => named.size > 0 and every at: Size {
       named.has(at) == (at < sections.size and not has_size(sections[at], job.stock))
     }
+    :broken_joints(named, possible) => named.size > 0 and names_broken_joints(job, possible, named)
     :off_fan_curve(named) => job.network.fan.at(job.network.required) is none
       and named.size > 0
       and every at: Size {
         named.has(at) == (at < sections.size and sections[at].parent is none)
       }
     :fan_too_weak(short) => short.sizes.size == sections.size
-      and short.losses.size == sections.size
-      and every at, section in sections {
-        is_easiest(section, job.stock, short.sizes[at], short.losses[at])
-      }
+      and are_easiest(job, joints.possible_sizes(job), short.sizes, short.losses)
       and short.rooms.size > 0
       and names_starved_rooms(job.network, short.losses, short.rooms)
       and short.sections.size > 0
@@ -70,24 +82,35 @@ pub spec fn names_its_cause(job: Job, limit: Limit) -> Bool {
   }
 }
 
-// Returns the size that loses least among those that fit, which needn't be the largest, and its
-// loss.
-fn easiest_size(section: Section, stock: [Stock]) -> (Size, Loss)? {
-  claim (result is not none) == has_size(section, stock)
-  claim if result is some((size, least)) { is_easiest(section, stock, size, least) }
+fn is_stuck(sizes: Possible) -> Bool { sizes.all(each => each is none) }
 
-  var easiest: (Size, Loss)? = none
-  for size in 0..stock.size {
-    invariant (easiest is not none) == has_size(section, stock[..size])
-    invariant if easiest is some((best, least)) { is_easiest(section, stock[..size], best, least) }
+fn broken_joints(job: Job, possible: [Possible]) -> List<Size> {
+  require possible.size == job.network.sections.size
+  claim names_broken_joints(job, possible, result)
 
-    if duct.obstacle(section, stock[size]) is not none { continue }
-    loss = duct.open_loss(section, stock[size]) else panic("a size that fits has its tables")
-    if easiest is some((_, least)) and least <= loss { continue }
-    easiest = (size, loss)
+  var feeds_stuck = List.filled(possible.size, false)
+  for at, section in job.network.sections {
+    if section.parent is some(parent) and is_stuck(possible[at]) { feeds_stuck[parent] = true }
   }
 
-  easiest
+  job.network.indexes().filter(at => is_stuck(possible[at]) and not feeds_stuck[at])
+}
+
+// Returns each section's easiest size, and its loss.
+fn easiest_sizes(job: Job, possible: [Possible]) -> (List<Size>, List<Loss>) {
+  require possible.size == job.network.sections.size
+  claim result.0.size == possible.size and are_easiest(job, possible, result.0, result.1)
+
+  var sizes = List<Size>(), losses = List<Loss>()
+  for at, section in job.network.sections {
+    feeder = section.parent.map(parent => sizes[parent])
+    (size, least) = joints.easiest(job, at, possible[at], feeder)
+      else panic("a possible size leaves each of its branches one")
+    sizes.push(size)
+    losses.push(least.own)
+  }
+
+  (sizes, losses)
 }
 
 fn starved_rooms(network: Network, losses: [Loss]) -> List<Size> {
@@ -106,30 +129,23 @@ pub fn find(job: Job) -> Limit? {
   claim if result is some(limit) { names_its_cause(job, limit) }
 
   sections = job.network.sections
-  easiest = sections.map(section => easiest_size(section, job.stock))
-  if easiest.any(each => each is none) {
-    return :no_size(job.network.indexes().filter(at => easiest[at] is none))
-  }
+  sizeless = job.network.indexes().filter(at => {
+    job.stock.all(size => duct.obstacle(sections[at], size) is not none)
+  })
+
+  if not sizeless.is_empty() { return :no_size(sizeless) }
+
+  possible = joints.possible_sizes(job)
+  broken = broken_joints(job, possible)
+  if not broken.is_empty() { return :broken_joints(broken, possible) }
 
   if job.network.fan.at(job.network.required) is none {
     return :off_fan_curve(job.network.indexes().filter(at => sections[at].parent is none))
   }
 
-  losses = easiest.map(each => (each else panic("every section has a size")).1)
+  (sizes, losses) = easiest_sizes(job, possible)
   if rules.check_fan(job.network, losses) { return none }
 
-  // No section of a plan loses less than its easiest size does, and so no path does either.
-  prove every plan: Plan { not rules.check(job, plan) } by {
-    if rules.check(job, plan) {
-      spec planned = rules.open_losses(job, plan.picks)
-      prove every at in 0..sections.size { losses[at] <= planned[at] }
-      prove every at in 0..sections.size {
-        path_total(sections, losses, at) <= path_total(sections, planned, at)
-      }
-    }
-  }
-
-  sizes = easiest.map(each => (each else panic("every section has a size")).0)
   rooms = starved_rooms(job.network, losses)
 
   // A trunk that loses too much has a room beyond it that does.

@@ -487,3 +487,150 @@ test "fixing all of a plan's sizes and settings gives the same report" {
 
   expect sized >= 20
 }
+
+test "no duct is larger than the one that feeds it, if the joints reduce" with scenarios {
+  text = """
+    \{"fan": [[0, 60], [230, 20]], "tolerance_percent": 10, "max_speed": 4, "depth": 300, "joint": "reducing",
+      "sections": [
+        \{"name": "trunk", "from": "fan", "length": 10},
+        \{"name": "a", "from": "trunk", "length": 5, "room": "Office", "airflow": 70},
+        \{"name": "b", "from": "trunk", "length": 4, "room": "Store", "airflow": 45}
+    ]}
+    """
+  expected = """
+    Every room gets its air, within 10%.
+
+    Section  Size       Damper  Airflow  Speed  Limit  Depth   Loss
+             mm                     L/s    m/s    m/s     mm     Pa
+    trunk    250 round  -         106.2   2.16   4.00    300  10.62
+    a        300x150    half       65.0   1.45   4.00    300  30.90
+    b        160 round  half       41.2   2.05   4.00    300  30.90
+
+    Room    Section  Needs  Gets  Off by  Path loss  Surplus
+                       L/s   L/s                 Pa       Pa
+    Office  a         70.0  65.0   -7.1%      22.35    17.65
+    Store   b         45.0  41.2   -8.5%      29.50    10.50
+
+    Worst path: trunk > b
+    With its dampers open, it loses 29.50 Pa of the 40.00 Pa that the fan provides at 115.0 L/s.
+    With the dampers set, the fan runs at 106.2 L/s and 41.52 Pa.
+    Duct surface: 14.36 m2
+
+    """
+  with_files(() => {
+    expect run_job(text, mixed_sizes()) == CommandResult { stdout: expected }
+  })
+}
+
+test "a corridor keeps one size" with scenarios {
+  text = """
+    \{"fan": [[0, 64], [264, 24]], "tolerance_percent": 10, "max_speed": 4, "depth": 300, "joint": "same",
+      "sections": [
+        \{"name": "hall1", "from": "fan", "length": 6, "depth": 200},
+        \{"name": "a", "from": "hall1", "length": 5, "room": "Office", "airflow": 80, "joint": "any"},
+        \{"name": "hall2", "from": "hall1", "length": 6},
+        \{"name": "b", "from": "hall2", "length": 4, "room": "Store", "airflow": 52, "joint": "reducing"}
+    ]}
+    """
+  expected = """
+    Every room gets its air, within 10%.
+
+    Section  Size       Damper  Airflow  Speed  Limit  Depth   Loss
+             mm                     L/s    m/s    m/s     mm     Pa
+    hall1    300x150    -         132.1   2.93   4.00    200  11.88
+    a        250 round  half       80.3   1.64   4.00    300  32.11
+    hall2    300x150    -          51.8   1.15   4.00    300   4.66
+    b        200 round  half       51.8   1.65   4.00    300  27.45
+
+    Room    Section  Needs  Gets  Off by  Path loss  Surplus
+                       L/s   L/s                 Pa       Pa
+    Office  a         80.0  80.3   +0.3%      20.68    23.32
+    Store   b         52.0  51.8   -0.4%      26.96    17.04
+
+    Worst path: hall1 > hall2 > b
+    With its dampers open, it loses 26.96 Pa of the 44.00 Pa that the fan provides at 132.0 L/s.
+    With the dampers set, the fan runs at 132.1 L/s and 43.99 Pa.
+    Duct surface: 17.24 m2
+
+    """
+  with_files(() => {
+    expect run_job(text, mixed_sizes()) == CommandResult { stdout: expected }
+  })
+}
+
+test "the closest attempt keeps what's asked for" with scenarios {
+  text = """
+    \{"fan": [[0, 68], [310, 28]], "tolerance_percent": 5, "max_speed": 4, "depth": 300,
+      "sections": [
+        \{"name": "trunk", "from": "fan", "length": 10, "size": "250 round"},
+        \{"name": "a", "from": "trunk", "length": 5, "room": "Office", "airflow": 100, "setting": "half"},
+        \{"name": "b", "from": "trunk", "length": 4, "room": "Store", "airflow": 55, "joint": "same"}
+    ]}
+    """
+  expected = """
+    Nothing fits: no sizes and settings give every room its air within 5%.
+    In the closest attempt:
+
+    Limiting section  Room    Size       Damper      Needs      Gets  Off by  Fault
+    a                 Office  250 round  half    100.0 L/s  91.3 L/s   -8.7%  too little air
+    b                 Store   250 round  low      55.0 L/s  46.2 L/s  -16.0%  too little air
+
+    """
+  with_files(() => {
+    expect run_job(text, mixed_sizes()) == CommandResult { exit_code: 1, stdout: expected }
+  })
+}
+
+test "joints that can't be kept are named, with the sizes on each side" with scenarios {
+  text = """
+    \{"fan": [[0, 62], [300, 22]], "tolerance_percent": 10, "max_speed": 4, "depth": 300, "joint": "reducing",
+      "sections": [
+        \{"name": "hall1", "from": "fan", "length": 6, "depth": 200, "max_speed": 6},
+        \{"name": "a", "from": "hall1", "length": 5, "room": "Office", "airflow": 40, "shape": "round", "depth": 200},
+        \{"name": "c", "from": "hall1", "length": 5, "room": "Lobby", "airflow": 30, "joint": "any"},
+        \{"name": "hall2", "from": "hall1", "length": 6, "joint": "same"},
+        \{"name": "b", "from": "hall2", "length": 4, "room": "Store", "airflow": 80, "size": "250 round"}
+    ]}
+    """
+  expected = """
+    Nothing fits: no sizes keep the joints after 1 section.
+
+    hall1 could be 200 round, 300x150.
+      a has to be no larger, and could be 160 round, 200 round.
+      hall2 has to be the same size, and could be 250 round.
+
+    """
+  with_files(() => {
+    expect run_job(text, mixed_sizes()) == CommandResult { exit_code: 1, stdout: expected }
+  })
+}
+
+test "the easiest sizes keep the joints" with scenarios {
+  text = """
+    \{"fan": [[0, 41], [280, 1]], "tolerance_percent": 10, "max_speed": 4, "depth": 300,
+      "sections": [
+        \{"name": "hall1", "from": "fan", "length": 10, "depth": 200, "max_speed": 6},
+        \{"name": "a", "from": "hall1", "length": 2, "room": "Office", "airflow": 60},
+        \{"name": "hall2", "from": "hall1", "length": 20, "joint": "same"},
+        \{"name": "b", "from": "hall2", "length": 4, "room": "Store", "airflow": 80, "size": "200 round"}
+    ]}
+    """
+  expected = """
+    Nothing fits: the fan provides 21.00 Pa at 140.0 L/s. These paths lose more, even in
+    the sizes that lose least and with their dampers open.
+
+    Room    Section  Least path loss  Too much by
+    Store   b               61.00 Pa     40.00 Pa
+    Office  a               25.80 Pa      4.80 Pa
+
+    Limiting section  Easiest size  Least loss  Held by
+    hall2             300x150         24.00 Pa  a joint
+    hall1             300x150         21.00 Pa  its depth of 200 mm
+    b                 200 round       16.00 Pa  what's fixed
+    a                 250 round        4.80 Pa  the stock
+
+    """
+  with_files(() => {
+    expect run_job(text, mixed_sizes()) == CommandResult { exit_code: 1, stdout: expected }
+  })
+}

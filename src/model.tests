@@ -91,7 +91,10 @@ fn is_as_asked(job: Job, picks: [Pick], at: Size) -> Bool {
     return false
   }
 
-  true
+  parent = section.parent else return true
+  feeder = job.stock[picks[parent].size]
+  if section.joint == :same { return stock.shape == feeder.shape }
+  section.joint == :any or measure(stock).1 <= measure(feeder).1
 }
 
 // Whether the picks keep every limit at the required airflows.

@@ -228,6 +228,7 @@ data NetworkFile is Json {
   max_speed: PositiveAmount?,
   depth: Millimetres?,
   shape: Text?,
+  joint: Text?,
   sections: List<SectionEntry>,
 }
 
@@ -244,6 +245,7 @@ data SectionEntry is Json {
   size: Text?,
   setting: Text?,
   shape: Text?,
+  joint: Text?,
 }
 
 fn to_form(shape: Str) -> Form {
@@ -253,6 +255,11 @@ fn to_form(shape: Str) -> Form {
     "rectangular" => :rectangular
     else => fail Invalid { message: `the shape must be "round", "rectangular" or "any"` }
   }
+}
+
+fn to_joint(word: Str) -> Joint {
+  Joint.from_name(word)
+    else fail Invalid { message: `the joint must be "same", "reducing" or "any"` }
 }
 
 fn SectionEntry.mistake(self, message: Str) -> Invalid {
@@ -292,6 +299,7 @@ fn SectionEntry.to_section(self, file: NetworkFile, parent: Size?, has_branches:
     required: if @airflow is some(airflow) { millionths(airflow) } else { 0 },
     form: @form(file),
     setting: @setting,
+    joint: to_joint(@joint else file.joint else "any") catch e { fail @mistake(e.message) },
   }
 }
 
@@ -341,6 +349,7 @@ pub fn read(text: Str) -> Network {
 
   // A wrong word here is no section's mistake, and is one even if no section goes by it.
   if file.shape is some(shape) { _ = to_form(shape) }
+  if file.joint is some(joint) { _ = to_joint(joint) }
 
   Network(fan, millionths(file.tolerance_percent) / 100, walk_from_fan(file))
 }

@@ -97,3 +97,12 @@ test "a size has to be written as in the report" {
   expect mistake_in(file_asking("", "\"size\": \"{label}\", "))
     == "section \"a\": the size \"{label}\" isn't written like \"250 round\" or \"300x150\""
 }
+
+test "a section's joint comes before the file's, and a wrong word is a mistake" {
+  sections = read(file_asking(`"joint": "same", `, `"joint": "any", `)).sections
+  expect sections[0].joint == :same and sections[1].joint == :any
+
+  message = `the joint must be "same", "reducing" or "any"`
+  expect mistake_in(file_asking(`"joint": "", `, "")) == message
+  expect mistake_in(file_asking("", `"joint": "welded", `)) == `section "a": ` + message
+}

@@ -99,3 +99,8 @@ test "a plan only passes in the size or shape that's asked for" {
 test "a plan only passes at the setting that's asked for" {
   expect passes_with(`"setting": "half"`) and not passes_with(`"setting": "open"`)
 }
+
+test "a plan only passes if it keeps its joints, but a section from the fan has none" {
+  expect passes_with(`"joint": "reducing"`) and not passes_with(`"joint": "same"`)
+  expect check(job_with([(`"length": 10`, `"length": 10, "joint": "same"`)]), balanced_plan())
+}

@@ -113,6 +113,7 @@ pub fn demanding_job(seed: Int) -> Job {
   plain = random_network(edit rng, trunks, rooms, pascals, 15)
   var sections = copy plain.sections
   for edit section in sections {
+    section.joint = network.Joint.all[rng.below(3)]
     size = stock[rng.below(stock.size)]
     if rng.chance(0.3) {
       section.form = [network.Form.round, :rectangular, :exactly(size.shape)][rng.below(3)]
