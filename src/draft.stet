@@ -4,7 +4,8 @@
 // lies beyond it, at each pressure that could arrive there. A cost is the metal, plus a penalty for
 // any room that would be near the edge of its tolerance or past it. Then it goes out from the fan,
 // and takes the cheapest choice at the pressure that does arrive. As every path is weighed at once,
-// it doesn't matter which one ends up losing the most.
+// it doesn't matter which one ends up losing the most. Where a branch has a joint to keep, the
+// junction has costs for each size that could arrive there too.
 import ./choices { Choice, Choices }
 import ./duct
 import ./lessons { Lessons }
@@ -73,12 +74,41 @@ inline fn Terms.cost(self, offer: Offer, beyond: [F64], pressure: F64) -> F64 {
   offer.price + beyond[below] + (beyond[below + 1] - beyond[below]) * (place - F64(below))
 }
 
+// The least cost of the branches at the end of a section, at each sampled pressure. If any of them
+// has a joint to keep, there's a row for each size that the section could have. Otherwise one row
+// serves for all. A row is empty if there are no branches, or if its size isn't possible.
+data Costs { rows: List<List<F64>> = [[]] }
+
+fn Costs.after(self, size: Size) -> [F64] {
+  @rows[if @rows.size == 1 { 0 } else { size }]
+}
+
+fn add_to(edit row: List<F64>, costs: [F64]) {
+  row.grow_to(steps + 1, 0.0)
+  for sample, cost in costs { row[sample] += cost }
+}
+
+// The least cost of any of `offers`, at each sampled pressure.
+fn Terms.least_costs(self, offers: [Offer], costs: Costs) -> List<F64> {
+  var least = List.filled(steps + 1, F64.infinity())
+  for offer in offers {
+    beyond = costs.after(offer.choice.pick.size)
+    for sample, edit cost in least { cost = min(cost, @cost(offer, beyond, F64(sample) * @step)) }
+  }
+
+  least
+}
+
 type Drafter {
   job: read Job,
   options: read Choices,
   lessons: read Lessons,
   room_metal: F64,  // the least metal that an average room needs, which sets the scale of penalties
   step: F64,
+}
+
+fn Drafter.is_possible(self, at: Size, size: Size) -> Bool {
+  @options.possible[at][size] is not none
 }
 
 // A section gets more margin, at a higher price, each time that an attempt has a fault there.
@@ -101,7 +131,8 @@ fn Drafter.offers(self, at: Size, terms: Terms) -> List<Offer> {
   (_, most) = rules.allowed_flows(@job.network, section.required)
   headroom = F64(most - section.required) * 0.05 * F64(@lessons.strikes[at])
   peak = min(flow + headroom, F64(most))
-  @options.by_section[at].map(choice => {
+  possible = @options.by_section[at].filter(choice => @is_possible(at, choice.pick.size))
+  possible.map(choice => {
     // Keeping a pick is worth a little, as every change moves the airflows that are expected.
     base = choice.metal
       - if @lessons.picks.get(at) == choice.pick { 0.1 * @room_metal } else { 0.0 }
@@ -114,22 +145,42 @@ fn Drafter.offers(self, at: Size, terms: Terms) -> List<Offer> {
   })
 }
 
-// Returns the least cost of the branches at the end of each section, at each sampled pressure. A
-// room's section has no branches, and an empty list.
-fn Drafter.costs_beyond(self) -> List<List<F64>> {
-  var costs = List.filled(@job.network.sections.size, List<F64>())
-  for at, section in reverse @job.network.sections {
-    parent = section.parent else continue
-    terms = @terms(at)
-    var least = List.filled(steps + 1, F64.infinity())
-    for offer in @offers(at, terms) {
-      for sample, edit cost in least {
-        cost = min(cost, terms.cost(offer, costs[at], F64(sample) * @step))
-      }
+// Adds the cost of section `at`, and `beyond` it, to the costs at the end of `parent`.
+fn Drafter.add_branch(self, edit junction: Costs, parent: Size, at: Size, beyond: Costs) {
+  terms = @terms(at)
+  offers = @offers(at, terms)
+  if @job.network.sections[at].joint == :any {
+    least = terms.least_costs(offers, beyond)
+    is_shared = junction.rows.size == 1
+    for feeder, edit row in junction.rows {
+      if is_shared or @is_possible(parent, feeder) { add_to(edit row, least) }
     }
 
-    costs[parent].grow_to(steps + 1, 0.0)
-    for sample, cost in least { costs[parent][sample] += cost }
+    return
+  }
+
+  by_size = offers
+    .group_by(offer => offer.choice.pick.size)
+    .map((size, alike) => (size, terms.least_costs(alike, beyond)))
+  junction.rows = List.filled_by(@job.stock.size, feeder => {
+    if not @is_possible(parent, feeder) { return List<F64>() }
+    var least = List.filled(steps + 1, F64.infinity())
+    for (size, costs) in by_size {
+      if not rules.keeps_joint(@job, at, feeder, size) { continue }
+      for sample, edit cost in least { cost = min(cost, costs[sample]) }
+    }
+
+    add_to(edit least, junction.after(feeder))
+    least
+  })
+}
+
+// Returns the costs at the end of each section.
+fn Drafter.costs_beyond(self) -> List<Costs> {
+  var costs = List.filled(@job.network.sections.size, Costs {})
+  for at, section in reverse @job.network.sections {
+    parent = section.parent else continue
+    costs.edit_two(parent, at, (junction, beyond) => @add_branch(edit junction, parent, at, beyond))
   }
 
   costs
@@ -157,13 +208,10 @@ pub fn draft(job: Job, options: Choices, lessons: Lessons) -> List<Pick> {
     terms = drafter.terms(at)
     feeder = rules.feeder_size(job, picks, at)
     var offers = drafter.offers(at, terms)
-    offers.retain(offer => {
-      size = offer.choice.pick.size
-      options.possible[at][size] is not none and rules.keeps_joint(job, at, feeder, size)
-    })
-
+    offers.retain(offer => rules.keeps_joint(job, at, feeder, offer.choice.pick.size))
     best = offers.min_by(offer => {
-      (not options.is_affordable(at, offer.choice, spare), terms.cost(offer, costs[at], pressure))
+      beyond = costs[at].after(offer.choice.pick.size)
+      (not options.is_affordable(at, offer.choice, spare), terms.cost(offer, beyond, pressure))
     }) else panic("a possible size leaves each of its branches a choice")
 
     picks.push(best.choice.pick)

@@ -86,7 +86,7 @@ def make_tree(rng, rooms, corridor):
     return sections
 
 
-def try_to_plant(rng, rooms, corridor, tolerance, catalog, tighten):
+def try_to_plant(rng, rooms, corridor, tolerance, catalog, tighten, redraw):
     """Picks sizes, settings and flows first, and then the rooms' duct lengths that balance them."""
     sections = make_tree(rng, rooms, corridor)
     required = required_flows(sections)
@@ -102,6 +102,10 @@ def try_to_plant(rng, rooms, corridor, tolerance, catalog, tighten):
         least_area = max(required[name], flows[name]) * 1000 / section["max_speed"]
         fitting = sorted((s for s in catalog if area(s) >= least_area and height(s) <= section["depth"]), key=area)
         sizes[name] = rng.choice(fitting[:2])
+    if redraw:
+        redraw(sections, sizes)
+    for section in sections:
+        name = section["name"]
         lost[name] = lost[section["from"]] + loss(section, sizes[name], open_setting(section), flows[name])
 
     pressure = max(lost.values()) * rng.uniform(1.15, 1.5)
@@ -118,10 +122,13 @@ def try_to_plant(rng, rooms, corridor, tolerance, catalog, tighten):
     return network if is_within_fan(network, sizes) else None
 
 
-def plant(seed, rooms, corridor, tolerance, catalog, tighten=None):
-    """`tighten` may change the network's limits, given the known plan's sizes and flows."""
+def plant(seed, rooms, corridor, tolerance, catalog, tighten=None, redraw=None):
+    """`tighten` may change the network's limits, given the known plan's sizes and flows.
+
+    `redraw` may change those sizes before they're balanced, and have the sections ask for what they keep.
+    """
     rng = random.Random(seed)
-    while not (network := try_to_plant(rng, rooms, corridor, tolerance, catalog, tighten)):
+    while not (network := try_to_plant(rng, rooms, corridor, tolerance, catalog, tighten, redraw)):
         pass
     return network
 
@@ -174,13 +181,26 @@ def run(network, catalog):
     return subprocess.run([os.environ["PROGRAM"], "network.json", "catalog.json"], capture_output=True, text=True)
 
 
+def is_as_asked(section, size, setting, feeder):
+    joint = section.get("joint", "any") if feeder else "any"
+    return (
+        section.get("size", label(size)) == label(size)
+        and section.get("setting", setting) == setting
+        and section.get("shape", "any") in ["any", "round" if "diameter" in size else "rectangular"]
+        and (joint != "same" or size == feeder)
+        and (joint != "reducing" or area(size) <= area(feeder))
+    )
+
+
 def expect_sound_plan(network, catalog):
+    """Returns the report, and each section's size and setting."""
     outcome = run(network, catalog)
     assert outcome.returncode == 0, (outcome.returncode, outcome.stdout, outcome.stderr)
     rows = [re.split(r"  +", line) for line in outcome.stdout.split("\n\n")[1].split("\n")[2:]]
     by_label = {label(size): size for size in catalog}
     sizes = {row[0]: by_label[row[1]] for row in rows}
-    flows = settle(network, sizes, {row[0]: row[2] for row in rows})
+    settings = {row[0]: row[2] for row in rows}
+    flows = settle(network, sizes, settings)
     required = required_flows(network["sections"])
 
     assert len(rows) == len(network["sections"])
@@ -192,8 +212,10 @@ def expect_sound_plan(network, catalog):
         assert height(sizes[name]) <= section["depth"], name
         assert max(flows[name], required[name]) * 1000 / area(sizes[name]) <= section["max_speed"], name
         assert abs(flows[name] / required[name] - 1) * 100 <= network["tolerance_percent"], name
+        assert is_as_asked(section, sizes[name], settings[name], sizes.get(section["from"])), name
 
     lost, sources = path_losses(network, sizes), {s["name"]: s["from"] for s in network["sections"]}
     worst = re.search(r"Worst path: (.*)", outcome.stdout)[1].split(" > ")
     assert [sources[name] for name in worst] == ["fan"] + worst[:-1]
     assert lost[worst[-1]] > max(lost.values()) - 0.01, "another path loses more"
+    return outcome.stdout, sizes, settings
