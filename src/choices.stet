@@ -204,6 +204,8 @@ pub fn for_job(job: Job) -> Choices {
   Choices { by_section, provided, possible: joints.possible_sizes(job) }
 }
 
+pub fn Choices.is_possible(self, at: Size, size: Size) -> Bool { @possible[at][size] is not none }
+
 // Whether every path through section `at` can still keep its joints and stay within the fan's
 // pressure, if `spare` is what the sections before it have left with their dampers open.
 pub fn Choices.is_affordable(self, at: Size, choice: Choice, spare: Loss) -> Bool {

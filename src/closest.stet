@@ -5,6 +5,7 @@ part proofs/closest
 import random
 import ./attempt { Attempt }
 import ./choices { Choice, Choices }
+import ./duct
 import ./rules { Job, Pick }
 
 // Up to this many combinations of sizes and settings, every one is tried.
@@ -116,9 +117,50 @@ fn effort_of_try(job: Job, passes: Int) -> Int {
   (passes + settings + 3) * (2 * tables + job.network.fan.rows.size)
 }
 
-// Returns none if the picks aren't an attempt, or if the effort is used up.
+// The choice for section `at` that's most like `pick`, among the possible sizes that suit.
+fn Tuner.nearest(self, at: Size, pick: Pick, suits: fn(Size) -> Bool) -> Pick? {
+  area = duct.fine_area(@job.stock[pick.size].shape)
+  @options.by_section[at]
+    .map(choice => choice.pick)
+    .filter(other => @options.is_possible(at, other.size) and suits(other.size))
+    .min_by(other => {
+      ((duct.fine_area(@job.stock[other.size].shape) - area).abs(), other.setting != pick.setting)
+    })
+}
+
+// Resizes the sections on the way back to the fan, as far as the joints after them call for.
+fn Tuner.fit_feeders(self, edit picks: List<Pick>, changed: Size) {
+  var at = changed
+  while @job.network.sections[at].parent is some(parent) {
+    size = picks[at].size
+    if rules.keeps_joint(@job, at, picks[parent].size, size) { return }
+    picks[parent] = @nearest(
+      parent,
+      picks[parent],
+      feeder => rules.keeps_joint(@job, at, feeder, size),
+    ) else return
+    at = parent
+  }
+}
+
+// Resizes sections from the fan outward, so that every joint is kept.
+fn Tuner.fit_branches(self, edit picks: List<Pick>) {
+  for at in 0..picks.size {
+    (pick, feeder) = (picks[at], rules.feeder_size(@job, picks, at))
+    if @options.is_possible(at, pick.size) and rules.keeps_joint(@job, at, feeder, pick.size) {
+      continue
+    }
+
+    picks[at] = @nearest(at, pick, size => rules.keeps_joint(@job, at, feeder, size))
+      else panic("a possible size leaves each of its branches a choice")
+  }
+}
+
+// Mends any broken joints first. Returns none if the picks still aren't an attempt, or if the
+// effort is used up.
 fn Tuner.try_picks(edit self, take picks: List<Pick>) -> Attempt? {
   if @effort_left <= 0 { return none }
+  @fit_branches(edit picks)
   tried = try_if_attempt(@job, picks)
   @effort_left -= effort_of_try(@job, tried?.airflow.passes else 0)
   tried
@@ -126,8 +168,10 @@ fn Tuner.try_picks(edit self, take picks: List<Pick>) -> Attempt? {
 
 fn Tuner.try_change(edit self, from: Attempt, at: Size, pick: Pick) -> Attempt? {
   if @effort_left <= 0 or from.picks[at] == pick { return none }
+  if not @options.is_possible(at, pick.size) { return none }
   var picks = from.picks
   picks[at] = pick
+  @fit_feeders(edit picks, at)
   @try_picks(picks)
 }
 
@@ -136,7 +180,8 @@ fn faulty_first(job: Job, tried: Attempt) -> List<Size> {
   Set.of(tried.faults.map(fault => fault.0) + job.network.indexes()).keys()
 }
 
-// Changes one section at a time, other than `held`, for as long as that helps.
+// Changes one section at a time, other than `held`, for as long as that helps. Others change
+// with it where the joints call for that, or a corridor of one size could never be resized.
 fn Tuner.descend(edit self, take start: Attempt, held: Size?) -> Attempt {
   var best = start
   loop {

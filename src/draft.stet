@@ -107,10 +107,6 @@ type Drafter {
   step: F64,
 }
 
-fn Drafter.is_possible(self, at: Size, size: Size) -> Bool {
-  @options.possible[at][size] is not none
-}
-
 // A section gets more margin, at a higher price, each time that an attempt has a fault there.
 fn Drafter.terms(self, at: Size) -> Terms {
   strikes = F64(@lessons.strikes[at])
@@ -131,7 +127,7 @@ fn Drafter.offers(self, at: Size, terms: Terms) -> List<Offer> {
   (_, most) = rules.allowed_flows(@job.network, section.required)
   headroom = F64(most - section.required) * 0.05 * F64(@lessons.strikes[at])
   peak = min(flow + headroom, F64(most))
-  possible = @options.by_section[at].filter(choice => @is_possible(at, choice.pick.size))
+  possible = @options.by_section[at].filter(choice => @options.is_possible(at, choice.pick.size))
   possible.map(choice => {
     // Keeping a pick is worth a little, as every change moves the airflows that are expected.
     base = choice.metal
@@ -153,7 +149,7 @@ fn Drafter.add_branch(self, edit junction: Costs, parent: Size, at: Size, beyond
     least = terms.least_costs(offers, beyond)
     is_shared = junction.rows.size == 1
     for feeder, edit row in junction.rows {
-      if is_shared or @is_possible(parent, feeder) { add_to(edit row, least) }
+      if is_shared or @options.is_possible(parent, feeder) { add_to(edit row, least) }
     }
 
     return
@@ -163,7 +159,7 @@ fn Drafter.add_branch(self, edit junction: Costs, parent: Size, at: Size, beyond
     .group_by(offer => offer.choice.pick.size)
     .map((size, alike) => (size, terms.least_costs(alike, beyond)))
   junction.rows = List.filled_by(@job.stock.size, feeder => {
-    if not @is_possible(parent, feeder) { return List<F64>() }
+    if not @options.is_possible(parent, feeder) { return List<F64>() }
     var least = List.filled(steps + 1, F64.infinity())
     for (size, costs) in by_size {
       if not rules.keeps_joint(@job, at, feeder, size) { continue }
