@@ -42,7 +42,7 @@ That's the row of the fan curve with the least pressure among those at a lower a
 | Exit code | Meaning |
 |-|-|
 | 0 | It printed a plan. |
-| 1 | Nothing fits. It names the sections that no size suits, or those on the paths that lose too much, or those that are at fault in the closest attempt to balance the rooms. If that attempt's air doesn't settle, it names the path that's furthest from balance. |
+| 1 | Nothing fits. It names the sections that no size suits, or those after which the joints can't be kept, or those on the paths that lose too much, or those that are at fault in the closest attempt to balance the rooms. If that attempt's air doesn't settle, it names the path that's furthest from balance. |
 | 2 | A file or the command line has a mistake. |
 | 3 | It found no balanced plan, but couldn't rule one out. It names sections from the closest attempt, in the same way. |
 | 4 | The output couldn't be written. |
@@ -57,6 +57,7 @@ Both are JSON. Airflows are in L/s, pressures in Pa, speeds in m/s, lengths in m
 | `fan` | A table of the pressure available at each total airflow. |
 | `tolerance_percent` | How far above or below its airflow a room may be. |
 | `max_speed`, `depth` | Optional. The limits for sections that don't give their own. |
+| `shape`, `joint` | Optional. For sections that don't give their own. Both default to `"any"`. |
 | `sections` | A list in any order, with the fields below. |
 | `name`, `from` | The section's name, and that of the section that feeds it, or `"fan"`. |
 | `length` | Its straight length. |
@@ -64,6 +65,20 @@ Both are JSON. Airflows are in L/s, pressures in Pa, speeds in m/s, lengths in m
 | `max_speed`, `depth` | Its speed limit, and the depth available above its ceiling. |
 | `room`, `airflow` | The room that it ends in, and what that needs. Only for a section that feeds no others. |
 | `damper` | Optional. Whether it has one. By default, just the sections that end in a room do. |
+| `size` | Optional. Fixes its size, written as in the report: `"250 round"` or `"300x150"`. |
+| `setting` | Optional. Fixes its damper's setting, by name. Path loss and Surplus are still with the damper open. |
+| `shape` | Optional. `"round"`, `"rectangular"` or `"any"`. A section with a `size` ignores it. |
+| `joint` | Optional. Compares it with the section that feeds it: `"same"` is the very same size, `"reducing"` is no larger in area, and `"any"` is free. A section from the fan ignores it. |
+
+These sections keep an existing duct, carry its size along the corridor, and end in a round duct that's no larger, with its damper at setting 3:
+
+```json
+{"name": "hall1", "from": "fan", "length": 6, "size": "300x150"},
+{"name": "hall2", "from": "hall1", "length": 6, "joint": "same"},
+{"name": "a", "from": "hall2", "length": 4, "room": "Store", "airflow": 50, "shape": "round", "joint": "reducing", "setting": "3"}
+```
+
+To check a plan that you've drawn, fix every size and setting. If it's one that the program printed, you get the same report. If it has over 24 sections and doesn't balance, its faults are listed, but the exit code may be 3 and not 1.
 
 **The catalog** (see examples/catalog.json, whose figures are only illustrations) has a list of `sizes`.
 
@@ -78,13 +93,14 @@ Both are JSON. Airflows are in L/s, pressures in Pa, speeds in m/s, lengths in m
 It drafts the whole tree at once by dynamic programming over the pressure at each junction, works out the airflows that the draft would really have, and drafts again where they're wrong. A network of up to 24 sections is then searched exhaustively, for up to about a second. If that finishes, as it usually does for a few rooms, no plan has less metal. Otherwise the plan is sound, but may not be the very smallest. If the question is still open, a network of up to 1,000 sections is drafted afresh from other airflows within the tolerance. It only says that nothing fits if bounds on the pressures rule out every plan, or if the exhaustive search finishes and refutes each one that's left. A few hundred rooms take up to a few seconds, or about 12 if it ends up exiting with 3, and 4,000 took under a minute.
 
 ## The closest attempt
-An *attempt* has a size and setting for each section that keep every limit at the required airflows, the fan's included. Its *miss* is worked out once its air settles. For each section, take how far its airflow is outside what its speed limit, its tables and, for a room, the tolerance allow, as a percentage of its required airflow. Do the same for the fan and the ends of its curve, and add these up. The closest attempt has the least miss, and then the least metal. One that settles is closer than one that doesn't.
+An *attempt* has a size and setting for each section that keep all that's asked for, and every limit at the required airflows, the fan's included. Its *miss* is worked out once its air settles. For each section, take how far its airflow is outside what its speed limit, its tables and, for a room, the tolerance allow, as a percentage of its required airflow. Do the same for the fan and the ends of its curve, and add these up. The closest attempt has the least miss, and then the least metal. One that settles is closer than one that doesn't.
 
-**If a job has at most 10,000 combinations** of usable sizes and settings, they're all tried before it's refused, and the closest of all is shown. That usually takes well under a second. It took 7 seconds with 4,000 sections, and can take as long or longer if the air seldom settles. For a larger job, it spends up to about half a second improving on the closest draft, so a closer attempt may exist. If an attempt turns out to be a plan, the plan is printed.
+**If a job has at most 10,000 combinations** of usable sizes and settings, they're all tried before it's refused, and the closest of all is shown. That usually takes well under a second. It took 7 seconds with 4,000 sections, and can take as long or longer if the air seldom settles. For a larger job, it spends up to about half a second improving on the closest draft, so a closer attempt may exist. `size`, `setting` and `shape` narrow the count, and joints don't. If an attempt turns out to be a plan, the plan is printed.
 
 ## What's proved, and what's only tested
 **Checked on every run.** A plan is only printed after it passes a check, and the check is proved to pass exactly the plans in which:
 - every size and setting is in the catalog, and their tables cover the required and the settled airflows
+- every size, setting, shape and joint that's asked for is kept
 - no duct is deeper than its ceiling allows, or over its speed limit at either airflow
 - no path loses more than the fan provides, at the required airflows and with its dampers open
 - no air is lost at a junction, every room's path uses up the fan's pressure to within 0.01 Pa, and every room's airflow is within tolerance.
@@ -97,19 +113,22 @@ Reading a network also checks that there's a section, and that each one either e
 - The required airflow of each trunk, and of the fan, is the sum of the rooms beyond it, each counted once.
 - The check reads a table on the line between its rows, and never beyond its ends. A section's loss is the sum of its duct's, its bends' and its damper's, and never falls as the airflow rises.
 - The stall warning is made exactly when the fan gives less pressure at some lower airflow than the plan's, whether at a row or between rows. The row that's chosen is the first with the least pressure.
-- When it says that no size suits a section, that the fan curve doesn't cover the airflow, or that paths lose more than the fan provides, no plan could pass the check.
+- When it says that no size suits a section, that the joints can't be kept, that the fan curve doesn't cover the airflow, or that paths lose more than the fan provides, no plan could pass the check.
 - When it says that no sizes and settings give every room its air, no plan could pass the check with every room's path balanced to within 0.001 Pa. That's for any network, shapes, tables and fan curve. A near miss that only balances to within the check's 0.01 Pa may be refused.
 - In a job of up to 10,000 combinations, the sizes and settings that are chosen to be shown are an attempt, and no attempt is closer. That goes by the airflows, the miss and the metal as the program works them out, which is only tested.
 - Whenever there's no plan, at least one section is chosen to be named. They're exactly:
   - those that no size suits, or
+  - those that the joints leave no possible size, though all that they feed have one, or
   - those that come from the fan, if its curve doesn't cover the required airflow, or
-  - the rooms whose paths lose too much in the sizes that lose least, and the sections on those paths, or
+  - the rooms whose paths lose too much in the easiest sizes that keep the joints, and the sections on those paths, or
   - those that have a fault at the airflows worked out for the closest attempt, each with a fault that it really has there, or
   - if that attempt has no such fault or didn't settle, a room whose path is furthest from balance at the required airflows.
 
 The proofs are about the numbers once they're read, in whole millionths, and about runs that finish without a crash. They stop before the report is written.
 
 **Only tested.**
+- Working out the areas that a reducing joint compares, and matching a size or a setting to what's asked for.
+- That fixing all of a plan's sizes and settings gives the same report, and that offices of 100 rooms get plans that keep their joints.
 - Reading the files, and the text of the reports. That includes ending a plan with its warning, the worst path, the path to the room that's furthest from balance, and the reasons given beside a limiting section. For up to 200 rooms, the sections that a refusal prints are compared with a separate reckoning.
 - The airflows, the miss and the metal that are worked out for an attempt that fails, and that no combination is counted twice. Refusals for up to three rooms are compared with a model that works out every attempt's miss by itself.
 - That the attempt shown for a larger job is a close one. In any attempt, a room can be at fault because of a choice that was made elsewhere.
