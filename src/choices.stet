@@ -201,7 +201,14 @@ pub fn for_job(job: Job) -> Choices {
   sections = job.network.sections
   by_section = List.filled_by(sections.size, at => for_section(job, at))
   provided = job.network.fan.at(job.network.required) else panic("the fan curve was checked")
-  Choices { by_section, provided, possible: joints.possible_sizes(job) }
+  possible = joints.possible_sizes(job)
+  prove every plan: Plan {
+    if is_sound(job, plan) { joints.leave_room_for(job, possible, plan) }
+  } by {
+    joints.rule_out_no_plan(job, possible, plan)
+  }
+
+  Choices { by_section, provided, possible }
 }
 
 pub fn Choices.is_possible(self, at: Size, size: Size) -> Bool { @possible[at][size] is not none }

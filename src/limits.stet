@@ -1,10 +1,13 @@
 // Finds what rules out every plan, whatever the dampers do: a section that no size fits, joints
 // that can't be kept, or a path that loses too much even in its easiest sizes.
+part proofs/limits
+
 import ./catalog { Stock }
 import ./duct
 import ./joints { Possible }
 import ./network { Network, Section, leads_to, path_total }
 import ./rules { Job, Plan }
+import ./sound
 import ./units { Loss }
 
 pub type Limit =
@@ -65,7 +68,9 @@ pub spec fn names_its_cause(job: Job, limit: Limit) -> Bool {
     :no_size(named) => named.size > 0 and every at: Size {
       named.has(at) == (at < sections.size and not has_size(sections[at], job.stock))
     }
-    :broken_joints(named, possible) => named.size > 0 and names_broken_joints(job, possible, named)
+    :broken_joints(named, possible) => named.size > 0
+      and joints.are_possible(job, possible, 0)
+      and names_broken_joints(job, possible, named)
     :off_fan_curve(named) => job.network.fan.at(job.network.required) is none
       and named.size > 0
       and every at: Size {
@@ -90,6 +95,12 @@ fn broken_joints(job: Job, possible: [Possible]) -> List<Size> {
 
   var feeds_stuck = List.filled(possible.size, false)
   for at, section in job.network.sections {
+    invariant every source in 0..possible.size {
+      feeds_stuck[source] == any branch in 0..at {
+        job.network.sections[branch].parent == source and is_stuck(possible[branch])
+      }
+    }
+
     if section.parent is some(parent) and is_stuck(possible[at]) { feeds_stuck[parent] = true }
   }
 
@@ -103,6 +114,8 @@ fn easiest_sizes(job: Job, possible: [Possible]) -> (List<Size>, List<Loss>) {
 
   var sizes = List<Size>(), losses = List<Loss>()
   for at, section in job.network.sections {
+    invariant sizes.size == at and are_easiest(job, possible, sizes, losses)
+
     feeder = section.parent.map(parent => sizes[parent])
     (size, least) = joints.easiest(job, at, possible[at], feeder)
       else panic("a possible size leaves each of its branches one")
@@ -136,8 +149,19 @@ pub fn find(job: Job) -> Limit? {
   if not sizeless.is_empty() { return :no_size(sizeless) }
 
   possible = joints.possible_sizes(job)
+  prove every plan: Plan {
+    if rules.check(job, plan) { joints.leave_room_for(job, possible, plan) }
+  } by {
+    sound.follows_from_check(job, plan)
+    joints.rule_out_no_plan(job, possible, plan)
+  }
+
   broken = broken_joints(job, possible)
-  if not broken.is_empty() { return :broken_joints(broken, possible) }
+  if not broken.is_empty() {
+    prove broken.has(broken[0]) and is_stuck(possible[broken[0]])
+    prove every plan: Plan { not joints.leave_room_for(job, possible, plan) }
+    return :broken_joints(broken, possible)
+  }
 
   if job.network.fan.at(job.network.required) is none {
     return :off_fan_curve(job.network.indexes().filter(at => sections[at].parent is none))
@@ -146,10 +170,19 @@ pub fn find(job: Job) -> Limit? {
   (sizes, losses) = easiest_sizes(job, possible)
   if rules.check_fan(job.network, losses) { return none }
 
+  prove every plan: Plan { not joints.leave_room_for(job, possible, plan) } by {
+    if joints.leave_room_for(job, possible, plan) {
+      easiest_are_within_fan(job, possible, sizes, losses, plan)
+    }
+  }
+
   rooms = starved_rooms(job.network, losses)
 
   // A trunk that loses too much has a room beyond it that does.
-  prove every at in 0..sections.size { losses[at] >= 0 }
+  prove every at in 0..sections.size { losses[at] >= 0 } by {
+    joints.losses_are_not_negative(job, possible, Size(at), sizes[at])
+  }
+
   prove every at in 0..sections.size {
     if path_total(sections, losses, at) > (job.network.fan.at(job.network.required) else 0) {
       rooms.size > 0
