@@ -1,7 +1,7 @@
 # Notes
 
 ## Open questions about the spec
-None.
+- If I fix every size and setting of a network with over 24 sections, and it doesn't balance, should that always be "Nothing fits"? The ticket leaves that refusal as it was, so the faults are listed, but a near miss can exit with 3 and say that a plan may exist.
 
 ## Rules that must always hold
 1. No duct is deeper than the space above its ceiling.

@@ -17,23 +17,32 @@ proof fn leave_room_from(job: Job, possible: [Possible], plan: Plan, first: Size
     needs_at_most(possible[at][plan.picks[at].size], spare_after(job, plan, Size(at)))
   }
 
-  sections = job.network.sections
-  if first < sections.size {
+  if first < job.network.sections.size {
     leave_room_from(job, possible, plan, first + 1)
-    prove every branch, section in sections {
-      if section.parent == first {
-        can_follow(
-          job,
-          branch,
-          possible[branch],
-          plan.picks[first].size,
-          spare_after(job, plan, first),
-        )
-      }
-    }
-
-    prove can_feed(job, possible, 0, first, plan.picks[first].size, spare_after(job, plan, first))
+    plan_can_feed(job, possible, plan, first)
+    is_listed(job, possible, first, plan.picks[first].size, spare_after(job, plan, first))
   }
+}
+
+proof fn plan_can_feed(job: Job, possible: [Possible], plan: Plan, at: Size) {
+  require are_possible(job, possible, 0), is_sound(job, plan), at < job.network.sections.size
+  require every later in at + 1..job.network.sections.size {
+    needs_at_most(possible[later][plan.picks[later].size], spare_after(job, plan, Size(later)))
+  }
+
+  claim can_feed(job, possible, 0, at, plan.picks[at].size, spare_after(job, plan, at))
+
+  prove every branch, section in job.network.sections {
+    if section.parent == at {
+      can_follow(job, branch, possible[branch], plan.picks[at].size, spare_after(job, plan, at))
+    }
+  }
+}
+
+proof fn is_listed(job: Job, possible: [Possible], at: Size, size: Size, budget: Int) {
+  require are_possible(job, possible, 0), can_feed(job, possible, 0, at, size, budget)
+  require at < possible.size, size < job.stock.size
+  claim needs_at_most(possible[at][size], budget)
 }
 
 // A branch's easiest size loses no more than was allowed for beyond its feeder.
