@@ -20,8 +20,17 @@ proof fn leave_room_from(job: Job, possible: [Possible], plan: Plan, first: Size
   if first < job.network.sections.size {
     leave_room_from(job, possible, plan, first + 1)
     plan_can_feed(job, possible, plan, first)
+    spare_is_within_fan(job, plan, first)  // So it fits in an Int.
     is_listed(job, possible, first, plan.picks[first].size, spare_after(job, plan, first))
   }
+}
+
+proof fn spare_is_within_fan(job: Job, plan: Plan, at: Size) {
+  require is_sound(job, plan), at < job.network.sections.size
+  decreases at
+  claim 0 <= spare_after(job, plan, at) <= spare_after(job, plan, none)
+
+  if job.network.sections[at].parent is some(parent) { spare_is_within_fan(job, plan, parent) }
 }
 
 proof fn plan_can_feed(job: Job, possible: [Possible], plan: Plan, at: Size) {
