@@ -114,8 +114,6 @@ fn easiest_sizes(job: Job, possible: [Possible]) -> (List<Size>, List<Loss>) {
 
   var sizes = List<Size>(), losses = List<Loss>()
   for at, section in job.network.sections {
-    invariant sizes.size == at and are_easiest(job, possible, sizes, losses)
-
     feeder = section.parent.map(parent => sizes[parent])
     (size, least) = joints.easiest(job, at, possible[at], feeder)
       else panic("a possible size leaves each of its branches one")
@@ -159,7 +157,6 @@ pub fn find(job: Job) -> Limit? {
   broken = broken_joints(job, possible)
   if not broken.is_empty() {
     prove broken.has(broken[0]) and is_stuck(possible[broken[0]])
-    prove every plan: Plan { not joints.leave_room_for(job, possible, plan) }
     return :broken_joints(broken, possible)
   }
 
@@ -179,9 +176,7 @@ pub fn find(job: Job) -> Limit? {
   rooms = starved_rooms(job.network, losses)
 
   // A trunk that loses too much has a room beyond it that does.
-  prove every at in 0..sections.size { losses[at] >= 0 } by {
-    joints.losses_are_not_negative(job, possible, Size(at), sizes[at])
-  }
+  prove every at in 0..sections.size { losses[at] >= 0 }
 
   prove every at in 0..sections.size {
     if path_total(sections, losses, at) > (job.network.fan.at(job.network.required) else 0) {

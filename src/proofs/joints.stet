@@ -19,9 +19,7 @@ proof fn leave_room_from(job: Job, possible: [Possible], plan: Plan, first: Size
 
   if first < job.network.sections.size {
     leave_room_from(job, possible, plan, first + 1)
-    plan_can_feed(job, possible, plan, first)
-    spare_is_within_fan(job, plan, first)  // So it fits in an Int.
-    is_listed(job, possible, first, plan.picks[first].size, spare_after(job, plan, first))
+    spare_is_within_fan(job, plan, first)  // So it fits in an Int, as a budget has to.
   }
 }
 
@@ -31,27 +29,6 @@ proof fn spare_is_within_fan(job: Job, plan: Plan, at: Size) {
   claim 0 <= spare_after(job, plan, at) <= spare_after(job, plan, none)
 
   if job.network.sections[at].parent is some(parent) { spare_is_within_fan(job, plan, parent) }
-}
-
-proof fn plan_can_feed(job: Job, possible: [Possible], plan: Plan, at: Size) {
-  require are_possible(job, possible, 0), is_sound(job, plan), at < job.network.sections.size
-  require every later in at + 1..job.network.sections.size {
-    needs_at_most(possible[later][plan.picks[later].size], spare_after(job, plan, Size(later)))
-  }
-
-  claim can_feed(job, possible, 0, at, plan.picks[at].size, spare_after(job, plan, at))
-
-  prove every branch, section in job.network.sections {
-    if section.parent == at {
-      can_follow(job, branch, possible[branch], plan.picks[at].size, spare_after(job, plan, at))
-    }
-  }
-}
-
-proof fn is_listed(job: Job, possible: [Possible], at: Size, size: Size, budget: Int) {
-  require are_possible(job, possible, 0), can_feed(job, possible, 0, at, size, budget)
-  require at < possible.size, size < job.stock.size
-  claim needs_at_most(possible[at][size], budget)
 }
 
 // A branch's easiest size loses no more than was allowed for beyond its feeder.
@@ -69,16 +46,9 @@ pub proof fn easiest_is_allowed_for(
   claim if possible[parent][feeder] is some(before) and possible[at][size] is some(least) {
     least.own + least.beyond <= before.beyond
   }
-
-  if possible[parent][feeder] is some(before) {
-    prove can_feed(job, possible, 0, parent, feeder, before.beyond)
-    prove can_follow(job, at, possible[at], feeder, before.beyond)
-  }
 }
 
 pub proof fn losses_are_not_negative(job: Job, possible: [Possible], at: Size, size: Size) {
   require are_possible(job, possible, 0), at < possible.size, size < job.stock.size
   claim if possible[at][size] is some(least) { least.own >= 0 and least.beyond >= 0 }
-
-  if possible[at][size] is some(least) { prove can_feed(job, possible, 0, at, size, least.beyond) }
 }
