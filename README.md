@@ -128,7 +128,7 @@ The proofs are about the numbers once they're read, in whole millionths, and abo
 
 **Only tested.**
 - Working out the areas that a reducing joint compares, and matching a size or a setting to what's asked for.
-- That fixing all of a plan's sizes and settings gives the same report, and that offices of 100 rooms get plans that keep their joints.
+- That fixing all of a plan's sizes and settings gives the same report, and that offices of 100 rooms, and one of 2,000, get plans that keep their joints.
 - Reading the files, and the text of the reports. That includes ending a plan with its warning, the worst path, the path to the room that's furthest from balance, and the reasons given beside a limiting section. For up to 200 rooms, the sections that a refusal prints are compared with a separate reckoning.
 - The airflows, the miss and the metal that are worked out for an attempt that fails, and that no combination is counted twice. Refusals for up to three rooms are compared with a model that works out every attempt's miss by itself.
 - That the attempt shown for a larger job is a close one. In any attempt, a room can be at fault because of a choice that was made elsewhere.

@@ -50,3 +50,7 @@ for redraw in [reducing, even_corridors, refit]:
     for seed, (catalog, (rooms, corridor), tolerance) in enumerate(itertools.product(catalogs, shapes, [5, 10])):
         print(f"seed {seed}: {rooms} rooms, within {tolerance}%, {redraw.__name__}", flush=True)
         expect_plan_accepted_back(jobs.plant(seed, rooms, corridor, tolerance, catalog, redraw=redraw), catalog)
+
+# A junction with a joint has costs for every size, so try a building as large as large.py's.
+print("2000 rooms, refit", flush=True)
+expect_plan_accepted_back(jobs.plant(1, 2000, 10, 10, catalogs[0], redraw=refit), catalogs[0])
