@@ -1,7 +1,7 @@
 # Notes
 
 ## Open questions about the spec
-- If I fix every size and setting of a network with over 24 sections, and it doesn't balance, should that always be "Nothing fits"? The ticket leaves that refusal as it was, so the faults are listed, but a near miss can exit with 3 and say that a plan may exist.
+- If nothing fits at the slowest speed that's strong enough, but a plan may exist at a faster one, should that be "Nothing fits"? The ticket on fan speeds asks for the slower speed's refusal and exit code, but rule 6 forbids saying so while a plan may exist. For now that speed and its closest attempt are shown, under "No plan was found", with exit code 3.
 
 ## Rules that must always hold
 1. No duct is deeper than the space above its ceiling.
@@ -9,11 +9,13 @@
 3. The path that loses the most pressure loses no more than the fan provides.
 4. With the dampers set as reported, every room gets its air, within tolerance.
 5. Every size and setting is from my catalog, and no loss is guessed from beyond the ends of my tables.
-6. I'm only told that nothing fits when nothing does, and then I'm told which sections are the limit.
-7. In a job of up to 10,000 combinations, no attempt is closer than the one that I'm shown.
+6. I'm only told that nothing fits when nothing does, at any of my fan speeds, and then I'm told which sections are the limit.
+7. In a job of up to 10,000 combinations, no attempt is closer than the one that I'm shown. Attempts and combinations are those at the fan speed that's named.
 8. A plan carries the stall warning exactly when its fan gives less pressure at some lower airflow than where it runs.
 9. Every plan keeps every size, setting, shape and joint that I ask for, and asking excuses none of the rules above. An attempt has to keep them too, and "nothing fits" and "closest" are among those that do.
 10. If I fix all of a plan's sizes and settings in its file, I get the same report.
+11. A plan runs the fan at one of my speeds, and every figure in it is for the speed that it names.
+12. A file without `fan_speeds` is answered for `fan` as it stands, with no line about the speed.
 
 ## Other rules that a user would notice
 - The tolerance is a percentage of each room's airflow, above or below. It's held against the airflow that the room really gets, once the fan and all the branches have settled.
@@ -35,6 +37,11 @@
 - Misses are compared to seven decimal places of a percent. Of attempts that don't settle, the one with the least metal is the closest.
 - The airflows shown for a closest attempt are only estimates where they're beyond a table, whose nearest two rows are carried on. So is its miss. No plan or refusal rests on them.
 - If the fan would settle beyond an end of its curve, the sections that come from it are named as the limit.
+- With `fan_speeds`, I get the plan at the slowest speed where one is found, even if a faster one needs less metal. Failing that, I get the refusal for the slowest speed that's strong enough, or else for the fastest.
+- If no size suits a section, or the joints can't be kept, no speed is strong enough, so the refusal names the fastest.
+- If a plan's sizes and settings also work at a slower speed, where the search had missed them, the plan is given at the slowest such speed. Otherwise rule 10 would be broken.
+- The fan curve is rounded to six decimal places when it's read, and again when it's scaled to a speed. A speed that rounds two rows to the same airflow is a mistake even if another speed has a plan.
+- A speed is written without a point, as a depth is, so `70.0` is a mistake. `"fan_speeds": null` is the same as leaving the field out.
 - Several sections may come from the fan, and several may name the same room. Each is held to the tolerance by itself.
 - Numbers are rounded to six decimal places, and can't be over 1,000,000. Nor can the total airflow. A room's airflow and a speed limit are at least 0.001. The tolerance is rounded down to four places.
 - The name of a section, a room or a damper's setting can't be blank, or have a control character.
