@@ -2,7 +2,7 @@
 // provides.
 part proofs/curve
 
-import ./units { Flow, Length, Pressure, million }
+import ./units { FanSpeed, Flow, Length, Pressure, million }
 
 pub data Row { flow: Flow, pressure: Pressure }
 
@@ -114,6 +114,46 @@ pub fn Curve.dip_below(self, flow: Flow) -> Row? {
   @rows
     .filter(row => row.flow < flow and row.pressure < pressure)
     .min_by(row => (row.pressure, row.flow))
+}
+
+// Whether `rounded` is the nearest whole number to `top / bottom`, with halves rounded up.
+spec fn is_nearest(rounded: Int, top: Int, bottom: Int) -> Bool {
+  -bottom <= 2 * (top - rounded * bottom) < bottom
+}
+
+// A fan's airflow goes with its speed, and its pressure with the square of its speed.
+fn Row.at_speed(self, speed: FanSpeed) -> Row {
+  claim is_nearest(result.flow, @flow * speed, 100)
+  claim is_nearest(result.pressure, @pressure * speed * speed, 100 * 100)
+
+  Row { flow: (@flow * speed + 50) / 100, pressure: (@pressure * speed * speed + 5000) / 10_000 }
+}
+
+// A fan's curve at `speed`. Returns none if that rounds two rows to the same airflow.
+pub fn Curve.at_speed(self, speed: FanSpeed) -> Curve? {
+  claim (result is none) == any i in 1..@rows.size {
+    @rows[i - 1].at_speed(speed).flow == @rows[i].at_speed(speed).flow
+  }
+
+  claim if result is some(slowed) {
+    slowed.rows.size == @rows.size
+      and every i, row in @rows { slowed.rows[i] == row.at_speed(speed) }
+  }
+
+  // Full speed changes nothing, and a slower fan is never credited with more than its curve gives.
+  claim if speed == 100 { result == self }
+  claim if result is some(slowed) {
+    every i, row in @rows {
+      slowed.rows[i].flow <= row.flow and slowed.rows[i].pressure <= row.pressure
+    }
+  }
+
+  rows = @rows.map(row => row.at_speed(speed))
+  for i in 1..rows.size {
+    if rows[i - 1].flow == rows[i].flow { return none }
+  }
+
+  Curve { rows }
 }
 
 // A pressure, and how fast it rises with the airflow.

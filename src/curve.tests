@@ -27,3 +27,19 @@ test "the extremes of a table are at the ends of the range, or at a row between 
   expect curve.extremes(15, 35) == (50, 400)
   expect curve.extremes(20, 20) == (400, 400)
 }
+
+test "a slower fan's airflows go with its speed, and its pressures with the square" {
+  fan = curve_of([(0, 120_000_000), (300_000_000, 40_000_000)])
+  expect fan.at_speed(70) == curve_of([(0, 58_800_000), (210_000_000, 19_600_000)])
+  expect fan.at_speed(100) == fan
+
+  top = Int(1_000_000_000_000)
+  expect curve_of([(0, top), (top, 0)]).at_speed(99)
+    == curve_of([(0, 980_100_000_000), (990_000_000_000, 0)])
+}
+
+test "a slower fan's rows are rounded once, with halves up, and may not meet" {
+  expect curve_of([(1, 1), (3, 2), (5, 10)]).at_speed(50) == curve_of([(1, 0), (2, 1), (3, 3)])
+  expect curve_of([(49, 4999), (50, 5000)]).at_speed(1) == curve_of([(0, 0), (1, 1)])
+  expect curve_of([(0, 9), (50, 9), (149, 9)]).at_speed(1) is none
+}

@@ -8,6 +8,7 @@ pub type Pressure = Int where 0 <= it <= 1_000_000 * million  // millionths of a
 pub type Length = Int where 0 <= it <= 1_000_000 * million    // millionths of a metre
 pub type Speed = Int where 0 <= it <= 1_000_000 * million     // millionths of a metre a second
 pub type Millimetres = Int where 1 <= it <= 1_000_000
+pub type FanSpeed = Int where 1 <= it <= 100  // percent of the fan's full speed
 
 // Millionths of a pascal, like a Pressure, but wide enough for any sum of losses.
 pub type Loss = i128
