@@ -5,7 +5,7 @@ import json { Json }
 import ./catalog { Shape }
 import ./curve { Curve }
 import ./input { Amount, Invalid, Name, PositiveAmount, Table, millionths }
-import ./units { Flow, Length, Loss, Millimetres, Speed, million }
+import ./units { FanSpeed, Flow, Length, Loss, Millimetres, Speed, million }
 
 pub type Tolerance = Int where 0 <= it <= million  // millionths of a room's required airflow
 
@@ -34,6 +34,7 @@ pub data Section {
 // and a loop backward goes from the rooms to the fan.
 pub type Network {
   pub readonly fan: Curve,
+  pub readonly fan_speeds: List<FanSpeed> = [],  // If there are none, `fan` is used as it stands.
   pub readonly tolerance: Tolerance,
   pub readonly sections: List<Section>,
   pub readonly required: Flow,  // the total for all the rooms
@@ -45,6 +46,9 @@ pub type Network {
     if section.room is none { section.required == required_from(@sections, at) }
   }
   claim @required == required_from(@sections, none)
+
+  // The slowest speed is first.
+  claim every i in 1..@fan_speeds.size { @fan_speeds[i - 1] < @fan_speeds[i] }
 
 // There's a section, and each one either ends in a room or feeds others, but not both.
 pub spec fn ends_in_rooms(sections: [Section]) -> Bool {
@@ -120,6 +124,34 @@ pub fn Network.new(take fan: Curve, tolerance: Tolerance, given: [Section]) -> N
 
 fn to_flow(total: i128) -> Flow {
   Flow.of(total) else fail Invalid { message: "the rooms need more than 1,000,000 L/s in all" }
+}
+
+// `listed` may be in any order.
+pub fn Network.set_fan_speeds(edit self, listed: [FanSpeed]) {
+  claim identical(self, Network { ..old self, fan_speeds: @fan_speeds })
+  claim if succeeds {
+    @fan_speeds.size > 0 and every speed: FanSpeed { @fan_speeds.has(speed) == listed.has(speed) }
+  }
+
+  claim if succeeds {
+    every speed in @fan_speeds { @fan.at_speed(speed) is not none }
+  }
+
+  if listed.is_empty() { fail Invalid { message: "fan_speeds: the list is empty" } }
+  speeds = listed.sorted()
+  for i, speed in speeds {
+    if i > 0 and speeds[i - 1] == speed {
+      fail Invalid { message: "fan_speeds: {speed} is listed more than once" }
+    }
+
+    if @fan.at_speed(speed) is none {
+      fail Invalid {
+        message: "fan_speeds: at {speed}%, two rows of the fan curve round to the same airflow",
+      }
+    }
+  }
+
+  @fan_speeds = speeds
 }
 
 // Returns the sections from the fan to `end`.
@@ -224,6 +256,7 @@ type Percent = F64 where 0.0 < it < 100.0, "must be above 0 and below 100"
 
 data NetworkFile is Json {
   fan: Table,
+  fan_speeds: List<FanSpeed>?,
   tolerance_percent: Percent,
   max_speed: PositiveAmount?,
   depth: Millimetres?,
@@ -351,5 +384,7 @@ pub fn read(text: Str) -> Network {
   if file.shape is some(shape) { _ = to_form(shape) }
   if file.joint is some(joint) { _ = to_joint(joint) }
 
-  Network(fan, millionths(file.tolerance_percent) / 100, walk_from_fan(file))
+  var network = Network(fan, millionths(file.tolerance_percent) / 100, walk_from_fan(file))
+  if file.fan_speeds is some(listed) { network.set_fan_speeds(listed) }
+  network
 }

@@ -106,3 +106,45 @@ test "a section's joint comes before the file's, and a wrong word is a mistake" 
   expect mistake_in(file_asking(`"joint": "", `, "")) == message
   expect mistake_in(file_asking("", `"joint": "welded", `)) == `section "a": ` + message
 }
+
+fn file_at(speeds: Str) -> Text { file_asking("\"fan_speeds\": {speeds}, ", "") }
+
+test "the fan's speeds may be in any order, or left out" {
+  expect read(file_at("[85, 100, 1, 70]")).fan_speeds == [1, 70, 85, 100]
+  expect read(file_asking("", "")).fan_speeds.is_empty()
+  expect read(file_at("null")).fan_speeds.is_empty()
+}
+
+test "an empty list of speeds, or a repeated speed, is a mistake" {
+  expect mistake_in(file_at("[]")) == "fan_speeds: the list is empty"
+  expect mistake_in(file_at("[70, 80, 70]")) == "fan_speeds: 70 is listed more than once"
+}
+
+test "a speed has to be a whole number from 1 to 100" {
+  speed = each(
+    "0",
+    "101",
+    "-70",
+    "70.5",
+    "70.0",
+    "1e400",
+    "99999999999999999999",
+    `"70"`,
+    "true",
+    "null",
+    "[70]",
+    "\{}",
+  )
+  expect mistake_in(file_at("[80, {speed}]")).starts_with("line 1: fan_speeds[1]: ")
+}
+
+test "the speeds have to be in a list" {
+  expect mistake_in(file_at(each("70", `"70"`, "\{}"))).starts_with("line 1: fan_speeds: ")
+}
+
+test "a speed that rounds two rows to the same airflow is a mistake" {
+  text = file_at("[100, 50]").replace("[500, 0]", "[0.000001, 300], [500, 0]")
+  expect mistake_in(text) == "no mistake"
+  expect mistake_in(text.replace("50]", "50, 49]"))
+    == "fan_speeds: at 49%, two rows of the fan curve round to the same airflow"
+}
