@@ -3,13 +3,14 @@ import cli
 import io
 import system
 import ./catalog { Stock }
-import ./design
+import ./design { Outcome }
 import ./explain
 import ./input { Invalid }
 import ./network { Section }
 import ./refute
 import ./report
 import ./rules { Job, Plan }
+import ./speeds
 
 // Picks stock duct sizes and damper settings, so that every room gets its airflow within the limits
 // on air speed, ceiling depth and fan pressure.
@@ -61,21 +62,28 @@ fn read_job(options: Options) -> Job {
   job
 }
 
-// Returns the exit code and what to print.
-fn answer(job: Job) -> (u8, Text) {
-  // The code that says that nothing fits is only given when nothing does.
-  claim if result.0 == 1 {
-    every plan: Plan {
-      not (rules.check(job, plan) and refute.has_settled(job, plan))
-    }
-  }
-
-  match design.design(job) {
+fn describe(job: Job, outcome: Outcome) -> (u8, Text) {
+  match outcome {
     :sized(plan) => (0, report.sized(job, plan))
     :limited(limit) => (1, explain.limit(job, limit))
     :unbalanced(cause) => (1, explain.unbalanced(job, cause))
     :not_found(cause) => (3, explain.not_found(job, cause))
   }
+}
+
+// Returns the exit code and what to print.
+fn answer(job: Job) -> (u8, Text) {
+  // The code that says that nothing fits is only given when nothing does.
+  claim if result.0 == 1 and job.network.fan_speeds.is_empty() {
+    every plan: Plan {
+      not (rules.check(job, plan) and refute.has_settled(job, plan))
+    }
+  }
+
+  if job.network.fan_speeds.is_empty() { return describe(job, design.design(job)) }
+  (speed, outcome) = speeds.choose(job)
+  (code, text) = describe(speeds.job_at(job, speed), outcome)
+  (code, "Fan speed: {speed}%\n{text}")
 }
 
 fn main() -> u8 {

@@ -2,7 +2,7 @@
 // a Job's data, and calls none of the program's code.
 import math { pi }
 import ./catalog { Stock }
-import ./curve { Curve }
+import ./curve { Curve, Row }
 import ./network { Section }
 import ./rules { Job, Pick }
 
@@ -182,4 +182,21 @@ pub fn attempts(job: Job, picks: [Pick]) -> List<(F64, F64)> {
   }
 
   found
+}
+
+// A fan's curve at a percentage of its full speed.
+pub fn slowed(fan: Curve, percent: Int) -> Curve {
+  Curve {
+    rows: fan.rows.map(row => Row {
+      flow: row.flow.mul_div(percent, 100, :half_up) else panic("it's no larger"),
+      pressure: row.pressure.mul_div(percent * percent, 10_000, :half_up)
+        else panic("it's no larger"),
+    }),
+  }
+}
+
+// Whether the fan's curve covers the required airflow, and some sizes don't lose too much.
+pub fn is_strong_enough(job: Job) -> Bool {
+  beyond_ends(job.network.fan, F64(job.network.required)) == 0.0
+    and not attempts(job, []).is_empty()
 }

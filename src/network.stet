@@ -154,6 +154,17 @@ pub fn Network.set_fan_speeds(edit self, listed: [FanSpeed]) {
   @fan_speeds = speeds
 }
 
+// The same ducts, with the fan held at one of its speeds.
+pub fn Network.at_speed(self, speed: FanSpeed) -> Network {
+  claim @fan.at_speed(speed) == result.fan
+  claim result.tolerance == @tolerance
+    and result.sections == @sections
+    and result.required == @required
+
+  fan = @fan.at_speed(speed) else panic("the speed was checked when it was listed")
+  Network { ..self, fan, fan_speeds: [] }
+}
+
 // Returns the sections from the fan to `end`.
 pub fn Network.path_to(self, end: Size) -> List<Size> {
   var path: List<Size> = [end]

@@ -3,6 +3,7 @@ import random
 import ./catalog
 import ./network
 import ./rules { Job }
+import ./units { FanSpeed }
 
 pub const litres = 1_000_000
 
@@ -36,6 +37,11 @@ pub fn job_with(changes: [(Str, Str)]) -> Job {
   }
 
   Job { network: network.read(text), stock: catalog.read(catalog_text) }
+}
+
+pub fn with_speeds(take job: Job, listed: [FanSpeed]) -> Job {
+  job.network.set_fan_speeds(listed)
+  job
 }
 
 // A table for a loss of `factor` times the velocity pressure, in a duct of `area` square metres.
