@@ -819,3 +819,29 @@ test "full speed alone only adds a line" with scenarios {
       == CommandResult { stdout: "Fan speed: 100%\n{plain.stdout}" }
   })
 }
+
+test "it isn't said that nothing fits while a faster speed may have a plan" with scenarios {
+  // At full speed the air would balance at 185 L/s, but doesn't get there from 200.
+  text = network_text.replace(
+    "[[0, 100], [400, 60]]",
+    `[[180, 60], [200, 120], [250, 140], [400, 0]], "fan_speeds": [70, 90, 95]`,
+  )
+  with_files(() => {
+    write_file("network.json", text)
+    ruled_out = run_command("network.json catalog.json")
+    heading = "Nothing fits: no sizes and settings give every room its air within 10%."
+    expect ruled_out.exit_code == 1 and ruled_out.stdout.starts_with("Fan speed: 90%\n{heading}\n")
+
+    write_file(
+      "network.json",
+      text.replace("[70, 90, 95]", each("[70, 90, 100]", "[70, 90, 95, 100]")),
+    )
+    expect run_command("network.json catalog.json") == CommandResult {
+      exit_code: 3,
+      stdout: ruled_out.stdout.replace(
+        heading,
+        "No plan was found that gives every room its air within 10%, though one may exist.",
+      ),
+    }
+  })
+}
