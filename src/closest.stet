@@ -38,7 +38,7 @@ pub spec fn combinations(by_section: [List<Choice>]) -> Int {
 }
 
 // Returns none if a joint is broken, or a path would lose more than the fan provides.
-fn try_if_attempt(job: Job, take picks: List<Pick>) -> Attempt? {
+pub fn try_if_attempt(job: Job, take picks: List<Pick>) -> Attempt? {
   if not rules.check_joints(job, picks) { return none }
   if not rules.check_fan(job.network, rules.open_losses(job, picks)) { return none }
   attempt.try_out(job, picks)

@@ -15,7 +15,7 @@ import ./sound
 pub type Outcome = sized(Plan) | limited(Limit) | unbalanced(Blame) | not_found(Blame)
 
 // About half a second's work. It isn't a time limit, so that a job always gets the same answer.
-const default_effort = 20_000_000
+pub const default_effort = 20_000_000
 
 // With more sections than this, the fresh starts could take minutes, so they aren't made.
 const max_sections_to_restart = 1000

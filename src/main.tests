@@ -1,7 +1,6 @@
 // These tests run the real main on a simulated machine.
 import random
 import server/scenarios { CommandResult, run_command, write_file }
-import ./network { Network }
 import ./samples { catalog_text, network_text }
 
 fn with_files(scene: fn()) {
@@ -473,15 +472,7 @@ test "fixing all of a plan's sizes and settings gives the same report" {
   for seed in 0..150 {
     job = samples.demanding_job(seed)
     :sized(plan) = design.design(job) else continue
-    var sections = copy job.network.sections
-    for at, pick in plan.picks {
-      stock = job.stock[pick.size]
-      sections[at].form = :exactly(stock.shape)
-      if pick.setting is some(index) { sections[at].setting = stock.settings[index].name }
-    }
-
-    fixed = Job { ..job, network: Network(job.network.fan, job.network.tolerance, sections) }
-    expect answer(fixed) == answer(job)
+    expect answer(samples.fixed_as(job, plan.picks)) == answer(job)
     sized += 1
   }
 
@@ -844,4 +835,18 @@ test "it isn't said that nothing fits while a faster speed may have a plan" with
       ),
     }
   })
+}
+
+test "fixing all of a plan's sizes and settings gives the same report, at the same speed" {
+  set_time_limit(120s)
+  var sized = 0
+  for seed in 0..100 {
+    job = samples.with_speeds(samples.demanding_job(seed), [100, 90, 88, 70, 68])
+    (_, :sized(plan)) = speeds.choose(job) else continue
+    fixed = samples.with_speeds(samples.fixed_as(job, plan.picks), job.network.fan_speeds)
+    expect answer(fixed) == answer(job)
+    sized += 1
+  }
+
+  expect sized >= 20
 }

@@ -2,7 +2,7 @@
 import random
 import ./catalog
 import ./network
-import ./rules { Job }
+import ./rules { Job, Pick }
 import ./units { FanSpeed }
 
 pub const litres = 1_000_000
@@ -42,6 +42,18 @@ pub fn job_with(changes: [(Str, Str)]) -> Job {
 pub fn with_speeds(take job: Job, listed: [FanSpeed]) -> Job {
   job.network.set_fan_speeds(listed)
   job
+}
+
+// The job, with every size and setting fixed as in `picks`.
+pub fn fixed_as(job: Job, picks: [Pick]) -> Job {
+  var sections = copy job.network.sections
+  for at, pick in picks {
+    stock = job.stock[pick.size]
+    sections[at].form = :exactly(stock.shape)
+    if pick.setting is some(index) { sections[at].setting = stock.settings[index].name }
+  }
+
+  Job { ..job, network: network.Network(job.network.fan, job.network.tolerance, sections) }
 }
 
 // A table for a loss of `factor` times the velocity pressure, in a duct of `area` square metres.

@@ -1,4 +1,5 @@
 import random
+import ./awkward
 import ./model
 import ./network { Network }
 import ./samples { job_with, with_speeds }
@@ -61,4 +62,14 @@ test "a speed whose curve misses the required airflow, at either end, isn't stro
 test "if no size suits a section, the refusal is for the fastest speed" {
   job = job_with([(`"depth": 250`, `"depth": 200`)])
   expect choose(with_speeds(job, [90, 95, 50])) is (95, :limited(:no_size(_)))
+}
+
+test "a plan that also works at a slower speed, where the search misses it, is given there" {
+  set_time_limit(120s)
+  var rng = random.new(885)
+  job = with_speeds(awkward.plant(edit rng, :wild, 4).job, [100, 99, 10])
+  expect design.design(job_at(job, 99), effort: 0) is :not_found(_)
+
+  (speed, :sized(plan)) = choose(job, effort: 0) else panic("a plan is found at full speed")
+  expect speed == 99 and rules.check(job_at(job, 99), plan)
 }
