@@ -54,6 +54,22 @@ fn draft_afresh(job: Job, options: Choices, take drafted: Attempt) -> Attempt {
   best
 }
 
+// Whether the limits or the bounds rule out every plan. It's far quicker than finding what to name.
+pub fn is_hopeless(job: Job) -> Bool {
+  claim if result {
+    every plan: Plan { not rules.check(job, plan) }
+  }
+
+  if limits.find(job) is not none { return true }
+  prove every plan: Plan {
+    if rules.check(job, plan) { sound.is_sound(job, plan) }
+  } by {
+    sound.follows_from_check(job, plan)
+  }
+
+  Bounds(job, choices.for_job(job)).at_fan() is none
+}
+
 pub fn design(job: Job, effort: Int = default_effort) -> Outcome {
   claim if result is :sized(plan) { rules.check(job, plan) }
   claim if result is :limited(_) {

@@ -27,10 +27,16 @@ fn slow_down(job: Job, found_at: FanSpeed, take plan: Plan) -> (FanSpeed, Outcom
 pub fn choose(job: Job, effort: Int = design.default_effort) -> (FanSpeed, Outcome) {
   var refusal: (FanSpeed, Outcome)? = none, may_have_plan = false
   for speed in job.network.fan_speeds {
-    outcome = design.design(job_at(job, speed), effort)
+    slowed = job_at(job, speed)
+
+    // Once there's a refusal to give, all that matters is whether another speed has a plan.
+    has_refusal = refusal is some((_, :unbalanced(_) | :not_found(_)))
+    if has_refusal and design.is_hopeless(slowed) { continue }
+
+    outcome = design.design(slowed, effort)
     if outcome is :sized(plan) { return slow_down(job, speed, plan) }
     if outcome is :not_found(_) { may_have_plan = true }
-    if refusal is none | some((_, :limited(_))) { refusal = (speed, outcome) }
+    if not has_refusal { refusal = (speed, outcome) }
   }
 
   (speed, outcome) = refusal else panic("the job lists a speed")
