@@ -82,6 +82,7 @@ pub fn design(job: Job, effort: Int = default_effort) -> Outcome {
     }
   }
 
+  claim (result is :limited(_)) == (limits.find(job) is not none)
   claim if result is :limited(limit) { limits.names_its_cause(job, limit) }
   claim if result is :unbalanced(cause) | :not_found(cause) { blame.names_its_cause(job, cause) }
   claim if result is :unbalanced(cause) | :not_found(cause)

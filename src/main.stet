@@ -2,10 +2,12 @@
 import cli
 import io
 import system
+import ./blame
 import ./catalog { Stock }
 import ./design { Outcome }
 import ./explain
 import ./input { Invalid }
+import ./limits
 import ./network { Section }
 import ./refute
 import ./report
@@ -63,6 +65,12 @@ fn read_job(options: Options) -> Job {
 }
 
 fn describe(job: Job, outcome: Outcome) -> (u8, Text) {
+  proved require match outcome {
+    :sized(plan) => rules.check(job, plan)
+    :limited(limit) => limits.names_its_cause(job, limit)
+    :unbalanced(cause) | :not_found(cause) => blame.names_its_cause(job, cause)
+  }
+
   match outcome {
     :sized(plan) => (0, report.sized(job, plan))
     :limited(limit) => (1, explain.limit(job, limit))
@@ -77,6 +85,26 @@ fn answer(job: Job) -> (u8, Text) {
   claim if result.0 == 1 and job.network.fan_speeds.is_empty() {
     every plan: Plan {
       not (rules.check(job, plan) and refute.has_settled(job, plan))
+    }
+  }
+
+  claim if result.0 == 1 {
+    every speed in job.network.fan_speeds {
+      slowed = speeds.job_at(job, speed)
+      every plan: Plan {
+        not (rules.check(slowed, plan) and refute.has_settled(slowed, plan))
+      }
+    }
+  }
+
+  // A plan's report is written for the speed that it names, and at which it passed the check.
+  claim if result.0 == 0 and not job.network.fan_speeds.is_empty() {
+    any speed in job.network.fan_speeds {
+      slowed = speeds.job_at(job, speed)
+      any plan: Plan {
+        rules.check(slowed, plan)
+          and result.1 == "Fan speed: {speed}%\n{report.sized(slowed, plan)}"
+      }
     }
   }
 

@@ -363,6 +363,15 @@ test "extreme numbers are refused or answered" (seed: u64) {
   expect_an_answer(with_extremes(network_text, edit rng), with_extremes(catalog_text, edit rng))
 }
 
+test "extreme numbers are refused or answered at any speeds" (seed: u64) {
+  var rng = random.new(seed)
+  listed = "\"fan_speeds\": [100, {rng.between(2, 99)}, 1], \"sections\""
+  expect_an_answer(
+    with_extremes(network_text, edit rng).replace(`"sections"`, listed),
+    with_extremes(catalog_text, edit rng),
+  )
+}
+
 fn mixed_sizes() -> List<Text> {
   [
     straight_size(160, 10, [40, 110]),

@@ -48,7 +48,9 @@ pub type Network {
   claim @required == required_from(@sections, none)
 
   // The slowest speed is first.
-  claim every i in 1..@fan_speeds.size { @fan_speeds[i - 1] < @fan_speeds[i] }
+  claim every at, speed in @fan_speeds {
+    every earlier in 0..at { @fan_speeds[earlier] < speed }
+  }
 
 // There's a section, and each one either ends in a room or feeds others, but not both.
 pub spec fn ends_in_rooms(sections: [Section]) -> Bool {
