@@ -55,6 +55,7 @@ Both are JSON. Airflows are in L/s, pressures in Pa, speeds in m/s, lengths in m
 | Field | |
 |-|-|
 | `fan` | A table of the pressure available at each total airflow. |
+| `fan_speeds` | Optional. The speeds that the fan may run at, as whole percentages from 1 to 100, in any order. See "Fan speeds" below. |
 | `tolerance_percent` | How far above or below its airflow a room may be. |
 | `max_speed`, `depth` | Optional. The limits for sections that don't give their own. |
 | `shape`, `joint` | Optional. For sections that don't give their own. Both default to `"any"`. |
@@ -89,6 +90,28 @@ To check a plan that you've drawn, fix every size and setting. If it's one that 
 | `bends` | A table for each kind of bend, by name. |
 | `damper` | A table for each setting, by name. |
 
+## Fan speeds
+With `fan_speeds`, `fan` is the curve at 100%, and only the listed speeds are used. At 70%, each row's airflow is multiplied by 0.7 and its pressure by 0.7 × 0.7, rounded to six decimal places, halves up. Give examples/office.json three speeds:
+
+```json
+"fan": [[0, 110], [200, 100], [350, 80], [450, 55], [550, 0]],
+"fan_speeds": [100, 85, 70],
+```
+
+The fan is too weak at 70%, so the report begins:
+
+    Fan speed: 85%
+    Every room gets its air, within 10%.
+
+- You get the plan at the slowest speed where one is found, even if a faster one needs less metal. Here it's 44.02 m2, against 42.16 at full speed.
+- If none is found, you get the refusal and the exit code for the slowest speed that's strong enough: its curve covers the required airflow, and the easiest sizes don't lose too much. If no speed is, you get the refusal for the fastest.
+- "Nothing fits" means at any of your speeds. If nothing fits at the speed that's named, but a faster one couldn't be ruled out, it says "No plan was found" and exits with 3.
+- All that follows the first line goes by that speed's curve, including the stall warning and a refusal's attempts.
+
+An empty list, a repeated speed, anything but a whole number from 1 to 100, and a speed that rounds two rows to the same airflow are mistakes. A file without `fan_speeds` gets no line about the speed.
+
+Speeds are tried from the slowest up, and each can take as long as a run of its own. Most that have no plan are ruled out far sooner: with all 100 speeds listed, 2,000 rooms took about 10 seconds to get a plan, and 30 to be refused.
+
 ## How it searches
 It drafts the whole tree at once by dynamic programming over the pressure at each junction, works out the airflows that the draft would really have, and drafts again where they're wrong. A network of up to 24 sections is then searched exhaustively, for up to about a second. If that finishes, as it usually does for a few rooms, no plan has less metal. Otherwise the plan is sound, but may not be the very smallest. If the question is still open, a network of up to 1,000 sections is drafted afresh from other airflows within the tolerance. It only says that nothing fits if bounds on the pressures rule out every plan, or if the exhaustive search finishes and refutes each one that's left. A few hundred rooms take up to a few seconds, or about 12 if it ends up exiting with 3, and 4,000 took under a minute.
 
@@ -116,6 +139,8 @@ Reading a network also checks that there's a section, and that each one either e
 - When it says that no size suits a section, that the joints can't be kept, that the fan curve doesn't cover the airflow, or that paths lose more than the fan provides, no plan could pass the check.
 - When it says that no sizes and settings give every room its air, no plan could pass the check with every room's path balanced to within 0.001 Pa. That's for any network, shapes, tables and fan curve. A near miss that only balances to within the check's 0.01 Pa may be refused.
 - In a job of up to 10,000 combinations, the sizes and settings that are chosen to be shown are an attempt, and no attempt is closer. That goes by the airflows, the miss and the metal as the program works them out, which is only tested.
+- A speed's curve is scaled and rounded as described. A plan with `fan_speeds` names one of them, has passed the check with that speed's curve, and has its report written from that curve. The search finds no plan at any slower speed, or at any speed if it refuses.
+- A refusal's speed is the slowest that's strong enough, or the fastest if none is. What's proved here of a refusal holds for that speed's curve, and if it says that nothing fits, no listed speed has a plan that balances to within 0.001 Pa.
 - Whenever there's no plan, at least one section is chosen to be named. They're exactly:
   - those that no size suits, or
   - those that the joints leave no possible size, though all that they feed have one, or
@@ -124,11 +149,12 @@ Reading a network also checks that there's a section, and that each one either e
   - those that have a fault at the airflows worked out for the closest attempt, each with a fault that it really has there, or
   - if that attempt has no such fault or didn't settle, a room whose path is furthest from balance at the required airflows.
 
-The proofs are about the numbers once they're read, in whole millionths, and about runs that finish without a crash. They stop before the report is written.
+The proofs are about the numbers once they're read, in whole millionths, and about runs that finish without a crash. They don't look inside the text of a report.
 
 **Only tested.**
 - Working out the areas that a reducing joint compares, and matching a size or a setting to what's asked for.
-- That fixing all of a plan's sizes and settings gives the same report, and that offices of 100 rooms, and one of 2,000, get plans that keep their joints.
+- That fixing all of a plan's sizes and settings gives the same report, at the same speed, and that offices of 100 rooms, and one of 2,000, get plans that keep their joints.
+- The mistakes in `fan_speeds`, and that a refusal's text and exit code are those for the speed that it names. For up to three rooms, the speed is compared with a model that tries every plan at every speed. For up to 2,000, the answer is compared with the one for a retyped curve.
 - Reading the files, and the text of the reports. That includes ending a plan with its warning, the worst path, the path to the room that's furthest from balance, and the reasons given beside a limiting section. For up to 200 rooms, the sections that a refusal prints are compared with a separate reckoning.
 - The airflows, the miss and the metal that are worked out for an attempt that fails, and that no combination is counted twice. Refusals for up to three rooms are compared with a model that works out every attempt's miss by itself.
 - That the attempt shown for a larger job is a close one. In any attempt, a room can be at fault because of a choice that was made elsewhere.
