@@ -139,17 +139,22 @@ Reading a network also checks that there's a section, and that each one either e
 - When it says that no size suits a section, that the joints can't be kept, that the fan curve doesn't cover the airflow, or that paths lose more than the fan provides, no plan could pass the check.
 - When it says that no sizes and settings give every room its air, no plan could pass the check with every room's path balanced to within 0.001 Pa. That's for any network, shapes, tables and fan curve. A near miss that only balances to within the check's 0.01 Pa may be refused.
 - In a job of up to 10,000 combinations, the sizes and settings that are chosen to be shown are an attempt, and no attempt is closer. That goes by the airflows, the miss and the metal as the program works them out, which is only tested.
-- A speed's curve is scaled and rounded as described. A plan with `fan_speeds` names one of them, has passed the check with that speed's curve, and has its report written from that curve. The search finds no plan at any slower speed, or at any speed if it refuses.
-- A refusal's speed is the slowest that's strong enough, or the fastest if none is. What's proved here of a refusal holds for that speed's curve, and if it says that nothing fits, no listed speed has a plan that balances to within 0.001 Pa.
 - Whenever there's no plan, at least one section is chosen to be named. They're exactly:
   - those that no size suits, or
   - those that the joints leave no possible size, though all that they feed have one, or
   - those that come from the fan, if its curve doesn't cover the required airflow, or
   - the rooms whose paths lose too much in the easiest sizes that keep the joints, and the sections on those paths, or
   - those that have a fault at the airflows worked out for the closest attempt, each with a fault that it really has there, or
-  - if that attempt has no such fault or didn't settle, a room whose path is furthest from balance at the required airflows.
+  - if that attempt has no such fault or didn't settle, a room whose path is furthest from balance at the required airflows. The report says "The airflows don't settle" in both cases.
 
-The proofs are about the numbers once they're read, in whole millionths, and about runs that finish without a crash. They don't look inside the text of a report.
+**Proved of fan speeds.** The rules above are about the speed that's named, so another speed may have a much closer attempt.
+- A speed's curve is scaled and rounded as described.
+- A plan names one of your speeds. It's checked with that speed's curve, and its report is written from that curve.
+- No plan that the search finds is passed over, for a faster speed or for a refusal. A slower speed may still have a plan that the search misses.
+- A refusal only passes over slower speeds that aren't strong enough. If its own speed isn't strong enough either, it's your fastest.
+- If it says that nothing fits, none of your speeds has a plan that passes the check and balances to within 0.001 Pa.
+
+The proofs are about the numbers once they're read, and about runs that finish without a crash. They don't look inside the text of a report. They and the check work in whole millionths, which is too coarse for a near-vertical fan curve, such as one that drops 500 Pa in 0.01 L/s. With such a fan, a plan that would really work can fail the check.
 
 **Only tested.**
 - Working out the areas that a reducing joint compares, and matching a size or a setting to what's asked for.
@@ -159,4 +164,4 @@ The proofs are about the numbers once they're read, in whole millionths, and abo
 - The airflows, the miss and the metal that are worked out for an attempt that fails, and that no combination is counted twice. Refusals for up to three rooms are compared with a model that works out every attempt's miss by itself.
 - That the attempt shown for a larger job is a close one. In any attempt, a room can be at fault because of a choice that was made elsewhere.
 - That it takes the balance that's reached from the required airflows, where a fan curve allows several.
-- That it finds a plan when there is one, that the plan is small, and that a small network gets a definite answer and not exit code 3. Networks of up to three rooms are compared with a model that tries every plan. Networks of up to five are built around a known plan, with rectangular sizes, tables that start and end near the airflows, and humped fan curves. Plainer ones of up to 2,000 rooms are built the same way, and judged by a separate solver. So are ones of up to 40 rooms with a trunk at its speed limit, or a fan curve that's steep or ends near the airflow. It can still miss a plan and exit with 3, above all when many trunks are at their speed limits.
+- That it finds a plan when there is one, that the plan is small, and that a small network gets a definite answer and not exit code 3. Networks of up to three rooms are compared with a model that tries every plan. Networks of up to five are built around a known plan, with rectangular sizes, tables that start and end near the airflows, and humped fan curves. Plainer ones of up to 2,000 rooms are built the same way, and judged by a separate solver. So are ones of up to 40 rooms with a trunk at its speed limit, or a fan curve that's steep or ends near the airflow. It can still miss a plan and exit with 3, above all when many trunks are at their speed limits or the fan curve is very steep.
