@@ -25,7 +25,7 @@ json.dump({"fan": [[0, 500], [6664, 500], [6730.64, 0]], "tolerance_percent": 10
 
 **Right answer.** A plan or a refusal within seconds. README.md says that a few hundred rooms take "about 12 if it ends up exiting with 3", and sets no limit on the catalog. A stock list of this size is ordinary.
 
-**What it did.** It printed nothing for 137 s, and then "No plan was found". Without the joints that took 59 s, and with the tests' 23 sizes as well, 9 s. 300 rooms took 384 s. It doesn't take a steep fan: another job of 300 rooms, with an ordinary curve and a tolerance of 2%, took 104 s. Jobs that got a plan from this catalog took 1 or 2 s.
+**What it did.** It printed nothing for 137 s, and then "No plan was found". Without the joints that took 59 s, and with the tests' 23 sizes as well, 9 s. 300 rooms took 384 s. It doesn't take a steep fan: another job of 300 rooms, with an ordinary curve and a tolerance of 2%, took 104 s. Jobs of up to 300 rooms that got a plan from this catalog took about 2 s or less.
 
 ### Bug 2: with a constant-airflow fan, it says that the airflows don't settle when they do
 **Input.** A table's airflows have to rise, so a fan that holds 345 L/s is typed as `"fan": [[0, 1000], [345, 1000], [345.01, 0]]`. Put that in examples/office.json, fix every size and setting as in README.md's first report, and use examples/catalog.json.
