@@ -48,3 +48,63 @@ These follow the ticket or README.md, but could hurt a user.
 2. **Exit 3 doesn't say which speed is in doubt.** This bears on the question in NOTES.md. One job was shown at 41%, with a room at -33.5%, under "one may exist". Nothing fits at 41%. The doubt was at 50%, where the room is at +5.01% against 5%, and that speed isn't mentioned.
 3. **Many speeds can take minutes.** 300 rooms that end in exit 3 took 37 s with every fifth speed from 20 to 100, and 193 s with all 81. README.md warns that each speed can take a whole run, but its only figures are 10 and 30 s.
 4. **The search can miss a plan for a steep fan, even in a small office.** One of 15 rooms, whose fan drops from 500 Pa to none over 1% of its airflow, got exit 3. Yet the plan that the program drew for a level curve passed with that same fan, once it was fixed in the file.
+
+## 2027-01-07, a second look (2a0580b)
+Two more bugs were found, and both need an unusual fan curve. The code hasn't changed, so the two above are still open. No bad plan, false "Nothing fits" or panic was seen.
+
+### What was tried
+- About 2,500 jobs of up to 600 rooms, with tables as a maker might print them: rounded to whole pascals, starting above zero, or with hundreds of rows. Some had outlets with a fixed loss, or constant-flow regulators as dampers. None said that the airflows don't settle, and the slowest took 44 s.
+- Fan curves of 1,000 noisy rows, dampers with 71 settings, and 2,000 jobs with numbers at the ends of their ranges.
+- About 500 jobs run again with tighter limits, which never turned an exit 3 into a plan. 412 plans were run again with some of their sizes or settings fixed, and 174 with one room made hard to balance.
+- 9,000 jobs with dips in the fan curve, against a separate solver that takes the nearest balance. Of about 5,900 plans, 76 were at another balance. In 69, some rooms begin with too much pressure and some with too little, so the air could go either way, and each had the stall warning. The other seven were within 0.5 Pa of tipping the other way.
+- Rooms without dampers, a duct or a room exactly at its limit, repeated names in the catalog, Windows text files, and 40 buildings of 520 to 1,500 rooms.
+
+### Bug 3: with a constant-airflow fan, choosing four dampers takes seven minutes, and misses the plan
+**Input.** Run this in an empty folder, with test/ on `PYTHONPATH` and the built program in `PROGRAM`. It fixes a plan for 100 rooms, but for four settings, which leaves 10,000 combinations. The fan holds the required 6,664 L/s.
+
+```python
+import json, random, jobs
+sections = jobs.make_tree(random.Random(1), 100, 10)
+network = {"fan": [[0, 200], [13328, 200]], "tolerance_percent": 10, "sections": sections}
+_, sizes, settings = jobs.expect_sound_plan(network, jobs.make_catalog(jobs.FINE_DAMPER))
+for section in sections:
+    section["size"] = jobs.label(sizes[section["name"]])
+    if section["damper"]: section["setting"] = settings[section["name"]]
+for section in [s for s in sections if "room" in s][:4]: del section["setting"]
+network["fan"] = [[0, 1000], [6664, 1000], [6664.001, 0]]
+json.dump(network, open("network.json", "w"))
+```
+
+**Right answer.** A plan, within seconds. With `6665` in place of `6664.001`, the program prints one in 3 s. A separate solver shows that the same plan keeps every limit with this fan, and that its worst room is 9.1% out.
+
+**What it did.** It printed nothing for 427 s, and exited with 3. Its "closest attempt" has rooms at -13.3% and -15.5%, and three trunks over their speed limits, which rule 7 in NOTES.md rules out. 300 rooms, with a drop 0.01 L/s wide, took 942 s on a busy machine. README.md only says that this search "can take as long or longer" than 7 s.
+
+Bug 2 also reaches further than was thought, since a larger building needs a less steep fan. Sound plans were fixed in full, and given a fan that drops 1,000 Pa through the point where they run. These were told that the airflows don't settle:
+
+| Width of the drop | 100 rooms | 300 rooms | 1,000 rooms |
+|-|-|-|-|
+| 0.1 L/s | 10 of 18 | 13 of 17 | 30 of 31 |
+| 1 L/s | none | 1 of 17 | 9 of 31 |
+| 10 L/s | none | none | none |
+
+### Bug 4: it says that the airflows don't settle where the fan curve rises almost as fast as the losses
+**Input.** The network, and then the catalog:
+
+```json
+{"fan": [[0, 60], [80, 80.25], [120, 119.85], [200, 0]], "tolerance_percent": 10, "max_speed": 5, "depth": 300,
+ "sections": [{"name": "a", "from": "fan", "length": 1, "room": "A", "airflow": 100}]}
+```
+```json
+{"sizes": [{"diameter": 200, "friction": [[0, 0], [200, 200]], "damper": {"open": [[0, 0], [200, 0]]}}]}
+```
+
+**Right answer.** A plan with the stall warning, and exit 0. The fan gives more than the duct loses at every airflow under 105 L/s, and less at every one over it. So there's one balance, the air gets there from anywhere, and the room is at +5%.
+
+**What it did.** It exited with 3, and said "The airflows don't settle with this fan and these tables." This is rare. It came up in 7 of 4,000 jobs whose fan curves were drawn close to their losses, and in none of 5,000 with a plain dip in the example office's curve.
+
+### For the owner to decide
+These follow the tickets or README.md, but could hurt a user.
+
+5. **Fixing just a plan's sizes can lose the plan.** This is what you'd do to have the dampers set for ducts that you've drawn. Take `jobs.make_tree(random.Random(31), 20, 10)`, with no damper in every fourth room from the first, the fine dampers' catalog, a tolerance of 10% and the fan `[[0, 450], [3294, 0]]`. It gets a plan. Fix that plan's sizes, and it exits with 3 and blames five rooms, one at -15.3%. That happened to 10 of 56 such plans, with fans of 300 or 400 Pa. With a damper in every room, it happened to none of 153.
+6. **Some refusals don't show their reason.** End the example office's fan curve at 344.96 L/s, and it says that the fan "has to supply 345.0 L/s", but only covers "0.0 L/s to 345.0 L/s". A duct that's a hair "over its speed limit" can be listed as needing 100.0 L/s and getting 100.0, with no speed shown. Ask for a rectangular duct from a catalog of round ones, and it says "No size is shallow enough. No size is slow enough.", and not that there are none.
+7. **A large catalog with joints takes a lot of memory.** With bug 1's catalog and reducing joints, 2,000 rooms got a plan in 70 s on a busy machine, and took 2.5 GB. README.md says nothing of memory.
