@@ -859,3 +859,102 @@ test "fixing all of a plan's sizes and settings gives the same report, at the sa
 
   expect sized >= 20
 }
+
+// A trunk, an office and a lab. `fields` has the fan, and `lengths` has one for each section.
+fn run_office_and_lab(
+  fields: Str,
+  lengths: [Int] = [3, 8, 17],
+  office_airflow: Int = 45,
+  tolerance: Int = 10,
+) -> CommandResult {
+  text = """
+    \{{fields}, "tolerance_percent": {tolerance}, "max_speed": 4, "depth": 300,
+      "sections": [
+        \{"name": "trunk", "from": "fan", "length": {lengths[0]}},
+        \{"name": "a", "from": "trunk", "length": {lengths[1]}, "room": "Office", "airflow": {office_airflow}},
+        \{"name": "b", "from": "trunk", "length": {lengths[2]}, "room": "Lab", "airflow": 80}
+    ]}
+    """
+  sizes = [
+    `{"diameter": 160, "friction": [[0, 0], [300, 6]], "damper": {"open": [[0, 0], [300, 9]], `
+      + `"half": [[0, 0], [300, 90]], "low": [[0, 0], [300, 225]]}}`,
+    `{"diameter": 200, "friction": [[0, 0], [300, 3]], "damper": {"open": [[0, 0], [300, 6]], `
+      + `"half": [[0, 0], [300, 60]], "low": [[0, 0], [300, 150]]}}`,
+    `{"diameter": 250, "friction": [[0, 0], [300, 1.2]], "damper": {"open": [[0, 0], [300, 3.6]], `
+      + `"half": [[0, 0], [300, 36]], "low": [[0, 0], [300, 90]]}}`,
+  ]
+  run_job(text, sizes)
+}
+
+test "a constant-airflow fan gets the least metal, and runs at what its paths lose" with scenarios {
+  expected = """
+    Every room gets its air, within 10%.
+
+    Section  Size       Damper  Airflow  Speed  Limit  Depth   Loss
+             mm                     L/s    m/s    m/s     mm     Pa
+    trunk    200 round  -         125.0   3.98   4.00    300   3.75
+    a        200 round  low        48.7   1.55   4.00    300  28.24
+    b        160 round  open       76.3   3.80   4.00    300  28.24
+
+    Room    Section  Needs  Gets  Off by  Path loss  Surplus
+                       L/s   L/s                 Pa       Pa
+    Office  a         45.0  48.7   +8.2%       8.25   491.75
+    Lab     b         80.0  76.3   -4.6%      33.35   466.65
+
+    Worst path: trunk > b
+    With its dampers open, it loses 33.35 Pa of the 500.00 Pa that the fan provides at 125.0 L/s.
+    With the dampers set, the fan runs at 125.0 L/s and 31.99 Pa.
+    Duct surface: 15.46 m2
+
+    """
+  with_files(() => {
+    for end in ["125.000001", "125.01"] {
+      expect run_office_and_lab("\"fan\": [[0, 500], [125, 500], [{end}, 0]]")
+        == CommandResult { stdout: expected }
+    }
+  })
+}
+
+test "a refusal for a constant-airflow fan shows the closest attempt" with scenarios {
+  expected = """
+    Nothing fits: no sizes and settings give every room its air within 1%.
+    In the closest attempt:
+
+    Limiting section  Room    Size       Damper     Needs      Gets  Off by  Fault
+    a                 Office  160 round  half    55.0 L/s  55.8 L/s   +1.4%  too much air
+
+    """
+  fan = `"fan": [[0, 500], [135, 500], [135.000001, 0]]`
+  with_files(() => {
+    expect run_office_and_lab(fan, [8, 10, 13], office_airflow: 55, tolerance: 1)
+      == CommandResult { exit_code: 1, stdout: expected }
+  })
+}
+
+test "a constant-airflow fan gets its plan at a slower speed" with scenarios {
+  expected = """
+    Fan speed: 80%
+    Every room gets its air, within 10%.
+
+    Section  Size       Damper  Airflow  Speed  Limit  Depth   Loss
+             mm                     L/s    m/s    m/s     mm     Pa
+    trunk    200 round  -         125.0   3.98   4.00    300   3.75
+    a        200 round  low        48.7   1.55   4.00    300  28.24
+    b        160 round  open       76.3   3.80   4.00    300  28.24
+
+    Room    Section  Needs  Gets  Off by  Path loss  Surplus
+                       L/s   L/s                 Pa       Pa
+    Office  a         45.0  48.7   +8.2%       8.25   503.75
+    Lab     b         80.0  76.3   -4.6%      33.35   478.65
+
+    Worst path: trunk > b
+    With its dampers open, it loses 33.35 Pa of the 512.00 Pa that the fan provides at 125.0 L/s.
+    With the dampers set, the fan runs at 125.0 L/s and 31.99 Pa.
+    Duct surface: 15.46 m2
+
+    """
+  fan = `"fan": [[0, 800], [156.25, 800], [156.251, 0]], "fan_speeds": [100, 80, 60]`
+  with_files(() => {
+    expect run_office_and_lab(fan) == CommandResult { stdout: expected }
+  })
+}

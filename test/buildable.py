@@ -37,10 +37,7 @@ def refit(sections, sizes):
 
 def expect_plan_accepted_back(network, catalog):
     report, sizes, settings = jobs.expect_sound_plan(network, catalog)
-    for section in network["sections"]:
-        section["size"] = jobs.label(sizes[section["name"]])
-        if section["damper"]:
-            section["setting"] = settings[section["name"]]
+    jobs.fix(network, sizes, settings)
     assert jobs.run(network, catalog).stdout == report
 
 

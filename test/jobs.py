@@ -174,11 +174,12 @@ def settle(network, sizes, settings):
     raise AssertionError("the flows didn't settle")
 
 
-def run(network, catalog):
+def run(network, catalog, seconds=None):
     for name, value in [("network.json", network), ("catalog.json", {"sizes": catalog})]:
         with open(name, "w") as file:
             json.dump(value, file)
-    return subprocess.run([os.environ["PROGRAM"], "network.json", "catalog.json"], capture_output=True, text=True)
+    command = [os.environ["PROGRAM"], "network.json", "catalog.json"]
+    return subprocess.run(command, capture_output=True, text=True, timeout=seconds)
 
 
 def is_as_asked(section, size, setting, feeder):
@@ -192,9 +193,16 @@ def is_as_asked(section, size, setting, feeder):
     )
 
 
-def expect_sound_plan(network, catalog):
+def fix(network, sizes, settings=None):
+    for section in network["sections"]:
+        section["size"] = label(sizes[section["name"]])
+        if settings and section["damper"]:
+            section["setting"] = settings[section["name"]]
+
+
+def expect_sound_plan(network, catalog, seconds=None):
     """Returns the report, and each section's size and setting."""
-    outcome = run(network, catalog)
+    outcome = run(network, catalog, seconds)
     assert outcome.returncode == 0, (outcome.returncode, outcome.stdout, outcome.stderr)
     rows = [re.split(r"  +", line) for line in outcome.stdout.split("\n\n")[1].split("\n")[2:]]
     by_label = {label(size): size for size in catalog}
