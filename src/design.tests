@@ -92,6 +92,31 @@ test "a small job's refusal shows the attempt with the least miss, and then the 
   expect refused >= 50
 }
 
+test "however steep the fan curve, a small job gets the least metal, or else the closest attempt" {
+  set_time_limit(120s)
+  stock = samples.round_stock([140, 170, 250], [0.3, 2.5, 8.0])
+  var sized = 0, unbalanced = 0
+  for seed in 0..90 {
+    var rng = random.new(u64(seed))
+    (trunks, rooms) = [(0, 1), (0, 2), (1, 2), (1, 3), (2, 2)][seed % 5]
+    ducts = samples.random_network(edit rng, trunks, rooms, 0, [1, 8][seed % 2])
+    job = Job { network: samples.with_constant_airflow(edit rng, ducts), stock }
+    outcome = design(job)
+    if model.least_metal(job, []) is some(least) {
+      expect outcome is :sized(plan)
+        and model.is_sound(job, plan.picks)
+        and (model.metal(job, plan.picks) - least).abs() < 1e-4
+      sized += 1
+    } else {
+      :unbalanced(cause) = outcome else panic("a network this small is searched in full")
+      expect_closest(job, cause)
+      unbalanced += 1
+    }
+  }
+
+  expect sized >= 20 and unbalanced >= 10
+}
+
 test "a small network with awkward tables gets a plan, with no more metal than the known one" {
   set_time_limit(120s)
   for seed in 0..400 {

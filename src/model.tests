@@ -43,8 +43,17 @@ fn is_within_fan(job: Job, picks: [Pick]) -> Bool {
   lost.all(total => total <= look_up(job.network.fan, F64(job.network.required)))
 }
 
+// The airflow at which a fan first gives no more than a resistor loses.
+fn first_crossing(fan: Curve, resistance: F64) -> F64 {
+  surplus = fan.rows.map(row => F64(row.pressure) - resistance * F64(row.flow))
+  var next = 1
+  while next + 1 < fan.rows.size and surplus[next] > 0.0 { next += 1 }
+  (a, b) = (F64(fan.rows[next - 1].flow), F64(fan.rows[next].flow))
+  a + (b - a) * surplus[next - 1] / (surplus[next - 1] - surplus[next])
+}
+
 // Treats the sections as resistors, and corrects their resistances until the flows hold still.
-fn settle(job: Job, picks: [Pick]) -> List<F64> {
+pub fn settle(job: Job, picks: [Pick]) -> List<F64> {
   sections = job.network.sections
   fan = sections.size
   var flows = sections.map(section => F64(section.required)) + [F64(job.network.required)]
@@ -56,10 +65,7 @@ fn settle(job: Job, picks: [Pick]) -> List<F64> {
       conductance[section.parent else fan] += 1.0 / resistance[at]
     }
 
-    // The fan is a fixed pressure, less a resistance of its own.
-    shut_off = look_up(job.network.fan, 0.0)
-    own = (shut_off - look_up(job.network.fan, flows[fan])) / flows[fan]
-    var better = List.filled(fan + 1, shut_off / (own + 1.0 / conductance[fan]))
+    var better = List.filled(fan + 1, first_crossing(job.network.fan, 1.0 / conductance[fan]))
     for at, section in sections {
       source = section.parent else fan
       better[at] = better[source] / conductance[source] / resistance[at]

@@ -1,6 +1,7 @@
 // A job that's small enough to work by hand, as its losses are proportional to the airflow.
 import random
 import ./catalog
+import ./curve { Curve, Row }
 import ./network
 import ./rules { Job, Pick }
 import ./units { FanSpeed }
@@ -115,6 +116,22 @@ pub fn random_network(
       + "\"tolerance_percent\": {tolerance}, \"max_speed\": 4, \"depth\": 3000, "
       + "\"sections\": [{sections.join(", ")}]}"
   )
+}
+
+// A width for a near-vertical stretch of a table, from a millionth of an L/s up to a whole one.
+pub fn narrow_width(edit rng: random.Rng) -> Int { (10).pow(rng.between(0, 6)) }
+
+// The same ducts, with a fan that holds the required airflow or a little more.
+pub fn with_constant_airflow(edit rng: random.Rng, ducts: network.Network) -> network.Network {
+  top = [300, 1000, 1_000_000][rng.below(3)] * 1_000_000
+  held = ducts.required + [0, rng.below(ducts.required / 20)][rng.below(2)]
+  var rows: List<Row> = [
+    Row { flow: 0, pressure: top },
+    Row { flow: held, pressure: top },
+    Row { flow: held + narrow_width(edit rng), pressure: 0 },
+  ]
+  if rng.chance(0.5) { rows.push(Row { flow: 2 * held, pressure: 0 }) }
+  network.Network(Curve { rows }, ducts.tolerance, ducts.sections)
 }
 
 // A small job with sizes of both shapes, in which each section may ask for anything. Two of the

@@ -3,6 +3,7 @@
 import json
 import pathlib
 import random
+import re
 
 import jobs
 
@@ -51,3 +52,23 @@ for section in [s for s in sections if "room" in s][:4]:
     del section["setting"]
 network["fan"] = [[0, 1000], [6664, 1000], [6664.001, 0]]
 jobs.expect_sound_plan(network, catalog, seconds=60)
+
+
+def expect_plan_with_any_drop(network):
+    """Fixes a plan, and gives it fans that drop through the point where it runs."""
+    _, sizes, settings = jobs.expect_sound_plan(network, catalog)
+    jobs.fix(network, sizes, settings)
+    sections = network["sections"]
+    held = round(max(jobs.settle(network, sizes, settings)["fan"], jobs.required_flows(sections)["fan"]), 6)
+    for top, width in [(10000, 0.000001), (1000000, 0.000001), (10000, 0.001), (10000, 0.1)]:
+        network["fan"] = [[0, top], [held, top], [held + width, 0]]
+        report, _, _ = jobs.expect_sound_plan(network, catalog)
+        flows = jobs.settle(network, sizes, settings)
+        path = sections[:1 + next(at for at, s in enumerate(sections) if "room" in s)]
+        lost = sum(jobs.loss(s, sizes[s["name"]], settings[s["name"]], flows[s["name"]]) for s in path)
+        assert abs(float(re.search(r"the fan runs at \S+ L/s and (\S+) Pa", report)[1]) - lost) < 0.0051, lost
+
+
+for seed, (rooms, corridor) in enumerate([(5, 4), (100, 10), (300, 300), (2000, 10)]):
+    print(f"seed {seed}: {rooms} rooms, with any drop", flush=True)
+    expect_plan_with_any_drop(jobs.plant(seed, rooms, corridor, 10, catalog))
