@@ -958,3 +958,46 @@ test "a constant-airflow fan gets its plan at a slower speed" with scenarios {
     expect run_office_and_lab(fan) == CommandResult { stdout: expected }
   })
 }
+
+// The fan gives more than the duct loses at every airflow under 105 L/s, but only just.
+fn run_rising_fan(tolerance: Int) -> CommandResult {
+  text = """
+    \{"fan": [[0, 60], [80, 80.25], [120, 119.85], [200, 0]], "tolerance_percent": {tolerance},
+      "max_speed": 5, "depth": 300,
+      "sections": [\{"name": "a", "from": "fan", "length": 1, "room": "A", "airflow": 100}]}
+    """
+  run_job(text, [straight_size(200, 200, [0])])
+}
+
+test "the air settles on a fan curve that's rising almost as fast as the losses" with scenarios {
+  plan = """
+    Every room gets its air, within 10%.
+
+    Section  Size       Damper  Airflow  Speed  Limit  Depth    Loss
+             mm                     L/s    m/s    m/s     mm      Pa
+    a        200 round  open      105.0   3.34   5.00    300  105.00
+
+    Room  Section  Needs   Gets  Off by  Path loss  Surplus
+                     L/s    L/s                 Pa       Pa
+    A     a        100.0  105.0   +5.0%     100.00     0.05
+
+    Worst path: a
+    With its dampers open, it loses 100.00 Pa of the 100.05 Pa that the fan provides at 100.0 L/s.
+    With the dampers set, the fan runs at 105.0 L/s and 105.00 Pa.
+    Duct surface: 0.63 m2
+    Warning: the fan may stall. It gives only 60.00 Pa at 0.0 L/s.
+
+    """
+  refusal = """
+    Nothing fits: no sizes and settings give every room its air within 3%.
+    In the closest attempt:
+
+    Limiting section  Room  Size       Damper      Needs       Gets  Off by  Fault
+    a                 A     200 round  open    100.0 L/s  105.0 L/s   +5.0%  too much air
+
+    """
+  with_files(() => {
+    expect run_rising_fan(10) == CommandResult { stdout: plan }
+    expect run_rising_fan(3) == CommandResult { exit_code: 1, stdout: refusal }
+  })
+}
