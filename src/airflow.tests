@@ -1,5 +1,8 @@
 import random
-import ./catalog
+import ./catalog { Stock }
+import ./curve { Row }
+import ./model
+import ./network { Section }
 import ./rules
 import ./samples { job_with, litres }
 
@@ -89,5 +92,47 @@ test "a network that starts a hair from balance settles" {
       ("12.5", "12.50000{hair % 3}"),
     ])
     expect settle(job, picks_with(1)).is_settled
+  }
+}
+
+// It loses about 1 Pa for each L/s, and gets steeper or shallower at each row.
+fn kinked_table(edit rng: random.Rng) -> Curve {
+  var rows: List<Row> = [Row { flow: 0, pressure: 0 }]
+  for at in 0..20 {
+    width = rng.between(2 * litres, 12 * litres)
+    rise = width * rng.between(50, 160) / 100
+    rows.push(Row { flow: rows[at].flow + width, pressure: rows[at].pressure + rise })
+  }
+
+  Curve { rows }
+}
+
+test "however near the fan curve is to the losses, it settles at the first balance that it comes to" {
+  set_time_limit(120s)
+  plain = samples.round_stock([250], [0.0])[0]
+  for seed in 0..600 {
+    var rng = random.new(u64(seed))
+    ducts = samples.random_network(edit rng, 0, Size(1 + seed % 3), 0, 10)
+    tables = ducts.sections.map(_ => kinked_table(edit rng))
+    gap = [0.001, 0.05, 2.0][rng.below(3)] * 1e6
+    var rows: List<Row> = [Row { flow: 0, pressure: 200_000_000 }], percent = 40
+    while percent < 160 {
+      flow = ducts.required * percent / 100
+      pressure = model.pressure_for(tables, F64(flow)) + gap * (2.0 * rng.float() - 1.0)
+      rows.push(Row { flow, pressure: pressure.to_int_clamped(0, 1_000_000_000) })
+      percent += rng.between(3, 40)
+    }
+
+    rows.push(Row { flow: 2 * ducts.required, pressure: 0 })
+    fan = Curve { rows }
+    sections = ducts.sections.map(section => Section { ..section, length: 1_000_000, bends: [] })
+    job = Job {
+      network: Network(fan, ducts.tolerance, sections),
+      stock: tables.map(table => Stock { ..plain, friction: table }),
+    }
+
+    airflow = settle(job, ducts.indexes().map(at => Pick { size: at, setting: 0 }))
+    expected = model.first_balance(fan, tables, F64(ducts.required))
+    expect airflow.is_settled and (airflow.flows[tables.size] - expected).abs() < 100.0
   }
 }

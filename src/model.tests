@@ -206,3 +206,40 @@ pub fn is_strong_enough(job: Job) -> Bool {
   beyond_ends(job.network.fan, F64(job.network.required)) == 0.0
     and not attempts(job, []).is_empty()
 }
+
+// The air that rooms take in all, if they come straight from the fan and have one table each.
+fn flow_for(rooms: [Curve], pressure: F64) -> F64 {
+  rooms.sum(table => {
+    var next = 1
+    while next + 1 < table.rows.size and F64(table.rows[next].pressure) < pressure { next += 1 }
+    (a, b) = (table.rows[next - 1], table.rows[next])
+    F64(a.flow) + F64(b.flow - a.flow) * (pressure - F64(a.pressure)) / F64(b.pressure - a.pressure)
+  })
+}
+
+// The pressure at which such rooms take `flow`.
+pub fn pressure_for(rooms: [Curve], flow: F64) -> F64 {
+  var low = 0.0, high = 1e9
+  for _ in 0..60 {
+    middle = (low + high) / 2.0
+    if flow_for(rooms, middle) < flow { low = middle } else { high = middle }
+  }
+
+  low
+}
+
+// Follows such rooms' airflow from `start`, the way that the fan pushes it, to the first balance.
+// What the fan has to spare is a straight line from any table's row to the next.
+pub fn first_balance(fan: Curve, rooms: [Curve], start: F64) -> F64 {
+  var flow = start, surplus = look_up(fan, start) - pressure_for(rooms, start)
+  way = if surplus > 0.0 { 1.0 } else { -1.0 }
+  corners = fan.rows.map(row => F64(row.flow))
+    + rooms.flat_map(table => table.rows.map(row => flow_for(rooms, F64(row.pressure))))
+  for next in corners.filter(each => (each - start) * way > 0.0).sorted_by(each => each * way) {
+    left = look_up(fan, next) - pressure_for(rooms, next)
+    if left * way <= 0.0 { return flow + (next - flow) * surplus / (surplus - left) }
+    (flow, surplus) = (next, left)
+  }
+
+  panic("the fan curve crosses the losses")
+}
