@@ -1,16 +1,18 @@
 // Works out the airflows that a network settles at, once its sizes and settings are chosen. They're
 // the ones at which every path loses just what the fan provides. Air that one room takes changes
 // the pressure for all the others, so they're found together, by Newton's method.
-import ./curve { Curve, Tangent }
+import ./curve { Curve, FineFlow, Tangent }
 import ./duct
 import ./network { Network }
 import ./rules { Job, Pick, Plan }
 import ./units { Flow }
 
-const max_steps = 100
+const usual_steps = 100
+const runaway_flow = 1e15  // a thousand times what any table could cover
 const max_halvings = 60
 const close_enough = 0.1  // millionths of a pascal
 const least_slope = 1e-6  // stands in for a slope of 0, which Newton's method would divide by
+const hair = 0.01  // how far past a row a step stops, so that the next one goes by the span beyond
 
 // The lists have an item for each section, and then one for the fan.
 pub data Airflow {
@@ -26,7 +28,7 @@ pub fn Airflow.whole_flow(self, at: Int) -> Int {
   @flows[at].round().to_int_clamped(Int.min_value(), Int.max_value())
 }
 
-pub fn losses_at(job: Job, fan: Curve, picks: [Pick], flows: [F64]) -> List<Tangent> {
+pub fn losses_at(job: Job, fan: Curve, picks: [Pick], flows: [FineFlow]) -> List<Tangent> {
   var losses = List.filled_by(picks.size, at => {
     duct.tangent(job.network.sections[at], job.stock[picks[at].size], picks[at].setting, flows[at])
   })
@@ -47,17 +49,49 @@ pub fn pressures_left(network: Network, losses: [Tangent]) -> List<F64> {
   left
 }
 
-fn is_balanced(network: Network, losses: [Tangent]) -> Bool {
-  left = pressures_left(network, losses)
+// Whether the path to every room leaves `surplus` of the fan's pressure.
+fn all_leave(network: Network, left: [F64], surplus: F64) -> Bool {
+  margin = max(close_enough, 1e-13 * left[network.sections.size].abs())
   for at, section in network.sections {
-    if section.room is not none and not left[at].abs() < close_enough { return false }
+    if section.room is not none and not (left[at] - surplus).abs() < margin { return false }
   }
 
   true
 }
 
-// Returns the change in each flow that would balance the network if the losses were straight lines.
-fn newton_step(network: Network, losses: [Tangent]) -> List<F64> {
+fn is_balanced(network: Network, losses: [Tangent]) -> Bool {
+  all_leave(network, pressures_left(network, losses), 0.0)
+}
+
+// The change in the fan's airflow that brings its curve to the line of what the ducts need. It
+// stops at either end of a span that rises, or it could jump over the place where the air would
+// settle, to a later one.
+fn change_at_fan(fan: Curve, flow: FineFlow, ducts: Tangent) -> F64 {
+  var span = fan.span_near(flow)
+  var change = 0.0
+  var surplus = fan.tangent(flow).pressure - ducts.pressure
+  way = if surplus > 0.0 { 1 } else { -1 }
+  while 0 <= span + way < fan.rows.size - 1 {
+    row = fan.rows[max(span, span + way)]
+    distance = flow.distance_to(row)
+    at_row = F64(row.pressure) - ducts.pressure - ducts.slope * distance
+    if at_row * F64(way) < 0.0 { break }
+    if max(fan.slope(span), fan.slope(span + way)) > 0.0 { return distance + F64(way) * hair }
+    (span, change, surplus) = (span + way, distance, at_row)
+  }
+
+  // The lines meet in this span, unless it's the last and they never do.
+  closing = ducts.slope - fan.slope(span)
+  change + surplus / if closing > 0.0 { closing } else { least_slope }
+}
+
+data Step {
+  changes: List<F64>,  // in each flow
+  needed: F64,         // the pressure that the ducts would need for the fan's airflow as it is
+}
+
+// Returns the step that would balance the network if the ducts' losses were straight lines.
+fn newton_step(network: Network, curve: Curve, flows: [FineFlow], losses: [Tangent]) -> Step {
   fan = network.sections.size
 
   // A section and all that it feeds act as one line, and so do the branches at a junction, whose
@@ -75,11 +109,16 @@ fn newton_step(network: Network, losses: [Tangent]) -> List<F64> {
     offset[section.parent else fan] += lines[at].pressure / lines[at].slope
   }
 
-  // Where a fan curve rises, it's never taken to be as steep as the network's, which would send
-  // the step the wrong way.
-  resistance = 1.0 / conductance[fan]
-  fan_slope = max(losses[fan].slope, -0.9 * resistance)
-  total = -(losses[fan].pressure + offset[fan] * resistance) / (resistance + fan_slope)
+  // Where the fan curve rises, a small error could send the air the wrong way for good. So there
+  // the fan's airflow is held until the paths all lose the same.
+  ducts = Tangent { pressure: offset[fan] / conductance[fan], slope: 1.0 / conductance[fan] }
+  is_held = is_fan_rising(losses)
+    and not all_leave(
+      network,
+      pressures_left(network, losses),
+      -losses[fan].pressure - ducts.pressure,
+    )
+  total = if is_held { 0.0 } else { change_at_fan(curve, flows[fan], ducts) }
 
   var changes = List.filled(fan + 1, total)
   for at, section in network.sections {
@@ -88,61 +127,114 @@ fn newton_step(network: Network, losses: [Tangent]) -> List<F64> {
     changes[at] = (pressure - lines[at].pressure) / lines[at].slope
   }
 
-  changes
+  Step { changes, needed: ducts.pressure }
 }
 
-// Negative while going further along `changes` brings the network nearer to balance. It's added up
+fn is_fan_rising(losses: [Tangent]) -> Bool { losses[losses.size - 1].slope < 0.0 }
+
+// Negative while going further along the step brings the network nearer to balance. It's added up
 // by room, as a sum over the sections would be lost in rounding errors near the end.
-fn overshoot(network: Network, losses: [Tangent], changes: [F64]) -> F64 {
+fn Step.overshoot(self, network: Network, losses: [Tangent]) -> F64 {
+  fan = network.sections.size
   left = pressures_left(network, losses)
-  var total = 0.0
+  surplus = left[fan] - @needed
+  var total = -surplus * @changes[fan]
   for at, section in network.sections {
-    if section.room is not none { total -= left[at] * changes[at] }
+    if section.room is not none { total += (surplus - left[at]) * @changes[at] }
   }
 
   total
 }
 
-// How much of a `change` in the fan's airflow to take at once. A step stops just inside any stretch
-// where the curve rises, or it could jump over the place where the air would settle, to a later
-// one.
-fn share_to_take(fan: Curve, flow: F64, change: F64) -> F64 {
+fn largest(flows: [FineFlow]) -> F64 {
+  var most = 0.0
+  for flow in flows { most = max(most, flow.whole.abs()) }
+  most
+}
+
+// How much of a step to take at once.
+fn Step.longest_share(self, job: Job, picks: [Pick], flows: [FineFlow], losses: [Tangent]) -> F64 {
+  // Where the losses are level, a step could go so far that the way back would take for ever.
+  reach = 4.0 * max(largest(flows), F64(job.network.required))
   var share = 1.0
-  for at in 1..fan.rows.size {
-    (left, right) = (fan.rows[at - 1], fan.rows[at])
-    if right.pressure <= left.pressure { continue }
-    distance = if change > 0.0 { F64(left.flow) - flow } else { flow - F64(right.flow) }
-    if distance > 0.0 { share = min(share, (distance + 0.5) / change.abs()) }
+  for change in @changes {
+    if share * change.abs() > reach { share = reach / change.abs() }
+  }
+
+  if not is_fan_rising(losses) { return share }
+
+  // Across a row where a loss levels off, it could cross a rising fan curve and cross back.
+  for at, pick in picks {
+    change = @changes[at]
+    duct.each_table(job.network.sections[at], job.stock[pick.size], pick.setting, (table, _) => {
+      (start, end) = (table.span_near(flows[at]), table.span_near(flows[at].plus(change)))
+      for span in min(start, end)..max(start, end) {
+        if table.slope(span + 1) >= table.slope(span) { continue }
+        share =
+          min(share, (flows[at].distance_to(table.rows[span + 1]).abs() + hair) / change.abs())
+      }
+    })
   }
 
   share
+}
+
+// A few steps are usually enough, but at worst they stop at every row. So the search goes on for
+// that long, unless the air has run away beyond any table.
+fn is_worth_a_step(job: Job, fan: Curve, picks: [Pick], flows: [FineFlow], taken: Int) -> Bool {
+  if largest(flows) > runaway_flow { return false }
+  if taken < usual_steps { return true }
+  var rows = fan.rows.size
+  for at, pick in picks {
+    duct.each_table(job.network.sections[at], job.stock[pick.size], pick.setting, (table, _) => {
+      rows += table.rows.size
+    })
+  }
+
+  taken < usual_steps + 4 * rows
 }
 
 pub fn settle(job: Job, picks: [Pick]) -> Airflow { settle_with(job, job.network.fan, picks) }
 
 // The airflows that there would be with another fan.
 pub fn settle_with(job: Job, fan: Curve, picks: [Pick]) -> Airflow {
-  var flows = job.network.sections.map(section => F64(section.required))
-  flows.push(F64(job.network.required))
-  var losses = losses_at(job, fan, picks, flows), passes = 1
-  for _ in 0..max_steps + fan.rows.size {
-    if is_balanced(job.network, losses) { break }
-    changes = newton_step(job.network, losses)
-    allowed = 0.1 * overshoot(job.network, losses, changes).abs()
+  network = job.network
+  var flows = network.sections.map(section => FineFlow(F64(section.required)))
+  flows.push(FineFlow(F64(network.required)))
+  var losses = losses_at(job, fan, picks, flows), passes = 1, taken = 0
+  while not is_balanced(network, losses) and is_worth_a_step(job, fan, picks, flows, taken) {
+    step = newton_step(network, fan, flows, losses)
+    at_start = step.overshoot(network, losses).abs()
     start = copy flows
+    taken += 1
 
-    // A whole step can jump to and fro over a kink in a table for ever.
-    var share = share_to_take(fan, flows[picks.size], changes[picks.size])
-    for _ in 0..max_halvings {
-      for at, change in changes { flows[at] = start[at] + share * change }
+    // A whole step can jump to and fro over a kink in a table for ever. A shorter one mustn't stop
+    // where it has done next to nothing, or it would never get onto a near-vertical span.
+    var share = step.longest_share(job, picks, flows, losses)
+    var too_short = 0.0, too_long = share
+    for halvings in 0..max_halvings {
+      for at, change in step.changes { flows[at] = start[at].plus(share * change) }
       losses = losses_at(job, fan, picks, flows)
       passes += 1
-      if overshoot(job.network, losses, changes) <= allowed { break }
-      share /= 2.0
+      overshoot = step.overshoot(network, losses)
+      if overshoot > 0.1 * at_start {
+        too_long = share
+      } else if halvings > 0 and overshoot < -0.9 * at_start {
+        too_short = share
+      } else {
+        break
+      }
+
+      share = (too_short + too_long) / 2.0
     }
   }
 
-  Airflow { is_settled: is_balanced(job.network, losses), flows, losses, passes }
+  Airflow {
+    is_settled: is_balanced(network, losses),
+    flows: flows.map(flow => flow.whole + flow.part),
+    losses,
+    passes,
+  }
 }
 
 // Rounds the rooms' flows to whole units, and adds them up again so that no air is lost. Returns

@@ -68,7 +68,7 @@ test "a network with no losses and a fan that never weakens doesn't settle" {
   job = Job { ..job_with([("[400, 60]", "[400, 100]")]), stock: [stock, stock] }
   airflow = settle(job, picks_with(0))
   expect not airflow.is_settled and airflow.to_plan(job.network, picks_with(0)) is none
-  expect airflow.passes > max_steps
+  expect 1 < airflow.passes < usual_steps
 }
 
 test "a large network settles, however badly its dampers are set" {

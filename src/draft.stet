@@ -7,6 +7,7 @@
 // it doesn't matter which one ends up losing the most. Where a branch has a joint to keep, the
 // junction has costs for each size that could arrive there too.
 import ./choices { Choice, Choices }
+import ./curve { FineFlow }
 import ./duct
 import ./lessons { Lessons }
 import ./rules { Job, Pick }
@@ -137,7 +138,7 @@ fn Drafter.offers(self, at: Size, terms: Terms) -> List<Offer> {
     is_tight = flow < F64(choice.flows.low) or peak > F64(choice.flows.high)
     price = base + if is_tight { terms.penalty } else { 0.0 }
     stock = @job.stock[choice.pick.size]
-    Offer(choice, price, duct.tangent(section, stock, choice.pick.setting, flow).pressure)
+    Offer(choice, price, duct.tangent(section, stock, choice.pick.setting, FineFlow(flow)).pressure)
   })
 }
 
@@ -188,7 +189,7 @@ pub fn draft(job: Job, options: Choices, lessons: Lessons) -> List<Pick> {
   sections = job.network.sections
   least_metal = options.by_section.sum(each => each[0].metal)
   room_metal = max(least_metal / F64(sections.count(section => section.room is not none)), 100.0)
-  fan_pressure = job.network.fan.tangent(lessons.flows[sections.size]).pressure
+  fan_pressure = job.network.fan.tangent(FineFlow(lessons.flows[sections.size])).pressure
   drafter = Drafter { job, options, lessons, room_metal, step: max(fan_pressure, 1.0) / F64(steps) }
   costs = drafter.costs_beyond()
 

@@ -3,7 +3,7 @@ part proofs/duct
 
 import math { pi }
 import ./catalog { Shape, Stock }
-import ./curve { Curve, Tangent }
+import ./curve { Curve, FineFlow, Tangent }
 import ./network { Form, Section }
 import ./units { Flow, Loss, Millimetres, Speed, million }
 
@@ -200,7 +200,7 @@ pub fn each_table(section: Section, stock: Stock, setting: Size?, visit: fn(Curv
 }
 
 // An estimate of `loss` for searches, which has a value at any airflow.
-pub fn tangent(section: Section, stock: Stock, setting: Size?, flow: F64) -> Tangent {
+pub fn tangent(section: Section, stock: Stock, setting: Size?, flow: FineFlow) -> Tangent {
   var total = Tangent { pressure: 0.0, slope: 0.0 }
   each_table(section, stock, setting, (table, times) => {
     part = table.tangent(flow)

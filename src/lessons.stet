@@ -1,6 +1,7 @@
 // What the attempts so far have shown, for the next draft to go by.
 import ./airflow
 import ./attempt { Attempt }
+import ./curve { FineFlow }
 import ./network { Network }
 import ./rules { Job, Pick }
 import ./units { million }
@@ -80,7 +81,8 @@ pub fn Lessons.learn(edit self, job: Job, last: Attempt) {
   }
 
   @flows = flows
-  left = airflow.pressures_left(network, airflow.losses_at(job, network.fan, last.picks, @flows))
+  expected = airflow.losses_at(job, network.fan, last.picks, @flows.map(flow => FineFlow(flow)))
+  left = airflow.pressures_left(network, expected)
   lost = network.path_totals(rules.open_losses(job, last.picks))
   provided = network.fan.at(network.required) else panic("the fan curve was checked")
   for at, section in network.sections {
