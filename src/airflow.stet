@@ -5,28 +5,27 @@ import ./curve { Curve, FineFlow, Tangent }
 import ./duct
 import ./network { Network }
 import ./rules { Job, Pick, Plan }
-import ./units { Flow }
+import ./units { Flow, Loss, Pressure }
 
 const usual_steps = 100
 const runaway_flow = 1e15  // a thousand times what any table could cover
 const max_halvings = 60
 const close_enough = 0.1  // millionths of a pascal
+const max_rounding = 1000.0  // how far a pressure may be moved to put it on its table
 const least_slope = 1e-6  // stands in for a slope of 0, which Newton's method would divide by
 const hair = 0.01  // how far past a row a step stops, so that the next one goes by the span beyond
 
 // The lists have an item for each section, and then one for the fan.
 pub data Airflow {
   flows: List<F64>,
-  losses: List<Tangent>,  // The fan's is negative, as it adds pressure.
+  whole_flows: List<Int>,  // They lose no air, and each is out by less than a unit.
+  losses: List<Tangent>,   // The fan's is negative, as it adds pressure.
   is_settled: Bool,
   passes: Int,  // how many times the losses were worked out
 }
 
-// The flow in section `at`, or the fan's, to the nearest unit. It may be negative or beyond any
-// table.
-pub fn Airflow.whole_flow(self, at: Int) -> Int {
-  @flows[at].round().to_int_clamped(Int.min_value(), Int.max_value())
-}
+// The flow in section `at`, or the fan's. It may be negative or beyond any table.
+pub fn Airflow.whole_flow(self, at: Int) -> Int { @whole_flows[at] }
 
 pub fn losses_at(job: Job, fan: Curve, picks: [Pick], flows: [FineFlow]) -> List<Tangent> {
   var losses = List.filled_by(picks.size, at => {
@@ -229,24 +228,78 @@ pub fn settle_with(job: Job, fan: Curve, picks: [Pick]) -> Airflow {
     }
   }
 
+  found = flows.map(flow => flow.whole + flow.part)
   Airflow {
     is_settled: is_balanced(network, losses),
-    flows: flows.map(flow => flow.whole + flow.part),
+    whole_flows: round_flows(network, found),
+    flows: found,
     losses,
     passes,
   }
 }
 
-// Rounds the rooms' flows to whole units, and adds them up again so that no air is lost. Returns
-// none if they're beyond the range of any table.
-pub fn Airflow.to_plan(self, network: Network, picks: [Pick]) -> Plan? {
-  var flows = List<Flow>.filled(picks.size, 0), fan_flow: Flow = 0
+fn nearest_whole(amount: F64) -> Int {
+  amount.round().to_int_clamped(Int.min_value(), Int.max_value())
+}
+
+// Shares the air out from the fan. Each branch gets the nearest whole flow, unless that would leave
+// the later ones at its junction about a unit out.
+fn round_flows(network: Network, flows: [F64]) -> List<Int> {
+  fan = network.sections.size
+  var for_later = List.filled(fan, 0.0), totals = List.filled(fan + 1, 0.0)
   for at, section in reverse network.sections {
-    if section.room is not none { flows[at] = try Flow.of(try @flows[at].round().to_int()) }
-    flow = flows[at]
-    edit total = if section.parent is some(parent) { flows[parent] } else { fan_flow }
-    total = try Flow.of(total + flow)
+    for_later[at] = totals[section.parent else fan]
+    totals[section.parent else fan] += flows[at]
   }
 
-  Plan { picks: copy picks, flows, fan_flow }
+  var whole = List.filled(fan + 1, flows[fan].round()), shared = List.filled(fan + 1, 0.0)
+  for at, section in network.sections {
+    source = section.parent else fan
+    spare = whole[source] - shared[source] - for_later[at]
+    whole[at] = min(max(flows[at].round(), (spare - 0.9).ceil()), (spare + 0.9).floor())
+    shared[source] += whole[at]
+  }
+
+  whole.map(flow => nearest_whole(flow))
+}
+
+// The nearest to `found` that a table has `near` the whole flow, which is the same but for
+// rounding. Returns none if the air is really past the end of the table, though by less than a
+// unit.
+fn on_table(found: F64, near: (Loss, Loss)?) -> Loss? {
+  (least, most) = try near
+  pressure = min(max(i128(nearest_whole(found)), least), most)
+  if (F64(pressure) - found).abs() <= max_rounding { pressure } else { none }
+}
+
+// Section `at`'s loss. Returns none if its airflow is beyond its tables.
+pub fn Airflow.loss(self, job: Job, picks: [Pick], at: Int) -> Loss? {
+  (section, pick) = (try job.network.sections.get(at), try picks.get(at))
+  flow = try Flow.of(@whole_flow(at))
+  on_table(
+    @losses[at].pressure,
+    duct.loss_near(section, try job.stock.get(pick.size), pick.setting, flow),
+  )
+}
+
+// Returns none if the fan's airflow is beyond its curve.
+pub fn Airflow.fan_pressure(self, network: Network) -> Pressure? {
+  fan = network.sections.size
+  (least, most) = try network.fan.near(try Flow.of(@whole_flow(fan)))
+  Pressure.of(try on_table(-@losses[fan].pressure, (i128(least), i128(most))))
+}
+
+// Whether section `at`'s loss could change by more than rounding within a unit.
+pub fn Airflow.is_steep(self, at: Int) -> Bool { @losses[at].slope.abs() > max_rounding / 2.0 }
+
+// Returns none if the airflows are beyond any of the tables.
+pub fn Airflow.to_plan(self, job: Job, picks: [Pick]) -> Plan? {
+  var flows = List<Flow>(), losses = List<Loss>()
+  for at in 0..picks.size {
+    losses.push(try @loss(job, picks, at))
+    flows.push(Flow(@whole_flow(at)))
+  }
+
+  fan_pressure = try @fan_pressure(job.network)
+  Plan { picks: copy picks, flows, losses, fan_flow: Flow(@whole_flow(picks.size)), fan_pressure }
 }

@@ -17,7 +17,7 @@ fn picks_with(near_setting: Size) -> List<Pick> {
 fn settled_plan(job: Job, picks: [Pick]) -> Plan {
   airflow = settle(job, picks)
   expect airflow.is_settled
-  airflow.to_plan(job.network, picks) else panic("the flows are in range")
+  airflow.to_plan(job, picks) else panic("the flows are in range")
 }
 
 test "a balanced network settles at the required airflows" {
@@ -29,7 +29,7 @@ test "a balanced network settles at the required airflows" {
 test "opening one room's damper takes air from the other" {
   // The branches share 0.15 Pa for each L/s, the main duct loses 0.1 and the fan gives up 0.1.
   plan = settled_plan(job_with([]), picks_with(0))
-  expect plan.flows == [285_714_285, 214_285_714, 71_428_571]
+  expect plan.flows == [285_714_286, 214_285_714, 71_428_572]
   expect plan.fan_flow == plan.flows[0]
 }
 
@@ -67,7 +67,7 @@ test "a network with no losses and a fan that never weakens doesn't settle" {
   stock = catalog.read(`{"sizes": [` + lossless + "]}")[0]
   job = Job { ..job_with([("[400, 60]", "[400, 100]")]), stock: [stock, stock] }
   airflow = settle(job, picks_with(0))
-  expect not airflow.is_settled and airflow.to_plan(job.network, picks_with(0)) is none
+  expect not airflow.is_settled and airflow.to_plan(job, picks_with(0)) is none
   expect 1 < airflow.passes < usual_steps
 }
 

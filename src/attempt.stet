@@ -26,12 +26,10 @@ spec fn has_fault(job: Job, picks: [Pick], settled: Airflow, at: Int, fault: Fau
     :too_much_air => is_off and flow > section.required
     :too_little_air => is_off and flow < section.required
     :too_fast => not duct.is_within_speed(stock.shape, flow, section.max_speed)
-    :off_table =>
-      Flow.of(flow) is none or duct.loss(section, stock, pick.setting, Flow(flow)) is none
-    :off_fan_curve => section.parent is none
-      and not job.network.fan.lowest_flow()
-        <= settled.whole_flow(picks.size)
-        <= job.network.fan.highest_flow()
+    :off_table => Flow.of(flow) is none
+      or duct.loss(section, stock, pick.setting, Flow(flow)) is none
+      or settled.is_steep(at) and settled.loss(job, picks, at) is none
+    :off_fan_curve => section.parent is none and settled.fan_pressure(job.network) is none
   }
 }
 
@@ -66,9 +64,14 @@ fn fault_in(job: Job, picks: [Pick], settled: Airflow, at: Size) -> Fault? {
   (lowest, highest) = duct.covered_flows(section, stock, picks[at].setting)
   if not lowest <= flow <= highest { return :off_table }
 
-  fan = job.network.fan
-  is_on_curve = fan.lowest_flow() <= settled.whole_flow(picks.size) <= fan.highest_flow()
-  if section.parent is none and not is_on_curve { :off_fan_curve } else { none }
+  // Less than a unit past the end of a near-vertical table, only the pressure shows it.
+  if settled.is_steep(at) and settled.loss(job, picks, at) is none { return :off_table }
+
+  if section.parent is none and settled.fan_pressure(job.network) is none {
+    :off_fan_curve
+  } else {
+    none
+  }
 }
 
 fn outside(flow: F64, low: i128, high: i128) -> F64 {
@@ -129,7 +132,7 @@ pub fn Attempt.plan(self, job: Job) -> Plan? {
   claim if result is some(plan) { rules.check(job, plan) }
 
   if not @airflow.is_settled { return none }
-  plan = try @airflow.to_plan(job.network, @picks)
+  plan = try @airflow.to_plan(job, @picks)
   if rules.check(job, plan) { plan } else { none }
 }
 
@@ -139,8 +142,8 @@ pub fn Attempt.is_closer_than(self, other: Attempt) -> Bool {
   @miss < other.miss or @miss == other.miss and @metal < other.metal
 }
 
-// A plan comes first. An attempt can miss by nothing and still not be one, if its tables are too
-// steep to balance in whole units.
+// A plan comes first. An attempt can miss by nothing and still not be one, if it's a hair past
+// the end of a near-vertical table.
 pub fn Attempt.beats(self, job: Job, other: Attempt) -> Bool {
   is_plan = @is_plan(job)
   if is_plan == other.is_plan(job) { @is_closer_than(other) } else { is_plan }

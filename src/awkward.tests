@@ -6,7 +6,7 @@ import ./curve { Curve, Row }
 import ./network { Network, Section }
 import ./rules { Job, Pick, Plan }
 import ./samples { litres }
-import ./units { Flow, Pressure, million }
+import ./units { Flow, Loss, Pressure, million }
 
 pub type Kind =
   | falling  // The fan curve falls and the losses rise, so the air settles in only one way.
@@ -115,7 +115,7 @@ fn propose(edit rng: Rng, kind: Kind, rooms: Size) -> Planted {
   }
 
   pressure = rng.between(40, 300) * million
-  var stock = List<Stock>(), picks = List<Pick>(), left = List<Int>()
+  var stock = List<Stock>(), picks = List<Pick>(), left = List<Int>(), losses = List<Loss>()
   for at, section in sections {
     (required, flow) = (section.required, flows[at])
     start = if section.parent is some(parent) { left[parent] } else { pressure }
@@ -130,6 +130,7 @@ fn propose(edit rng: Rng, kind: Kind, rooms: Size) -> Planted {
     }
 
     left.push(start - bare - throttle)
+    losses.push(bare + throttle)
     picks.push(Pick { size: at, setting: if section.has_damper { 1 } else { none } })
     stock.push(Stock {
       shape: tight_shape(edit rng, section, max(required, flow)),
@@ -145,7 +146,7 @@ fn propose(edit rng: Rng, kind: Kind, rooms: Size) -> Planted {
   fan = fan_curve(edit rng, kind, needs.required, fan_flow, pressure)
   Planted {
     job: Job { network: Network(fan, needs.tolerance, given), stock },
-    plan: Plan { picks, flows, fan_flow },
+    plan: Plan { picks, flows, losses, fan_flow, fan_pressure: pressure },
   }
 }
 

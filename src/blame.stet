@@ -1,7 +1,8 @@
 // Chooses the sections to name when the rooms couldn't be balanced.
 import ./attempt { Attempt }
+import ./duct
 import ./network { Network, path_total }
-import ./rules { Job, Pick, Plan }
+import ./rules { Job, Pick }
 import ./units { Loss }
 
 pub type Blame = faults(closest: Attempt) | unsettled(Imbalance)
@@ -41,8 +42,11 @@ pub spec fn names_its_cause(job: Job, blame: Blame) -> Bool {
 }
 
 fn required_losses(job: Job, picks: [Pick]) -> List<Loss> {
-  flows = job.network.sections.map(section => section.required)
-  rules.settled_losses(job, Plan { picks, flows, fan_flow: job.network.required })
+  List.filled_by(picks.size, at => {
+    section = job.network.sections[at]
+    duct.loss(section, job.stock[picks[at].size], picks[at].setting, section.required)
+      else panic("the size fits")
+  })
 }
 
 fn furthest_room(network: Network, losses: [Loss]) -> (Size, Loss) {

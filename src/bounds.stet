@@ -32,7 +32,7 @@ pub fn fan_flows(job: Job) -> Span {
   Span { low: max(least, network.fan.lowest_flow()), high: min(most, network.fan.highest_flow()) }
 }
 
-// What the fan could provide at any of `flows`, which its curve has to cover.
+// What the fan could provide within a unit of any of `flows`, which its curve has to cover.
 pub fn fan_pressures(job: Job, flows: Span) -> Span {
   claim every plan: Plan {
     if is_sound(job, plan) and flows.has(plan.fan_flow) {
@@ -40,7 +40,11 @@ pub fn fan_pressures(job: Job, flows: Span) -> Span {
     }
   }
 
-  (low, high) = job.network.fan.extremes(Flow(flows.low), Flow(flows.high))
+  fan = job.network.fan
+  (low, high) = fan.extremes(
+    Flow(max(flows.low - 1, fan.lowest_flow())),
+    Flow(min(flows.high + 1, fan.highest_flow())),
+  )
   Span { low, high }
 }
 

@@ -19,7 +19,7 @@ pub data Choice {
 pub spec fn Choice.is_made(self, job: Job, plan: Plan, at: Int) -> Bool {
   plan.picks.get(at) == @pick
     and @open_loss == open_loss_in(job, plan, at)
-    and @losses.has(loss_in(job, plan, at))
+    and @losses.has(loss_in(plan, at))
 }
 
 // The airflows that section `at` may have. The size has to fit, and have all its tables.
@@ -38,22 +38,22 @@ pub fn allowed_flows(job: Job, at: Size, pick: Pick) -> Span {
   }
 }
 
-// What section `at` could lose at any of `flows`, which its tables have to cover.
+// What section `at` could lose within a unit of any of `flows`, which its tables have to cover.
 pub fn losses_over(job: Job, at: Size, pick: Pick, flows: Span) -> Span {
   claim every plan: Plan {
     if is_sound(job, plan) and plan.picks[at] == pick and flows.has(plan.flows[at]) {
-      result.has(loss_in(job, plan, at))
+      result.has(loss_in(plan, at))
     }
   } by {
     if is_sound(job, plan) and plan.picks[at] == pick and flows.has(plan.flows[at]) {
-      duct.loss_never_falls(
+      duct.near_loss_never_falls(
         job.network.sections[at],
         job.stock[pick.size],
         pick.setting,
         Flow(flows.low),
         plan.flows[at],
       )
-      duct.loss_never_falls(
+      duct.near_loss_never_falls(
         job.network.sections[at],
         job.stock[pick.size],
         pick.setting,
@@ -65,11 +65,11 @@ pub fn losses_over(job: Job, at: Size, pick: Pick, flows: Span) -> Span {
 
   section = job.network.sections[at]
   stock = job.stock[pick.size]
-  Span {
-    low: duct.loss(section, stock, pick.setting, Flow(flows.low)) else panic("it's in the tables"),
-    high: duct.loss(section, stock, pick.setting, Flow(flows.high))
-      else panic("it's in the tables"),
-  }
+  (low, _) =
+    duct.loss_near(section, stock, pick.setting, Flow(flows.low)) else panic("it's in the tables")
+  (_, high) =
+    duct.loss_near(section, stock, pick.setting, Flow(flows.high)) else panic("it's in the tables")
+  Span { low, high }
 }
 
 // Returns none if the tables don't cover the required airflow.

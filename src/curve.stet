@@ -2,7 +2,7 @@
 // provides.
 part proofs/curve
 
-import ./units { FanSpeed, Flow, Length, Pressure, million }
+import ./units { FanSpeed, Flow, Length, Pressure, just_over, just_under, million }
 
 pub data Row { flow: Flow, pressure: Pressure }
 
@@ -91,28 +91,58 @@ pub fn Curve.extremes(self, low: Flow, high: Flow) -> (Int, Int) {
   (least, most)
 }
 
-pub spec fn Curve.gives_less_below(self, flow: Flow) -> Bool {
-  @at(flow) is some(pressure) and any lower: Flow {
-    lower < flow and @at(lower) is some(less) and less < pressure
+// The least and the most pressure within a unit of `flow`. Returns none beyond the ends of the
+// table.
+pub fn Curve.near(self, flow: Flow) -> (Int, Int)? {
+  claim (result is none) == (@at(flow) is none)
+  claim if result is some((least, most)) {
+    every other: Flow {
+      if flow - 1 <= other <= flow + 1 and @at(other) is some(pressure) {
+        least <= pressure <= most
+      }
+    }
+      and any other: Flow { flow - 1 <= other <= flow + 1 and @at(other) == least }
+      and any other: Flow { flow - 1 <= other <= flow + 1 and @at(other) == most }
+  }
+
+  pressure = try @at(flow)
+  (under, over) = (@at(just_under(flow)) else pressure, @at(just_over(flow)) else pressure)
+  (min(pressure, min(under, over)), max(pressure, max(under, over)))
+}
+
+// The lowest airflow within a unit of `flow` at which the table gives at least `pressure`.
+fn Curve.first_to_give(self, flow: Flow, pressure: Pressure) -> Flow? {
+  if @at(just_under(flow)) is some(given) and given >= pressure { return just_under(flow) }
+  if @at(flow) is some(given) and given >= pressure { return flow }
+  if @at(just_over(flow)) is some(given) and given >= pressure { just_over(flow) } else { none }
+}
+
+// Whether a fan that runs at `pressure`, within a unit of `flow`, gives less at a lower airflow.
+pub spec fn Curve.gives_less_below(self, flow: Flow, pressure: Pressure) -> Bool {
+  @first_to_give(flow, pressure) is some(running) and any lower: Flow {
+    lower < running and @at(lower) is some(less) and less < pressure
   }
 }
 
-// The first row with the least pressure among those below `flow`, if that's less than the pressure
-// at `flow`, which has to be in the table.
-pub fn Curve.dip_below(self, flow: Flow) -> Row? {
-  claim (result is not none) == @gives_less_below(flow)
+// The first row with the least pressure among those below where a fan runs, if that's less than
+// the `pressure` that it runs at.
+pub fn Curve.dip_below(self, flow: Flow, pressure: Pressure) -> Row? {
+  claim (result is not none) == @gives_less_below(flow, pressure)
   claim if result is some(dip) {
-    @rows.has(dip) and dip.flow < flow and every row in @rows {
-      if row.flow < flow {
-        dip.pressure < row.pressure or dip.pressure == row.pressure and dip.flow <= row.flow
+    @rows.has(dip)
+      and @first_to_give(flow, pressure) is some(running)
+      and dip.flow < running
+      and every row in @rows {
+        if row.flow < running {
+          dip.pressure < row.pressure or dip.pressure == row.pressure and dip.flow <= row.flow
+        }
       }
-    }
   }
 
-  pressure = @at(flow) else panic("it's in the table")
-  proof rows_show_any_dip(self, flow, pressure)
+  running = @first_to_give(flow, pressure) else panic("the fan runs on its curve")
+  proof rows_show_any_dip(self, running, pressure)
   @rows
-    .filter(row => row.flow < flow and row.pressure < pressure)
+    .filter(row => row.flow < running and row.pressure < pressure)
     .min_by(row => (row.pressure, row.flow))
 }
 

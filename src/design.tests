@@ -185,7 +185,7 @@ test "a fan curve that rises more slowly than the losses can still be ruled out"
   expect design(job) is :unbalanced(_)
 }
 
-test "a table that's too steep to balance in whole units isn't a reason to refuse" {
+test "a table that's too steep to balance in whole units still gets its plan" {
   var job = job_with([("[[0, 100], [400, 60]]", "[[0, 82], [400, 82]]")])
   job.stock[0].bends["elbow"] = Curve {
     rows: [
@@ -196,7 +196,7 @@ test "a table that's too steep to balance in whole units isn't a reason to refus
     ],
   }
 
-  expect design(job) is :not_found(_)
+  expect design(job) is :sized(plan) and plan.flows[2] == 100_000_000
 }
 
 test "a search that runs out of effort doesn't say that nothing fits" {

@@ -5,7 +5,7 @@ import math { pi }
 import ./catalog { Shape, Stock }
 import ./curve { Curve, FineFlow, Tangent }
 import ./network { Form, Section }
-import ./units { Flow, Loss, Millimetres, Speed, million }
+import ./units { Flow, Loss, Millimetres, Speed, just_over, just_under, million }
 
 // A rectangular size is never turned on its side, since its bends would lose a different amount.
 pub spec fn is_within_depth(shape: Shape, depth: Int) -> Bool {
@@ -133,6 +133,17 @@ pub fn loss(section: Section, stock: Stock, setting: Size?, flow: Flow) -> Loss?
   bare = try bare_loss(section, stock, flow)
   index = setting else return bare
   bare + try (try stock.settings.get(index)).loss.at(flow)
+}
+
+// The least and the most loss within a unit of `flow`. Returns none if the tables don't give it.
+pub fn loss_near(section: Section, stock: Stock, setting: Size?, flow: Flow) -> (Loss, Loss)? {
+  claim (result is none) == (loss(section, stock, setting, flow) is none)
+
+  middle = try loss(section, stock, setting, flow)
+  (
+    loss(section, stock, setting, just_under(flow)) else middle,
+    loss(section, stock, setting, just_over(flow)) else middle,
+  )
 }
 
 // The loss at the required airflow with any damper open, which is at the setting that loses least.

@@ -1001,3 +1001,15 @@ test "the air settles on a fan curve that's rising almost as fast as the losses"
     expect run_rising_fan(3) == CommandResult { exit_code: 1, stdout: refusal }
   })
 }
+
+test "on a drop, the stall warning and the end of the curve go by the pressure" with scenarios {
+  // The duct loses 50 Pa.
+  with_files(() => {
+    for top in ["60", "500"] {
+      drop = "[50, {top}], [100, {top}], [100.000001"
+      expect run_one_room("[[0, 50.01], {drop}, 0]]").stdout.ends_with("m2\n")
+      expect run_one_room("[[0, 49.99], {drop}, 0]]").stdout.ends_with("49.99 Pa at 0.0 L/s.\n")
+      expect run_one_room("[[0, 500], {drop}, 50.1]]").stdout.ends_with("beyond the fan curve\n")
+    }
+  })
+}

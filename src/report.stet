@@ -6,7 +6,6 @@ import ./rules { Job, Plan }
 import ./units { Loss }
 
 fn section_table(job: Job, plan: Plan) -> Text {
-  losses = rules.settled_losses(job, plan)
   var rows: List<List<Text>> = [
     ["Section", "Size", "Damper", "Airflow", "Speed", "Limit", "Depth", "Loss"],
     ["", "mm", "", "L/s", "m/s", "m/s", "mm", "Pa"],
@@ -21,7 +20,7 @@ fn section_table(job: Job, plan: Plan) -> Text {
       fixed(duct.air_speed(stock.shape, plan.flows[at]), 2),
       fixed(section.max_speed, 2),
       "{section.depth}",
-      fixed(losses[at], 2),
+      fixed(plan.losses[at], 2),
     ])
   }
 
@@ -52,9 +51,9 @@ fn room_table(job: Job, plan: Plan, path_losses: [Loss], provided: Int) -> Text 
 // A fan could stick at a dip in its curve, or not stay where its curve rises. This is cautious, and
 // doesn't ask whether it would with these losses.
 fn stall_warning(job: Job, plan: Plan) -> Text {
-  claim result.is_empty() != job.network.fan.gives_less_below(plan.fan_flow)
+  claim result.is_empty() != job.network.fan.gives_less_below(plan.fan_flow, plan.fan_pressure)
 
-  dip = job.network.fan.dip_below(plan.fan_flow) else return ""
+  dip = job.network.fan.dip_below(plan.fan_flow, plan.fan_pressure) else return ""
   "Warning: the fan may stall. It gives only {figures.pressure(dip.pressure)} at {figures.flow(dip.flow)}.\n"
 }
 
@@ -63,7 +62,6 @@ pub fn sized(job: Job, plan: Plan) -> Text {
 
   network = job.network
   provided = network.fan.at(network.required) else panic("the plan was checked")
-  running = network.fan.at(plan.fan_flow) else panic("the plan was checked")
   path_losses = network.path_totals(rules.open_losses(job, plan.picks))
 
   var worst: Size? = none, metal = 0.0
@@ -83,7 +81,7 @@ pub fn sized(job: Job, plan: Plan) -> Text {
     {room_table(job, plan, path_losses, provided)}
     Worst path: {path.join(" > ")}
     With its dampers open, it loses {figures.pressure(path_losses[end])} of the {figures.pressure(provided)} that the fan provides at {figures.flow(network.required)}.
-    With the dampers set, the fan runs at {figures.flow(plan.fan_flow)} and {figures.pressure(running)}.
+    With the dampers set, the fan runs at {figures.flow(plan.fan_flow)} and {figures.pressure(plan.fan_pressure)}.
     Duct surface: {(metal / 1e6).to_fixed(2)} m2
     {stall_warning(job, plan)}
     """

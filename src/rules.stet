@@ -3,32 +3,48 @@
 import ./catalog { Stock }
 import ./duct { is_within_depth, is_within_speed }
 import ./network { Network, Section, path_total }
-import ./units { Flow, Loss, million }
+import ./units { Flow, Loss, Pressure, million }
 
 pub data Job { network: Network, stock: List<Stock> }
 
 // What's chosen for one section: an index into the stock, and one into that size's settings.
 pub data Pick { size: Size, setting: Size? }
 
-// The lists have an item for each section. The flows are those that the network settles at.
-pub data Plan { picks: List<Pick>, flows: List<Flow>, fan_flow: Flow }
+// The lists have an item for each section. The flows are those that the network settles at, to
+// within a unit. On a near-vertical table that doesn't tell the pressure, so a plan gives those
+// too.
+pub data Plan {
+  picks: List<Pick>,
+  flows: List<Flow>,
+  losses: List<Loss>,
+  fan_flow: Flow,
+  fan_pressure: Pressure,
+}
 
 // The flows count as settled once every path's loss is this near to the fan's pressure: 0.01 Pa.
 pub const max_imbalance = 10_000
 
-spec fn section_fits(section: Section, stock: Stock, setting: Size?, flow: Flow) -> Bool {
+spec fn section_fits(
+  section: Section,
+  stock: Stock,
+  setting: Size?,
+  flow: Flow,
+  loss: Loss,
+) -> Bool {
   duct.has_form(stock.shape, section.form)
     and duct.keeps_setting(section, stock, setting)
     and is_within_depth(stock.shape, section.depth)
     and is_within_speed(stock.shape, section.required, section.max_speed)
     and is_within_speed(stock.shape, flow, section.max_speed)
     and duct.loss(section, stock, setting, section.required) is not none
-    and duct.loss(section, stock, setting, flow) is not none
+    and duct.loss_near(section, stock, setting, flow) is some((least, most))
+    and least <= loss <= most
 }
 
 pub spec fn every_section_fits(job: Job, plan: Plan) -> Bool {
   plan.picks.size == job.network.sections.size
     and plan.flows.size == job.network.sections.size
+    and plan.losses.size == job.network.sections.size
     and every at, section in job.network.sections {
       plan.picks[at].size < job.stock.size
         and section_fits(
@@ -36,19 +52,21 @@ pub spec fn every_section_fits(job: Job, plan: Plan) -> Bool {
           job.stock[plan.picks[at].size],
           plan.picks[at].setting,
           plan.flows[at],
+          plan.losses[at],
         )
     }
 }
 
-fn fits(section: Section, stock: Stock, setting: Size?, flow: Flow) -> Bool {
-  claim result == section_fits(section, stock, setting, flow)
+fn fits(section: Section, stock: Stock, setting: Size?, flow: Flow, loss: Loss) -> Bool {
+  claim result == section_fits(section, stock, setting, flow, loss)
 
   duct.has_form(stock.shape, section.form)
     and duct.keeps_setting(section, stock, setting)
     and duct.height(stock.shape) <= section.depth
     and max(section.required, flow) <= duct.capacity(stock.shape, section.max_speed)
     and duct.loss(section, stock, setting, section.required) is not none
-    and duct.loss(section, stock, setting, flow) is not none
+    and duct.loss_near(section, stock, setting, flow) is some((least, most))
+    and least <= loss <= most
 }
 
 fn check_sections(job: Job, plan: Plan) -> Bool {
@@ -56,9 +74,10 @@ fn check_sections(job: Job, plan: Plan) -> Bool {
 
   sections = job.network.sections
   if plan.picks.size != sections.size or plan.flows.size != sections.size { return false }
+  if plan.losses.size != sections.size { return false }
   for at, pick in plan.picks {
-    if pick.size >= job.stock.size { return false }
-    if not fits(sections[at], job.stock[pick.size], pick.setting, plan.flows[at]) { return false }
+    stock = job.stock.get(pick.size) else return false
+    if not fits(sections[at], stock, pick.setting, plan.flows[at], plan.losses[at]) { return false }
   }
 
   true
@@ -120,26 +139,6 @@ pub fn open_losses(job: Job, picks: [Pick]) -> List<Loss> {
   var losses = List<Loss>()
   for at, section in job.network.sections {
     losses.push(duct.open_loss(section, job.stock[picks[at].size]) else panic("the size fits"))
-  }
-
-  losses
-}
-
-// Each section's loss at the airflow that it settles at, with any damper as it's set.
-pub fn settled_losses(job: Job, plan: Plan) -> List<Loss> {
-  claim result.size == job.network.sections.size
-  claim every at, section in job.network.sections {
-    duct.loss(section, job.stock[plan.picks[at].size], plan.picks[at].setting, plan.flows[at])
-      == result[at]
-  }
-
-  var losses = List<Loss>()
-  for at, section in job.network.sections {
-    pick = plan.picks[at]
-    losses.push(
-      duct.loss(section, job.stock[pick.size], pick.setting, plan.flows[at])
-        else panic("the size fits")
-    )
   }
 
   losses
@@ -212,32 +211,36 @@ pub fn allowed_flows(network: Network, required: Flow) -> (Int, Int) {
   (required - margin, required + margin)
 }
 
+pub fn is_on_fan_curve(network: Network, plan: Plan) -> Bool {
+  network.fan.near(plan.fan_flow) is some((least, most)) and least <= plan.fan_pressure <= most
+}
+
 // Each room's path uses up just the pressure that the fan provides, which is what makes these the
 // flows that the network settles at, and each room's flow is within tolerance.
-spec fn supplies_every_room(network: Network, plan: Plan, losses: [Loss]) -> Bool {
+spec fn supplies_every_room(network: Network, plan: Plan) -> Bool {
   loses_no_air(network.sections, plan.flows, plan.fan_flow)
-    and network.fan.at(plan.fan_flow) is some(provided)
+    and is_on_fan_curve(network, plan)
     and every at, section in network.sections {
       if section.room is not none {
-        provided - max_imbalance
-            <= path_total(network.sections, losses, at)
-            <= provided + max_imbalance
+        plan.fan_pressure - max_imbalance
+            <= path_total(network.sections, plan.losses, at)
+            <= plan.fan_pressure + max_imbalance
           and is_within_tolerance(plan.flows[at], section.required, network.tolerance)
       }
     }
 }
 
-fn check_rooms(network: Network, plan: Plan, losses: [Loss]) -> Bool {
-  claim result == supplies_every_room(network, plan, losses)
+fn check_rooms(network: Network, plan: Plan) -> Bool {
+  claim result == supplies_every_room(network, plan)
 
   if not check_air(network, plan.flows, plan.fan_flow) { return false }
-  provided = network.fan.at(plan.fan_flow) else return false
-  totals = network.path_totals(losses)
+  if not is_on_fan_curve(network, plan) { return false }
+  totals = network.path_totals(plan.losses)
   for at, section in network.sections {
     if section.room is none { continue }
     (least, most) = allowed_flows(network, section.required)
     if not least <= plan.flows[at] <= most { return false }
-    if not provided - max_imbalance <= totals[at] <= provided + max_imbalance { return false }
+    if not -max_imbalance <= totals[at] - plan.fan_pressure <= max_imbalance { return false }
   }
 
   true
@@ -248,10 +251,10 @@ pub fn check(job: Job, plan: Plan) -> Bool {
     == (every_section_fits(job, plan)
       and every_joint_is_kept(job, plan.picks)
       and is_within_fan(job.network, open_losses(job, plan.picks))
-      and supplies_every_room(job.network, plan, settled_losses(job, plan)))
+      and supplies_every_room(job.network, plan))
 
   check_sections(job, plan)
     and check_joints(job, plan.picks)
     and check_fan(job.network, open_losses(job, plan.picks))
-    and check_rooms(job.network, plan, settled_losses(job, plan))
+    and check_rooms(job.network, plan)
 }

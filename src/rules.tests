@@ -1,5 +1,7 @@
 import ./samples { job_with, litres }
 
+const pascals = 1_000_000
+
 fn balanced_plan() -> Plan {
   Plan {
     picks: [
@@ -8,7 +10,9 @@ fn balanced_plan() -> Plan {
       Pick { size: 0, setting: 0 },
     ],
     flows: [200 * litres, 100 * litres, 100 * litres],
+    losses: [20 * pascals, 60 * pascals, 60 * pascals],
     fan_flow: 200 * litres,
+    fan_pressure: 80 * pascals,
   }
 }
 
@@ -17,7 +21,9 @@ fn stronger_plan() -> Plan {
   Plan {
     ..balanced_plan(),
     flows: [210 * litres, 105 * litres, 105 * litres],
+    losses: [21 * pascals, 63 * pascals, 63 * pascals],
     fan_flow: 210 * litres,
+    fan_pressure: 84 * pascals,
   }
 }
 
@@ -42,11 +48,13 @@ test "a path that loses more than the fan provides doesn't pass, though its room
   plan = Plan {
     ..balanced_plan(),
     flows: [190 * litres, 95 * litres, 95 * litres],
+    losses: [19 * pascals, 57 * pascals, 57 * pascals],
     fan_flow: 190 * litres,
+    fan_pressure: 76 * pascals,
   }
 
   job = job_with([(fan, "[[0, 76], [400, 76]]")])
-  expect check_rooms(job.network, plan, settled_losses(job, plan))
+  expect check_rooms(job.network, plan)
   expect not check(job, plan)
 }
 
@@ -63,16 +71,30 @@ test "flows that the network wouldn't settle at don't pass" {
 
   var plan = balanced_plan()
   plan.picks[1].setting = 0
+  plan.losses[1] = each(20, 60) * pascals  // What it would lose, or what would balance.
   expect not check(job_with([]), plan)
 
   // This would balance the pressures, but only by losing air at the junction.
   leaky = Plan {
     ..balanced_plan(),
     flows: [240 * litres, 100 * litres, 100 * litres],
+    losses: [24 * pascals, 60 * pascals, 60 * pascals],
     fan_flow: 240 * litres,
+    fan_pressure: 84 * pascals,
   }
 
   expect not check(job_with([(fan, stronger_fan)]), leaky)
+}
+
+test "a fan may run anywhere on a drop that's within a unit of its airflow, but no further" {
+  for (drop, passes) in [
+    ("[200, 500], [200.000001, 0]", true),
+    ("[199.999999, 500], [200, 80], [200.000001, 0]", true),
+    ("[200.000001, 500], [200.000002, 0]", false),
+    ("[200, 500], [200.000001, 80.02]", false),
+  ] {
+    expect check(job_with([(fan, "[[0, 500], {drop}]")]), balanced_plan()) == passes
+  }
 }
 
 test "a size, a setting or a section that doesn't exist doesn't pass" {

@@ -6,14 +6,7 @@ import ./rules { Job, Plan, is_within_tolerance, max_imbalance, outflow }
 import ./units { Flow, million }
 
 // The loss in section `at`, at the airflow that it settles at.
-pub spec fn loss_in(job: Job, plan: Plan, at: Int) -> Int {
-  claim result >= 0
-
-  section = job.network.sections.get(at) else return 0
-  pick = plan.picks.get(at) else return 0
-  stock = job.stock.get(pick.size) else return 0
-  duct.loss(section, stock, pick.setting, plan.flows.get(at) else 0) else 0
-}
+pub spec fn loss_in(plan: Plan, at: Int) -> Int { plan.losses.get(at) else 0 }
 
 // The loss in section `at`, at the required airflow and with any damper open.
 pub spec fn open_loss_in(job: Job, plan: Plan, at: Int) -> Int {
@@ -27,9 +20,9 @@ pub spec fn open_loss_in(job: Job, plan: Plan, at: Int) -> Int {
 pub spec fn pressure_after(job: Job, plan: Plan, source: Size?) -> Int {
   decreases (source else -1) + 1
 
-  at = source else return job.network.fan.at(plan.fan_flow) else 0
+  at = source else return plan.fan_pressure
   section = job.network.sections.get(at) else return 0
-  pressure_after(job, plan, section.parent) - loss_in(job, plan, at)
+  pressure_after(job, plan, section.parent) - loss_in(plan, at)
 }
 
 // What the fan has to spare there, at the required airflows and with the dampers open.
@@ -48,7 +41,7 @@ pub spec fn is_sound(job: Job, plan: Plan) -> Bool {
   rules.every_section_fits(job, plan)
     and rules.every_joint_is_kept(job, plan.picks)
     and rules.loses_no_air(network.sections, plan.flows, plan.fan_flow)
-    and network.fan.at(plan.fan_flow) is not none
+    and rules.is_on_fan_curve(network, plan)
     and is_within_tolerance(plan.fan_flow, network.required, network.tolerance)
     and every at, section in network.sections {
       is_within_tolerance(plan.flows[at], section.required, network.tolerance)
@@ -63,16 +56,15 @@ pub proof fn follows_from_check(job: Job, plan: Plan) {
 
   if rules.check(job, plan) {
     sections = job.network.sections
-    settled = rules.settled_losses(job, plan)
     open = rules.open_losses(job, plan.picks)
-    prove every at in 0..sections.size { settled[at] == loss_in(job, plan, at) }
+    prove every loss in plan.losses { loss >= 0 }
     prove every at in 0..sections.size { open[at] == open_loss_in(job, plan, at) }
     prove every at in 0..sections.size {
       pressure_after(job, plan, Size(at))
-          == pressure_after(job, plan, none) - path_total(sections, settled, at)
-        and path_total(sections, settled, at) >= 0
+          == pressure_after(job, plan, none) - path_total(sections, plan.losses, at)
+        and path_total(sections, plan.losses, at) >= 0
     } by {
-      pressure_is_what_is_left(job, plan, settled, Size(at))
+      pressure_is_what_is_left(job, plan, Size(at))
     }
 
     prove every at in 0..sections.size {
@@ -85,7 +77,7 @@ pub proof fn follows_from_check(job: Job, plan: Plan) {
     prove every at in 0..sections.size {
       pressure_after(job, plan, Size(at)) >= -max_imbalance
     } by {
-      network.has_room_beyond(job.network, settled, at)
+      network.has_room_beyond(job.network, plan.losses, at)
     }
 
     trunks_are_within_tolerance(job.network, plan.flows, plan.fan_flow, 0)
@@ -93,16 +85,16 @@ pub proof fn follows_from_check(job: Job, plan: Plan) {
   }
 }
 
-proof fn pressure_is_what_is_left(job: Job, plan: Plan, losses: [i128], end: Size) {
-  require end < job.network.sections.size, losses.size == job.network.sections.size
-  require every at, loss in losses { loss == loss_in(job, plan, at) }
+proof fn pressure_is_what_is_left(job: Job, plan: Plan, end: Size) {
+  require end < job.network.sections.size, plan.losses.size == job.network.sections.size
+  require every loss in plan.losses { loss >= 0 }
   decreases end
   claim pressure_after(job, plan, end)
-    == pressure_after(job, plan, none) - path_total(job.network.sections, losses, end)
-  claim path_total(job.network.sections, losses, end) >= 0
+    == pressure_after(job, plan, none) - path_total(job.network.sections, plan.losses, end)
+  claim path_total(job.network.sections, plan.losses, end) >= 0
 
   if job.network.sections[end].parent is some(parent) {
-    pressure_is_what_is_left(job, plan, losses, parent)
+    pressure_is_what_is_left(job, plan, parent)
   }
 }
 

@@ -12,3 +12,8 @@ pub type FanSpeed = Int where 1 <= it <= 100  // percent of the fan's full speed
 
 // Millionths of a pascal, like a Pressure, but wide enough for any sum of losses.
 pub type Loss = i128
+
+// An airflow that the network settles at is only known to within a unit, from one of these to the
+// other. A near-vertical table can rise or fall a long way between them.
+pub fn just_under(flow: Flow) -> Flow { Flow.of(flow - 1) else flow }
+pub fn just_over(flow: Flow) -> Flow { Flow.of(flow + 1) else flow }

@@ -99,9 +99,10 @@ proof fn is_read_on_its_line(table: Curve, span: Size, flow: Flow) {
 
 // Only the rows need to be looked at, to see whether a table gives less at any lower airflow.
 proof fn rows_show_any_dip(table: Curve, flow: Flow, pressure: Int) {
-  require table.at(flow) == pressure
-  claim table.gives_less_below(flow)
-    == any row in table.rows { row.flow < flow and row.pressure < pressure }
+  require table.at(flow) is some(given) and given >= pressure
+  claim (any lower: Flow {
+    lower < flow and table.at(lower) is some(less) and less < pressure
+  }) == any row in table.rows { row.flow < flow and row.pressure < pressure }
 
   if table.rows.find_where(row => row.flow < flow and row.pressure < pressure) is some(dip) {
     is_read_at_its_row(table, dip)

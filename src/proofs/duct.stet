@@ -34,3 +34,26 @@ pub proof fn loss_never_falls(
     }
   }
 }
+
+// Nor do the least and the most that it could lose within a unit.
+pub proof fn near_loss_never_falls(
+  section: Section,
+  stock: Stock,
+  setting: Size?,
+  less: Flow,
+  more: Flow,
+) {
+  require less <= more
+  claim if loss_near(section, stock, setting, less) is some(low)
+      and loss_near(section, stock, setting, more) is some(high) {
+    low.0 <= high.0 and low.1 <= high.1
+  }
+
+  if less < more {
+    loss_never_falls(section, stock, setting, less, more)
+    loss_never_falls(section, stock, setting, just_under(less), less)
+    loss_never_falls(section, stock, setting, less, just_under(more))
+    loss_never_falls(section, stock, setting, just_over(less), more)
+    loss_never_falls(section, stock, setting, more, just_over(more))
+  }
+}
