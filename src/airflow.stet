@@ -15,6 +15,10 @@ const max_rounding = 1000.0  // how far a pressure may be moved to put it on its
 const least_slope = 1e-6  // stands in for a slope of 0, which Newton's method would divide by
 const hair = 0.01  // how far past a row a step stops, so that the next one goes by the span beyond
 
+// Steps times sections. A large building's tables have too many rows to stop at each that might
+// hide a balance.
+const careful_effort = 10_000
+
 // The lists have an item for each section, and then one for the fan.
 pub data Airflow {
   flows: List<F64>,
@@ -151,26 +155,32 @@ fn largest(flows: [FineFlow]) -> F64 {
   most
 }
 
-// How much of a step to take at once.
-fn Step.longest_share(self, job: Job, picks: [Pick], flows: [FineFlow], losses: [Tangent]) -> F64 {
-  // Where the losses are level, a step could go so far that the way back would take for ever.
-  reach = 4.0 * max(largest(flows), F64(job.network.required))
+// Where the losses are level, a whole step could go so far that the way back would take for ever.
+fn Step.longest_share(self, network: Network, flows: [FineFlow]) -> F64 {
+  reach = 4.0 * max(largest(flows), F64(network.required))
   var share = 1.0
   for change in @changes {
     if share * change.abs() > reach { share = reach / change.abs() }
   }
 
-  if not is_fan_rising(losses) { return share }
+  share
+}
 
-  // Across a row where a loss levels off, it could cross a rising fan curve and cross back.
-  for at, pick in picks {
-    change = @changes[at]
-    duct.each_table(job.network.sections[at], job.stock[pick.size], pick.setting, (table, _) => {
-      (start, end) = (table.span_near(flows[at]), table.span_near(flows[at].plus(change)))
+// How much of a step comes before any row where it could pass over a balance. That's where a room's
+// level loss begins to change, or where any loss levels off while the fan curve is rising, as they
+// could cross and cross back.
+fn Step.careful_share(self, job: Job, picks: [Pick], flows: [FineFlow], losses: [Tangent]) -> F64 {
+  var share = 1.0
+  for at, section in job.network.sections {
+    is_level = section.room is not none and losses[at].slope == 0.0
+    if not is_level and not is_fan_rising(losses) { continue }
+    (flow, change) = (flows[at], @changes[at])
+    duct.each_table(section, job.stock[picks[at].size], picks[at].setting, (table, _) => {
+      (start, end) = (table.span_near(flow), table.span_near(flow.plus(change)))
       for span in min(start, end)..max(start, end) {
-        if table.slope(span + 1) >= table.slope(span) { continue }
-        share =
-          min(share, (flows[at].distance_to(table.rows[span + 1]).abs() + hair) / change.abs())
+        bend = table.slope(span + 1) - table.slope(span)
+        if bend == 0.0 or bend > 0.0 and not is_level { continue }
+        share = min(share, (flow.distance_to(table.rows[span + 1]).abs() + hair) / change.abs())
       }
     })
   }
@@ -205,11 +215,15 @@ pub fn settle_with(job: Job, fan: Curve, picks: [Pick]) -> Airflow {
     step = newton_step(network, fan, flows, losses)
     at_start = step.overshoot(network, losses).abs()
     start = copy flows
+    var share = step.longest_share(network, flows)
+    if taken * picks.size < careful_effort {
+      share = min(share, step.careful_share(job, picks, flows, losses))
+    }
+
     taken += 1
 
     // A whole step can jump to and fro over a kink in a table for ever. A shorter one mustn't stop
     // where it has done next to nothing, or it would never get onto a near-vertical span.
-    var share = step.longest_share(job, picks, flows, losses)
     var too_short = 0.0, too_long = share
     for halvings in 0..max_halvings {
       for at, change in step.changes { flows[at] = start[at].plus(share * change) }

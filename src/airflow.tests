@@ -71,6 +71,24 @@ test "a network with no losses and a fan that never weakens doesn't settle" {
   expect 1 < airflow.passes < usual_steps
 }
 
+test "where the losses are level, the air doesn't run on past the first balance" {
+  // The far room loses nothing, so the near one's airflow falls until it loses nothing too.
+  var job = job_with([("[400, 60]", "[200, 0], [400, 0]")])
+  job.stock[1].friction = Curve {
+    rows: [0, 400].map(flow => Row { flow: flow * litres, pressure: 0 }),
+  }
+
+  job.stock[1].bends["elbow"] = job.stock[1].friction
+  job.stock[0].friction = Curve {
+    rows: [(0, 0), (92, 0), (96, 1), (400, 1)].map(((flow, pressure)) => {
+      Row { flow: flow * litres, pressure: pressure * 1_000_000 }
+    }),
+  }
+
+  picks = picks_with(0)[..2] + [Pick { size: 1, setting: 0 }]
+  expect settled_plan(job, picks).flows == [200 * litres, 92 * litres, 108 * litres]
+}
+
 test "a large network settles, however badly its dampers are set" {
   stock = samples.round_stock([100, 160, 250, 400, 630, 1000, 1600, 2500], [0.2, 1.5, 11.0, 108.0])
   for seed in 0..300 {
