@@ -22,14 +22,15 @@ const careful_effort = 10_000
 // The lists have an item for each section, and then one for the fan.
 pub data Airflow {
   flows: List<F64>,
-  whole_flows: List<Int>,  // They lose no air, and each is out by less than a unit.
+  whole_flows: List<Int>,  // Each is out by less than a unit, and may be beyond any table.
   losses: List<Tangent>,   // The fan's is negative, as it adds pressure.
   is_settled: Bool,
   passes: Int,  // how many times the losses were worked out
-}
 
-// The flow in section `at`, or the fan's. It may be negative or beyond any table.
-pub fn Airflow.whole_flow(self, at: Int) -> Int { @whole_flows[at] }
+  // The indexes at which the air is past the end of a near-vertical table. That may be by less than
+  // a unit, so that only the pressure shows it.
+  overruns: Set<Int> = Set(),
+}
 
 pub fn losses_at(job: Job, fan: Curve, picks: [Pick], flows: [FineFlow]) -> List<Tangent> {
   var losses = List.filled_by(picks.size, at => {
@@ -243,13 +244,21 @@ pub fn settle_with(job: Job, fan: Curve, picks: [Pick]) -> Airflow {
   }
 
   found = flows.map(flow => flow.whole + flow.part)
-  Airflow {
+  var settled = Airflow {
     is_settled: is_balanced(network, losses),
     whole_flows: round_flows(network, found),
     flows: found,
     losses,
     passes,
   }
+
+  for at in 0..picks.size {
+    is_steep = settled.losses[at].slope > max_rounding / 2.0
+    if is_steep and settled.loss(job, picks, at) is none { settled.overruns.add(at) }
+  }
+
+  if settled.fan_pressure(fan) is none { settled.overruns.add(picks.size) }
+  settled
 }
 
 fn nearest_whole(amount: F64) -> Int {
@@ -287,33 +296,27 @@ fn on_table(found: F64, near: (Loss, Loss)?) -> Loss? {
 }
 
 // Section `at`'s loss. Returns none if its airflow is beyond its tables.
-pub fn Airflow.loss(self, job: Job, picks: [Pick], at: Int) -> Loss? {
-  (section, pick) = (try job.network.sections.get(at), try picks.get(at))
-  flow = try Flow.of(@whole_flow(at))
-  on_table(
-    @losses[at].pressure,
-    duct.loss_near(section, try job.stock.get(pick.size), pick.setting, flow),
-  )
+fn Airflow.loss(self, job: Job, picks: [Pick], at: Size) -> Loss? {
+  (section, pick) = (job.network.sections[at], picks[at])
+  flow = try Flow.of(@whole_flows[at])
+  on_table(@losses[at].pressure, duct.loss_near(section, job.stock[pick.size], pick.setting, flow))
 }
 
 // Returns none if the fan's airflow is beyond its curve.
-pub fn Airflow.fan_pressure(self, network: Network) -> Pressure? {
-  fan = network.sections.size
-  (least, most) = try network.fan.near(try Flow.of(@whole_flow(fan)))
-  Pressure.of(try on_table(-@losses[fan].pressure, (i128(least), i128(most))))
+fn Airflow.fan_pressure(self, fan: Curve) -> Pressure? {
+  last = @losses.size - 1
+  (least, most) = try fan.near(try Flow.of(@whole_flows[last]))
+  Pressure(try on_table(-@losses[last].pressure, (i128(least), i128(most))))
 }
-
-// Whether section `at`'s loss could change by more than rounding within a unit.
-pub fn Airflow.is_steep(self, at: Int) -> Bool { @losses[at].slope.abs() > max_rounding / 2.0 }
 
 // Returns none if the airflows are beyond any of the tables.
 pub fn Airflow.to_plan(self, job: Job, picks: [Pick]) -> Plan? {
   var flows = List<Flow>(), losses = List<Loss>()
   for at in 0..picks.size {
     losses.push(try @loss(job, picks, at))
-    flows.push(Flow(@whole_flow(at)))
+    flows.push(Flow(@whole_flows[at]))
   }
 
-  fan_pressure = try @fan_pressure(job.network)
-  Plan { picks: copy picks, flows, losses, fan_flow: Flow(@whole_flow(picks.size)), fan_pressure }
+  fan_pressure = try @fan_pressure(job.network.fan)
+  Plan { picks: copy picks, flows, losses, fan_flow: Flow(@whole_flows[picks.size]), fan_pressure }
 }

@@ -19,7 +19,7 @@ spec fn has_fault(job: Job, picks: [Pick], settled: Airflow, at: Int, fault: Fau
   section = job.network.sections.get(at) else return false
   pick = picks.get(at) else return false
   stock = job.stock.get(pick.size) else return false
-  flow = settled.whole_flow(at)
+  flow = settled.whole_flows.get(at) else return false
   is_off = section.room is not none
     and not rules.is_within_tolerance(flow, section.required, job.network.tolerance)
   match fault {
@@ -28,8 +28,11 @@ spec fn has_fault(job: Job, picks: [Pick], settled: Airflow, at: Int, fault: Fau
     :too_fast => not duct.is_within_speed(stock.shape, flow, section.max_speed)
     :off_table => Flow.of(flow) is none
       or duct.loss(section, stock, pick.setting, Flow(flow)) is none
-      or settled.is_steep(at) and settled.loss(job, picks, at) is none
-    :off_fan_curve => section.parent is none and settled.fan_pressure(job.network) is none
+      or settled.overruns.has(at)
+    :off_fan_curve => section.parent is none
+      and settled.whole_flows.get(picks.size) is some(total)
+      and (settled.overruns.has(picks.size)
+        or not job.network.fan.lowest_flow() <= total <= job.network.fan.highest_flow())
   }
 }
 
@@ -55,23 +58,19 @@ fn fault_in(job: Job, picks: [Pick], settled: Airflow, at: Size) -> Fault? {
 
   section = job.network.sections[at]
   stock = job.stock[picks[at].size]
-  flow = settled.whole_flow(at)
+  flow = settled.whole_flows[at]
   (least, most) = rules.allowed_flows(job.network, section.required)
   if section.room is not none and flow > most { return :too_much_air }
   if section.room is not none and flow < least { return :too_little_air }
   if flow > duct.capacity(stock.shape, section.max_speed) { return :too_fast }
 
   (lowest, highest) = duct.covered_flows(section, stock, picks[at].setting)
-  if not lowest <= flow <= highest { return :off_table }
+  if not lowest <= flow <= highest or settled.overruns.has(at) { return :off_table }
 
-  // Less than a unit past the end of a near-vertical table, only the pressure shows it.
-  if settled.is_steep(at) and settled.loss(job, picks, at) is none { return :off_table }
-
-  if section.parent is none and settled.fan_pressure(job.network) is none {
-    :off_fan_curve
-  } else {
-    none
-  }
+  fan = job.network.fan
+  is_on_curve = fan.lowest_flow() <= settled.whole_flows[picks.size] <= fan.highest_flow()
+    and not settled.overruns.has(picks.size)
+  if section.parent is none and not is_on_curve { :off_fan_curve } else { none }
 }
 
 fn outside(flow: F64, low: i128, high: i128) -> F64 {

@@ -195,7 +195,7 @@ fn faults(job: Job, closest: Attempt) -> Text {
   for (at, fault) in closest.faults {
     section = job.network.sections[at]
     stock = job.stock[closest.picks[at].size]
-    flow = closest.airflow.whole_flow(at)
+    flow = closest.airflow.whole_flows[at]
     off_by = if fault is :too_much_air | :too_little_air {
       figures.deviation_over(F64(flow), section.required, job.network.tolerance)
     } else {

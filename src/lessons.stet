@@ -42,9 +42,9 @@ fn Lessons.lean_against_faults(edit self, network: Network, last: Attempt) {
   for (at, fault) in last.faults {
     if @strikes[at] < 3 { continue }
     section = network.sections[at]
-    excess = if last.airflow.whole_flow(at) > section.required { 1 } else { -1 }
+    excess = if last.airflow.whole_flows[at] > section.required { 1 } else { -1 }
     if fault == :off_fan_curve {
-      votes[at] = if last.airflow.whole_flow(fan) > network.required { -1 } else { 1 }
+      votes[at] = if last.airflow.whole_flows[fan] > network.required { -1 } else { 1 }
     } else if section.room is none {
       votes[at] = -excess
     } else {

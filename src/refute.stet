@@ -68,7 +68,7 @@ fn split_before(job: Job, picks: [Pick], pivots: Airflow, at: Size) -> Split {
   end = if job.network.sections[at].room is none {
     split_after(job, picks, pivots, at)
   } else {
-    Split { pivot: pivots.whole_flow(at), below: used_up, above: used_up }
+    Split { pivot: pivots.whole_flows[at], below: used_up, above: used_up }
   }
 
   (below, above) = choices.allowed_flows(job, at, picks[at]).cut_at(end.pivot)

@@ -115,7 +115,7 @@ proof fn rows_show_any_dip(table: Curve, flow: Flow, pressure: Int) {
         table.lowest_flow(),
         flow,
         pressure,
-        max(pressure, million * million),
+        max(table.at(flow) else 0, million * million),
         lower,
       )
     }
