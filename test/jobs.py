@@ -13,6 +13,10 @@ FINE_DAMPER = [0.3, 1, 2.2, 4, 7, 11, 17, 26, 40, 60]
 COARSE_DAMPER = [0.2, 0.52, 1.5, 4.5, 11, 29, 108]
 DIAMETERS = [100, 125, 160, 200, 250, 315, 400, 500, 630, 800, 1000, 1250, 1600, 2000, 2500, 4000, 8000]
 RECTANGLES = [(200, 100), (300, 100), (250, 150), (400, 200), (600, 200), (800, 250)]
+FULL_STOCK = [
+    (w, h) for w in [*range(150, 501, 50), 600, 700, 800, 900, 1000, 1200, 1400, 1600]
+    for h in [*range(100, 501, 50), 600, 700, 800, 1000] if h <= w
+]
 
 
 def area(size):
@@ -27,8 +31,8 @@ def label(size):
     return f"{size['diameter']} round" if "diameter" in size else f"{size['width']}x{size['height']}"
 
 
-def make_catalog(damper):
-    sizes = [{"diameter": d} for d in DIAMETERS] + [{"width": w, "height": h} for w, h in RECTANGLES]
+def make_catalog(damper, rectangles=RECTANGLES):
+    sizes = [{"diameter": d} for d in DIAMETERS] + [{"width": w, "height": h} for w, h in rectangles]
     for size in sizes:
         def table(factor):
             return [[v * area(size) / 1000, factor * 0.6 * v * v] for v in (0, 1, 2, 3, 4, 6, 9)]
