@@ -16,6 +16,9 @@ import ./units { Loss }
 // The pressures from 0 to the fan's are sampled in this many steps.
 const steps = 1024
 
+// How many of a room's samples are weighed together, to see whether a choice could lower any.
+const block_size = 32
+
 // The terms on which one section's choices are weighed.
 data Terms {
   is_room: Bool,
@@ -51,24 +54,32 @@ fn Offer.new(choice: Choice, price: F64, loss: F64) -> Offer {
 }
 
 // Rises from 0 toward 1, so that one hopeless room isn't helped at the cost of many others.
-fn leveled(excess: F64) -> F64 {
-  if excess > 0.0 { excess / (1.0 + excess) } else { 0.0 }
+inline fn leveled(excess: F64) -> F64 {
+  over = if excess > 0.0 { excess } else { 0.0 }
+  over / (1.0 + over)
 }
 
-inline fn Terms.room_cost(self, offer: Offer, pressure: F64) -> F64 {
-  reach = if pressure < offer.loss { offer.reach_down } else { offer.reach_up }
-  offset = (pressure - offer.loss) / max(reach, 1.0)  // -1 and 1 at the edges of the tolerance
-  strain = offset.abs()
-  starved = if pressure + @credit < offer.open_loss { 1.0 } else { 0.0 }
+// Where a room is in its tolerance, with -1 and 1 at the edges.
+inline fn Offer.offset(self, pressure: F64) -> F64 {
+  reach = if pressure < @loss { @reach_down } else { @reach_up }
+  (pressure - @loss) / max(reach, 1.0)
+}
+
+// A room costs at least this at any pressure from `low` to `high`, and just this if they're equal.
+inline fn Terms.room_cost(self, offer: Offer, low: F64, high: F64) -> F64 {
+  (least, most) = (offer.offset(low), offer.offset(high))
+  strain = max(max(least, -most), 0.0)
+  astray = max(max(least - @lean, @lean - most), 0.0)
+  starved = if high + @credit < offer.open_loss { 1.0 } else { 0.0 }
   trouble = leveled(strain - @comfort) + 4.0 * leveled(strain - 1.0) + 4.0 * starved
 
   // With no lean, the pull is too small to outweigh any metal. It picks among a size's settings.
-  @penalty * trouble + @pull * leveled((offset - @lean).abs())
+  offer.price + (@penalty * trouble + @pull * leveled(astray))
 }
 
 // The least cost of a section and all that it feeds, given the pressure at its start.
 inline fn Terms.cost(self, offer: Offer, beyond: [F64], pressure: F64) -> F64 {
-  if @is_room { return offer.price + @room_cost(offer, pressure) }
+  if @is_room { return @room_cost(offer, pressure, pressure) }
 
   place = max((pressure - offer.loss) / @step, 0.0)
   below = place.to_int_clamped(0, steps - 1)
@@ -84,20 +95,53 @@ fn Costs.after(self, size: Size) -> [F64] {
   @rows[if @rows.size == 1 { 0 } else { size }]
 }
 
-fn add_to(edit row: List<F64>, costs: [F64]) {
-  row.grow_to(steps + 1, 0.0)
-  for sample, cost in costs { row[sample] += cost }
+simd fn add_to(edit row: List<F64>, costs: [F64]) {
+  row.grow_to(costs.size, 0.0)
+  for sample in 0..costs.size { row[sample] += costs[sample] }
 }
 
-// The least cost of any of `offers`, at each sampled pressure.
-fn Terms.least_costs(self, offers: [Offer], costs: Costs) -> List<F64> {
-  var least = List.filled(steps + 1, F64.infinity())
-  for offer in offers {
-    beyond = costs.after(offer.choice.pick.size)
-    for sample, edit cost in least { cost = min(cost, @cost(offer, beyond, F64(sample) * @step)) }
-  }
+// The least cost of any of the offers so far, at each sampled pressure.
+data Cheapest {
+  costs: List<F64> = List.filled(steps + 1, F64.infinity()),
+  ceilings: List<F64> = List.filled(steps / block_size + 1, F64.infinity()),  // for a room's blocks
+}
 
-  least
+// Most of a large catalog is no use to a room at most pressures, so those blocks are passed over.
+simd fn Cheapest.add_room(edit self, terms: Terms, offer: Offer) {
+  for block, edit ceiling in @ceilings {
+    first = block * block_size
+    last = min(first + block_size - 1, steps)
+    floor = terms.room_cost(offer, F64(first) * terms.step, F64(last) * terms.step)
+    if floor >= ceiling { continue }
+
+    edit costs = @costs[first..last + 1]
+    for at in 0..costs.size {
+      pressure = F64(i32(first + at)) * terms.step
+      costs[at] = min(costs[at], terms.room_cost(offer, pressure, pressure))
+    }
+
+    ceiling = -F64.infinity()
+    for cost in costs { ceiling = max(ceiling, cost) }
+  }
+}
+
+// A trunk moves the costs beyond it up by its loss, which is the same at every sample.
+simd fn Cheapest.add_trunk(edit self, terms: Terms, offer: Offer, beyond: [F64]) {
+  loss = max(offer.loss / terms.step, 0.0)
+  shift = loss.floor().to_int_clamped(0, steps) + 1
+  part = F64(shift) - loss
+  for edit cost in @costs[..shift] { cost = min(cost, offer.price + beyond[0]) }
+
+  edit costs = @costs[shift..]
+  (below, above) = (beyond[..costs.size], beyond[1..costs.size + 1])
+  for at in 0..costs.size {
+    costs[at] = min(costs[at], offer.price + below[at] + (above[at] - below[at]) * part)
+  }
+}
+
+fn Cheapest.add(edit self, terms: Terms, offer: Offer, beyond: Costs) {
+  if terms.is_room { return @add_room(terms, offer) }
+  @add_trunk(terms, offer, beyond.after(offer.choice.pick.size))
 }
 
 type Drafter {
@@ -106,6 +150,21 @@ type Drafter {
   lessons: read Lessons,
   room_metal: F64,  // the least metal that an average room needs, which sets the scale of penalties
   step: F64,
+  by_area: List<Size>,  // the catalog's sizes, from the smallest
+}
+
+fn Drafter.new(job: Job, options: Choices, lessons: Lessons, fan_pressure: F64) -> Drafter {
+  least_metal = options.by_section.sum(each => each[0].metal)
+  rooms = job.network.sections.count(section => section.room is not none)
+  sizes = List<Size>.filled_by(job.stock.size, size => size)
+  Drafter {
+    job,
+    options,
+    lessons,
+    room_metal: max(least_metal / F64(rooms), 100.0),
+    step: max(fan_pressure, 1.0) / F64(steps),
+    by_area: sizes.sorted_by(size => duct.fine_area(job.stock[size].shape)),
+  }
 }
 
 // A section gets more margin, at a higher price, each time that an attempt has a fault there.
@@ -146,30 +205,37 @@ fn Drafter.offers(self, at: Size, terms: Terms) -> List<Offer> {
 fn Drafter.add_branch(self, edit junction: Costs, parent: Size, at: Size, beyond: Costs) {
   terms = @terms(at)
   offers = @offers(at, terms)
-  if @job.network.sections[at].joint == :any {
-    least = terms.least_costs(offers, beyond)
+  joint = @job.network.sections[at].joint
+  var cheapest = Cheapest {}
+  if joint == :any {
+    for offer in offers { cheapest.add(terms, offer, beyond) }
     is_shared = junction.rows.size == 1
     for feeder, edit row in junction.rows {
-      if is_shared or @options.is_possible(parent, feeder) { add_to(edit row, least) }
+      if is_shared or @options.is_possible(parent, feeder) { add_to(edit row, cheapest.costs) }
     }
 
     return
   }
 
-  by_size = offers
-    .group_by(offer => offer.choice.pick.size)
-    .map((size, alike) => (size, terms.least_costs(alike, beyond)))
-  junction.rows = List.filled_by(@job.stock.size, feeder => {
-    if not @options.is_possible(parent, feeder) { return List<F64>() }
-    var least = List.filled(steps + 1, F64.infinity())
-    for (size, costs) in by_size {
+  // A reducing joint lets a feeder have all that a smaller one can, so those costs are carried on.
+  by_size = offers.group_by(offer => offer.choice.pick.size)
+  var rows = List.filled(@job.stock.size, List<F64>()), next = 0
+  for feeder in @by_area {
+    if not @options.is_possible(parent, feeder) { continue }
+    if joint == :same { (cheapest, next) = (Cheapest {}, 0) }
+    for place in next..@by_area.size {
+      size = @by_area[place]
       if not rules.keeps_joint(@job, at, feeder, size) { continue }
-      for sample, edit cost in least { cost = min(cost, costs[sample]) }
+      next = place + 1
+      alike = by_size.get(size) else continue
+      for offer in alike { cheapest.add(terms, offer, beyond) }
     }
 
-    add_to(edit least, junction.after(feeder))
-    least
-  })
+    rows[feeder] = cheapest.costs
+    add_to(edit rows[feeder], junction.after(feeder))
+  }
+
+  junction.rows = rows
 }
 
 // Returns the costs at the end of each section.
@@ -187,10 +253,8 @@ fn Drafter.costs_beyond(self) -> List<Costs> {
 // at all.
 pub fn draft(job: Job, options: Choices, lessons: Lessons) -> List<Pick> {
   sections = job.network.sections
-  least_metal = options.by_section.sum(each => each[0].metal)
-  room_metal = max(least_metal / F64(sections.count(section => section.room is not none)), 100.0)
   fan_pressure = job.network.fan.tangent(FineFlow(lessons.flows[sections.size])).pressure
-  drafter = Drafter { job, options, lessons, room_metal, step: max(fan_pressure, 1.0) / F64(steps) }
+  drafter = Drafter(job, options, lessons, fan_pressure)
   costs = drafter.costs_beyond()
 
   // What's left at the end of each section, with the dampers as they're set and with them open.
