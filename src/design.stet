@@ -20,6 +20,15 @@ pub const default_effort = 20_000_000
 // With more sections than this, the fresh starts could take minutes, so they aren't made.
 const max_sections_to_restart = 1000
 
+const first_drafts = 60
+const drafts_in_a_restart = 8
+
+// How many drafts there's time for. It's about eight seconds' work, or more for a building that's
+// so large that an ordinary catalog would need more.
+fn affordable_drafts(job: Job, options: Choices) -> Int {
+  max(10_000_000, 8000 * job.network.sections.size).ceil_div(draft.effort(job, options))
+}
+
 // Drafts again until an attempt has no faults. Failing that, returns the closest.
 fn best_draft(job: Job, options: Choices, max_drafts: Int, lean: F64 = 0.0) -> Attempt {
   claim attempt.lists_its_faults(job, result)
@@ -42,10 +51,12 @@ fn best_draft(job: Job, options: Choices, max_drafts: Int, lean: F64 = 0.0) -> A
 // first. It returns the first plan, or else the closest of its attempts and `drafted`.
 fn draft_afresh(job: Job, options: Choices, take drafted: Attempt) -> Attempt {
   if job.network.sections.size > max_sections_to_restart { return drafted }
-  var best = drafted
+  var best = drafted, drafts_left = affordable_drafts(job, options) - first_drafts
   for tenths in 1..=8 {
     for lean in [F64(tenths) / 10.0, -F64(tenths) / 10.0] {
-      tried = best_draft(job, options, 8, lean)
+      if drafts_left < drafts_in_a_restart { return best }
+      drafts_left -= drafts_in_a_restart
+      tried = best_draft(job, options, drafts_in_a_restart, lean)
       if tried.plan(job) is not none { return tried }
       if tried.is_closer_than(best) { best = tried }
     }
@@ -95,7 +106,8 @@ pub fn design(job: Job, effort: Int = default_effort) -> Outcome {
   bounds = Bounds(job, options)
 
   // If the bounds rule out every plan, a few drafts are enough to show where the trouble is.
-  var drafted = best_draft(job, options, if bounds.at_fan() is none { 15 } else { 60 })
+  wanted = if bounds.at_fan() is none { 15 } else { first_drafts }
+  var drafted = best_draft(job, options, min(wanted, affordable_drafts(job, options)))
   to_beat = if drafted.plan(job) is none { none } else { some(drafted) }
   findings = exhaustive.search(job, options, bounds, to_beat, effort)
   if findings.best is some(best) {

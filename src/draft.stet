@@ -249,6 +249,19 @@ fn Drafter.costs_beyond(self) -> List<Costs> {
   costs
 }
 
+// About what one draft costs, counted in choices. Each row of costs for a joint is worth three.
+pub fn effort(job: Job, options: Choices) -> Int {
+  var total = options.by_section.sum(each => each.size)
+  for section in job.network.sections {
+    parent = section.parent else continue
+    if section.joint != :any {
+      total += 3 * options.possible[parent].count(each => each is not none)
+    }
+  }
+
+  total
+}
+
 // The result keeps every joint. No path in it loses more than the fan provides, if that's possible
 // at all.
 pub fn draft(job: Job, options: Choices, lessons: Lessons) -> List<Pick> {
