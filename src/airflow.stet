@@ -70,7 +70,7 @@ fn is_balanced(network: Network, losses: [Tangent]) -> Bool {
 // The change in the fan's airflow that brings its curve to the line of what the ducts need. It
 // stops at either end of a span that rises, or it could jump over the place where the air would
 // settle, to a later one.
-fn change_at_fan(fan: Curve, flow: FineFlow, ducts: Tangent) -> F64 {
+pub fn change_at_fan(fan: Curve, flow: FineFlow, ducts: Tangent) -> F64 {
   var span = fan.span_near(flow)
   var change = 0.0
   var surplus = fan.tangent(flow).pressure - ducts.pressure

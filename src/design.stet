@@ -4,6 +4,7 @@ import ./blame { Blame }
 import ./bounds { Bounds }
 import ./choices { Choices }
 import ./closest
+import ./dampers
 import ./draft
 import ./exhaustive
 import ./lessons { Lessons }
@@ -121,6 +122,9 @@ pub fn design(job: Job, effort: Int = default_effort) -> Outcome {
 
   shown = attempt.try_out(job, closest.find(job, options, drafted, effort))
   if shown.plan(job) is some(found) { return :sized(found) }
+  if not findings.is_complete and dampers.set(job, options, shown.picks) is some(found) {
+    return :sized(found)
+  }
 
   prove every plan: Plan {
     if rules.check(job, plan) { sound.is_sound(job, plan) }

@@ -1,0 +1,41 @@
+import random
+import ./awkward
+import ./model
+import ./samples
+
+// Sampling can lose one of these plans, whose rooms and tables have next to nothing to spare.
+test "the dampers are nearly always set for a known plan's sizes, with awkward tables too" {
+  set_time_limit(120s)
+  var found = 0
+  for seed in 0..100 {
+    var rng = random.new(u64(seed))
+    known = awkward.plant(edit rng, :falling, Size(1 + seed % 12))
+    shut = known.plan.picks.map(pick => Pick { ..pick, setting: pick.setting.map(_ => 2) })
+    plan = set(known.job, choices.for_job(known.job), shut) else continue
+    expect plan.picks.map(pick => pick.size) == shut.map(pick => pick.size)
+    found += 1
+  }
+
+  expect found >= 98
+}
+
+test "a setting that's fixed is kept, and there's no plan if it leaves none" {
+  picks = [
+    Pick { size: 1, setting: none },
+    Pick { size: 0, setting: 0 },
+    Pick { size: 0, setting: 0 },
+  ]
+
+  free = samples.job_with([])
+  expect set(free, choices.for_job(free), picks) is some(plan) and model.is_sound(free, plan.picks)
+
+  fixed = samples.job_with([(`"length": 5`, `"length": 5, "setting": "open"`)])
+  expect set(fixed, choices.for_job(fixed), picks) is none
+}
+
+test "it gives up when its effort is used up" {
+  job = samples.job_with([])
+  var setter = Setter { job, tolerance: 0.1, top: level_of(1e8), effort_left: 100 }
+  picks = choices.for_job(job).by_section.map(each => each[0].pick)
+  expect setter.ways_from_fan(choices.for_job(job), picks) is none
+}
