@@ -20,8 +20,8 @@ const level_step = 0.004
 // Sampling can put an airflow this share past a limit that it really keeps, so that's let through.
 const slack = 2.0 * level_step
 
-// The airflows within the tolerance are cut into this many bands.
-const bands = 32
+// The airflows within the tolerance are cut into this many bands, and then into more if need be.
+const band_counts = [32, 128]
 
 const max_tries = 200
 
@@ -70,7 +70,7 @@ data Way { supply: Supply, picked: Frozen<Picked> }
 
 // The ways to supply some of the rooms. Each level of pressure has a place for each band of
 // airflow.
-data Ways { required: F64, tolerance: F64, by_level: Map<Int, List<Way?>> = Map() }
+data Ways { required: F64, tolerance: F64, bands: Int, by_level: Map<Int, List<Way?>> = Map() }
 
 fn Ways.at(self, level: Int) -> List<Way> {
   places = @by_level.get(level) else return []
@@ -81,8 +81,8 @@ fn Ways.at(self, level: Int) -> List<Way> {
 fn Ways.offer(edit self, level: Int, supply: Supply, picked: fn() -> Picked) {
   if supply.strain() > @tolerance { return }
   lean = (supply.flow / @required - 1.0) / @tolerance
-  band = ((lean + 1.0) / 2.0 * F64(bands)).to_int_clamped(0, bands - 1)
-  edit place = @by_level.get_or_insert_by(level, () => List<Way?>.filled(bands, none))[band]
+  band = ((lean + 1.0) / 2.0 * F64(@bands)).to_int_clamped(0, @bands - 1)
+  edit place = @by_level.get_or_insert_by(level, () => List<Way?>.filled(@bands, none))[band]
   if place is some(kept) and kept.supply.strain() <= supply.strain() { return }
   place = Way { supply, picked: Frozen.of(picked()) }
 }
@@ -140,7 +140,12 @@ fn Setter.add_trunk(edit self, edit ways: Ways, at: Size, choice: Choice, beyond
 
 // Branches at a junction share one pressure, and their airflows add up.
 fn Setter.join(edit self, left: Ways, right: Ways) -> Ways {
-  var ways = Ways { required: left.required + right.required, tolerance: @tolerance }
+  var ways = Ways {
+    required: left.required + right.required,
+    tolerance: @tolerance,
+    bands: left.bands,
+  }
+
   for level, _ in left.by_level {
     others = right.at(level)
     for way in left.at(level) {
@@ -155,12 +160,12 @@ fn Setter.join(edit self, left: Ways, right: Ways) -> Ways {
 }
 
 // The ways to supply every room, with the sizes in `sized`. Returns none if the effort is used up.
-fn Setter.ways_from_fan(edit self, options: Choices, sized: [Pick]) -> Ways? {
+fn Setter.ways_from_fan(edit self, options: Choices, sized: [Pick], bands: Int) -> Ways? {
   fan = sized.size
   var junctions = List<Ways?>.filled(fan + 1, none)
   for at, section in reverse @job.network.sections {
     beyond = junctions[at].take()
-    var ways = Ways { required: F64(section.required), tolerance: @tolerance }
+    var ways = Ways { required: F64(section.required), tolerance: @tolerance, bands }
     for choice in options.by_section[at] {
       if choice.pick.size != sized[at].size { continue }
       if @effort_left <= 0 { return none }
@@ -199,14 +204,16 @@ pub fn set(job: Job, options: Choices, sized: [Pick]) -> Plan? {
     top: level_of(F64(bounds.fan_pressures(job, bounds.fan_flows(job)).high)),
   }
 
-  ways = try setter.ways_from_fan(options, sized)
-  ranked = ways.by_level.keys()
-    .flat_map(level => ways.at(level).map(way => (strain_on_curve(job, level, way.supply), way)))
-    .sorted_by(each => each.0)
-  for (_, way) in ranked.first_items(max_tries) {
-    var picks = copy sized
-    way.picked.write_to(edit picks)
-    if attempt.try_out(job, picks).plan(job) is some(plan) { return plan }
+  for bands in band_counts {
+    ways = try setter.ways_from_fan(options, sized, bands)
+    ranked = ways.by_level.keys()
+      .flat_map(level => ways.at(level).map(way => (strain_on_curve(job, level, way.supply), way)))
+      .sorted_by(each => each.0)
+    for (_, way) in ranked.first_items(max_tries) {
+      var picks = copy sized
+      way.picked.write_to(edit picks)
+      if attempt.try_out(job, picks).plan(job) is some(plan) { return plan }
+    }
   }
 
   none

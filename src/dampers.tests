@@ -37,5 +37,5 @@ test "it gives up when its effort is used up" {
   job = samples.job_with([])
   var setter = Setter { job, tolerance: 0.1, top: level_of(1e8), effort_left: 100 }
   picks = choices.for_job(job).by_section.map(each => each[0].pick)
-  expect setter.ways_from_fan(choices.for_job(job), picks) is none
+  expect setter.ways_from_fan(choices.for_job(job), picks, 32) is none
 }
