@@ -27,8 +27,8 @@ pub data Airflow {
   is_settled: Bool,
   passes: Int,  // how many times the losses were worked out
 
-  // The indexes at which the air is past the end of a near-vertical table. That may be by less than
-  // a unit, so that only the pressure shows it.
+  // The indexes at which the pressure shows the air to be past the end of a table. On a
+  // near-vertical one that may be by less than a unit, so the whole flow needn't show it.
   overruns: Set<Int> = Set(),
 }
 

@@ -112,6 +112,16 @@ pub fn Curve.near(self, flow: Flow) -> (Int, Int)? {
 
 // The lowest airflow within a unit of `flow` at which the table gives at least `pressure`.
 fn Curve.first_to_give(self, flow: Flow, pressure: Pressure) -> Flow? {
+  claim if result is some(first) {
+    flow - 1 <= first <= flow + 1 and @at(first) is some(given) and given >= pressure
+  }
+
+  claim every other: Flow {
+    if flow - 1 <= other <= flow + 1 and @at(other) is some(given) and given >= pressure {
+      result is some(first) and first <= other
+    }
+  }
+
   if @at(just_under(flow)) is some(given) and given >= pressure { return just_under(flow) }
   if @at(flow) is some(given) and given >= pressure { return flow }
   if @at(just_over(flow)) is some(given) and given >= pressure { just_over(flow) } else { none }

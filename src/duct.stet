@@ -138,6 +138,14 @@ pub fn loss(section: Section, stock: Stock, setting: Size?, flow: Flow) -> Loss?
 // The least and the most loss within a unit of `flow`. Returns none if the tables don't give it.
 pub fn loss_near(section: Section, stock: Stock, setting: Size?, flow: Flow) -> (Loss, Loss)? {
   claim (result is none) == (loss(section, stock, setting, flow) is none)
+  claim if result is some((least, most)) {
+    any under: Flow {
+      flow - 1 <= under <= flow and loss(section, stock, setting, under) == least
+    }
+      and any over: Flow {
+        flow <= over <= flow + 1 and loss(section, stock, setting, over) == most
+      }
+  }
 
   middle = try loss(section, stock, setting, flow)
   (
