@@ -1,7 +1,7 @@
 # Notes
 
 ## Open questions about the spec
-- If nothing fits at the slowest speed that's strong enough, but a plan may exist at a faster one, should that be "Nothing fits"? The ticket on fan speeds asks for the slower speed's refusal and exit code, but rule 6 forbids saying so while a plan may exist. For now that speed and its closest attempt are shown, under "No plan was found", with exit code 3.
+None.
 
 ## Rules that must always hold
 1. No duct is deeper than the space above its ceiling.
@@ -16,6 +16,8 @@
 10. If I fix all of a plan's sizes and settings in its file, I get the same report.
 11. A plan runs the fan at one of my speeds, and every figure in it is for the speed that it names.
 12. A file without `fan_speeds` is answered for `fan` as it stands, with no line about the speed.
+13. I'm not told that the airflows don't settle where they reach a balance from the required airflows.
+14. In a job of up to 10,000 combinations, I get a plan if there is one that the air reaches, and otherwise the closest attempt, however steep the fan curve.
 
 ## Other rules that a user would notice
 - The tolerance is a percentage of each room's airflow, above or below. It's held against the airflow that the room really gets, once the fan and all the branches have settled.
@@ -32,11 +34,12 @@
 - Where a setting is fixed, a size with no damper at all also gets the reason `it has no setting "low"`. One whose table for that setting doesn't cover the airflow gets "its damper's tables don't cover this airflow".
 - "Held by" names the depth if a deeper size would lose less and no shallow one would, even if the section's `size`, `shape` or `setting` rules that size out too.
 - Only the losses in the tables count. None is added for a junction or a change of size.
-- A loss table may not fall as the airflow rises. A fan curve may rise, and if the network could then settle in more than one way, the one that's reached from the required airflows is taken.
+- A loss table may not fall as the airflow rises. A fan curve may rise, and if the network could then settle in more than one way, the one that's reached from the required airflows is taken. The branches first share out the required total, and the fan's airflow then moves the way that its pressure pushes it, as far as the first balance.
 - A job's combinations are counted by multiplying together each section's number of usable sizes and settings. Those are the ones that its `size`, `shape` and `setting` allow, and that are within its depth, its speed limit and their tables at its required airflow, whether or not the fan could afford them or the joints could be kept.
 - Misses are compared to seven decimal places of a percent. Of attempts that don't settle, the one with the least metal is the closest.
 - The airflows shown for a closest attempt are only estimates where they're beyond a table, whose nearest two rows are carried on. So is its miss. No plan or refusal rests on them.
-- If the fan would settle beyond an end of its curve, the sections that come from it are named as the limit.
+- If the fan would settle beyond an end of its curve, the sections that come from it are named as the limit. That includes a curve that ends partway down a drop, at more pressure than the paths lose.
+- Air that would only balance at over a billion L/s counts as not settling.
 - With `fan_speeds`, I get the plan at the slowest speed where one is found, even if a faster one needs less metal. Failing that, I get the refusal for the slowest speed that's strong enough, or else for the fastest.
 - If no size suits a section, or the joints can't be kept, no speed is strong enough, so the refusal names the fastest.
 - If a plan's sizes and settings also work at a slower speed, where the search had missed them, the plan is given at the slowest such speed. Otherwise rule 10 would be broken.

@@ -50,6 +50,8 @@ That's the row of the fan curve with the least pressure among those at a lower a
 ## The files
 Both are JSON. Airflows are in L/s, pressures in Pa, speeds in m/s, lengths in metres, and sizes and depths in whole millimetres. A *table* is a list of two or more `[airflow, pressure]` rows, in order of rising airflow. It's read along straight lines between its rows, and never beyond its ends, so let each one reach past the airflows that you expect.
 
+A table may be as steep as you like. Type a constant-airflow fan as a near-vertical drop, such as `[[0, 1000], [345, 1000], [345.01, 0]]`. Airflows are worked out to a millionth of an L/s, and the pressure that the fan is said to run at is what the paths really lose.
+
 **The network** (see examples/office.json)
 
 | Field | |
@@ -80,6 +82,8 @@ These sections keep an existing duct, carry its size along the corridor, and end
 ```
 
 To check a plan that you've drawn, fix every size and setting. If it's one that the program printed, you get the same report. If it has over 24 sections and doesn't balance, its faults are listed, but the exit code may be 3 and not 1.
+
+To have the dampers set for ducts that you've drawn, fix just the sizes. With more than 10,000 combinations the search can still miss a plan, but that's rare. Of 987 plans with some undamped rooms, fixing the sizes lost 9. Eight had 300 rooms and one had 100, and none had a tolerance of 10%. It's likeliest in a large building whose rooms have next to no tolerance to spare.
 
 **The catalog** (see examples/catalog.json, whose figures are only illustrations) has a list of `sizes`.
 
@@ -113,12 +117,20 @@ An empty list, a repeated speed, anything but a whole number from 1 to 100, and 
 Speeds are tried from the slowest up, and each can take as long as a run of its own. Most that have no plan are ruled out far sooner: with all 100 speeds listed, 2,000 rooms took about 10 seconds to get a plan, and 30 to be refused.
 
 ## How it searches
-It drafts the whole tree at once by dynamic programming over the pressure at each junction, works out the airflows that the draft would really have, and drafts again where they're wrong. A network of up to 24 sections is then searched exhaustively, for up to about a second. If that finishes, as it usually does for a few rooms, no plan has less metal. Otherwise the plan is sound, but may not be the very smallest. If the question is still open, a network of up to 1,000 sections is drafted afresh from other airflows within the tolerance. It only says that nothing fits if bounds on the pressures rule out every plan, or if the exhaustive search finishes and refutes each one that's left. A few hundred rooms take up to a few seconds, or about 12 if it ends up exiting with 3, and 4,000 took under a minute.
+It drafts the whole tree at once by dynamic programming over the pressure at each junction, works out the airflows that the draft would really have, and drafts again where they're wrong. A network of up to 24 sections is then searched exhaustively, for up to about a second. If that finishes, as it usually does for a few rooms, no plan has less metal. Otherwise the plan is sound, but may not be the very smallest. If the question is still open, a network of up to 1,000 sections is drafted afresh from other airflows within the tolerance. Last, it keeps the closest attempt's sizes, and spends up to a few seconds on ways to set their dampers, at each pressure and airflow that could reach each junction. It only says that nothing fits if bounds on the pressures rule out every plan, or if the exhaustive search finishes and refutes each one that's left.
+
+A few hundred rooms take up to a few seconds, or about 12 if a plan is hard to find or it ends up exiting with 3, and 4,000 took under a minute. A large catalog makes each draft slower, so it makes fewer of them, and takes about as long. With 158 sizes and reducing joints:
+
+| Rooms | A plan that's easy to find | A hard one, or exit 3 |
+|-|-|-|
+| 100 | under a second | 9 s |
+| 300 | 2 s | 11 to 14 s |
+| 2,000 | | 40 s, and 2.5 GB |
 
 ## The closest attempt
 An *attempt* has a size and setting for each section that keep all that's asked for, and every limit at the required airflows, the fan's included. Its *miss* is worked out once its air settles. For each section, take how far its airflow is outside what its speed limit, its tables and, for a room, the tolerance allow, as a percentage of its required airflow. Do the same for the fan and the ends of its curve, and add these up. The closest attempt has the least miss, and then the least metal. One that settles is closer than one that doesn't.
 
-**If a job has at most 10,000 combinations** of usable sizes and settings, they're all tried before it's refused, and the closest of all is shown. That usually takes well under a second. It took 7 seconds with 4,000 sections, and can take as long or longer if the air seldom settles. For a larger job, it spends up to about half a second improving on the closest draft, so a closer attempt may exist. `size`, `setting` and `shape` narrow the count, and joints don't. If an attempt turns out to be a plan, the plan is printed.
+**If a job has at most 10,000 combinations** of usable sizes and settings, they're all tried before it's refused, and the closest of all is shown. That usually takes well under a second. All 10,000 took 3 seconds with 100 rooms and 45 with 2,000, however steep the fan curve. It can take minutes if many rooms have near-vertical loss tables. For a larger job, it spends up to about half a second improving on the closest draft, so a closer attempt may exist. `size`, `setting` and `shape` narrow the count, and joints don't. If an attempt turns out to be a plan, the plan is printed.
 
 ## What's proved, and what's only tested
 **Checked on every run.** A plan is only printed after it passes a check, and the check is proved to pass exactly the plans in which:
@@ -126,6 +138,7 @@ An *attempt* has a size and setting for each section that keep all that's asked 
 - every size, setting, shape and joint that's asked for is kept
 - no duct is deeper than its ceiling allows, or over its speed limit at either airflow
 - no path loses more than the fan provides, at the required airflows and with its dampers open
+- the fan's pressure and each section's loss are what their tables give, within a millionth of an L/s of the settled airflow
 - no air is lost at a junction, every room's path uses up the fan's pressure to within 0.01 Pa, and every room's airflow is within tolerance.
 
 The check shows that the air could balance as reported. If the fan curve rises anywhere, it doesn't show that the fan would get there from rest, or stay there. That's what the stall warning is for.
@@ -135,7 +148,7 @@ Reading a network also checks that there's a section, and that each one either e
 **Proved.**
 - The required airflow of each trunk, and of the fan, is the sum of the rooms beyond it, each counted once.
 - The check reads a table on the line between its rows, and never beyond its ends. A section's loss is the sum of its duct's, its bends' and its damper's, and never falls as the airflow rises.
-- The stall warning is made exactly when the fan gives less pressure at some lower airflow than the plan's, whether at a row or between rows. The row that's chosen is the first with the least pressure.
+- The stall warning is made exactly when the fan gives less than the plan's pressure at some lower airflow, whether at a row or between rows. The row that's chosen is the first with the least pressure.
 - When it says that no size suits a section, that the joints can't be kept, that the fan curve doesn't cover the airflow, or that paths lose more than the fan provides, no plan could pass the check.
 - When it says that no sizes and settings give every room its air, no plan could pass the check with every room's path balanced to within 0.001 Pa. That's for any network, shapes, tables and fan curve. A near miss that only balances to within the check's 0.01 Pa may be refused.
 - In a job of up to 10,000 combinations, the sizes and settings that are chosen to be shown are an attempt, and no attempt is closer. That goes by the airflows, the miss and the metal as the program works them out, which is only tested.
@@ -154,7 +167,7 @@ Reading a network also checks that there's a section, and that each one either e
 - A refusal only passes over slower speeds that aren't strong enough. If its own speed isn't strong enough either, it's your fastest.
 - If it says that nothing fits, none of your speeds has a plan that passes the check and balances to within 0.001 Pa.
 
-The proofs are about the numbers once they're read, and about runs that finish without a crash. They don't look inside the text of a report. They and the check work in whole millionths, which is too coarse for a near-vertical fan curve, such as one that drops 500 Pa in 0.01 L/s. With such a fan, a plan that would really work can fail the check.
+The proofs are about the numbers once they're read, and about runs that finish without a crash. They don't look inside the text of a report. They and the check work in whole millionths.
 
 **Only tested.**
 - Working out the areas that a reducing joint compares, and matching a size or a setting to what's asked for.
@@ -163,5 +176,8 @@ The proofs are about the numbers once they're read, and about runs that finish w
 - Reading the files, and the text of the reports. That includes ending a plan with its warning, the worst path, the path to the room that's furthest from balance, and the reasons given beside a limiting section. For up to 200 rooms, the sections that a refusal prints are compared with a separate reckoning.
 - The airflows, the miss and the metal that are worked out for an attempt that fails, and that no combination is counted twice. Refusals for up to three rooms are compared with a model that works out every attempt's miss by itself.
 - That the attempt shown for a larger job is a close one. In any attempt, a room can be at fault because of a choice that was made elsewhere.
-- That it takes the balance that's reached from the required airflows, where a fan curve allows several.
+- That the air settles wherever it reaches a balance, and that there's then a plan or a fault to show. That's tried with fan curves that drop in as little as a millionth of an L/s, for up to 2,000 rooms, and with loss tables as steep, for up to 20. For up to three rooms on such a fan, the answer is compared with a model that tries every plan.
+- That it takes the balance that's reached from the required airflows, where a fan curve allows several. For up to three rooms, with fan curves drawn close to their losses, it's compared with a model that visits every row. In a large building whose loss tables level off at many rows, it could pass over a balance where the fan curve is rising.
+- That fixing just a plan's sizes still gets a plan, in 50 offices of up to 60 rooms, some without dampers.
+- That an answer comes in time with up to 482 sizes or 70 settings. The test allows a minute.
 - That it finds a plan when there is one, that the plan is small, and that a small network gets a definite answer and not exit code 3. Networks of up to three rooms are compared with a model that tries every plan. Networks of up to five are built around a known plan, with rectangular sizes, tables that start and end near the airflows, and humped fan curves. Plainer ones of up to 2,000 rooms are built the same way, and judged by a separate solver. So are ones of up to 40 rooms with a trunk at its speed limit, or a fan curve that's steep or ends near the airflow. It can still miss a plan and exit with 3, above all when many trunks are at their speed limits or the fan curve is very steep.

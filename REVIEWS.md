@@ -1,4 +1,5 @@
 # Reviews
+Bugs 1 to 4 and point 5 have since been fixed. The other points stand.
 
 ## 2027-01-07, after fan speeds (d0f3f2b)
 Two bugs were found. Neither prints a bad plan, or wrongly says that nothing fits.
