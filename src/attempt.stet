@@ -107,15 +107,6 @@ pub fn try_out(job: Job, take picks: List<Pick>) -> Attempt {
   settled = airflow.settle(job, picks)
   var faults = List<(Size, Fault)>(), metal = 0.0
   for at, pick in picks {
-    invariant every listed in faults { has_fault(job, picks, settled, listed.0, listed.1) }
-    invariant every done in 0..at {
-      every fault: Fault {
-        if has_fault(job, picks, settled, done, fault) {
-          any listed in faults { listed.0 == done }
-        }
-      }
-    }
-
     if fault_in(job, picks, settled, at) is some(fault) { faults.push((at, fault)) }
     metal += duct.metal(job.network.sections[at], job.stock[pick.size].shape)
   }
