@@ -125,7 +125,7 @@ A few hundred rooms take up to a few seconds, or about 12 if a plan is hard to f
 |-|-|-|
 | 100 | under a second | 9 s |
 | 300 | 2 s | 11 to 14 s |
-| 2,000 | | 40 s, and 2.5 GB |
+| 2,000 | 12 s, and 2.5 GB | 40 s, and 2.5 GB |
 
 ## The closest attempt
 An *attempt* has a size and setting for each section that keep all that's asked for, and every limit at the required airflows, the fan's included. Its *miss* is worked out once its air settles. For each section, take how far its airflow is outside what its speed limit, its tables and, for a room, the tolerance allow, as a percentage of its required airflow. Do the same for the fan and the ends of its curve, and add these up. The closest attempt has the least miss, and then the least metal. One that settles is closer than one that doesn't.
