@@ -7,30 +7,26 @@ None.
 1. No duct is deeper than the space above its ceiling.
 2. Air never moves through a duct faster than its limit, at the required airflow or at the one that it really gets.
 3. The path that loses the most pressure loses no more than the fan provides.
-4. With the dampers set as reported, every room gets its air, within tolerance.
+4. With the dampers set as reported, every room gets its air, within tolerance, once the fan and all the branches have settled.
 5. Every size and setting is from my catalog, and no loss is guessed from beyond the ends of my tables.
 6. I'm only told that nothing fits when nothing does, at any of my fan speeds, and then I'm told which sections are the limit.
-7. In a job of up to 10,000 combinations, no attempt is closer than the one that I'm shown. Attempts and combinations are those at the fan speed that's named.
+7. In a job of up to 10,000 combinations, however steep the fan curve, I get a plan if there is one that the air reaches. Otherwise no attempt is closer than the one that I'm shown. Attempts and combinations are those at the fan speed that's named.
 8. A plan carries the stall warning exactly when its fan gives less pressure at some lower airflow than where it runs.
 9. Every plan keeps every size, setting, shape and joint that I ask for, and asking excuses none of the rules above. An attempt has to keep them too, and "nothing fits" and "closest" are among those that do.
 10. If I fix all of a plan's sizes and settings in its file, I get the same report.
 11. A plan runs the fan at one of my speeds, and every figure in it is for the speed that it names.
-12. A file without `fan_speeds` is answered for `fan` as it stands, with no line about the speed.
-13. I'm not told that the airflows don't settle where they reach a balance from the required airflows.
-14. In a job of up to 10,000 combinations, I get a plan if there is one that the air reaches, and otherwise the closest attempt, however steep the fan curve.
+12. I'm not told that the airflows don't settle where they reach a balance from the required airflows.
 
 ## Other rules that a user would notice
-- The tolerance is a percentage of each room's airflow, above or below. It's held against the airflow that the room really gets, once the fan and all the branches have settled.
-- The worst path's loss is at the required airflows, and includes its dampers fully open. What the fan has left over is the path's surplus. A damper may absorb a little more or less than that, as long as every room stays within tolerance.
-- Each section that ends in a room has a damper, and no other section does, unless the file says otherwise.
-- If the air could balance in a plan, but wouldn't get there from the required airflows, the plan isn't reported, but nor is it said that nothing fits. If there's no other, the exit code is 3. So it is for a plan that the search misses.
+- A damper may absorb a little more or less than its path's surplus, as long as every room stays within tolerance.
+- If the air could balance in a plan, but wouldn't get there from the required airflows, the plan isn't reported, but nor is it said that nothing fits. If there's no other, the exit code is 3.
 - The "would run at" speed, the "Off by" of a room that's out of tolerance, and "Too much by" get the fewest decimals, from the usual number up to six, at which the printed figure is beyond its limit. A miss that's too small to show even then gets six. A refusal for a size gives the speed limit in full, with at least two decimals.
 - "Smaller" means less duct surface, which is perimeter times length. A duct may be larger than the one that feeds it, unless its joint says otherwise.
 - A rectangular size is never turned on its side. List it both ways if it may be. Depth has no allowance for insulation or flanges.
 - A size isn't used for a section if it lacks a table for one of its bends, or lacks a damper that the section has. A bend that no size has is a mistake in the file.
 - A damper's open position is the setting that loses least at the required airflow, wherever it's listed, and even if another setting is fixed.
 - Two sizes with equal areas, such as 300x150 and 150x300, keep a reducing joint either way round, but aren't the same size.
-- A wrong word for `shape` or `joint` is a mistake even where the field would be ignored. A `size` has to be spelled just as the report spells it.
+- A wrong word for `shape` or `joint` is a mistake even where the field would be ignored.
 - Where a setting is fixed, a size with no damper at all also gets the reason `it has no setting "low"`. One whose table for that setting doesn't cover the airflow gets "its damper's tables don't cover this airflow".
 - "Held by" names the depth if a deeper size would lose less and no shallow one would, even if the section's `size`, `shape` or `setting` rules that size out too.
 - Only the losses in the tables count. None is added for a junction or a change of size.
@@ -40,7 +36,6 @@ None.
 - The airflows shown for a closest attempt are only estimates where they're beyond a table, whose nearest two rows are carried on. So is its miss. No plan or refusal rests on them.
 - If the fan would settle beyond an end of its curve, the sections that come from it are named as the limit. That includes a curve that ends partway down a drop, at more pressure than the paths lose.
 - Air that would only balance at over a billion L/s counts as not settling.
-- With `fan_speeds`, I get the plan at the slowest speed where one is found, even if a faster one needs less metal. Failing that, I get the refusal for the slowest speed that's strong enough, or else for the fastest.
 - If no size suits a section, or the joints can't be kept, no speed is strong enough, so the refusal names the fastest.
 - If a plan's sizes and settings also work at a slower speed, where the search had missed them, the plan is given at the slowest such speed. Otherwise rule 10 would be broken.
 - The fan curve is rounded to six decimal places when it's read, and again when it's scaled to a speed. A speed that rounds two rows to the same airflow is a mistake even if another speed has a plan.
