@@ -4,15 +4,7 @@ import ./curve { Row }
 import ./model
 import ./network { Section }
 import ./rules
-import ./samples { job_with, litres }
-
-fn picks_with(near_setting: Size) -> List<Pick> {
-  [
-    Pick { size: 1, setting: none },
-    Pick { size: 0, setting: near_setting },
-    Pick { size: 0, setting: 0 },
-  ]
-}
+import ./samples { half, job_with, litres, new_fan, open, picks_with }
 
 fn settled_plan(job: Job, picks: [Pick]) -> Plan {
   airflow = settle(job, picks)
@@ -21,59 +13,52 @@ fn settled_plan(job: Job, picks: [Pick]) -> Plan {
 }
 
 test "a balanced network settles at the required airflows" {
-  plan = settled_plan(job_with([]), picks_with(1))
+  plan = settled_plan(job_with([]), picks_with(near: half))
   expect plan.flows == [200 * litres, 100 * litres, 100 * litres]
   expect rules.check(job_with([]), plan)
 }
 
 test "opening one room's damper takes air from the other" {
   // The branches share 0.15 Pa for each L/s, the main duct loses 0.1 and the fan gives up 0.1.
-  plan = settled_plan(job_with([]), picks_with(0))
+  plan = settled_plan(job_with([]), picks_with(near: open))
   expect plan.flows == [285_714_286, 214_285_714, 71_428_572]
   expect plan.fan_flow == plan.flows[0]
 }
 
 test "it settles where the fan curve is flat or rising" {
-  fan = "[[0, 100], [400, 60]]"
-  expect settled_plan(job_with([(fan, "[[0, 88], [400, 88]]")]), picks_with(1)).fan_flow
+  expect settled_plan(job_with([new_fan("[[0, 88], [400, 88]]")]), picks_with(near: half)).fan_flow
     == 220 * litres
-  expect settled_plan(job_with([(fan, "[[0, 25], [400, 145]]")]), picks_with(1)).fan_flow
+  expect settled_plan(job_with([new_fan("[[0, 25], [400, 145]]")]), picks_with(near: half)).fan_flow
     == 250 * litres
 }
 
 test "it settles at the first balance that it comes to, and not at one on a later hump" {
   // The network loses 0.4 Pa for each L/s, so it would balance at 237.5 L/s too.
   fan = "[[190, 78], [202, 82.2], [204, 81], [215, 80], [225, 95], [260, 95]]"
-  job = job_with([("[[0, 100], [400, 60]]", fan)])
-  expect settled_plan(job, picks_with(1)).fan_flow == 203_400_000
+  job = job_with([new_fan(fan)])
+  expect settled_plan(job, picks_with(near: half)).fan_flow == 203_400_000
 }
 
 test "it settles at a kink that whole steps would jump over" {
-  kinked = `{"diameter": 200, "friction": [[0, 0], [120, 0.1], [121, 9], [400, 9.1]], `
-    + `"bends": {"elbow": [[0, 0], [400, 0]]}, "damper": {"open": [[0, 0], [400, 0]]}}`
-  stock = catalog.read(`{"sizes": [` + kinked + "]}")[0]
   job = Job {
-    ..job_with([("[[0, 100], [400, 60]]", "[[0, 120], [400, 120]]")]),
-    stock: [stock, stock],
+    ..job_with([new_fan("[[0, 120], [400, 120]]")]),
+    stock: samples.stock_with_friction(200, "[[0, 0], [120, 0.1], [121, 9], [400, 9.1]]"),
   }
 
-  plan = settled_plan(job, picks_with(0))
+  plan = settled_plan(job, picks_with(near: open))
   expect 120 * litres < plan.flows[1] < 121 * litres and 120 * litres < plan.flows[2] < 121 * litres
 }
 
 test "a network with no losses and a fan that never weakens doesn't settle" {
-  lossless = `{"diameter": 200, "friction": [[0, 0], [400, 0]], `
-    + `"bends": {"elbow": [[0, 0], [400, 0]]}, "damper": {"open": [[0, 0], [400, 0]]}}`
-  stock = catalog.read(`{"sizes": [` + lossless + "]}")[0]
-  job = Job { ..job_with([("[400, 60]", "[400, 100]")]), stock: [stock, stock] }
-  airflow = settle(job, picks_with(0))
-  expect not airflow.is_settled and airflow.to_plan(job, picks_with(0)) is none
+  job = Job { ..job_with([new_fan("[[0, 100], [400, 100]]")]), stock: samples.lossless_stock(200) }
+  airflow = settle(job, picks_with(near: open))
+  expect not airflow.is_settled and airflow.to_plan(job, picks_with(near: open)) is none
   expect 1 < airflow.passes < usual_steps
 }
 
 test "where the losses are level, the air doesn't run on past the first balance" {
   // The far room loses nothing, so the near one's airflow falls until it loses nothing too.
-  var job = job_with([("[400, 60]", "[200, 0], [400, 0]")])
+  var job = job_with([new_fan("[[0, 100], [200, 0], [400, 0]]")])
   job.stock[1].friction = Curve {
     rows: [0, 400].map(flow => Row { flow: flow * litres, pressure: 0 }),
   }
@@ -85,7 +70,7 @@ test "where the losses are level, the air doesn't run on past the first balance"
     }),
   }
 
-  picks = picks_with(0)[..2] + [Pick { size: 1, setting: 0 }]
+  picks = picks_with(near: open)[..2] + [Pick { size: 1, setting: 0 }]
   expect settled_plan(job, picks).flows == [200 * litres, 92 * litres, 108 * litres]
 }
 
@@ -105,11 +90,9 @@ test "a large network settles, however badly its dampers are set" {
 
 test "a network that starts a hair from balance settles" {
   for hair in 1..100 {
-    job = job_with([
-      ("[400, 60]", "[{400.0 + F64(hair) / 1e6}, 60]"),
-      ("12.5", "12.50000{hair % 3}"),
-    ])
-    expect settle(job, picks_with(1)).is_settled
+    fan = "[[0, 100], [{400.0 + F64(hair) / 1e6}, 60]]"
+    job = job_with([new_fan(fan), ("12.5", "12.50000{hair % 3}")])
+    expect settle(job, picks_with(near: half)).is_settled
   }
 }
 

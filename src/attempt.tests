@@ -1,23 +1,14 @@
 import random
-import ./catalog
 import ./curve { Curve, Row }
-import ./samples { job_with, litres }
-
-fn tried(job: Job, near_setting: Size) -> Attempt {
-  try_out(job, [
-    Pick { size: 1, setting: none },
-    Pick { size: 0, setting: near_setting },
-    Pick { size: 0, setting: 0 },
-  ])
-}
+import ./samples { half, job_with, litres, new_fan, open, picks_with }
 
 // In percent, with a fan that gives each room 120 L/s.
 fn flooded_miss(changes: [(Str, Str)]) -> F64 {
-  tried(job_with([("[[0, 100], [400, 60]]", "[[0, 96], [400, 96]]")] + changes), 1).miss / 1e7
+  try_out(job_with([new_fan("[[0, 96], [400, 96]]")] + changes), picks_with(near: half)).miss / 1e7
 }
 
 test "a miss adds up the rooms, the trunks and the fan, but only a room has a tolerance" {
-  expect tried(job_with([]), 1).miss == 0.0
+  expect try_out(job_with([]), picks_with(near: half)).miss == 0.0
   expect flooded_miss([]) == 10.0 + 10.0
   expect flooded_miss([(`"length": 10`, `"length": 10, "max_speed": 2.3`)]) == 20.0 + 5.0
   expect flooded_miss([("[400, 96]", "[236, 96]")]) == 20.0 + 2.0
@@ -29,13 +20,11 @@ test "a room that's beyond two limits counts once, from the tighter one" {
 }
 
 test "an attempt that settles is closer than one that doesn't, even with more metal" {
-  var job = job_with([("[400, 60]", "[400, 100]")])
-  far_out = tried(job, 0)
+  var job = job_with([new_fan("[[0, 100], [400, 100]]")])
+  far_out = try_out(job, picks_with(near: open))
 
-  lossless = `{"diameter": 100, "friction": [[0, 0], [400, 0]], `
-    + `"bends": {"elbow": [[0, 0], [400, 0]]}, "damper": {"open": [[0, 0], [400, 0]]}}`
-  job.stock = List.filled(2, catalog.read(`{"sizes": [` + lossless + "]}")[0])
-  unsettled = tried(job, 0)
+  job.stock = samples.lossless_stock(100)
+  unsettled = try_out(job, picks_with(near: open))
   expect far_out.is_closer_than(unsettled) and not unsettled.is_closer_than(far_out)
 }
 

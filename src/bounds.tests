@@ -1,5 +1,5 @@
 import ./choices
-import ./samples { job_with }
+import ./samples { job_with, new_fan }
 
 fn bounds_for(changes: [(Str, Str)]) -> Bounds {
   job = job_with(changes)
@@ -22,11 +22,11 @@ test "rooms that have no pressure in common rule out every plan" {
 }
 
 test "a fan that's stronger than the dampers can absorb rules out every plan" {
-  expect bounds_for([("[[0, 100], [400, 60]]", "[[0, 88], [400, 88]]")]).at_fan() is not none
-  expect bounds_for([("[[0, 100], [400, 60]]", "[[0, 89], [400, 89]]")]).at_fan() is none
+  expect bounds_for([new_fan("[[0, 88], [400, 88]]")]).at_fan() is not none
+  expect bounds_for([new_fan("[[0, 89], [400, 89]]")]).at_fan() is none
 }
 
 test "a hump in the fan curve is within the bounds" {
-  humped = bounds_for([("[[0, 100], [400, 60]]", "[[180, 75], [205, 85], [220, 76]]")])
+  humped = bounds_for([new_fan("[[180, 75], [205, 85], [220, 76]]")])
   expect humped.at_fan().map(span => in_pascals(span)) == "75.0 to 85.0"
 }

@@ -20,12 +20,7 @@ test "the dampers are nearly always set for a known plan's sizes, with awkward t
 }
 
 test "a setting that's fixed is kept, and there's no plan if it leaves none" {
-  picks = [
-    Pick { size: 1, setting: none },
-    Pick { size: 0, setting: 0 },
-    Pick { size: 0, setting: 0 },
-  ]
-
+  picks = samples.picks_with(near: samples.open)
   free = samples.job_with([])
   expect set(free, choices.for_job(free), picks) is some(plan) and model.is_sound(free, plan.picks)
 

@@ -4,7 +4,7 @@ import ./catalog { Stock }
 import ./curve { Curve, Row }
 import ./model
 import ./network { Network }
-import ./samples { job_with }
+import ./samples { job_with, new_fan }
 
 fn first_draft(job: Job) -> Attempt {
   attempt.try_out(job, draft.draft(job, choices.for_job(job), Lessons(job)))
@@ -14,7 +14,7 @@ test "a trunk is made larger if the air that it really carries would be too fast
   // The small size is slow enough for 200 L/s, but this fan would push 206 through it.
   job = job_with([
     (`"length": 10`, `"length": 1, "max_speed": 6.5`),
-    ("[[0, 100], [400, 60]]", "[[0, 70], [400, 70]]"),
+    new_fan("[[0, 70], [400, 70]]"),
     (`percent": 10`, `percent": 20`),
   ])
   expect first_draft(job).faults == [(0, :too_fast)]
@@ -175,18 +175,18 @@ test "a small network with awkward tables and a falling fan curve gets a definit
 
 test "a second balance that the solver doesn't reach leaves the question open" {
   // The air runs on to 250 L/s, but would also balance at 190, where the fan curve is rising.
-  job = job_with([("[[0, 100], [400, 60]]", "[[180, 60], [200, 92], [250, 100], [400, 0]]")])
+  job = job_with([new_fan("[[180, 60], [200, 92], [250, 100], [400, 0]]")])
   expect design(job) is :not_found(_)
 }
 
 test "a fan curve that rises more slowly than the losses can still be ruled out" {
-  job = job_with([("[[0, 100], [400, 60]]", "[[180, 81], [220, 91], [400, 0]]")])
+  job = job_with([new_fan("[[180, 81], [220, 91], [400, 0]]")])
   expect Bounds(job, choices.for_job(job)).at_fan() is not none
   expect design(job) is :unbalanced(_)
 }
 
 test "a table that's too steep to balance in whole units still gets its plan" {
-  var job = job_with([("[[0, 100], [400, 60]]", "[[0, 82], [400, 82]]")])
+  var job = job_with([new_fan("[[0, 82], [400, 82]]")])
   job.stock[0].bends["elbow"] = Curve {
     rows: [
       Row { flow: 0, pressure: 0 },

@@ -1,7 +1,7 @@
 import ./choices
 import ./lessons { Lessons }
 import ./limits
-import ./samples { job_with }
+import ./samples { job_with, new_fan }
 
 // Each section's size and setting, with -1 for no damper.
 fn drafted(changes: [(Str, Str)]) -> List<(Int, Int)> {
@@ -16,8 +16,7 @@ test "the near room's damper absorbs its surplus" {
 test "a duct is only as large as the fan needs it to be" {
   fast = (`"max_speed": 4`, `"max_speed": 8`)
   expect drafted([fast]) == [(1, -1), (0, 1), (0, 0)]
-  expect drafted([fast, ("[[0, 100], [400, 60]]", "[[0, 160], [400, 120]]")])
-    == [(0, -1), (0, 1), (0, 0)]
+  expect drafted([fast, new_fan("[[0, 160], [400, 120]]")]) == [(0, -1), (0, 1), (0, 0)]
 }
 
 test "a branch is made larger when that's the only way for its damper to balance it" {

@@ -1,5 +1,5 @@
 import ./limits
-import ./samples { job_with }
+import ./samples { job_with, new_fan }
 
 fn explained(changes: [(Str, Str)]) -> Text {
   job = job_with(changes)
@@ -37,13 +37,13 @@ test "every section without a size is named, with any table that's missing" {
 }
 
 test "the fan curve is never read beyond its ends" {
-  expect explained([("[400, 60]", "[199, 90]")])
+  expect explained([new_fan("[[0, 100], [199, 90]]")])
     == "Nothing fits: the fan has to supply 200.0 L/s to main, but its curve only covers 0.0 L/s to 199.0 L/s.\n"
 }
 
 test "only the sections on paths that lose too much are named, the worst first" {
   expect explained([
-    ("[400, 60]", "[400, 59.9]"),
+    new_fan("[[0, 100], [400, 59.9]]"),
     (`"bends": ["elbow"]`, `"depth": 200`),
     ("12.5", "15"),
   ]) == """
@@ -67,7 +67,7 @@ test "the depth isn't blamed if the deeper size would be too fast anyway" {
 }
 
 test "a trunk is named once for all the rooms that it starves" {
-  expect explained([("[[0, 100], [400, 60]]", "[[0, 24], [400, 24]]")]) == """
+  expect explained([new_fan("[[0, 24], [400, 24]]")]) == """
     Nothing fits: the fan provides 24.00 Pa at 200.0 L/s. These paths lose more, even in
     the sizes that lose least and with their dampers open.
 
@@ -105,10 +105,7 @@ test "only the sizes that a section's size or shape allows are looked at" {
 
 // What holds the near room's duct, with more fields for it, if the fan is far too weak.
 fn near_held_by(fields: Str) -> Text {
-  text = explained([
-    ("[[0, 100], [400, 60]]", "[[0, 1], [400, 1]]"),
-    (`"length": 5`, "\"length\": 5, {fields}"),
-  ])
+  text = explained([new_fan("[[0, 1], [400, 1]]"), (`"length": 5`, "\"length\": 5, {fields}")])
   row = text.lines().first_where(line => line.starts_with("near")) else panic("it's named")
   row.cut_text(" Pa  ").1 else panic("it has a loss")
 }
@@ -137,7 +134,7 @@ test "each broken joint is named before the fan curve is, and the sections befor
   wings = `{"name": "east", "from": "main", "length": 1, "shape": "round"}, `
     + `{"name": "west", "from": "main", "length": 1, "shape": "rectangular"}, `
   expect explained([
-    ("[400, 60]", "[199, 90]"),
+    new_fan("[[0, 100], [199, 90]]"),
     (`"sections": [`, `"sections": [` + wings),
     (`"near", "from": "main"`, `"near", "from": "east", "size": "400x250", "joint": "reducing"`),
     (`"far", "from": "main"`, `"far", "from": "west", "joint": "same"`),

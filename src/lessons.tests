@@ -1,11 +1,10 @@
 import ./attempt
-import ./samples { job_with }
+import ./samples { half, job_with, new_fan, picks_with }
 
 test "a fault that keeps coming back makes the other rooms lean against it" {
   // With both dampers half shut, the rooms get 108.7 and 65.2 L/s.
   job = job_with([])
-  half = Pick { size: 0, setting: 1 }
-  tried = attempt.try_out(job, [Pick { size: 1, setting: none }, half, half])
+  tried = attempt.try_out(job, picks_with(near: half, far: half))
   expect tried.faults == [(2, :too_little_air)]
 
   var lessons = Lessons(job)
@@ -21,7 +20,7 @@ test "a trunk that keeps being too fast makes just the rooms beyond it take less
   job = job_with([
     (`"length": 10`, `"length": 1, "max_speed": 3.2`),
     (`"near", "from": "main", "length": 5`, `"near", "from": "fan", "length": 7`),
-    ("[[0, 100], [400, 60]]", "[[0, 68], [400, 68]]"),
+    new_fan("[[0, 68], [400, 68]]"),
   ])
   picks = [
     Pick { size: 0, setting: none },

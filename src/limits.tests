@@ -1,9 +1,9 @@
-import ./samples { job_with }
+import ./samples { job_with, new_fan }
 
 test "the easiest size is the one that's best for the worst path through it" {
   // The larger size loses more here, but only it can be followed by the size that loses least.
   var job = job_with([
-    ("[[0, 100], [400, 60]]", "[[0, 1], [400, 1]]"),
+    new_fan("[[0, 1], [400, 1]]"),
     (`"max_speed": 4`, `"max_speed": 8, "joint": "reducing"`),
     (`"length": 10`, `"length": 1, "depth": 200`),
     (`"bends": ["elbow"], `, ""),

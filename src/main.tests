@@ -1,7 +1,7 @@
 // These tests run the real main on a simulated machine.
 import random
 import server/scenarios { CommandResult, run_command, write_file }
-import ./samples { catalog_text, network_text }
+import ./samples { catalog_text, network_text, network_with, new_fan }
 
 fn with_files(scene: fn()) {
   files: List<(Str, Str)> = [("network.json", network_text), ("catalog.json", catalog_text)]
@@ -45,10 +45,7 @@ test "when nothing fits, it says why and exits with 1" with scenarios {
 
 test "a plan is reported in full" with scenarios {
   with_files(() => {
-    write_file(
-      "network.json",
-      network_text.replace("[[0, 100], [400, 60]]", "[[0, 84], [400, 84]]"),
-    )
+    write_file("network.json", network_with([new_fan("[[0, 84], [400, 84]]")]))
     expected = """
       Every room gets its air, within 10%.
 
@@ -260,10 +257,7 @@ test "a near miss is shown with enough decimals to be one" with scenarios {
 
 test "a fan that would run past the end of its curve has its duct named" with scenarios {
   with_files(() => {
-    write_file(
-      "network.json",
-      network_text.replace("[[0, 100], [400, 60]]", "[[0, 86], [202, 86]]"),
-    )
+    write_file("network.json", network_with([new_fan("[[0, 86], [202, 86]]")]))
     expected = """
       Nothing fits: no sizes and settings give every room its air within 10%.
       In the closest attempt:
@@ -279,14 +273,13 @@ test "a fan that would run past the end of its curve has its duct named" with sc
 
 test "if the air never settles, the path that's furthest from balance is named" with scenarios {
   // These losses don't rise with the airflow, and the fan never weakens.
-  flat = `{"sizes": [{"diameter": 250, "friction": [[0, 1], [400, 1]], `
-    + `"bends": {"elbow": [[0, 0], [400, 0]]}, "damper": {"open": [[0, 0], [400, 0]]}}]}`
+  flat = samples.friction_only(250, "[[0, 1], [400, 1]]")
   with_files(() => {
     write_file("catalog.json", flat)
-    write_file(
-      "network.json",
-      network_text.replace("60]]", "100]]").replace(`speed": 4`, `speed": 5`),
-    )
+    write_file("network.json", network_with([
+      new_fan("[[0, 100], [400, 100]]"),
+      (`speed": 4`, `speed": 5`),
+    ]))
     expected = """
       Nothing fits: no sizes and settings give every room its air within 10%.
       The airflows don't settle with this fan and these tables.
@@ -822,10 +815,9 @@ test "full speed alone only adds a line" with scenarios {
 
 test "it isn't said that nothing fits while a faster speed may have a plan" with scenarios {
   // At full speed the air would balance at 185 L/s, but doesn't get there from 200.
-  text = network_text.replace(
-    "[[0, 100], [400, 60]]",
-    `[[180, 60], [200, 120], [250, 140], [400, 0]], "fan_speeds": [70, 90, 95]`,
-  )
+  text = network_with([
+    new_fan(`[[180, 60], [200, 120], [250, 140], [400, 0]], "fan_speeds": [70, 90, 95]`),
+  ])
   with_files(() => {
     write_file("network.json", text)
     ruled_out = run_command("network.json catalog.json")

@@ -1,14 +1,10 @@
-import ./samples { job_with, litres }
+import ./samples { job_with, litres, new_fan }
 
 const pascals = 1_000_000
 
 fn balanced_plan() -> Plan {
   Plan {
-    picks: [
-      Pick { size: 1, setting: none },
-      Pick { size: 0, setting: 1 },
-      Pick { size: 0, setting: 0 },
-    ],
+    picks: samples.picks_with(near: samples.half),
     flows: [200 * litres, 100 * litres, 100 * litres],
     losses: [20 * pascals, 60 * pascals, 60 * pascals],
     fan_flow: 200 * litres,
@@ -27,12 +23,11 @@ fn stronger_plan() -> Plan {
   }
 }
 
-const fan = "[[0, 100], [400, 60]]"
 const stronger_fan = "[[0, 84], [400, 84]]"
 
 test "a plan that was worked by hand passes" {
   expect check(job_with([]), balanced_plan())
-  expect check(job_with([(fan, stronger_fan)]), stronger_plan())
+  expect check(job_with([new_fan(stronger_fan)]), stronger_plan())
 }
 
 test "a duct that's too deep, or too fast at either airflow, doesn't pass" {
@@ -41,7 +36,7 @@ test "a duct that's too deep, or too fast at either airflow, doesn't pass" {
 
   slow = (`"max_speed": 4`, `"max_speed": 3.19`)
   expect check(job_with([slow]), balanced_plan())
-  expect not check(job_with([slow, (fan, stronger_fan)]), stronger_plan())
+  expect not check(job_with([slow, new_fan(stronger_fan)]), stronger_plan())
 }
 
 test "a path that loses more than the fan provides doesn't pass, though its room is in tolerance" {
@@ -53,15 +48,15 @@ test "a path that loses more than the fan provides doesn't pass, though its room
     fan_pressure: 76 * pascals,
   }
 
-  job = job_with([(fan, "[[0, 76], [400, 76]]")])
+  job = job_with([new_fan("[[0, 76], [400, 76]]")])
   expect check_rooms(job.network, plan)
   expect not check(job, plan)
 }
 
 test "a room may be at the edge of its tolerance, but not past it" {
-  expect check(job_with([(fan, stronger_fan), (`percent": 10`, `percent": 5`)]), stronger_plan())
+  expect check(job_with([new_fan(stronger_fan), (`percent": 10`, `percent": 5`)]), stronger_plan())
   expect not check(
-    job_with([(fan, stronger_fan), (`percent": 10`, `percent": 4.99`)]),
+    job_with([new_fan(stronger_fan), (`percent": 10`, `percent": 4.99`)]),
     stronger_plan(),
   )
 }
@@ -83,7 +78,7 @@ test "flows that the network wouldn't settle at don't pass" {
     fan_pressure: 84 * pascals,
   }
 
-  expect not check(job_with([(fan, stronger_fan)]), leaky)
+  expect not check(job_with([new_fan(stronger_fan)]), leaky)
 }
 
 test "a fan may run anywhere on a drop that's within a unit of its airflow, but no further" {
@@ -93,7 +88,7 @@ test "a fan may run anywhere on a drop that's within a unit of its airflow, but 
     ("[200.000001, 500], [200.000002, 0]", false),
     ("[200, 500], [200.000001, 80.02]", false),
   ] {
-    expect check(job_with([(fan, "[[0, 500], {drop}]")]), balanced_plan()) == passes
+    expect check(job_with([new_fan("[[0, 500], {drop}]")]), balanced_plan()) == passes
   }
 }
 

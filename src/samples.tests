@@ -18,10 +18,16 @@ pub const catalog_text = """
   ]}
   """
 
+// The indexes of the dampers' settings.
+pub const open: Size = 0
+pub const half: Size = 1
+
+const fan_text = "[[0, 100], [400, 60]]"
+
 // With a large main duct and small branches, each path loses the fan's 80 Pa if the damper for the
 // near room is half shut.
 pub const network_text = """
-  \{"fan": [[0, 100], [400, 60]], "tolerance_percent": 10, "max_speed": 4, "depth": 250,
+  \{"fan": {fan_text}, "tolerance_percent": 10, "max_speed": 4, "depth": 250,
     "sections": [
       \{"name": "main", "from": "fan", "length": 10},
       \{"name": "near", "from": "main", "length": 5, "room": "Office", "airflow": 100},
@@ -29,15 +35,44 @@ pub const network_text = """
   ]}
   """
 
-// The job, with each of `changes` made to the text of its network.
-pub fn job_with(changes: [(Str, Str)]) -> Job {
+// A large main duct and small branches, with a setting for each room's damper.
+pub fn picks_with(near: Size, far: Size = open) -> List<Pick> {
+  [Pick { size: 1, setting: none }, Pick { size: 0, setting: near }, Pick { size: 0, setting: far }]
+}
+
+// The change that gives the network another fan curve.
+pub fn new_fan(rows: Str) -> (Str, Str) { (fan_text, rows) }
+
+// The network's text, with each of `changes` made to it.
+pub fn network_with(changes: [(Str, Str)]) -> Text {
   var text = copy network_text
   for (before, after) in changes {
     expect text.contains(before)
     text = text.replace(before, after)
   }
 
-  Job { network: network.read(text), stock: catalog.read(catalog_text) }
+  text
+}
+
+pub fn job_with(changes: [(Str, Str)]) -> Job {
+  Job { network: network.read(network_with(changes)), stock: catalog.read(catalog_text) }
+}
+
+// A catalog of one round size, whose elbow and damper lose nothing.
+pub fn friction_only(diameter: Int, friction: Str) -> Text {
+  """
+    \{"sizes": [\{"diameter": {diameter}, "friction": {friction},
+      "bends": \{"elbow": [[0, 0], [400, 0]]}, "damper": \{"open": [[0, 0], [400, 0]]}}]}
+    """
+}
+
+// Such a size, in place of both of the sample's.
+pub fn stock_with_friction(diameter: Int, friction: Str) -> List<catalog.Stock> {
+  List.filled(2, catalog.read(friction_only(diameter, friction))[0])
+}
+
+pub fn lossless_stock(diameter: Int) -> List<catalog.Stock> {
+  stock_with_friction(diameter, "[[0, 0], [400, 0]]")
 }
 
 pub fn with_speeds(take job: Job, listed: [FanSpeed]) -> Job {

@@ -2,7 +2,7 @@ import random
 import ./awkward
 import ./model
 import ./network { Network }
-import ./samples { job_with, with_speeds }
+import ./samples { job_with, new_fan, with_speeds }
 
 fn retyped(job: Job, speed: FanSpeed) -> Job {
   fan = model.slowed(job.network.fan, speed)
@@ -48,13 +48,13 @@ test "the speed is the slowest with a plan, or the slowest that's strong enough,
 
 test "the slowest speed with a plan is chosen, even if a faster one needs less metal" {
   // At full speed the fan can afford the small size for the main duct.
-  job = job_with([("[[0, 100], [400, 60]]", "[[0, 142], [800, 142]]"), (`speed": 4`, `speed": 7`)])
+  job = job_with([new_fan("[[0, 142], [800, 142]]"), (`speed": 4`, `speed": 7`)])
   expect choose(with_speeds(job, [100])) is (100, :sized(fast)) and fast.picks[0].size == 0
   expect choose(with_speeds(job, [100, 76])) is (76, :sized(slow)) and slow.picks[0].size == 1
 }
 
 test "a speed whose curve misses the required airflow, at either end, isn't strong enough" {
-  job = job_with([("[[0, 100], [400, 60]]", "[[250, 900], [400, 900]]")])
+  job = job_with([new_fan("[[250, 900], [400, 900]]")])
   expect choose(with_speeds(job, [40, 60, 70, 100])) is (60, :unbalanced(_))
   expect choose(with_speeds(job, [40, 90, 100])) is (100, :limited(:off_fan_curve(_)))
 }
