@@ -1,0 +1,99 @@
+// Refusals that name a limit which no damper could get round.
+import server/scenarios { CommandResult, run_command, write_file }
+import /src/samples { network_text }
+import ./command { mixed_sizes, run_job, with_files }
+
+test "when nothing fits, it says why and exits with 1" with scenarios {
+  with_files(() => {
+    write_file("network.json", network_text.replace(`"depth": 250`, `"depth": 200`))
+    outcome = run_command("network.json catalog.json")
+    expect outcome.exit_code == 1 and outcome.stderr == ""
+    expect outcome.stdout.starts_with("Nothing fits: no stock size suits 1 section.")
+  })
+}
+
+test "a section with no usable size says what it has to be" with scenarios {
+  text = """
+    \{"fan": [[0, 62], [300, 22]], "tolerance_percent": 10, "max_speed": 4, "depth": 300,
+      "sections": [
+        \{"name": "trunk", "from": "fan", "length": 10, "depth": 180, "shape": "round"},
+        \{"name": "a", "from": "trunk", "length": 5, "room": "Office", "airflow": 100, "size": "160 round"},
+        \{"name": "b", "from": "trunk", "length": 4, "room": "Store", "airflow": 50, "depth": 180, "setting": "low"}
+    ]}
+    """
+  expected = """
+    Nothing fits: no stock size suits 3 sections.
+
+    trunk carries 150.0 L/s, at up to 4.00 m/s, in a depth of 180 mm.
+      It has to be round.
+      The largest size that's shallow enough, 160 round, would run at 7.46 m/s.
+      The shallowest size that's slow enough, 250 round, needs 250 mm.
+
+    a carries 100.0 L/s, at up to 4.00 m/s, in a depth of 300 mm.
+      It has to be 160 round.
+      The largest size that's shallow enough, 160 round, would run at 4.97 m/s.
+      No size is slow enough.
+
+    b carries 50.0 L/s, at up to 4.00 m/s, in a depth of 180 mm.
+      160 round is within both, but it has no setting "low".
+      300x150 is within both, but it has no setting "low".
+
+    """
+  with_files(() => {
+    expect run_job(text, mixed_sizes()) == CommandResult { exit_code: 1, stdout: expected }
+  })
+}
+
+test "joints that can't be kept are named, with the sizes on each side" with scenarios {
+  text = """
+    \{"fan": [[0, 62], [300, 22]], "tolerance_percent": 10, "max_speed": 4, "depth": 300, "joint": "reducing",
+      "sections": [
+        \{"name": "hall1", "from": "fan", "length": 6, "depth": 200, "max_speed": 6},
+        \{"name": "a", "from": "hall1", "length": 5, "room": "Office", "airflow": 40, "shape": "round", "depth": 200},
+        \{"name": "c", "from": "hall1", "length": 5, "room": "Lobby", "airflow": 30, "joint": "any"},
+        \{"name": "hall2", "from": "hall1", "length": 6, "joint": "same"},
+        \{"name": "b", "from": "hall2", "length": 4, "room": "Store", "airflow": 80, "size": "250 round"}
+    ]}
+    """
+  expected = """
+    Nothing fits: no sizes keep the joints after 1 section.
+
+    hall1 could be 200 round, 300x150.
+      a has to be no larger, and could be 160 round, 200 round.
+      hall2 has to be the same size, and could be 250 round.
+
+    """
+  with_files(() => {
+    expect run_job(text, mixed_sizes()) == CommandResult { exit_code: 1, stdout: expected }
+  })
+}
+
+test "the easiest sizes keep the joints" with scenarios {
+  text = """
+    \{"fan": [[0, 41], [280, 1]], "tolerance_percent": 10, "max_speed": 4, "depth": 300,
+      "sections": [
+        \{"name": "hall1", "from": "fan", "length": 10, "depth": 200, "max_speed": 6},
+        \{"name": "a", "from": "hall1", "length": 2, "room": "Office", "airflow": 60},
+        \{"name": "hall2", "from": "hall1", "length": 20, "joint": "same"},
+        \{"name": "b", "from": "hall2", "length": 4, "room": "Store", "airflow": 80, "size": "200 round"}
+    ]}
+    """
+  expected = """
+    Nothing fits: the fan provides 21.00 Pa at 140.0 L/s. These paths lose more, even in
+    the sizes that lose least and with their dampers open.
+
+    Room    Section  Least path loss  Too much by
+    Store   b               61.00 Pa     40.00 Pa
+    Office  a               25.80 Pa      4.80 Pa
+
+    Limiting section  Easiest size  Least loss  Held by
+    hall2             300x150         24.00 Pa  a joint
+    hall1             300x150         21.00 Pa  its depth of 200 mm
+    b                 200 round       16.00 Pa  what's fixed
+    a                 250 round        4.80 Pa  the stock
+
+    """
+  with_files(() => {
+    expect run_job(text, mixed_sizes()) == CommandResult { exit_code: 1, stdout: expected }
+  })
+}
