@@ -12,11 +12,39 @@ pub fn refused(message: Str) -> CommandResult {
   CommandResult { exit_code: 2, stderr: "ductsize: {message}\n" }
 }
 
-// A round size whose tables are straight lines, given by what they lose at 200 L/s.
-pub fn straight_size(diameter: Int, friction: Int, damper: [Int]) -> Text {
+fn then_fields(fields: Str) -> Text {
+  if fields.is_empty() { "" } else { ", {fields}" }
+}
+
+// Here and below, `fields` has any others that are wanted, in JSON.
+pub fn trunk(name: Str, from: Str, length: Int, fields: Str = "") -> Text {
+  "\{\"name\": \"{name}\", \"from\": \"{from}\", \"length\": {length}{then_fields(fields)}}"
+}
+
+// A section that ends in the room called `label`.
+pub fn room(name: Str, from: Str, length: Int, label: Str, airflow: F64, fields: Str = "") -> Text {
+  trunk(name, from, length, "\"room\": \"{label}\", \"airflow\": {airflow}{then_fields(fields)}")
+}
+
+// A network whose ceilings are 300 mm deep.
+pub fn network_of(
+  fan: Str,
+  sections: [Text],
+  tolerance: Int = 10,
+  max_speed: F64 = 4.0,
+  fields: Str = "",
+) -> Text {
+  """
+    \{"fan": {fan}{then_fields(fields)}, "tolerance_percent": {tolerance},
+      "max_speed": {max_speed}, "depth": 300, "sections": [{sections.join(", ")}]}
+    """
+}
+
+// A round size whose tables are straight lines, given by what they lose at `reach` L/s.
+pub fn straight_size(diameter: Int, friction: F64, damper: [F64], reach: Int = 200) -> Text {
   names = ["open", "half", "low"]
-  settings = List.filled_by(damper.size, at => "\"{names[at]}\": [[0, 0], [200, {damper[at]}]]")
-  "\{\"diameter\": {diameter}, \"friction\": [[0, 0], [200, {friction}]], "
+  settings = List.filled_by(damper.size, at => "\"{names[at]}\": [[0, 0], [{reach}, {damper[at]}]]")
+  "\{\"diameter\": {diameter}, \"friction\": [[0, 0], [{reach}, {friction}]], "
     + "\"damper\": \{{settings.join(", ")}}}"
 }
 
@@ -36,15 +64,7 @@ pub fn run_job(network_file: Str, sizes: [Text]) -> CommandResult {
 }
 
 // One room, whose duct loses 0.5 Pa for each L/s.
-pub fn run_one_room(
-  fan: Str,
-  tolerance: Str = "10",
-  speed: Str = "6",
-  airflow: Str = "100",
-) -> CommandResult {
-  text = """
-    \{"fan": {fan}, "tolerance_percent": {tolerance}, "max_speed": {speed}, "depth": 300,
-      "sections": [\{"name": "a", "from": "fan", "length": 10, "room": "Office", "airflow": {airflow}}]}
-    """
+pub fn run_one_room(fan: Str, max_speed: F64 = 6.0, airflow: F64 = 100.0) -> CommandResult {
+  text = network_of(fan, [room("a", "fan", 10, "Office", airflow)], max_speed: max_speed)
   run_job(text, [straight_size(200, 4, [60])])
 }

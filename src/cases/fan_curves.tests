@@ -1,6 +1,6 @@
 // Fan curves that dip, rise or drop, and the stall warning.
 import server/scenarios { CommandResult }
-import ./command { run_job, run_one_room, straight_size, with_files }
+import ./command { network_of, room, run_job, run_one_room, straight_size, trunk, with_files }
 
 test "a plan ends with a warning if its fan gives less pressure at a lower airflow" with scenarios {
   plan = """
@@ -50,16 +50,6 @@ test "the warning goes by where the fan settles, and not by the required airflow
   })
 }
 
-// The fan gives more than the duct loses at every airflow under 105 L/s, but only just.
-fn run_rising_fan(tolerance: Int) -> CommandResult {
-  text = """
-    \{"fan": [[0, 60], [80, 80.25], [120, 119.85], [200, 0]], "tolerance_percent": {tolerance},
-      "max_speed": 5, "depth": 300,
-      "sections": [\{"name": "a", "from": "fan", "length": 1, "room": "A", "airflow": 100}]}
-    """
-  run_job(text, [straight_size(200, 200, [0])])
-}
-
 test "the air settles on a fan curve that's rising almost as fast as the losses" with scenarios {
   plan = """
     Every room gets its air, within 10%.
@@ -87,36 +77,33 @@ test "the air settles on a fan curve that's rising almost as fast as the losses"
     a                 A     200 round  open    100.0 L/s  105.0 L/s   +5.0%  too much air
 
     """
+
+  // The fan gives more than the duct loses at every airflow under 105 L/s, but only just.
+  fan = "[[0, 60], [80, 80.25], [120, 119.85], [200, 0]]"
+  (sections, sizes) = ([room("a", "fan", 1, "A", 100)], [straight_size(200, 200, [0])])
   with_files(() => {
-    expect run_rising_fan(10) == CommandResult { stdout: plan }
-    expect run_rising_fan(3) == CommandResult { exit_code: 1, stdout: refusal }
+    expect run_job(network_of(fan, sections, tolerance: 10, max_speed: 5), sizes)
+      == CommandResult { stdout: plan }
+    expect run_job(network_of(fan, sections, tolerance: 3, max_speed: 5), sizes)
+      == CommandResult { exit_code: 1, stdout: refusal }
   })
 }
 
-// A trunk, an office and a lab. `fields` has the fan, and `lengths` has one for each section.
-fn run_office_and_lab(
-  fields: Str,
-  lengths: [Int] = [3, 8, 17],
-  office_airflow: Int = 45,
-  tolerance: Int = 10,
-) -> CommandResult {
-  text = """
-    \{{fields}, "tolerance_percent": {tolerance}, "max_speed": 4, "depth": 300,
-      "sections": [
-        \{"name": "trunk", "from": "fan", "length": {lengths[0]}},
-        \{"name": "a", "from": "trunk", "length": {lengths[1]}, "room": "Office", "airflow": {office_airflow}},
-        \{"name": "b", "from": "trunk", "length": {lengths[2]}, "room": "Lab", "airflow": 80}
-    ]}
-    """
-  sizes = [
-    `{"diameter": 160, "friction": [[0, 0], [300, 6]], "damper": {"open": [[0, 0], [300, 9]], `
-      + `"half": [[0, 0], [300, 90]], "low": [[0, 0], [300, 225]]}}`,
-    `{"diameter": 200, "friction": [[0, 0], [300, 3]], "damper": {"open": [[0, 0], [300, 6]], `
-      + `"half": [[0, 0], [300, 60]], "low": [[0, 0], [300, 150]]}}`,
-    `{"diameter": 250, "friction": [[0, 0], [300, 1.2]], "damper": {"open": [[0, 0], [300, 3.6]], `
-      + `"half": [[0, 0], [300, 36]], "low": [[0, 0], [300, 90]]}}`,
+// `lengths` has one for each section.
+fn office_and_lab(lengths: [Int] = [3, 8, 17], office_airflow: F64 = 45.0) -> List<Text> {
+  [
+    trunk("trunk", "fan", lengths[0]),
+    room("a", "trunk", lengths[1], "Office", office_airflow),
+    room("b", "trunk", lengths[2], "Lab", 80),
   ]
-  run_job(text, sizes)
+}
+
+fn round_sizes() -> List<Text> {
+  [
+    straight_size(160, 6, [9, 90, 225], reach: 300),
+    straight_size(200, 3, [6, 60, 150], reach: 300),
+    straight_size(250, 1.2, [3.6, 36, 90], reach: 300),
+  ]
 }
 
 test "a constant-airflow fan gets the least metal, and runs at what its paths lose" with scenarios {
@@ -142,8 +129,8 @@ test "a constant-airflow fan gets the least metal, and runs at what its paths lo
     """
   with_files(() => {
     for end in ["125.000001", "125.01"] {
-      expect run_office_and_lab("\"fan\": [[0, 500], [125, 500], [{end}, 0]]")
-        == CommandResult { stdout: expected }
+      text = network_of("[[0, 500], [125, 500], [{end}, 0]]", office_and_lab())
+      expect run_job(text, round_sizes()) == CommandResult { stdout: expected }
     }
   })
 }
@@ -157,10 +144,10 @@ test "a refusal for a constant-airflow fan shows the closest attempt" with scena
     a                 Office  160 round  half    55.0 L/s  55.8 L/s   +1.4%  too much air
 
     """
-  fan = `"fan": [[0, 500], [135, 500], [135.000001, 0]]`
+  sections = office_and_lab([8, 10, 13], office_airflow: 55)
+  text = network_of("[[0, 500], [135, 500], [135.000001, 0]]", sections, tolerance: 1)
   with_files(() => {
-    expect run_office_and_lab(fan, [8, 10, 13], office_airflow: 55, tolerance: 1)
-      == CommandResult { exit_code: 1, stdout: expected }
+    expect run_job(text, round_sizes()) == CommandResult { exit_code: 1, stdout: expected }
   })
 }
 
@@ -186,9 +173,10 @@ test "a constant-airflow fan gets its plan at a slower speed" with scenarios {
     Duct surface: 15.46 m2
 
     """
-  fan = `"fan": [[0, 800], [156.25, 800], [156.251, 0]], "fan_speeds": [100, 80, 60]`
+  fan = "[[0, 800], [156.25, 800], [156.251, 0]]"
+  text = network_of(fan, office_and_lab(), fields: `"fan_speeds": [100, 80, 60]`)
   with_files(() => {
-    expect run_office_and_lab(fan) == CommandResult { stdout: expected }
+    expect run_job(text, round_sizes()) == CommandResult { stdout: expected }
   })
 }
 

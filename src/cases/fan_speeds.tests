@@ -1,19 +1,16 @@
 // Jobs that list the speeds that their fan may run at.
 import server/scenarios { CommandResult, run_command, write_file }
 import /src/samples { network_text, network_with, new_fan }
-import ./command { mixed_sizes, refused, run_job, with_files }
+import ./command { mixed_sizes, network_of, refused, room, run_job, trunk, with_files }
 
 // A trunk and two rooms, which need 115 L/s in all.
 fn run_at_speeds(fan: Str, listed: Str, tolerance: Int = 10) -> CommandResult {
-  text = """
-    \{"fan": {fan}, "fan_speeds": {listed}, "tolerance_percent": {tolerance}, "max_speed": 4, "depth": 300,
-      "sections": [
-        \{"name": "trunk", "from": "fan", "length": 10},
-        \{"name": "a", "from": "trunk", "length": 5, "room": "Office", "airflow": 70},
-        \{"name": "b", "from": "trunk", "length": 4, "room": "Store", "airflow": 45}
-    ]}
-    """
-  run_job(text, mixed_sizes())
+  sections = [
+    trunk("trunk", "fan", 10),
+    room("a", "trunk", 5, "Office", 70),
+    room("b", "trunk", 4, "Store", 45),
+  ]
+  run_job(network_of(fan, sections, tolerance, fields: "\"fan_speeds\": {listed}"), mixed_sizes())
 }
 
 test "a plan names its fan speed, and its figures are for that speed" with scenarios {

@@ -1,7 +1,7 @@
 // Refusals that name a limit which no damper could get round.
 import server/scenarios { CommandResult, run_command, write_file }
 import /src/samples { network_text }
-import ./command { mixed_sizes, run_job, with_files }
+import ./command { mixed_sizes, network_of, room, run_job, trunk, with_files }
 
 test "when nothing fits, it says why and exits with 1" with scenarios {
   with_files(() => {
@@ -13,14 +13,12 @@ test "when nothing fits, it says why and exits with 1" with scenarios {
 }
 
 test "a section with no usable size says what it has to be" with scenarios {
-  text = """
-    \{"fan": [[0, 62], [300, 22]], "tolerance_percent": 10, "max_speed": 4, "depth": 300,
-      "sections": [
-        \{"name": "trunk", "from": "fan", "length": 10, "depth": 180, "shape": "round"},
-        \{"name": "a", "from": "trunk", "length": 5, "room": "Office", "airflow": 100, "size": "160 round"},
-        \{"name": "b", "from": "trunk", "length": 4, "room": "Store", "airflow": 50, "depth": 180, "setting": "low"}
-    ]}
-    """
+  sections = [
+    trunk("trunk", "fan", 10, `"depth": 180, "shape": "round"`),
+    room("a", "trunk", 5, "Office", 100, `"size": "160 round"`),
+    room("b", "trunk", 4, "Store", 50, `"depth": 180, "setting": "low"`),
+  ]
+  text = network_of("[[0, 62], [300, 22]]", sections)
   expected = """
     Nothing fits: no stock size suits 3 sections.
 
@@ -45,16 +43,14 @@ test "a section with no usable size says what it has to be" with scenarios {
 }
 
 test "joints that can't be kept are named, with the sizes on each side" with scenarios {
-  text = """
-    \{"fan": [[0, 62], [300, 22]], "tolerance_percent": 10, "max_speed": 4, "depth": 300, "joint": "reducing",
-      "sections": [
-        \{"name": "hall1", "from": "fan", "length": 6, "depth": 200, "max_speed": 6},
-        \{"name": "a", "from": "hall1", "length": 5, "room": "Office", "airflow": 40, "shape": "round", "depth": 200},
-        \{"name": "c", "from": "hall1", "length": 5, "room": "Lobby", "airflow": 30, "joint": "any"},
-        \{"name": "hall2", "from": "hall1", "length": 6, "joint": "same"},
-        \{"name": "b", "from": "hall2", "length": 4, "room": "Store", "airflow": 80, "size": "250 round"}
-    ]}
-    """
+  sections = [
+    trunk("hall1", "fan", 6, `"depth": 200, "max_speed": 6`),
+    room("a", "hall1", 5, "Office", 40, `"shape": "round", "depth": 200`),
+    room("c", "hall1", 5, "Lobby", 30, `"joint": "any"`),
+    trunk("hall2", "hall1", 6, `"joint": "same"`),
+    room("b", "hall2", 4, "Store", 80, `"size": "250 round"`),
+  ]
+  text = network_of("[[0, 62], [300, 22]]", sections, fields: `"joint": "reducing"`)
   expected = """
     Nothing fits: no sizes keep the joints after 1 section.
 
@@ -69,15 +65,13 @@ test "joints that can't be kept are named, with the sizes on each side" with sce
 }
 
 test "the easiest sizes keep the joints" with scenarios {
-  text = """
-    \{"fan": [[0, 41], [280, 1]], "tolerance_percent": 10, "max_speed": 4, "depth": 300,
-      "sections": [
-        \{"name": "hall1", "from": "fan", "length": 10, "depth": 200, "max_speed": 6},
-        \{"name": "a", "from": "hall1", "length": 2, "room": "Office", "airflow": 60},
-        \{"name": "hall2", "from": "hall1", "length": 20, "joint": "same"},
-        \{"name": "b", "from": "hall2", "length": 4, "room": "Store", "airflow": 80, "size": "200 round"}
-    ]}
-    """
+  sections = [
+    trunk("hall1", "fan", 10, `"depth": 200, "max_speed": 6`),
+    room("a", "hall1", 2, "Office", 60),
+    trunk("hall2", "hall1", 20, `"joint": "same"`),
+    room("b", "hall2", 4, "Store", 80, `"size": "200 round"`),
+  ]
+  text = network_of("[[0, 41], [280, 1]]", sections)
   expected = """
     Nothing fits: the fan provides 21.00 Pa at 140.0 L/s. These paths lose more, even in
     the sizes that lose least and with their dampers open.

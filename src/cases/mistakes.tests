@@ -1,7 +1,7 @@
 // Mistakes in the files or on the command line, which exit with 2.
 import server/scenarios { run_command, write_file }
 import /src/samples { network_text }
-import ./command { mixed_sizes, refused, run_job, with_files }
+import ./command { mixed_sizes, network_of, refused, room, run_job, trunk, with_files }
 
 test "a file that's missing or has a mistake is named" with scenarios {
   with_files(() => {
@@ -26,13 +26,11 @@ test "a misspelled bend or an unprintable name is a mistake in the file" with sc
 }
 
 test "a fixed size that isn't in the catalog is a mistake" with scenarios {
-  text = """
-    \{"fan": [[0, 62], [200, 22]], "tolerance_percent": 10, "max_speed": 4, "depth": 300,
-      "sections": [
-        \{"name": "trunk", "from": "fan", "length": 10},
-        \{"name": "branch7", "from": "trunk", "length": 5, "room": "Office", "airflow": 100, "size": "225 round"}
-    ]}
-    """
+  sections = [
+    trunk("trunk", "fan", 10),
+    room("branch7", "trunk", 5, "Office", 100, `"size": "225 round"`),
+  ]
+  text = network_of("[[0, 62], [200, 22]]", sections)
   with_files(() => {
     expect run_job(text, mixed_sizes())
       == refused(`section "branch7": the size "225 round" isn't in the catalog`)

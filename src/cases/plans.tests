@@ -1,7 +1,7 @@
 // The report for a plan, and what a plan keeps of what its sections ask for.
 import server/scenarios { CommandResult, run_command, write_file }
 import /src/samples { network_with, new_fan }
-import ./command { mixed_sizes, run_job, with_files }
+import ./command { mixed_sizes, network_of, room, run_job, trunk, with_files }
 
 test "a plan is reported in full" with scenarios {
   with_files(() => {
@@ -31,14 +31,12 @@ test "a plan is reported in full" with scenarios {
 }
 
 test "a plan keeps a size, a setting and a shape" with scenarios {
-  text = """
-    \{"fan": [[0, 62], [170, 22]], "tolerance_percent": 10, "max_speed": 4, "depth": 300, "shape": "rectangular",
-      "sections": [
-        \{"name": "trunk", "from": "fan", "length": 10},
-        \{"name": "a", "from": "trunk", "length": 5, "room": "Office", "airflow": 40, "size": "250 round", "setting": "low"},
-        \{"name": "b", "from": "trunk", "length": 4, "room": "Store", "airflow": 45, "shape": "any"}
-    ]}
-    """
+  sections = [
+    trunk("trunk", "fan", 10),
+    room("a", "trunk", 5, "Office", 40, `"size": "250 round", "setting": "low"`),
+    room("b", "trunk", 4, "Store", 45, `"shape": "any"`),
+  ]
+  text = network_of("[[0, 62], [170, 22]]", sections, fields: `"shape": "rectangular"`)
   expected = """
     Every room gets its air, within 10%.
 
@@ -65,14 +63,12 @@ test "a plan keeps a size, a setting and a shape" with scenarios {
 }
 
 test "no duct is larger than the one that feeds it, if the joints reduce" with scenarios {
-  text = """
-    \{"fan": [[0, 60], [230, 20]], "tolerance_percent": 10, "max_speed": 4, "depth": 300, "joint": "reducing",
-      "sections": [
-        \{"name": "trunk", "from": "fan", "length": 10},
-        \{"name": "a", "from": "trunk", "length": 5, "room": "Office", "airflow": 70},
-        \{"name": "b", "from": "trunk", "length": 4, "room": "Store", "airflow": 45}
-    ]}
-    """
+  sections = [
+    trunk("trunk", "fan", 10),
+    room("a", "trunk", 5, "Office", 70),
+    room("b", "trunk", 4, "Store", 45),
+  ]
+  text = network_of("[[0, 60], [230, 20]]", sections, fields: `"joint": "reducing"`)
   expected = """
     Every room gets its air, within 10%.
 
@@ -99,15 +95,13 @@ test "no duct is larger than the one that feeds it, if the joints reduce" with s
 }
 
 test "a corridor keeps one size" with scenarios {
-  text = """
-    \{"fan": [[0, 64], [264, 24]], "tolerance_percent": 10, "max_speed": 4, "depth": 300, "joint": "same",
-      "sections": [
-        \{"name": "hall1", "from": "fan", "length": 6, "depth": 200},
-        \{"name": "a", "from": "hall1", "length": 5, "room": "Office", "airflow": 80, "joint": "any"},
-        \{"name": "hall2", "from": "hall1", "length": 6},
-        \{"name": "b", "from": "hall2", "length": 4, "room": "Store", "airflow": 52, "joint": "reducing"}
-    ]}
-    """
+  sections = [
+    trunk("hall1", "fan", 6, `"depth": 200`),
+    room("a", "hall1", 5, "Office", 80, `"joint": "any"`),
+    trunk("hall2", "hall1", 6),
+    room("b", "hall2", 4, "Store", 52, `"joint": "reducing"`),
+  ]
+  text = network_of("[[0, 64], [264, 24]]", sections, fields: `"joint": "same"`)
   expected = """
     Every room gets its air, within 10%.
 

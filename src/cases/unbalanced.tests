@@ -1,7 +1,9 @@
 // Refusals that show the closest attempt, as the rooms couldn't be balanced.
 import server/scenarios { CommandResult, run_command, write_file }
 import /src/samples { network_text, network_with, new_fan }
-import ./command { mixed_sizes, run_job, run_one_room, straight_size, with_files }
+import ./command {
+  mixed_sizes, network_of, room, run_job, run_one_room, straight_size, trunk, with_files,
+}
 
 test "a room that can't be balanced is named" with scenarios {
   with_files(() => {
@@ -20,14 +22,12 @@ test "a room that can't be balanced is named" with scenarios {
 }
 
 test "two rooms that miss by a hair are shown, and not two that are far out" with scenarios {
-  text = """
-    \{"fan": [[0, 100], [200, 0]], "tolerance_percent": 5, "max_speed": 6, "depth": 300,
-      "sections": [
-        \{"name": "main", "from": "fan", "length": 10},
-        \{"name": "a", "from": "main", "length": 15, "room": "Office", "airflow": 50},
-        \{"name": "b", "from": "main", "length": 5, "room": "Store", "airflow": 30}
-    ]}
-    """
+  sections = [
+    trunk("main", "fan", 10),
+    room("a", "main", 15, "Office", 50),
+    room("b", "main", 5, "Store", 30),
+  ]
+  text = network_of("[[0, 100], [200, 0]]", sections, tolerance: 5, max_speed: 6)
   sizes = [straight_size(160, 8, [110, 240, 270]), straight_size(200, 4, [30, 240, 320])]
   expected = """
     Nothing fits: no sizes and settings give every room its air within 5%.
@@ -44,15 +44,13 @@ test "two rooms that miss by a hair are shown, and not two that are far out" wit
 }
 
 test "a room that the closest attempt supplies isn't blamed" with scenarios {
-  text = """
-    \{"fan": [[0, 160], [200, 0]], "tolerance_percent": 5, "max_speed": 6, "depth": 300,
-      "sections": [
-        \{"name": "main", "from": "fan", "length": 10},
-        \{"name": "a", "from": "main", "length": 2, "room": "Office", "airflow": 40},
-        \{"name": "b", "from": "main", "length": 10, "room": "Store", "airflow": 50},
-        \{"name": "c", "from": "main", "length": 2, "room": "Lab", "airflow": 40}
-    ]}
-    """
+  sections = [
+    trunk("main", "fan", 10),
+    room("a", "main", 2, "Office", 40),
+    room("b", "main", 10, "Store", 50),
+    room("c", "main", 2, "Lab", 40),
+  ]
+  text = network_of("[[0, 160], [200, 0]]", sections, tolerance: 5, max_speed: 6)
   sizes = [straight_size(160, 8, [100, 210, 310]), straight_size(200, 4, [60, 190, 380])]
   expected = """
     Nothing fits: no sizes and settings give every room its air within 5%.
@@ -69,14 +67,12 @@ test "a room that the closest attempt supplies isn't blamed" with scenarios {
 }
 
 test "the closest attempt keeps what's asked for" with scenarios {
-  text = """
-    \{"fan": [[0, 68], [310, 28]], "tolerance_percent": 5, "max_speed": 4, "depth": 300,
-      "sections": [
-        \{"name": "trunk", "from": "fan", "length": 10, "size": "250 round"},
-        \{"name": "a", "from": "trunk", "length": 5, "room": "Office", "airflow": 100, "setting": "half"},
-        \{"name": "b", "from": "trunk", "length": 4, "room": "Store", "airflow": 55, "joint": "same"}
-    ]}
-    """
+  sections = [
+    trunk("trunk", "fan", 10, `"size": "250 round"`),
+    room("a", "trunk", 5, "Office", 100, `"setting": "half"`),
+    room("b", "trunk", 4, "Store", 55, `"joint": "same"`),
+  ]
+  text = network_of("[[0, 68], [310, 28]]", sections, tolerance: 5)
   expected = """
     Nothing fits: no sizes and settings give every room its air within 5%.
     In the closest attempt:
@@ -122,15 +118,15 @@ test "a near miss is shown with enough decimals to be one" with scenarios {
   with_files(() => {
     expect run_one_room("[[0, 55.02], [200, 55.02]]")
       == CommandResult { exit_code: 1, stdout: too_much_air }
-    expect run_one_room("[[0, 100], [200, 0]]", speed: "2.2", airflow: "69.2")
+    expect run_one_room("[[0, 100], [200, 0]]", max_speed: 2.2, airflow: 69.2)
       == CommandResult { exit_code: 1, stdout: too_fast }
     expect run_one_room("[[0, 49.997], [200, 49.997]]")
       == CommandResult { exit_code: 1, stdout: too_weak }
 
-    expect run_one_room("[[0, 100], [200, 0]]", speed: "3.183").stdout.contains("up to 3.183 m/s")
+    expect run_one_room("[[0, 100], [200, 0]]", max_speed: 3.183).stdout.contains("up to 3.183 m/s")
 
     // This room is within tolerance, so its figure stays short.
-    expect run_one_room("[[0, 52.02], [200, 52.02]]", speed: "3.2").stdout
+    expect run_one_room("[[0, 52.02], [200, 52.02]]", max_speed: 3.2).stdout
       .ends_with(" +4.0%  over its speed limit\n")
   })
 }
@@ -177,7 +173,7 @@ test "a network that's too large to settle the question exits with 3" with scena
   // The main duct is cut into 25 pieces, of which all but the last have no length.
   pieces = List.filled_by(24, at => {
     from = if at == 0 { "fan" } else { "m{at - 1}" }
-    "\{\"name\": \"m{at}\", \"from\": \"{from}\", \"length\": 0},"
+    trunk("m{at}", from, 0) + ","
   })
 
   text =
