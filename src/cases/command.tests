@@ -57,6 +57,31 @@ pub fn mixed_sizes() -> List<Text> {
   ]
 }
 
+// Their dampers list the open setting last.
+pub fn sizes_with_elbows() -> List<Text> {
+  [
+    `{"diameter": 160, "friction": [[0, 0], [400, 20]], `
+      + `"bends": {"elbow": [[0, 0], [400, 40]]}, `
+      + `"damper": {"half": [[0, 0], [400, 220]], "open": [[0, 0], [400, 80]]}}`,
+    `{"diameter": 200, "friction": [[0, 0], [400, 8]], `
+      + `"bends": {"elbow": [[0, 0], [400, 24]]}, `
+      + `"damper": {"half": [[0, 0], [400, 180]], "open": [[0, 0], [400, 48]]}}`,
+    `{"width": 300, "height": 150, "friction": [[0, 0], [400, 6]], `
+      + `"bends": {"elbow": [[0, 0], [400, 20]]}, `
+      + `"damper": {"half": [[0, 0], [400, 160]], "open": [[0, 0], [400, 32]]}}`,
+  ]
+}
+
+// These are out of order. Two come from the fan, and two serve the same room.
+pub fn hall_and_store() -> List<Text> {
+  [
+    room("h2", "hall", 9, "Hall", 40, `"damper": false, "bends": ["elbow", "elbow"]`),
+    room("store", "fan", 6, "Store", 70, `"bends": ["elbow"]`),
+    room("h1", "hall", 3, "Hall", 48),
+    trunk("hall", "fan", 5, `"damper": true`),
+  ]
+}
+
 pub fn run_job(network_file: Str, sizes: [Text]) -> CommandResult {
   write_file("network.json", network_file)
   write_file("catalog.json", "\{\"sizes\": [{sizes.join(", ")}]}")

@@ -1,7 +1,10 @@
 // Refusals that name a limit which no damper could get round.
 import server/scenarios { CommandResult, run_command, write_file }
 import /src/samples { network_text }
-import ./command { mixed_sizes, network_of, room, run_job, trunk, with_files }
+import ./command {
+  hall_and_store, mixed_sizes, network_of, room, run_job, sizes_with_elbows, straight_size, trunk,
+  with_files,
+}
 
 test "when nothing fits, it says why and exits with 1" with scenarios {
   with_files(() => {
@@ -42,6 +45,32 @@ test "a section with no usable size says what it has to be" with scenarios {
   })
 }
 
+test "a size that's within both limits is given the table that it lacks" with scenarios {
+  sections = [room("a", "fan", 5, "Office", 100, `"bends": ["elbow"]`)]
+  text = network_of("[[0, 70], [310, 30]]", sections)
+  sizes = [
+    `{"diameter": 160, "friction": [[0, 0], [400, 20]], `
+      + `"bends": {"elbow": [[0, 0], [400, 40]]}, "damper": {"open": [[0, 0], [400, 80]]}}`,
+    `{"diameter": 200, "friction": [[0, 0], [90, 2]], `
+      + `"bends": {"elbow": [[0, 0], [400, 24]]}, "damper": {"open": [[0, 0], [400, 48]]}}`,
+    straight_size(250, 4, [24], reach: 400),
+    `{"width": 300, "height": 150, "friction": [[0, 0], [400, 6]], `
+      + `"bends": {"elbow": [[0, 0], [400, 20]]}}`,
+  ]
+  expected = """
+    Nothing fits: no stock size suits 1 section.
+
+    a carries 100.0 L/s, at up to 4.00 m/s, in a depth of 300 mm.
+      200 round is within both, but its friction table doesn't cover this airflow.
+      250 round is within both, but it has no table for the bend "elbow".
+      300x150 is within both, but it has no damper.
+
+    """
+  with_files(() => {
+    expect run_job(text, sizes) == CommandResult { exit_code: 1, stdout: expected }
+  })
+}
+
 test "joints that can't be kept are named, with the sizes on each side" with scenarios {
   sections = [
     trunk("hall1", "fan", 6, `"depth": 200, "max_speed": 6`),
@@ -61,6 +90,18 @@ test "joints that can't be kept are named, with the sizes on each side" with sce
     """
   with_files(() => {
     expect run_job(text, mixed_sizes()) == CommandResult { exit_code: 1, stdout: expected }
+  })
+}
+
+test "a fan curve that misses the required airflow names each section from the fan" with scenarios {
+  text = network_of("[[20, 70], [150, 30]]", hall_and_store())
+  sizes = sizes_with_elbows()
+  expected = """
+    Nothing fits: the fan has to supply 158.0 L/s to store, hall, but its curve only covers 20.0 L/s to 150.0 L/s.
+
+    """
+  with_files(() => {
+    expect run_job(text, sizes) == CommandResult { exit_code: 1, stdout: expected }
   })
 }
 

@@ -1,7 +1,9 @@
 // The report for a plan, and what a plan keeps of what its sections ask for.
 import server/scenarios { CommandResult, run_command, write_file }
 import /src/samples { network_with, new_fan }
-import ./command { mixed_sizes, network_of, room, run_job, trunk, with_files }
+import ./command {
+  hall_and_store, mixed_sizes, network_of, room, run_job, sizes_with_elbows, trunk, with_files,
+}
 
 test "a plan is reported in full" with scenarios {
   with_files(() => {
@@ -27,6 +29,37 @@ test "a plan is reported in full" with scenarios {
 
       """
     expect run_command("network.json catalog.json") == CommandResult { stdout: expected }
+  })
+}
+
+test "sections are reported from the fan outward, with dampers just where they're asked for"
+    with scenarios {
+  text = network_of("[[0, 66], [310, 26]]", hall_and_store())
+  sizes = sizes_with_elbows()
+  expected = """
+    Every room gets its air, within 10%.
+
+    Section  Size       Damper  Airflow  Speed  Limit  Depth   Loss
+             mm                     L/s    m/s    m/s     mm     Pa
+    store    160 round  open       74.8   3.72   4.00    300  44.89
+    hall     200 round  open       88.8   2.83   4.00    300  19.53
+    h2       160 round  -          39.0   1.94   4.00    300  25.37
+    h1       200 round  half       49.7   1.58   4.00    300  25.37
+
+    Room   Section  Needs  Gets  Off by  Path loss  Surplus
+                      L/s   L/s                 Pa       Pa
+    Store  store     70.0  74.8   +6.9%      42.00     3.61
+    Hall   h2        40.0  39.0   -2.4%      45.36     0.25
+    Hall   h1        48.0  49.7   +3.6%      28.00    17.61
+
+    Worst path: hall > h2
+    With its dampers open, it loses 45.36 Pa of the 45.61 Pa that the fan provides at 158.0 L/s.
+    With the dampers set, the fan runs at 163.6 L/s and 44.89 Pa.
+    Duct surface: 12.57 m2
+
+    """
+  with_files(() => {
+    expect run_job(text, sizes) == CommandResult { stdout: expected }
   })
 }
 
@@ -125,5 +158,39 @@ test "a corridor keeps one size" with scenarios {
     """
   with_files(() => {
     expect run_job(text, mixed_sizes()) == CommandResult { stdout: expected }
+  })
+}
+
+test "a damper with a near-vertical table holds its room's airflow" with scenarios {
+  sections = [
+    room("a", "fan", 5, "Lab", 58, `"setting": "held"`),
+    room("b", "fan", 10, "Office", 77, `"setting": "plain"`),
+  ]
+  text = network_of("[[0, 80], [400, 80]]", sections)
+  sizes = [
+    `{"diameter": 200, "friction": [[0, 0], [400, 8]], `
+      + `"damper": {"held": [[0, 0], [60, 12], [60.000001, 300], [400, 400]], "plain": [[0, 0], [400, 320]]}}`,
+  ]
+  expected = """
+    Every room gets its air, within 10%.
+
+    Section  Size       Damper  Airflow  Speed  Limit  Depth   Loss
+             mm                     L/s    m/s    m/s     mm     Pa
+    a        200 round  held       60.0   1.91   4.00    300  80.00
+    b        200 round  plain      80.0   2.55   4.00    300  80.00
+
+    Room    Section  Needs  Gets  Off by  Path loss  Surplus
+                       L/s   L/s                 Pa       Pa
+    Lab     a         58.0  60.0   +3.4%      17.40    62.60
+    Office  b         77.0  80.0   +3.9%      77.00     3.00
+
+    Worst path: b
+    With its dampers open, it loses 77.00 Pa of the 80.00 Pa that the fan provides at 135.0 L/s.
+    With the dampers set, the fan runs at 140.0 L/s and 80.00 Pa.
+    Duct surface: 9.42 m2
+
+    """
+  with_files(() => {
+    expect run_job(text, sizes) == CommandResult { stdout: expected }
   })
 }

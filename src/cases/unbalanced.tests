@@ -131,6 +131,32 @@ test "a near miss is shown with enough decimals to be one" with scenarios {
   })
 }
 
+test "a trunk that's too fast is named, and so is a room that's beyond its tables" with scenarios {
+  sections = [
+    trunk("trunk", "fan", 10, `"size": "200 round"`),
+    room("a", "trunk", 5, "Office", 70, `"size": "200 round"`),
+    room("b", "trunk", 4, "Store", 50, `"size": "160 round"`),
+  ]
+  text = network_of("[[0, 61], [400, 61]]", sections, tolerance: 15)
+  sizes = [
+    `{"diameter": 160, "friction": [[0, 0], [52, 2.6]], `
+      + `"damper": {"open": [[0, 0], [400, 180]]}}`,
+    straight_size(200, 8, [150], reach: 400),
+  ]
+  expected = """
+    Nothing fits: no sizes and settings give every room its air within 15%.
+    In the closest attempt:
+
+    Limiting section  Room   Size       Damper      Needs       Gets  Off by  Fault
+    trunk             -      200 round  -       120.0 L/s  128.6 L/s   +7.1%  over its speed limit
+    b                 Store  160 round  open     50.0 L/s   54.3 L/s   +8.6%  beyond its tables
+
+    """
+  with_files(() => {
+    expect run_job(text, sizes) == CommandResult { exit_code: 1, stdout: expected }
+  })
+}
+
 test "a fan that would run past the end of its curve has its duct named" with scenarios {
   with_files(() => {
     write_file("network.json", network_with([new_fan("[[0, 86], [202, 86]]")]))
@@ -144,6 +170,27 @@ test "a fan that would run past the end of its curve has its duct named" with sc
       """
     expect run_command("network.json catalog.json")
       == CommandResult { exit_code: 1, stdout: expected }
+  })
+}
+
+test "a trunk is named if its rooms would take the fan past the end of its curve" with scenarios {
+  sections = [
+    trunk("trunk", "fan", 10),
+    room("a", "trunk", 5, "Office", 70),
+    room("b", "trunk", 4, "Store", 50),
+  ]
+  text = network_of("[[0, 60], [123, 52]]", sections, max_speed: 5)
+  sizes = [straight_size(200, 8, [100, 160], reach: 400)]
+  expected = """
+    Nothing fits: no sizes and settings give every room its air within 10%.
+    In the closest attempt:
+
+    Limiting section  Room  Size       Damper      Needs       Gets  Off by  Fault
+    trunk             -     200 round  -       120.0 L/s  128.4 L/s   +7.0%  beyond the fan curve
+
+    """
+  with_files(() => {
+    expect run_job(text, sizes) == CommandResult { exit_code: 1, stdout: expected }
   })
 }
 
@@ -169,6 +216,30 @@ test "if the air never settles, the path that's furthest from balance is named" 
   })
 }
 
+test "the path that's furthest from balance needn't be the first in the file" with scenarios {
+  sections = [
+    trunk("trunk", "fan", 10),
+    room("b", "trunk", 12, "Store", 50),
+    room("a", "trunk", 5, "Office", 70),
+  ]
+  text = network_of("[[0, 100], [400, 100]]", sections)
+  sizes = [
+    `{"diameter": 200, "friction": [[0, 1], [400, 1]], `
+      + `"damper": {"open": [[0, 0], [400, 0]]}}`,
+  ]
+  expected = """
+    Nothing fits: no sizes and settings give every room its air within 10%.
+    The airflows don't settle with this fan and these tables.
+
+    Furthest from balance: trunk > a
+    In the closest attempt, it loses 15.00 Pa of the 100.00 Pa that the fan provides at 120.0 L/s.
+
+    """
+  with_files(() => {
+    expect run_job(text, sizes) == CommandResult { exit_code: 1, stdout: expected }
+  })
+}
+
 test "a network that's too large to settle the question exits with 3" with scenarios {
   // The main duct is cut into 25 pieces, of which all but the last have no length.
   pieces = List.filled_by(24, at => {
@@ -190,5 +261,23 @@ test "a network that's too large to settle the question exits with 3" with scena
       """
     expect run_command("network.json catalog.json")
       == CommandResult { exit_code: 3, stdout: expected }
+  })
+}
+
+test "a balance that the air doesn't reach exits with 3" with scenarios {
+  // The air would balance at 95 L/s, but the fan pushes it from 100 to 125.
+  sections = [room("a", "fan", 10, "Office", 100)]
+  text = network_of("[[90, 40], [100, 55], [125, 62.5], [200, 0]]", sections, max_speed: 6)
+  sizes = [straight_size(200, 8, [120], reach: 400)]
+  expected = """
+    No plan was found that gives every room its air within 10%, though one may exist.
+    In the closest attempt:
+
+    Limiting section  Room    Size       Damper      Needs       Gets  Off by  Fault
+    a                 Office  200 round  open    100.0 L/s  125.0 L/s  +25.0%  too much air
+
+    """
+  with_files(() => {
+    expect run_job(text, sizes) == CommandResult { exit_code: 3, stdout: expected }
   })
 }
