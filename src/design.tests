@@ -21,31 +21,83 @@ test "a trunk is made larger if the air that it really carries would be too fast
   expect design(job) is :sized(plan) and plan.picks[0].size == 1
 }
 
+fn expect_closest(job: Job, cause: Blame) {
+  :faults(shown) = cause else panic("these losses rise, so the air settles")
+  expect model.is_attempt(job, shown.picks)
+
+  (miss, metal) = (model.miss(job, shown.picks), model.metal(job, shown.picks))
+  for (other_miss, other_metal) in model.attempts(job, []) {
+    expect miss <= other_miss + 1e-6
+    if miss == other_miss { expect metal <= other_metal + 1e-4 }
+  }
+}
+
+// How many jobs have had each outcome.
+data Tally { sized: Int = 0, limited: Int = 0, unbalanced: Int = 0 }
+
+// Compares a job's outcome with the model, which tries every plan.
+fn expect_as_modeled(job: Job, edit tally: Tally) {
+  least = model.least_metal(job, [])
+  outcome = design(job)
+  expect (outcome is :sized(_)) == (least is not none)
+  match outcome {
+    :sized(plan) => {
+      expect model.is_sound(job, plan.picks)
+      expect least is some(metal) and (model.metal(job, plan.picks) - metal).abs() < 1e-4
+      tally.sized += 1
+    }
+    :limited(_) => {
+      expect model.attempts(job, []).is_empty()
+      tally.limited += 1
+    }
+    :unbalanced(cause) => {
+      expect_closest(job, cause)
+      tally.unbalanced += 1
+    }
+    :not_found(_) => panic("a network this small is searched in full")
+  }
+}
+
+// The numbers of trunks and rooms in networks that are small enough for the model.
+const small_trees: List<(Size, Size)> = [(0, 1), (0, 2), (1, 2), (1, 3), (2, 2)]
+
+fn three_sizes() -> List<Stock> { samples.round_stock([140, 170, 250], [0.3, 2.5, 8.0]) }
+
 test "a small network gets the least metal, and is refused only if no plan is sound" {
   set_time_limit(120s)
-  stock = samples.round_stock([140, 170, 250], [0.3, 2.5, 8.0])
-  var sized = 0, limited = 0, unbalanced = 0
+  stock = three_sizes()
+  var tally = Tally {}
   for seed in 0..150 {
     var rng = random.new(u64(seed))
-    (trunks, rooms) = [(0, 1), (0, 2), (1, 2), (1, 3), (2, 2)][seed % 5]
+    (trunks, rooms) = small_trees[seed % 5]
     pascals = if seed % 3 == 0 { rng.between(1, 15) } else { rng.between(10, 90) }
     job = Job { network: samples.random_network(edit rng, trunks, rooms, pascals, 8), stock }
-    least = model.least_metal(job, [])
-    outcome = design(job)
-    expect (outcome is :sized(_)) == (least is not none)
-    match outcome {
-      :sized(plan) => {
-        expect model.is_sound(job, plan.picks)
-        expect least is some(metal) and (model.metal(job, plan.picks) - metal).abs() < 1e-4
-        sized += 1
-      }
-      :limited(_) => limited += 1
-      :unbalanced(_) => unbalanced += 1
-      :not_found(_) => panic("a network this small is searched in full")
-    }
+    expect_as_modeled(job, edit tally)
   }
 
-  expect sized >= 20 and limited >= 10 and unbalanced >= 20
+  expect tally.sized >= 20 and tally.limited >= 10 and tally.unbalanced >= 20
+}
+
+test "however steep the fan curve, a small job gets the least metal, or else the closest attempt" {
+  set_time_limit(120s)
+  stock = three_sizes()
+  var tally = Tally {}
+  for seed in 0..90 {
+    var rng = random.new(u64(seed))
+    (trunks, rooms) = small_trees[seed % 5]
+    ducts = samples.random_network(edit rng, trunks, rooms, 0, [1, 8][seed % 2])
+    job = Job { network: samples.with_constant_airflow(edit rng, ducts), stock }
+    expect_as_modeled(job, edit tally)
+  }
+
+  expect tally.sized >= 20 and tally.limited == 0 and tally.unbalanced >= 10
+}
+
+test "least metal, closest and nothing fits are among the plans that keep what's asked for" {
+  set_time_limit(120s)
+  var tally = Tally {}
+  for seed in 0..300 { expect_as_modeled(samples.demanding_job(seed), edit tally) }
+  expect tally.sized >= 40 and tally.limited >= 40 and tally.unbalanced >= 40
 }
 
 // A job in which the air can easily run past a speed limit, a table or the fan curve.
@@ -68,17 +120,6 @@ fn cramped_job(seed: Int) -> Job {
   Job { network: Network(Curve { rows }, wide.tolerance, wide.sections), stock }
 }
 
-fn expect_closest(job: Job, cause: Blame) {
-  :faults(shown) = cause else panic("these losses rise, so the air settles")
-  expect model.is_attempt(job, shown.picks)
-
-  (miss, metal) = (model.miss(job, shown.picks), model.metal(job, shown.picks))
-  for (other_miss, other_metal) in model.attempts(job, []) {
-    expect miss <= other_miss + 1e-6
-    if miss == other_miss { expect metal <= other_metal + 1e-4 }
-  }
-}
-
 test "a small job's refusal shows the attempt with the least miss, and then the least metal" {
   set_time_limit(120s)
   var refused = 0
@@ -90,31 +131,6 @@ test "a small job's refusal shows the attempt with the least miss, and then the 
   }
 
   expect refused >= 50
-}
-
-test "however steep the fan curve, a small job gets the least metal, or else the closest attempt" {
-  set_time_limit(120s)
-  stock = samples.round_stock([140, 170, 250], [0.3, 2.5, 8.0])
-  var sized = 0, unbalanced = 0
-  for seed in 0..90 {
-    var rng = random.new(u64(seed))
-    (trunks, rooms) = [(0, 1), (0, 2), (1, 2), (1, 3), (2, 2)][seed % 5]
-    ducts = samples.random_network(edit rng, trunks, rooms, 0, [1, 8][seed % 2])
-    job = Job { network: samples.with_constant_airflow(edit rng, ducts), stock }
-    outcome = design(job)
-    if model.least_metal(job, []) is some(least) {
-      expect outcome is :sized(plan)
-        and model.is_sound(job, plan.picks)
-        and (model.metal(job, plan.picks) - least).abs() < 1e-4
-      sized += 1
-    } else {
-      :unbalanced(cause) = outcome else panic("a network this small is searched in full")
-      expect_closest(job, cause)
-      unbalanced += 1
-    }
-  }
-
-  expect sized >= 20 and unbalanced >= 10
 }
 
 test "a small network with awkward tables gets a plan, with no more metal than the known one" {
@@ -220,33 +236,4 @@ test "an attempt that turns out to be a plan is given as one" {
   }
 
   expect missed_by_drafts >= 5
-}
-
-test "least metal, closest and nothing fits are among the plans that keep what's asked for" {
-  set_time_limit(120s)
-  var sized = 0, limited = 0, unbalanced = 0
-  for seed in 0..300 {
-    job = samples.demanding_job(seed)
-    least = model.least_metal(job, [])
-    outcome = design(job)
-    expect (outcome is :sized(_)) == (least is not none)
-    match outcome {
-      :sized(plan) => {
-        expect model.is_sound(job, plan.picks)
-        expect least is some(metal) and (model.metal(job, plan.picks) - metal).abs() < 1e-4
-        sized += 1
-      }
-      :limited(_) => {
-        expect model.attempts(job, []).is_empty()
-        limited += 1
-      }
-      :unbalanced(cause) => {
-        expect_closest(job, cause)
-        unbalanced += 1
-      }
-      :not_found(_) => panic("a network this small is searched in full")
-    }
-  }
-
-  expect sized >= 40 and limited >= 40 and unbalanced >= 40
 }

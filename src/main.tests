@@ -50,29 +50,21 @@ test "extreme numbers are refused or answered at any speeds" (seed: u64) {
   )
 }
 
-test "fixing all of a plan's sizes and settings gives the same report" {
+fn outcome_of(job: Job) -> Outcome {
+  if job.network.fan_speeds.is_empty() { design.design(job) } else { speeds.choose(job).1 }
+}
+
+test "fixing all of a plan's sizes and settings gives the same report, at any speeds" {
   set_time_limit(120s)
+  has_speeds = each(false, true)
   var sized = 0
   for seed in 0..150 {
-    job = samples.demanding_job(seed)
-    :sized(plan) = design.design(job) else continue
+    var job = samples.demanding_job(seed)
+    if has_speeds { job.network.set_fan_speeds([100, 90, 88, 70, 68]) }
+    :sized(plan) = outcome_of(job) else continue
     expect answer(samples.fixed_as(job, plan.picks)) == answer(job)
     sized += 1
   }
 
-  expect sized >= 20
-}
-
-test "fixing all of a plan's sizes and settings gives the same report, at the same speed" {
-  set_time_limit(120s)
-  var sized = 0
-  for seed in 0..100 {
-    job = samples.with_speeds(samples.demanding_job(seed), [100, 90, 88, 70, 68])
-    (_, :sized(plan)) = speeds.choose(job) else continue
-    fixed = samples.with_speeds(samples.fixed_as(job, plan.picks), job.network.fan_speeds)
-    expect answer(fixed) == answer(job)
-    sized += 1
-  }
-
-  expect sized >= 20
+  expect sized >= 30
 }

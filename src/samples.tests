@@ -89,7 +89,9 @@ pub fn fixed_as(job: Job, picks: [Pick]) -> Job {
     if pick.setting is some(index) { sections[at].setting = stock.settings[index].name }
   }
 
-  Job { ..job, network: network.Network(job.network.fan, job.network.tolerance, sections) }
+  var fixed = network.Network(job.network.fan, job.network.tolerance, sections)
+  if not job.network.fan_speeds.is_empty() { fixed.set_fan_speeds(job.network.fan_speeds) }
+  Job { ..job, network: fixed }
 }
 
 // A table for a loss of `factor` times the velocity pressure, in a duct of `area` square metres.
