@@ -3,12 +3,12 @@ import cli
 import io
 import system
 import ./blame
-import ./catalog { Stock }
+import ./catalog
 import ./design { Outcome }
 import ./explain
 import ./input { Invalid }
 import ./limits
-import ./network { Section }
+import ./network_file
 import ./refute
 import ./report
 import ./rules { Job, Plan }
@@ -28,39 +28,13 @@ fn read_file<T: Owned>(file: cli.File, parse: fn(Str) -> T fails Invalid) -> T {
   parse(text) catch e { fail Invalid { message: "{file.text()}: {e.message}" } }
 }
 
-// Says what a section names that the catalog lacks, if anything.
-fn not_in_catalog(section: Section, stock: [Stock]) -> Text? {
-  for bend in section.bends {
-    if stock.any(size => size.bends.has(bend)) { continue }
-    return "no size in the catalog has the bend \"{bend}\""
-  }
-
-  if section.form is :exactly(shape) {
-    fixed = stock.first_where(size => size.shape == shape)
-      else return "the size \"{shape.label()}\" isn't in the catalog"
-    if section.setting is some(name) and not fixed.has_setting(name) {
-      return "the size \"{shape.label()}\" has no setting \"{name}\""
-    }
-  }
-
-  if section.setting is some(name) and not stock.any(size => size.has_setting(name)) {
-    return "no size in the catalog has the setting \"{name}\""
-  }
-
-  none
-}
-
 fn read_job(options: Options) -> Job {
   job = Job {
-    network: read_file(options.network, text => network.read(text)),
+    network: read_file(options.network, text => network_file.read(text)),
     stock: read_file(options.catalog, text => catalog.read(text)),
   }
 
-  for section in job.network.sections {
-    mistake = not_in_catalog(section, job.stock) else continue
-    fail Invalid { message: "section \"{section.name}\": {mistake}" }
-  }
-
+  network_file.check_against_catalog(job.network, job.stock)
   job
 }
 

@@ -3,10 +3,8 @@ import random
 import ./samples { catalog_text, network_text }
 
 // Any plan that's printed has passed the check, so this looks for crashes and endless loops.
-fn expect_an_answer(network_file: Str, catalog_file: Str) {
-  job = Job { network: network.read(network_file), stock: catalog.read(catalog_file) } catch _ {
-    return
-  }
+fn expect_an_answer(network: Str, sizes: Str) {
+  job = Job { network: network_file.read(network), stock: catalog.read(sizes) } catch _ { return }
 
   expect not answer(job).1.is_empty()
 }

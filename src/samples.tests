@@ -3,6 +3,7 @@ import random
 import ./catalog
 import ./curve { Curve, Row }
 import ./network
+import ./network_file
 import ./rules { Job, Pick }
 import ./units { FanSpeed }
 
@@ -55,7 +56,7 @@ pub fn network_with(changes: [(Str, Str)]) -> Text {
 }
 
 pub fn job_with(changes: [(Str, Str)]) -> Job {
-  Job { network: network.read(network_with(changes)), stock: catalog.read(catalog_text) }
+  Job { network: network_file.read(network_with(changes)), stock: catalog.read(catalog_text) }
 }
 
 // A catalog of one round size, whose elbow and damper lose nothing.
@@ -148,7 +149,7 @@ pub fn random_network(
     )
   }
 
-  network.read(
+  network_file.read(
     "\{\"fan\": [[0, {pascals * 3 / 2}], [{total}, {pascals}], [{total * 2}, 0]], "
       + "\"tolerance_percent\": {tolerance}, \"max_speed\": 4, \"depth\": 3000, "
       + "\"sections\": [{sections.join(", ")}]}"
