@@ -52,7 +52,7 @@ fn required_losses(job: Job, picks: [Pick]) -> List<Loss> {
 fn furthest_room(network: Network, losses: [Loss]) -> (Size, Loss) {
   claim is_furthest(network, losses, result.0, result.1)
 
-  provided = network.fan.at(network.required) else panic("the fan curve was checked")
+  provided = network.provided_pressure()
   totals = network.path_totals(losses)
   rooms = network.indexes().filter(at => network.sections[at].room is not none)
   room = rooms.max_by(at => (totals[at] - provided).abs()) else panic("a network has a room")

@@ -17,6 +17,11 @@ pub data Stock {
 
 pub fn Stock.has_setting(self, name: Str) -> Bool { @settings.any(each => each.name == name) }
 
+// `setting` is none for a section that has no damper.
+pub fn Stock.setting_label(self, setting: Size?) -> Text {
+  if setting is some(index) { @settings[index].name } else { "-" }
+}
+
 pub fn Shape.label(self) -> Text {
   match self {
     :round(diameter) => "{diameter} round"

@@ -200,7 +200,7 @@ pub fn for_job(job: Job) -> Choices {
 
   sections = job.network.sections
   by_section = List.filled_by(sections.size, at => for_section(job, at))
-  provided = job.network.fan.at(job.network.required) else panic("the fan curve was checked")
+  provided = job.network.provided_pressure()
   possible = joints.possible_sizes(job)
   prove every plan: Plan {
     if is_sound(job, plan) { joints.leave_room_for(job, possible, plan) }

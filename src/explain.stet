@@ -133,7 +133,7 @@ fn held_by(section: Section, stock: [Stock], least: Loss) -> Text {
 fn fan_too_weak(job: Job, short: Shortfall) -> Text {
   (sizes, losses) = (short.sizes, short.losses)
   sections = job.network.sections
-  provided = job.network.fan.at(job.network.required) else panic("that's another limit")
+  provided = job.network.provided_pressure()
   totals = job.network.path_totals(losses)
 
   var room_rows: List<List<Text>> = [["Room", "Section", "Least path loss", "Too much by"]]
@@ -206,7 +206,7 @@ fn faults(job: Job, closest: Attempt) -> Text {
       section.name,
       section.room else "-",
       stock.shape.label(),
-      if closest.picks[at].setting is some(index) { stock.settings[index].name } else { "-" },
+      stock.setting_label(closest.picks[at].setting),
       figures.flow(section.required),
       figures.flow(flow),
       off_by,
@@ -219,12 +219,11 @@ fn faults(job: Job, closest: Attempt) -> Text {
 }
 
 fn unsettled(network: Network, worst: Imbalance) -> Text {
-  provided = network.fan.at(network.required) else panic("that's another limit")
-  path = network.path_to(worst.room).map(at => network.sections[at].name)
+  provided = network.provided_pressure()
   """
     The airflows don't settle with this fan and these tables.
 
-    Furthest from balance: {path.join(" > ")}
+    Furthest from balance: {network.path_label(worst.room)}
     In the closest attempt, it loses {figures.pressure(worst.loss)} of the {figures.pressure(provided)} that the fan provides at {figures.flow(network.required)}.
 
     """

@@ -84,7 +84,7 @@ pub fn Lessons.learn(edit self, job: Job, last: Attempt) {
   expected = airflow.losses_at(job, network.fan, last.picks, @flows.map(flow => FineFlow(flow)))
   left = airflow.pressures_left(network, expected)
   lost = network.path_totals(rules.open_losses(job, last.picks))
-  provided = network.fan.at(network.required) else panic("the fan curve was checked")
+  provided = network.provided_pressure()
   for at, section in network.sections {
     spare = provided - if section.parent is some(parent) { lost[parent] } else { 0 }
     @credits[at] = F64(spare) - left[section.parent else fan]

@@ -127,7 +127,7 @@ fn easiest_sizes(job: Job, possible: [Possible]) -> (List<Size>, List<Loss>) {
 fn starved_rooms(network: Network, losses: [Loss]) -> List<Size> {
   claim names_starved_rooms(network, losses, result)
 
-  provided = network.fan.at(network.required) else panic("that's another limit")
+  provided = network.provided_pressure()
   totals = network.path_totals(losses)
   network.indexes().filter(at => network.sections[at].room is not none and totals[at] > provided)
 }

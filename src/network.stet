@@ -166,12 +166,24 @@ pub fn Network.at_speed(self, speed: FanSpeed) -> Network {
   Network { ..self, fan, fan_speeds: [] }
 }
 
+// What the fan provides at the required airflow.
+pub fn Network.provided_pressure(self) -> Int {
+  claim @fan.at(@required) == result
+
+  @fan.at(@required) else panic("a job whose fan curve misses that airflow is refused first")
+}
+
 // Returns the sections from the fan to `end`.
 pub fn Network.path_to(self, end: Size) -> List<Size> {
   var path: List<Size> = [end]
   while @sections[path[path.size - 1]].parent is some(parent) { path.push(parent) }
   path.reverse()
   path
+}
+
+// That path as a report writes it, as in "riser > east > e1".
+pub fn Network.path_label(self, end: Size) -> Text {
+  @path_to(end).map(at => @sections[at].name).join(" > ")
 }
 
 // Whether `source` is on the path to `end`, or is `end`. It's none for the fan.

@@ -15,7 +15,7 @@ fn section_table(job: Job, plan: Plan) -> Text {
     rows.push([
       section.name,
       stock.shape.label(),
-      if plan.picks[at].setting is some(index) { stock.settings[index].name } else { "-" },
+      stock.setting_label(plan.picks[at].setting),
       fixed(plan.flows[at], 1),
       fixed(duct.air_speed(stock.shape, plan.flows[at]), 2),
       fixed(section.max_speed, 2),
@@ -61,7 +61,7 @@ pub fn sized(job: Job, plan: Plan) -> Text {
   proved require rules.check(job, plan)
 
   network = job.network
-  provided = network.fan.at(network.required) else panic("the plan was checked")
+  provided = network.provided_pressure()
   path_losses = network.path_totals(rules.open_losses(job, plan.picks))
 
   var worst: Size? = none, metal = 0.0
@@ -73,13 +73,12 @@ pub fn sized(job: Job, plan: Plan) -> Text {
   }
 
   end = worst else panic("a network has a room")
-  path = network.path_to(end).map(at => network.sections[at].name)
   """
     Every room gets its air, within {figures.tolerance(network.tolerance)}.
 
     {section_table(job, plan)}
     {room_table(job, plan, path_losses, provided)}
-    Worst path: {path.join(" > ")}
+    Worst path: {network.path_label(end)}
     With its dampers open, it loses {figures.pressure(path_losses[end])} of the {figures.pressure(provided)} that the fan provides at {figures.flow(network.required)}.
     With the dampers set, the fan runs at {figures.flow(plan.fan_flow)} and {figures.pressure(plan.fan_pressure)}.
     Duct surface: {(metal / 1e6).to_fixed(2)} m2
