@@ -59,7 +59,7 @@ fn fault_in(job: Job, picks: [Pick], settled: Airflow, at: Size) -> Fault? {
   section = job.network.sections[at]
   stock = job.stock[picks[at].size]
   flow = settled.whole_flows[at]
-  (least, most) = rules.allowed_flows(job.network, section.required)
+  (least, most) = rules.tolerated_flows(job.network, section.required)
   if section.room is not none and flow > most { return :too_much_air }
   if section.room is not none and flow < least { return :too_little_air }
   if flow > duct.capacity(stock.shape, section.max_speed) { return :too_fast }
@@ -91,7 +91,7 @@ fn miss(job: Job, picks: [Pick], settled: Airflow) -> F64 {
     flow = settled.flows[at]
     (lowest, highest) = duct.covered_flows(section, stock, picks[at].setting)
     capacity = duct.capacity(stock.shape, section.max_speed)
-    (least, most) = rules.allowed_flows(network, section.required)
+    (least, most) = rules.tolerated_flows(network, section.required)
     off_tolerance = if section.room is none { 0.0 } else { outside(flow, least, most) }
     total += max(outside(flow, lowest, min(i128(highest), capacity)), off_tolerance)
       / F64(section.required)

@@ -28,7 +28,7 @@ pub fn fan_flows(job: Job) -> Span {
   }
 
   network = job.network
-  (least, most) = rules.allowed_flows(network, network.required)
+  (least, most) = rules.tolerated_flows(network, network.required)
   Span { low: max(least, network.fan.lowest_flow()), high: min(most, network.fan.highest_flow()) }
 }
 

@@ -23,14 +23,14 @@ pub spec fn Choice.is_made(self, job: Job, plan: Plan, at: Int) -> Bool {
 }
 
 // The airflows that section `at` may have. The size has to fit, and have all its tables.
-pub fn allowed_flows(job: Job, at: Size, pick: Pick) -> Span {
+pub fn flows_within_limits(job: Job, at: Size, pick: Pick) -> Span {
   claim every plan: Plan {
     if is_sound(job, plan) and plan.picks[at] == pick { result.has(plan.flows[at]) }
   }
 
   section = job.network.sections[at]
   stock = job.stock[pick.size]
-  (least, most) = rules.allowed_flows(job.network, section.required)
+  (least, most) = rules.tolerated_flows(job.network, section.required)
   (lowest, highest) = duct.covered_flows(section, stock, pick.setting)
   Span {
     low: max(least, lowest),
@@ -83,7 +83,7 @@ fn choice_of(job: Job, at: Size, pick: Pick, open_loss: Loss) -> Choice? {
   section = job.network.sections[at]
   stock = job.stock[pick.size]
   loss = try duct.loss(section, stock, pick.setting, section.required)
-  flows = allowed_flows(job, at, pick)
+  flows = flows_within_limits(job, at, pick)
   losses = losses_over(job, at, pick, flows)
   Choice { pick, metal: duct.metal(section, stock.shape), open_loss, loss, flows, losses }
 }

@@ -87,7 +87,7 @@ fn Ways.offer(edit self, level: Int, supply: Supply, picked: fn() -> Picked) {
   place = Way { supply, picked: Frozen.of(picked()) }
 }
 
-fn allowed_flows(choice: Choice) -> (F64, F64) {
+fn flows_with_slack(choice: Choice) -> (F64, F64) {
   (F64(choice.flows.low) * (1.0 - slack), F64(choice.flows.high) * (1.0 + slack))
 }
 
@@ -104,7 +104,7 @@ fn Setter.loss(self, at: Size, pick: Pick, flow: F64) -> F64 {
 }
 
 fn Setter.add_room(edit self, edit ways: Ways, at: Size, choice: Choice) {
-  (least, most) = allowed_flows(choice)
+  (least, most) = flows_with_slack(choice)
   (first, last) = (level_of(@loss(at, choice.pick, least)), level_of(@loss(at, choice.pick, most)))
   for level in first..=min(last, @top) {
     pressure = pressure_at(level)
@@ -122,7 +122,7 @@ fn Setter.add_room(edit self, edit ways: Ways, at: Size, choice: Choice) {
 }
 
 fn Setter.add_trunk(edit self, edit ways: Ways, at: Size, choice: Choice, beyond: Ways) {
-  (least, most) = allowed_flows(choice)
+  (least, most) = flows_with_slack(choice)
   for end, _ in beyond.by_level {
     for way in beyond.at(end) {
       @effort_left -= 4

@@ -184,7 +184,7 @@ fn Drafter.terms(self, at: Size) -> Terms {
 fn Drafter.offers(self, at: Size, terms: Terms) -> List<Offer> {
   section = @job.network.sections[at]
   flow = @lessons.flows[at]
-  (_, most) = rules.allowed_flows(@job.network, section.required)
+  (_, most) = rules.tolerated_flows(@job.network, section.required)
   headroom = F64(most - section.required) * 0.05 * F64(@lessons.strikes[at])
   peak = min(flow + headroom, F64(most))
   possible = @options.by_section[at].filter(choice => @options.is_possible(at, choice.pick.size))

@@ -73,7 +73,7 @@ pub fn Lessons.learn(edit self, job: Job, last: Attempt) {
   var flows = List.filled(fan + 1, 0.0)
   for at, section in reverse network.sections {
     if section.room is not none {
-      (least, most) = rules.allowed_flows(network, section.required)
+      (least, most) = rules.tolerated_flows(network, section.required)
       flows[at] = last.airflow.flows[at].clamp(F64(least), F64(most))
     }
 

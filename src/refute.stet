@@ -71,7 +71,7 @@ fn split_before(job: Job, picks: [Pick], pivots: Airflow, at: Size) -> Split {
     Split { pivot: pivots.whole_flows[at], below: used_up, above: used_up }
   }
 
-  (below, above) = choices.allowed_flows(job, at, picks[at]).cut_at(end.pivot)
+  (below, above) = choices.flows_within_limits(job, at, picks[at]).cut_at(end.pivot)
   Split {
     pivot: end.pivot,
     below: needed(job, picks, at, below, end.below),

@@ -202,7 +202,7 @@ pub spec fn is_within_tolerance(flow: Int, required: Int, tolerance: Int) -> Boo
 }
 
 // The least and the most air that a room may get.
-pub fn allowed_flows(network: Network, required: Flow) -> (Int, Int) {
+pub fn tolerated_flows(network: Network, required: Flow) -> (Int, Int) {
   claim every flow: Int {
     (result.0 <= flow <= result.1) == is_within_tolerance(flow, required, network.tolerance)
   }
@@ -238,7 +238,7 @@ fn check_rooms(network: Network, plan: Plan) -> Bool {
   totals = network.path_totals(plan.losses)
   for at, section in network.sections {
     if section.room is none { continue }
-    (least, most) = allowed_flows(network, section.required)
+    (least, most) = tolerated_flows(network, section.required)
     if not least <= plan.flows[at] <= most { return false }
     if not -max_imbalance <= totals[at] - plan.fan_pressure <= max_imbalance { return false }
   }
