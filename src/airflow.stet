@@ -37,17 +37,17 @@ pub fn losses_at(job: Job, fan: Curve, picks: [Pick], flows: [FineFlow]) -> List
     duct.tangent(job.network.sections[at], job.stock[picks[at].size], picks[at].setting, flows[at])
   })
 
-  added = fan.tangent(flows[picks.size])
+  added = fan.tangent(flows[job.network.fan_index()])
   losses.push(Tangent { pressure: -added.pressure, slope: -added.slope })
   losses
 }
 
 // The pressure that's left at the far end of each section, and then at the fan's outlet.
 pub fn pressures_left(network: Network, losses: [Tangent]) -> List<F64> {
-  fan = network.sections.size
-  var left = List.filled(fan + 1, -losses[fan].pressure)
+  fan_index = network.fan_index()
+  var left = List.filled(fan_index + 1, -losses[fan_index].pressure)
   for at, section in network.sections {
-    left[at] = left[section.parent else fan] - losses[at].pressure
+    left[at] = left[section.parent else fan_index] - losses[at].pressure
   }
 
   left
@@ -55,7 +55,7 @@ pub fn pressures_left(network: Network, losses: [Tangent]) -> List<F64> {
 
 // Whether the path to every room leaves `surplus` of the fan's pressure.
 fn all_leave(network: Network, left: [F64], surplus: F64) -> Bool {
-  margin = max(close_enough, 1e-13 * left[network.sections.size].abs())
+  margin = max(close_enough, 1e-13 * left[network.fan_index()].abs())
   for at, section in network.sections {
     if section.room is not none and not (left[at] - surplus).abs() < margin { return false }
   }
@@ -96,12 +96,12 @@ data Step {
 
 // Returns the step that would balance the network if the ducts' losses were straight lines.
 fn newton_step(network: Network, curve: Curve, flows: [FineFlow], losses: [Tangent]) -> Step {
-  fan = network.sections.size
+  fan_index = network.fan_index()
 
   // A section and all that it feeds act as one line, and so do the branches at a junction, whose
   // flows change by `conductance * pressure - offset` in all.
   var lines = copy losses
-  var conductance = List.filled(fan + 1, 0.0), offset = List.filled(fan + 1, 0.0)
+  var conductance = List.filled(fan_index + 1, 0.0), offset = List.filled(fan_index + 1, 0.0)
   for at, section in reverse network.sections {
     if section.room is none {
       lines[at].pressure += offset[at] / conductance[at]
@@ -109,24 +109,28 @@ fn newton_step(network: Network, curve: Curve, flows: [FineFlow], losses: [Tange
     }
 
     lines[at].slope = max(lines[at].slope, least_slope)
-    conductance[section.parent else fan] += 1.0 / lines[at].slope
-    offset[section.parent else fan] += lines[at].pressure / lines[at].slope
+    conductance[section.parent else fan_index] += 1.0 / lines[at].slope
+    offset[section.parent else fan_index] += lines[at].pressure / lines[at].slope
   }
 
   // Where the fan curve rises, a small error could send the air the wrong way for good. So there
   // the fan's airflow is held until the paths all lose the same.
-  ducts = Tangent { pressure: offset[fan] / conductance[fan], slope: 1.0 / conductance[fan] }
-  is_held = is_fan_rising(losses)
+  ducts = Tangent {
+    pressure: offset[fan_index] / conductance[fan_index],
+    slope: 1.0 / conductance[fan_index],
+  }
+
+  is_held = is_fan_rising(network, losses)
     and not all_leave(
       network,
       pressures_left(network, losses),
-      -losses[fan].pressure - ducts.pressure,
+      -losses[fan_index].pressure - ducts.pressure,
     )
-  total = if is_held { 0.0 } else { change_at_fan(curve, flows[fan], ducts) }
+  total = if is_held { 0.0 } else { change_at_fan(curve, flows[fan_index], ducts) }
 
-  var changes = List.filled(fan + 1, total)
+  var changes = List.filled(fan_index + 1, total)
   for at, section in network.sections {
-    source = section.parent else fan
+    source = section.parent else fan_index
     pressure = (changes[source] + offset[source]) / conductance[source]
     changes[at] = (pressure - lines[at].pressure) / lines[at].slope
   }
@@ -134,15 +138,17 @@ fn newton_step(network: Network, curve: Curve, flows: [FineFlow], losses: [Tange
   Step { changes, needed: ducts.pressure }
 }
 
-fn is_fan_rising(losses: [Tangent]) -> Bool { losses[losses.size - 1].slope < 0.0 }
+fn is_fan_rising(network: Network, losses: [Tangent]) -> Bool {
+  losses[network.fan_index()].slope < 0.0
+}
 
 // Negative while going further along the step brings the network nearer to balance. It's added up
 // by room, as a sum over the sections would be lost in rounding errors near the end.
 fn Step.overshoot(self, network: Network, losses: [Tangent]) -> F64 {
-  fan = network.sections.size
+  fan_index = network.fan_index()
   left = pressures_left(network, losses)
-  surplus = left[fan] - @needed
-  var total = -surplus * @changes[fan]
+  surplus = left[fan_index] - @needed
+  var total = -surplus * @changes[fan_index]
   for at, section in network.sections {
     if section.room is not none { total += (surplus - left[at]) * @changes[at] }
   }
@@ -174,7 +180,7 @@ fn Step.careful_share(self, job: Job, picks: [Pick], flows: [FineFlow], losses: 
   var share = 1.0
   for at, section in job.network.sections {
     is_level = section.room is not none and losses[at].slope == 0.0
-    if not is_level and not is_fan_rising(losses) { continue }
+    if not is_level and not is_fan_rising(job.network, losses) { continue }
     (flow, change) = (flows[at], @changes[at])
     duct.each_table(section, job.stock[picks[at].size], picks[at].setting, (table, _) => {
       (start, end) = (table.span_near(flow), table.span_near(flow.plus(change)))
@@ -257,7 +263,7 @@ pub fn settle_with(job: Job, fan: Curve, picks: [Pick]) -> Airflow {
     if is_steep and settled.loss(job, picks, at) is none { settled.overruns.add(at) }
   }
 
-  if settled.fan_pressure(fan) is none { settled.overruns.add(picks.size) }
+  if settled.fan_pressure(network, fan) is none { settled.overruns.add(network.fan_index()) }
   settled
 }
 
@@ -268,16 +274,17 @@ fn nearest_whole(amount: F64) -> Int {
 // Shares the air out from the fan. Each branch gets the nearest whole flow, unless that would leave
 // the later ones at its junction about a unit out.
 fn round_flows(network: Network, flows: [F64]) -> List<Int> {
-  fan = network.sections.size
-  var for_later = List.filled(fan, 0.0), totals = List.filled(fan + 1, 0.0)
+  fan_index = network.fan_index()
+  var for_later = List.filled(network.sections.size, 0.0), totals = List.filled(fan_index + 1, 0.0)
   for at, section in reverse network.sections {
-    for_later[at] = totals[section.parent else fan]
-    totals[section.parent else fan] += flows[at]
+    for_later[at] = totals[section.parent else fan_index]
+    totals[section.parent else fan_index] += flows[at]
   }
 
-  var whole = List.filled(fan + 1, flows[fan].round()), shared = List.filled(fan + 1, 0.0)
+  var whole = List.filled(fan_index + 1, flows[fan_index].round())
+  var shared = List.filled(fan_index + 1, 0.0)
   for at, section in network.sections {
-    source = section.parent else fan
+    source = section.parent else fan_index
     spare = whole[source] - shared[source] - for_later[at]
     whole[at] = min(max(flows[at].round(), (spare - 0.9).ceil()), (spare + 0.9).floor())
     shared[source] += whole[at]
@@ -303,10 +310,10 @@ fn Airflow.loss(self, job: Job, picks: [Pick], at: Size) -> Loss? {
 }
 
 // Returns none if the fan's airflow is beyond its curve.
-fn Airflow.fan_pressure(self, fan: Curve) -> Pressure? {
-  last = @losses.size - 1
-  (least, most) = try fan.near(try Flow.of(@whole_flows[last]))
-  Pressure(try on_table(-@losses[last].pressure, (i128(least), i128(most))))
+fn Airflow.fan_pressure(self, network: Network, fan: Curve) -> Pressure? {
+  fan_index = network.fan_index()
+  (least, most) = try fan.near(try Flow.of(@whole_flows[fan_index]))
+  Pressure(try on_table(-@losses[fan_index].pressure, (i128(least), i128(most))))
 }
 
 // Returns none if the airflows are beyond any of the tables.
@@ -317,6 +324,12 @@ pub fn Airflow.to_plan(self, job: Job, picks: [Pick]) -> Plan? {
     flows.push(Flow(@whole_flows[at]))
   }
 
-  fan_pressure = try @fan_pressure(job.network.fan)
-  Plan { picks: copy picks, flows, losses, fan_flow: Flow(@whole_flows[picks.size]), fan_pressure }
+  fan_pressure = try @fan_pressure(job.network, job.network.fan)
+  Plan {
+    picks: copy picks,
+    flows,
+    losses,
+    fan_flow: Flow(@whole_flows[job.network.fan_index()]),
+    fan_pressure,
+  }
 }

@@ -30,8 +30,8 @@ spec fn has_fault(job: Job, picks: [Pick], settled: Airflow, at: Int, fault: Fau
       or duct.loss(section, stock, pick.setting, Flow(flow)) is none
       or settled.overruns.has(at)
     :off_fan_curve => section.parent is none
-      and settled.whole_flows.get(picks.size) is some(total)
-      and (settled.overruns.has(picks.size)
+      and settled.whole_flows.get(job.network.sections.size) is some(total)
+      and (settled.overruns.has(job.network.sections.size)
         or not job.network.fan.lowest_flow() <= total <= job.network.fan.highest_flow())
   }
 }
@@ -67,9 +67,9 @@ fn fault_in(job: Job, picks: [Pick], settled: Airflow, at: Size) -> Fault? {
   (lowest, highest) = duct.covered_flows(section, stock, picks[at].setting)
   if not lowest <= flow <= highest or settled.overruns.has(at) { return :off_table }
 
-  fan = job.network.fan
-  is_on_curve = fan.lowest_flow() <= settled.whole_flows[picks.size] <= fan.highest_flow()
-    and not settled.overruns.has(picks.size)
+  (fan, fan_index) = (job.network.fan, job.network.fan_index())
+  is_on_curve = fan.lowest_flow() <= settled.whole_flows[fan_index] <= fan.highest_flow()
+    and not settled.overruns.has(fan_index)
   if section.parent is none and not is_on_curve { :off_fan_curve } else { none }
 }
 
@@ -83,8 +83,8 @@ fn miss(job: Job, picks: [Pick], settled: Airflow) -> F64 {
   if not settled.is_settled { return F64.infinity() }
 
   network = job.network
-  off_curve =
-    outside(settled.flows[picks.size], network.fan.lowest_flow(), network.fan.highest_flow())
+  fan_flow = settled.flows[network.fan_index()]
+  off_curve = outside(fan_flow, network.fan.lowest_flow(), network.fan.highest_flow())
   var total = off_curve / F64(network.required)
   for at, section in network.sections {
     stock = job.stock[picks[at].size]

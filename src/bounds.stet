@@ -8,11 +8,13 @@ import ./units { Flow }
 
 // The pressures at the end of each section, and then at the fan's outlet, that could suit all the
 // rooms beyond.
-pub type Bounds { usable: List<List<Span>> }
+pub type Bounds { usable: List<List<Span>>, fan_index: Size }
   claim every set in @usable { spans.is_in_order(set) }
 
 // Whether they hold each of the pressures in `plan`.
-pub spec fn Bounds.allow(self, job: Job, plan: Plan) -> Bool { holds_all(@usable, job, plan) }
+pub spec fn Bounds.allow(self, job: Job, plan: Plan) -> Bool {
+  @fan_index == job.network.sections.size and holds_all(@usable, job, plan)
+}
 
 spec fn holds_all(usable: [List<Span>], job: Job, plan: Plan) -> Bool {
   fan = job.network.sections.size
@@ -54,7 +56,7 @@ pub fn Bounds.new(job: Job, options: Choices) -> Bounds {
   }
 
   network = job.network
-  fan = network.sections.size
+  fan_index = network.fan_index()
   from_fan = fan_pressures(job, fan_flows(job))
   var usable = network.sections.map(section => {
     all: List<Span> = [
@@ -69,19 +71,19 @@ pub fn Bounds.new(job: Job, options: Choices) -> Bounds {
   usable.push([from_fan])
 
   for at, section in reverse network.sections {
-    invariant usable.size == fan + 1 and every set in usable { spans.is_in_order(set) }
+    invariant usable.size == fan_index + 1 and every set in usable { spans.is_in_order(set) }
 
     // Each section narrows the pressures at its start, but never past those of a real plan.
     invariant every plan: Plan {
       if is_sound(job, plan) and options.allow(job, plan) { holds_all(usable, job, plan) }
     }
 
-    source = section.parent else fan
+    source = section.parent else fan_index
     usable[source] =
       spans.intersection(usable[source], at_start(job, at, options.by_section[at], usable[at]))
   }
 
-  Bounds { usable }
+  Bounds { usable, fan_index }
 }
 
 // The pressures at the start of section `at` that could leave one of `at_end`.
@@ -108,7 +110,7 @@ pub fn Bounds.at_fan(self) -> Span? {
     }
   }
 
-  spans.narrow(Span { low: i128.min_value(), high: i128.max_value() }, @usable[@usable.size - 1])
+  spans.narrow(Span { low: i128.min_value(), high: i128.max_value() }, @usable[@fan_index])
 }
 
 // The usable pressures at the end of section `at`, given its choice and the pressures at its start.

@@ -161,8 +161,8 @@ fn Setter.join(edit self, left: Ways, right: Ways) -> Ways {
 
 // The ways to supply every room, with the sizes in `sized`. Returns none if the effort is used up.
 fn Setter.ways_from_fan(edit self, options: Choices, sized: [Pick], bands: Int) -> Ways? {
-  fan = sized.size
-  var junctions = List<Ways?>.filled(fan + 1, none)
+  fan_index = @job.network.fan_index()
+  var junctions = List<Ways?>.filled(fan_index + 1, none)
   for at, section in reverse @job.network.sections {
     beyond = junctions[at].take()
     var ways = Ways { required: F64(section.required), tolerance: @tolerance, bands }
@@ -175,7 +175,7 @@ fn Setter.ways_from_fan(edit self, options: Choices, sized: [Pick], bands: Int) 
       }
     }
 
-    source = section.parent else fan
+    source = section.parent else fan_index
     junctions[source] = if junctions[source].take() is some(others) {
       @join(others, ways)
     } else {
@@ -183,7 +183,7 @@ fn Setter.ways_from_fan(edit self, options: Choices, sized: [Pick], bands: Int) 
     }
   }
 
-  junctions[fan].take()
+  junctions[fan_index].take()
 }
 
 // How far out the worst room would be, once the fan had moved onto its curve.

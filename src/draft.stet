@@ -266,7 +266,8 @@ pub fn effort(job: Job, options: Choices) -> Int {
 // at all.
 pub fn draft(job: Job, options: Choices, lessons: Lessons) -> List<Pick> {
   sections = job.network.sections
-  fan_pressure = job.network.fan.tangent(FineFlow(lessons.flows[sections.size])).pressure
+  fan_flow = FineFlow(lessons.flows[job.network.fan_index()])
+  fan_pressure = job.network.fan.tangent(fan_flow).pressure
   drafter = Drafter(job, options, lessons, fan_pressure)
   costs = drafter.costs_beyond()
 

@@ -119,7 +119,7 @@ fn Search.extend(edit self, metal: F64) {
   at = @picks.size
   if at == sections.size { return @try_picks() }
 
-  start = @left[sections[at].parent else sections.size]
+  start = @left[sections[at].parent else @job.network.fan_index()]
   feeder = rules.feeder_size(@job, @picks, at)
   for index, choice in @options.by_section[at] {
     invariant identical(@job, old @job)

@@ -37,32 +37,32 @@ pub fn Lessons.new(job: Job, lean: F64 = 0.0) -> Lessons {
 // A fault that keeps coming back can't be mended where it is, so other rooms have to help.
 fn Lessons.lean_against_faults(edit self, network: Network, last: Attempt) {
   // Above 0 where the rooms beyond a section, or the fan, should take more air.
-  fan = network.sections.size
-  var votes = List.filled(fan + 1, 0)
+  fan_index = network.fan_index()
+  var votes = List.filled(fan_index + 1, 0)
   for (at, fault) in last.faults {
     if @strikes[at] < 3 { continue }
     section = network.sections[at]
     excess = if last.airflow.whole_flows[at] > section.required { 1 } else { -1 }
     if fault == :off_fan_curve {
-      votes[at] = if last.airflow.whole_flows[fan] > network.required { -1 } else { 1 }
+      votes[at] = if last.airflow.whole_flows[fan_index] > network.required { -1 } else { 1 }
     } else if section.room is none {
       votes[at] = -excess
     } else {
       // If a room gets too much air, the others can lower the pressure by taking more.
-      votes[fan] += excess
+      votes[fan_index] += excess
     }
   }
 
   // A room goes by the nearest vote on its way back to the fan.
   for at, section in network.sections {
-    if votes[at] == 0 { votes[at] = votes[section.parent else fan] }
+    if votes[at] == 0 { votes[at] = votes[section.parent else fan_index] }
     @leans[at] = (@leans[at] + 0.1 * F64(votes[at].sign())).clamp(-0.8, 0.8)
   }
 }
 
 pub fn Lessons.learn(edit self, job: Job, last: Attempt) {
   network = job.network
-  fan = network.sections.size
+  fan_index = network.fan_index()
   for (at, _) in last.faults { @strikes[at] += 1 }
   @picks = last.picks
   if not last.airflow.is_settled { return }
@@ -70,14 +70,14 @@ pub fn Lessons.learn(edit self, job: Job, last: Attempt) {
   @lean_against_faults(network, last)
 
   // A room that was out of tolerance is expected at the edge of it.
-  var flows = List.filled(fan + 1, 0.0)
+  var flows = List.filled(fan_index + 1, 0.0)
   for at, section in reverse network.sections {
     if section.room is not none {
       (least, most) = rules.tolerated_flows(network, section.required)
       flows[at] = last.airflow.flows[at].clamp(F64(least), F64(most))
     }
 
-    flows[section.parent else fan] += flows[at]
+    flows[section.parent else fan_index] += flows[at]
   }
 
   @flows = flows
@@ -87,6 +87,6 @@ pub fn Lessons.learn(edit self, job: Job, last: Attempt) {
   provided = network.provided_pressure()
   for at, section in network.sections {
     spare = provided - if section.parent is some(parent) { lost[parent] } else { 0 }
-    @credits[at] = F64(spare) - left[section.parent else fan]
+    @credits[at] = F64(spare) - left[section.parent else fan_index]
   }
 }

@@ -166,6 +166,9 @@ pub fn Network.at_speed(self, speed: FanSpeed) -> Network {
   Network { ..self, fan, fan_speeds: [] }
 }
 
+// Many lists have an item for each section, and then one for the fan. This is where that one is.
+pub fn Network.fan_index(self) -> Size { @sections.size }
+
 // What the fan provides at the required airflow.
 pub fn Network.provided_pressure(self) -> Int {
   claim @fan.at(@required) == result
