@@ -1,8 +1,9 @@
 // Works out the airflows that a network settles at, once its sizes and settings are chosen. They're
 // the ones at which every path loses just what the fan provides. Air that one room takes changes
 // the pressure for all the others, so they're found together, by Newton's method.
-import ./curve { Curve, FineFlow, Tangent }
+import ./curve { Curve }
 import ./duct
+import ./estimates { FineFlow, Tangent, losses_at, pressures_left, slope_of }
 import ./network { Network }
 import ./rules { Job, Pick, Plan }
 import ./units { Flow, Loss, Pressure }
@@ -32,27 +33,6 @@ pub data Airflow {
   overruns: Set<Int> = Set(),
 }
 
-pub fn losses_at(job: Job, fan: Curve, picks: [Pick], flows: [FineFlow]) -> List<Tangent> {
-  var losses = List.filled_by(picks.size, at => {
-    duct.tangent(job.network.sections[at], job.stock[picks[at].size], picks[at].setting, flows[at])
-  })
-
-  added = fan.tangent(flows[job.network.fan_index()])
-  losses.push(Tangent { pressure: -added.pressure, slope: -added.slope })
-  losses
-}
-
-// The pressure that's left at the far end of each section, and then at the fan's outlet.
-pub fn pressures_left(network: Network, losses: [Tangent]) -> List<F64> {
-  fan_index = network.fan_index()
-  var left = List.filled(fan_index + 1, -losses[fan_index].pressure)
-  for at, section in network.sections {
-    left[at] = left[section.parent else fan_index] - losses[at].pressure
-  }
-
-  left
-}
-
 // Whether the path to every room leaves `surplus` of the fan's pressure.
 fn all_leave(network: Network, left: [F64], surplus: F64) -> Bool {
   margin = max(close_enough, 1e-13 * left[network.fan_index()].abs())
@@ -71,21 +51,24 @@ fn is_balanced(network: Network, losses: [Tangent]) -> Bool {
 // stops at either end of a span that rises, or it could jump over the place where the air would
 // settle, to a later one.
 pub fn change_at_fan(fan: Curve, flow: FineFlow, ducts: Tangent) -> F64 {
-  var span = fan.span_near(flow)
+  var span = flow.span_in(fan)
   var change = 0.0
-  var surplus = fan.tangent(flow).pressure - ducts.pressure
+  var surplus = estimates.tangent(fan, flow).pressure - ducts.pressure
   way = if surplus > 0.0 { 1 } else { -1 }
   while 0 <= span + way < fan.rows.size - 1 {
     row = fan.rows[max(span, span + way)]
     distance = flow.distance_to(row)
     at_row = F64(row.pressure) - ducts.pressure - ducts.slope * distance
     if at_row * F64(way) < 0.0 { break }
-    if max(fan.slope(span), fan.slope(span + way)) > 0.0 { return distance + F64(way) * hair }
+    if max(slope_of(fan, span), slope_of(fan, span + way)) > 0.0 {
+      return distance + F64(way) * hair
+    }
+
     (span, change, surplus) = (span + way, distance, at_row)
   }
 
   // The lines meet in this span, unless it's the last and they never do.
-  closing = ducts.slope - fan.slope(span)
+  closing = ducts.slope - slope_of(fan, span)
   change + surplus / if closing > 0.0 { closing } else { least_slope }
 }
 
@@ -182,10 +165,10 @@ fn Step.careful_share(self, job: Job, picks: [Pick], flows: [FineFlow], losses: 
     is_level = section.room is not none and losses[at].slope == 0.0
     if not is_level and not is_fan_rising(job.network, losses) { continue }
     (flow, change) = (flows[at], @changes[at])
-    duct.each_table(section, job.stock[picks[at].size], picks[at].setting, (table, _) => {
-      (start, end) = (table.span_near(flow), table.span_near(flow.plus(change)))
+    estimates.each_table(job, at, picks[at], (table, _) => {
+      (start, end) = (flow.span_in(table), flow.plus(change).span_in(table))
       for span in min(start, end)..max(start, end) {
-        bend = table.slope(span + 1) - table.slope(span)
+        bend = slope_of(table, span + 1) - slope_of(table, span)
         if bend == 0.0 or bend > 0.0 and not is_level { continue }
         share = min(share, (flow.distance_to(table.rows[span + 1]).abs() + hair) / change.abs())
       }
@@ -202,9 +185,7 @@ fn is_worth_a_step(job: Job, fan: Curve, picks: [Pick], flows: [FineFlow], taken
   if taken < usual_steps { return true }
   var rows = fan.rows.size
   for at, pick in picks {
-    duct.each_table(job.network.sections[at], job.stock[pick.size], pick.setting, (table, _) => {
-      rows += table.rows.size
-    })
+    estimates.each_table(job, at, pick, (table, _) => { rows += table.rows.size })
   }
 
   taken < usual_steps + 4 * rows

@@ -25,7 +25,7 @@ spec fn is_on_line(left: Row, right: Row, flow: Int, times: Int, pressure: Int) 
 }
 
 // Returns the index of the row that begins the span holding `flow`, or the span nearest to it.
-fn Curve.span_of(self, flow: Flow) -> Size {
+pub fn Curve.span_of(self, flow: Flow) -> Size {
   claim result + 1 < @rows.size
   claim result == 0 or @rows[result].flow <= flow
   claim result + 2 == @rows.size or flow < @rows[result + 1].flow
@@ -194,38 +194,4 @@ pub fn Curve.at_speed(self, speed: FanSpeed) -> Curve? {
   }
 
   Curve { rows }
-}
-
-// An airflow for searches, which may be between two whole units. A table can rise by any amount in
-// one unit, so one float would be too coarse to say where on that rise the airflow is.
-pub data FineFlow { whole: F64, part: F64 }
-
-pub fn FineFlow.new(flow: F64) -> FineFlow { FineFlow { whole: 0.0, part: 0.0 }.plus(flow) }
-
-pub fn FineFlow.plus(self, change: F64) -> FineFlow {
-  carried = (@part + change).floor()
-  FineFlow { whole: @whole + carried, part: @part + change - carried }
-}
-
-pub fn FineFlow.distance_to(self, row: Row) -> F64 { F64(row.flow) - @whole - @part }
-
-// Returns the index of the row that begins the span holding `flow`, or the span nearest to it.
-pub fn Curve.span_near(self, flow: FineFlow) -> Size {
-  @span_of(flow.whole.to_int_clamped(@lowest_flow(), @highest_flow()))
-}
-
-// How fast the pressure rises with the airflow, from row `span` to the next.
-pub fn Curve.slope(self, span: Size) -> F64 {
-  (left, right) = (@rows[span], @rows[span + 1])
-  F64(right.pressure - left.pressure) / F64(right.flow - left.flow)
-}
-
-// A pressure, and how fast it rises with the airflow.
-pub data Tangent { pressure: F64, slope: F64 }
-
-// An estimate for searches, which carries the first and last spans on beyond the table's ends.
-pub fn Curve.tangent(self, flow: FineFlow) -> Tangent {
-  span = @span_near(flow)
-  (left, slope) = (@rows[span], @slope(span))
-  Tangent { pressure: F64(left.pressure) - slope * flow.distance_to(left), slope }
 }

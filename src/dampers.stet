@@ -9,8 +9,7 @@ import ./airflow
 import ./attempt
 import ./bounds
 import ./choices { Choice, Choices }
-import ./curve { FineFlow, Tangent }
-import ./duct
+import ./estimates { FineFlow, Tangent }
 import ./rules { Job, Pick, Plan }
 import ./units { million }
 
@@ -99,8 +98,7 @@ type Setter {
 }
 
 fn Setter.loss(self, at: Size, pick: Pick, flow: F64) -> F64 {
-  section = @job.network.sections[at]
-  duct.tangent(section, @job.stock[pick.size], pick.setting, FineFlow(flow)).pressure
+  estimates.loss(@job, at, pick, FineFlow(flow)).pressure
 }
 
 fn Setter.add_room(edit self, edit ways: Ways, at: Size, choice: Choice) {

@@ -7,8 +7,8 @@
 // it doesn't matter which one ends up losing the most. Where a branch has a joint to keep, the
 // junction has costs for each size that could arrive there too.
 import ./choices { Choice, Choices }
-import ./curve { FineFlow }
 import ./duct
+import ./estimates { FineFlow }
 import ./lessons { Lessons }
 import ./rules { Job, Pick }
 import ./units { Loss }
@@ -196,8 +196,7 @@ fn Drafter.offers(self, at: Size, terms: Terms) -> List<Offer> {
 
     is_tight = flow < F64(choice.flows.low) or peak > F64(choice.flows.high)
     price = base + if is_tight { terms.penalty } else { 0.0 }
-    stock = @job.stock[choice.pick.size]
-    Offer(choice, price, duct.tangent(section, stock, choice.pick.setting, FineFlow(flow)).pressure)
+    Offer(choice, price, estimates.loss(@job, at, choice.pick, FineFlow(flow)).pressure)
   })
 }
 
@@ -267,7 +266,7 @@ pub fn effort(job: Job, options: Choices) -> Int {
 pub fn draft(job: Job, options: Choices, lessons: Lessons) -> List<Pick> {
   sections = job.network.sections
   fan_flow = FineFlow(lessons.flows[job.network.fan_index()])
-  fan_pressure = job.network.fan.tangent(fan_flow).pressure
+  fan_pressure = estimates.tangent(job.network.fan, fan_flow).pressure
   drafter = Drafter(job, options, lessons, fan_pressure)
   costs = drafter.costs_beyond()
 

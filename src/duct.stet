@@ -3,7 +3,7 @@ part proofs/duct
 
 import math { pi }
 import ./catalog { Shape, Stock }
-import ./curve { Curve, FineFlow, Tangent }
+import ./curve
 import ./network { Form, Section }
 import ./units { Flow, Loss, Millimetres, Speed, just_over, just_under, million }
 
@@ -208,26 +208,6 @@ pub fn covered_flows(section: Section, stock: Stock, setting: Size?) -> (Flow, F
   index = setting else return (lowest, highest)
   damper = stock.settings[index].loss
   (max(lowest, damper.lowest_flow()), min(highest, damper.highest_flow()))
-}
-
-// Visits each table that's part of the loss, and says how many times it counts. The size has to
-// have them all.
-pub fn each_table(section: Section, stock: Stock, setting: Size?, visit: fn(Curve, F64)) {
-  visit(stock.friction, F64(section.length) / F64(million))
-  for bend in section.bends { visit(stock.bends[bend], 1.0) }
-  if setting is some(index) { visit(stock.settings[index].loss, 1.0) }
-}
-
-// An estimate of `loss` for searches, which has a value at any airflow.
-pub fn tangent(section: Section, stock: Stock, setting: Size?, flow: FineFlow) -> Tangent {
-  var total = Tangent { pressure: 0.0, slope: 0.0 }
-  each_table(section, stock, setting, (table, times) => {
-    part = table.tangent(flow)
-    total.pressure += part.pressure * times
-    total.slope += part.slope * times
-  })
-
-  total
 }
 
 // Whether the tables cover the required airflow, at a setting that the section may have.

@@ -1,7 +1,6 @@
 // What the attempts so far have shown, for the next draft to go by.
-import ./airflow
 import ./attempt { Attempt }
-import ./curve { FineFlow }
+import ./estimates { FineFlow }
 import ./network { Network }
 import ./rules { Job, Pick }
 import ./units { million }
@@ -81,8 +80,8 @@ pub fn Lessons.learn(edit self, job: Job, last: Attempt) {
   }
 
   @flows = flows
-  expected = airflow.losses_at(job, network.fan, last.picks, @flows.map(flow => FineFlow(flow)))
-  left = airflow.pressures_left(network, expected)
+  expected = estimates.losses_at(job, network.fan, last.picks, @flows.map(flow => FineFlow(flow)))
+  left = estimates.pressures_left(network, expected)
   lost = network.path_totals(rules.open_losses(job, last.picks))
   provided = network.provided_pressure()
   for at, section in network.sections {
