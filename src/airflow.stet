@@ -2,17 +2,15 @@
 // the ones at which every path loses just what the fan provides. Air that one room takes changes
 // the pressure for all the others, so they're found together, by Newton's method.
 import ./curve { Curve }
-import ./duct
 import ./estimates { FineFlow, Tangent, losses_at, pressures_left, slope_of }
 import ./network { Network }
-import ./rules { Job, Pick, Plan }
-import ./units { Flow, Loss, Pressure }
+import ./rules { Job, Pick }
+import ./solver/rounding
 
 const usual_steps = 100
 const runaway_flow = 1e15  // a thousand times what any table could cover
 const max_halvings = 60
 const close_enough = 0.1  // millionths of a pascal
-const max_rounding = 1000.0  // how far a pressure may be moved to put it on its table
 const least_slope = 1e-6  // stands in for a slope of 0, which Newton's method would divide by
 const hair = 0.01  // how far past a row a step stops, so that the next one goes by the span beyond
 
@@ -30,7 +28,7 @@ pub data Airflow {
 
   // The indexes at which the pressure shows the air to be past the end of a table. On a
   // near-vertical one that may be by less than a unit, so the whole flow needn't show it.
-  overruns: Set<Int> = Set(),
+  overruns: Set<Int>,
 }
 
 // Whether the path to every room leaves `surplus` of the fan's pressure.
@@ -231,86 +229,13 @@ pub fn settle_with(job: Job, fan: Curve, picks: [Pick]) -> Airflow {
   }
 
   found = flows.map(flow => flow.whole + flow.part)
-  var settled = Airflow {
+  whole_flows = rounding.whole_flows(network, found)
+  Airflow {
     is_settled: is_balanced(network, losses),
-    whole_flows: round_flows(network, found),
+    overruns: rounding.overruns(job, fan, picks, whole_flows, losses),
     flows: found,
+    whole_flows,
     losses,
     passes,
-  }
-
-  for at in 0..picks.size {
-    is_steep = settled.losses[at].slope > max_rounding / 2.0
-    if is_steep and settled.loss(job, picks, at) is none { settled.overruns.add(at) }
-  }
-
-  if settled.fan_pressure(network, fan) is none { settled.overruns.add(network.fan_index()) }
-  settled
-}
-
-fn nearest_whole(amount: F64) -> Int {
-  amount.round().to_int_clamped(Int.min_value(), Int.max_value())
-}
-
-// Shares the air out from the fan. Each branch gets the nearest whole flow, unless that would leave
-// the later ones at its junction about a unit out.
-fn round_flows(network: Network, flows: [F64]) -> List<Int> {
-  fan_index = network.fan_index()
-  var for_later = List.filled(network.sections.size, 0.0), totals = List.filled(fan_index + 1, 0.0)
-  for at, section in reverse network.sections {
-    for_later[at] = totals[section.parent else fan_index]
-    totals[section.parent else fan_index] += flows[at]
-  }
-
-  var whole = List.filled(fan_index + 1, flows[fan_index].round())
-  var shared = List.filled(fan_index + 1, 0.0)
-  for at, section in network.sections {
-    source = section.parent else fan_index
-    spare = whole[source] - shared[source] - for_later[at]
-    whole[at] = min(max(flows[at].round(), (spare - 0.9).ceil()), (spare + 0.9).floor())
-    shared[source] += whole[at]
-  }
-
-  whole.map(flow => nearest_whole(flow))
-}
-
-// The nearest to `found` that a table has `near` the whole flow, which is the same but for
-// rounding. Returns none if the air is really past the end of the table, though by less than a
-// unit.
-fn on_table(found: F64, near: (Loss, Loss)?) -> Loss? {
-  (least, most) = try near
-  pressure = min(max(i128(nearest_whole(found)), least), most)
-  if (F64(pressure) - found).abs() <= max_rounding { pressure } else { none }
-}
-
-// Section `at`'s loss. Returns none if its airflow is beyond its tables.
-fn Airflow.loss(self, job: Job, picks: [Pick], at: Size) -> Loss? {
-  (section, pick) = (job.network.sections[at], picks[at])
-  flow = try Flow.of(@whole_flows[at])
-  on_table(@losses[at].pressure, duct.loss_near(section, job.stock[pick.size], pick.setting, flow))
-}
-
-// Returns none if the fan's airflow is beyond its curve.
-fn Airflow.fan_pressure(self, network: Network, fan: Curve) -> Pressure? {
-  fan_index = network.fan_index()
-  (least, most) = try fan.near(try Flow.of(@whole_flows[fan_index]))
-  Pressure(try on_table(-@losses[fan_index].pressure, (i128(least), i128(most))))
-}
-
-// Returns none if the airflows are beyond any of the tables.
-pub fn Airflow.to_plan(self, job: Job, picks: [Pick]) -> Plan? {
-  var flows = List<Flow>(), losses = List<Loss>()
-  for at in 0..picks.size {
-    losses.push(try @loss(job, picks, at))
-    flows.push(Flow(@whole_flows[at]))
-  }
-
-  fan_pressure = try @fan_pressure(job.network, job.network.fan)
-  Plan {
-    picks: copy picks,
-    flows,
-    losses,
-    fan_flow: Flow(@whole_flows[job.network.fan_index()]),
-    fan_pressure,
   }
 }

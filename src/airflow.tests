@@ -1,15 +1,16 @@
 import random
+import ./attempt
 import ./catalog { Stock }
 import ./curve { Row }
 import ./model
 import ./network { Section }
-import ./rules
+import ./rules { Plan }
 import ./samples { half, job_with, litres, new_fan, open, picks_with }
 
 fn settled_plan(job: Job, picks: [Pick]) -> Plan {
   airflow = settle(job, picks)
   expect airflow.is_settled
-  airflow.to_plan(job, picks) else panic("the flows are in range")
+  attempt.to_plan(job, picks, airflow) else panic("the flows are in range")
 }
 
 test "a balanced network settles at the required airflows" {
@@ -52,7 +53,7 @@ test "it settles at a kink that whole steps would jump over" {
 test "a network with no losses and a fan that never weakens doesn't settle" {
   job = Job { ..job_with([new_fan("[[0, 100], [400, 100]]")]), stock: samples.lossless_stock(200) }
   airflow = settle(job, picks_with(near: open))
-  expect not airflow.is_settled and airflow.to_plan(job, picks_with(near: open)) is none
+  expect not airflow.is_settled and attempt.to_plan(job, picks_with(near: open), airflow) is none
   expect 1 < airflow.passes < usual_steps
 }
 

@@ -2,7 +2,8 @@
 import ./airflow { Airflow }
 import ./duct
 import ./rules { Job, Pick, Plan }
-import ./units { Flow }
+import ./solver/rounding
+import ./units { Flow, Loss }
 
 pub type Fault = too_much_air | too_little_air | too_fast | off_table | off_fan_curve
 
@@ -114,6 +115,20 @@ pub fn try_out(job: Job, take picks: List<Pick>) -> Attempt {
   Attempt { miss: miss(job, picks, settled), picks, airflow: settled, faults, metal }
 }
 
+// A plan for the check to judge. Returns none if the airflows are beyond any of the tables.
+pub fn to_plan(job: Job, picks: [Pick], settled: Airflow) -> Plan? {
+  var flows = List<Flow>(), losses = List<Loss>()
+  for at, pick in picks {
+    losses.push(try rounding.loss(job, at, pick, settled.whole_flows[at], settled.losses[at]))
+    flows.push(Flow(settled.whole_flows[at]))
+  }
+
+  fan_index = job.network.fan_index()
+  fan_flow = settled.whole_flows[fan_index]
+  fan_pressure = try rounding.fan_pressure(job.network.fan, fan_flow, settled.losses[fan_index])
+  Plan { picks: copy picks, flows, losses, fan_flow: Flow(fan_flow), fan_pressure }
+}
+
 // If the air didn't settle, nothing is known to be right.
 pub fn Attempt.is_faultless(self) -> Bool { @airflow.is_settled and @faults.is_empty() }
 
@@ -122,7 +137,7 @@ pub fn Attempt.plan(self, job: Job) -> Plan? {
   claim if result is some(plan) { rules.check(job, plan) }
 
   if not @airflow.is_settled { return none }
-  plan = try @airflow.to_plan(job, @picks)
+  plan = try to_plan(job, @picks, @airflow)
   if rules.check(job, plan) { plan } else { none }
 }
 
