@@ -3,7 +3,7 @@ import ./attempt
 import ./catalog { Stock }
 import ./curve { Row }
 import ./model
-import ./network { Section }
+import ./network { Network, Section }
 import ./rules { Plan }
 import ./samples { half, job_with, litres, new_fan, open, picks_with }
 
@@ -54,7 +54,7 @@ test "a network with no losses and a fan that never weakens doesn't settle" {
   job = Job { ..job_with([new_fan("[[0, 100], [400, 100]]")]), stock: samples.lossless_stock(200) }
   airflow = settle(job, picks_with(near: open))
   expect not airflow.is_settled and attempt.to_plan(job, picks_with(near: open), airflow) is none
-  expect 1 < airflow.passes < usual_steps
+  expect 1 < airflow.passes < safeguards.usual_steps
 }
 
 test "where the losses are level, the air doesn't run on past the first balance" {

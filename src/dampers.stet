@@ -5,12 +5,12 @@
 // to the fan, and keeps for each junction a way to set all that lies beyond it, at each pressure
 // and each airflow that could arrive there. Then it tries the ways that are nearest to the fan's
 // curve.
-import ./airflow
 import ./attempt
 import ./bounds
 import ./choices { Choice, Choices }
 import ./estimates { FineFlow, Tangent }
 import ./rules { Job, Pick, Plan }
+import ./solver/newton
 import ./units { million }
 
 // Pressures are sampled at levels that are about this share apart.
@@ -188,7 +188,7 @@ fn Setter.ways_from_fan(edit self, options: Choices, sized: [Pick], bands: Int) 
 fn strain_on_curve(job: Job, level: Int, supply: Supply) -> F64 {
   pressure = pressure_at(level)
   ducts = Tangent { pressure, slope: 2.0 * pressure / supply.flow }
-  change = airflow.change_at_fan(job.network.fan, FineFlow(supply.flow), ducts)
+  change = newton.change_at_fan(job.network.fan, FineFlow(supply.flow), ducts)
   supply.times(1.0 + change / supply.flow).strain()
 }
 
