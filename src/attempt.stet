@@ -129,26 +129,29 @@ pub fn to_plan(job: Job, picks: [Pick], settled: Airflow) -> Plan? {
   Plan { picks: copy picks, flows, losses, fan_flow: Flow(fan_flow), fan_pressure }
 }
 
-// If the air didn't settle, nothing is known to be right.
+// Whether the air settled with no fault to show. That leaves a search nothing to mend, but it
+// doesn't make a plan, as the check may still find that the figures were rounded badly.
 pub fn Attempt.is_faultless(self) -> Bool { @airflow.is_settled and @faults.is_empty() }
 
-// The faults only guide the search. It's the check that decides.
+// It's the check that decides what's a plan. An attempt that has a fault would fail it, so that
+// work is saved.
 pub fn Attempt.plan(self, job: Job) -> Plan? {
   claim if result is some(plan) { rules.check(job, plan) }
 
-  if not @airflow.is_settled { return none }
+  if not @is_faultless() { return none }
   plan = try to_plan(job, @picks, @airflow)
   if rules.check(job, plan) { plan } else { none }
 }
 
-pub fn Attempt.is_plan(self, job: Job) -> Bool { @is_faultless() and @plan(job) is not none }
+pub fn Attempt.is_plan(self, job: Job) -> Bool { @plan(job) is not none }
 
+// What "closest" means to the user, and in the claims. The searches go by `beats`.
 pub fn Attempt.is_closer_than(self, other: Attempt) -> Bool {
   @miss < other.miss or @miss == other.miss and @metal < other.metal
 }
 
-// A plan comes first. An attempt can miss by nothing and still not be one, if it's a hair past
-// the end of a near-vertical table.
+// A plan comes first, and then the closer attempt. An attempt can miss by nothing and still not be
+// a plan, if it's a hair past the end of a near-vertical table.
 pub fn Attempt.beats(self, job: Job, other: Attempt) -> Bool {
   is_plan = @is_plan(job)
   if is_plan == other.is_plan(job) { @is_closer_than(other) } else { is_plan }

@@ -71,7 +71,8 @@ test "however steep the tables, the air settles, and there's either a plan or a 
     if not rules.check_fan(network, rules.open_losses(job, picks)) { continue }
     outcome = try_out(job, picks)
     expect outcome.airflow.is_settled
-    expect (outcome.plan(job) is not none) == outcome.faults.is_empty()
+    passes = to_plan(job, picks, outcome.airflow) is some(plan) and rules.check(job, plan)
+    expect passes == outcome.faults.is_empty() and passes == outcome.is_plan(job)
     if outcome.faults.is_empty() { plans += 1 } else { faulty += 1 }
   }
 

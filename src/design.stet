@@ -30,21 +30,22 @@ fn affordable_drafts(job: Job, options: Choices) -> Int {
   max(10_000_000, 8000 * job.network.sections.size).ceil_div(draft.effort(job, options))
 }
 
-// Drafts again until an attempt has no faults. Failing that, returns the closest.
+// Drafts again until there's no fault to learn from. Failing that, returns the best of its drafts.
 fn best_draft(job: Job, options: Choices, max_drafts: Int, lean: F64 = 0.0) -> Attempt {
   claim attempt.lists_its_faults(job, result)
 
   var lessons = Lessons(job, lean)
   var last = attempt.try_out(job, draft.draft(job, options, lessons))
-  var best = last
-  for _ in 1..max_drafts {
-    if best.is_faultless() { break }
+  var best = last, made = 1
+  while not last.is_faultless() {
+    if last.beats(job, best) { best = last }
+    if made >= max_drafts { return best }
     lessons.learn(job, last)
     last = attempt.try_out(job, draft.draft(job, options, lessons))
-    if last.is_faultless() or last.is_closer_than(best) { best = last }
+    made += 1
   }
 
-  best
+  last
 }
 
 // Each draft stays near the airflows of the one before, so they can all miss a plan that runs the
@@ -58,8 +59,8 @@ fn draft_afresh(job: Job, options: Choices, take drafted: Attempt) -> Attempt {
       if drafts_left < drafts_in_a_restart { return best }
       drafts_left -= drafts_in_a_restart
       tried = best_draft(job, options, drafts_in_a_restart, lean)
-      if tried.plan(job) is not none { return tried }
-      if tried.is_closer_than(best) { best = tried }
+      if tried.beats(job, best) { best = tried }
+      if best.is_plan(job) { return best }
     }
   }
 
@@ -109,7 +110,7 @@ pub fn design(job: Job, effort: Int = default_effort) -> Outcome {
   // If the bounds rule out every plan, a few drafts are enough to show where the trouble is.
   wanted = if bounds.at_fan() is none { 15 } else { first_drafts }
   var drafted = best_draft(job, options, min(wanted, affordable_drafts(job, options)))
-  to_beat = if drafted.plan(job) is none { none } else { some(drafted) }
+  to_beat = if drafted.is_plan(job) { some(drafted) } else { none }
   findings = exhaustive.search(job, options, bounds, to_beat, effort)
   if findings.best is some(best) {
     return :sized(best.plan(job) else panic("it has passed the check"))

@@ -60,8 +60,8 @@ spec fn Search.is_on_way_to(self, plan: Plan) -> Bool {
     }
 }
 
-// Less metal is better, and then the worst room being nearer to its airflow.
-fn rank(job: Job, tried: Attempt) -> (F64, F64) {
+// Among plans, less metal is better, and then the worst room being nearer to its airflow.
+fn plan_rank(job: Job, tried: Attempt) -> (F64, F64) {
   var worst = 0.0
   for at, section in job.network.sections {
     if section.room is none { continue }
@@ -86,7 +86,7 @@ fn Search.try_picks(edit self) {
 
   tried = attempt.try_out(@job, @picks)
   @effort_left -= (7 + tried.airflow.passes) * @picks.size
-  if tried.faults.is_empty() and @is_better(tried) and tried.plan(@job) is not none {
+  if @would_improve(tried) and tried.is_plan(@job) {
     @findings.best = tried
   } else if @findings.best is none and @findings.is_complete {
     // With no fault to show for it, a plan that fails the check may only have been rounded badly.
@@ -95,9 +95,10 @@ fn Search.try_picks(edit self) {
   }
 }
 
-fn Search.is_better(self, tried: Attempt) -> Bool {
+// Whether `tried` would be the best so far, if it's a plan.
+fn Search.would_improve(self, tried: Attempt) -> Bool {
   best = @findings.best else return true
-  rank(@job, tried) < rank(@job, best)
+  plan_rank(@job, tried) < plan_rank(@job, best)
 }
 
 // Tries each way to go on from `picks`, which use `metal`.
