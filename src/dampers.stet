@@ -24,9 +24,6 @@ const band_counts = [32, 128]
 
 const max_tries = 200
 
-// About two seconds' work, counted in ways that are weighed.
-const max_effort = 60_000_000
-
 fn level_of(pressure: F64) -> Int {
   (max(pressure, 1.0).ln() / level_step).round().to_int() else panic("a pressure is finite")
 }
@@ -94,7 +91,7 @@ type Setter {
   job: read Job,
   tolerance: F64,
   top: Int,  // the level of the most pressure that the fan could run at
-  effort_left: Int = max_effort,
+  effort_left: Int,
 }
 
 fn Setter.loss(self, at: Size, pick: Pick, flow: F64) -> F64 {
@@ -192,14 +189,16 @@ fn strain_on_curve(job: Job, level: Int, supply: Supply) -> F64 {
   supply.times(1.0 + change / supply.flow).strain()
 }
 
-// Looks for a plan with the sizes in `sized`, which have to be an attempt's.
-pub fn set(job: Job, options: Choices, sized: [Pick]) -> Plan? {
+// Looks for a plan with the sizes in `sized`, which have to be an attempt's. `effort` is about how
+// many ways to weigh before giving up.
+pub fn set(job: Job, options: Choices, sized: [Pick], effort: Int) -> Plan? {
   claim if result is some(plan) { rules.check(job, plan) }
 
   var setter = Setter {
     job,
     tolerance: F64(job.network.tolerance) / F64(million) + slack,
     top: level_of(F64(bounds.fan_pressures(job, bounds.fan_flows(job)).high)),
+    effort_left: effort,
   }
 
   for bands in band_counts {

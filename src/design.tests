@@ -2,6 +2,8 @@ import random
 import ./awkward
 import ./catalog { Stock }
 import ./curve { Curve, Row }
+import ./draft
+import ./lessons { Lessons }
 import ./model
 import ./network { Network }
 import ./samples { job_with, new_fan }
@@ -218,7 +220,7 @@ test "a table that's too steep to balance in whole units still gets its plan" {
 test "a search that runs out of effort doesn't say that nothing fits" {
   // The bounds allow this, but the near room would get 112 L/s.
   job = job_with([(`"length": 5`, `"length": 3`)])
-  expect design(job, effort: 0) is :not_found(_)
+  expect design(job, samples.hasty) is :not_found(_)
   expect design(job) is :unbalanced(_)
 }
 
@@ -229,9 +231,10 @@ test "an attempt that turns out to be a plan is given as one" {
     var rng = random.new(u64(seed))
     job = awkward.plant(edit rng, :falling, 2).job
     options = choices.for_job(job)
-    if draft_afresh(job, options, best_draft(job, options, 60)).is_plan(job) { continue }
+    drafted = drafting.first(job, options, Bounds(job, options), Budget {})
+    if drafting.afresh(job, options, drafted, Budget {}).is_plan(job) { continue }
 
-    expect design(job, effort: 0) is :sized(_)
+    expect design(job, samples.hasty) is :sized(_)
     missed_by_drafts += 1
   }
 

@@ -1,5 +1,6 @@
 // A job that's small enough to work by hand, as its losses are proportional to the airflow.
 import random
+import ./budget { Budget }
 import ./catalog
 import ./curve { Curve, Row }
 import ./network
@@ -75,6 +76,9 @@ pub fn stock_with_friction(diameter: Int, friction: Str) -> List<catalog.Stock> 
 pub fn lossless_stock(diameter: Int) -> List<catalog.Stock> {
   stock_with_friction(diameter, "[[0, 0], [400, 0]]")
 }
+
+// It leaves just the drafts and the dampers' search, and the trying of a small job's combinations.
+pub const hasty = Budget { exhaustive: 0, closest: 0 }
 
 pub fn with_speeds(take job: Job, listed: [FanSpeed]) -> Job {
   job.network.set_fan_speeds(listed)

@@ -1,5 +1,6 @@
 // Chooses which of the fan's speeds to answer for.
 import ./blame { Blame }
+import ./budget { Budget }
 import ./choices
 import ./closest
 import ./design { Outcome }
@@ -63,13 +64,13 @@ fn slow_down(job: Job, found_at: FanSpeed, take plan: Plan) -> (FanSpeed, Outcom
 
 // Returns the plan at the slowest speed where one is found. Failing that, it's the refusal at the
 // slowest speed that's strong enough, or else at the fastest.
-pub fn choose(job: Job, effort: Int = design.default_effort) -> (FanSpeed, Outcome) {
+pub fn choose(job: Job, budget: Budget = Budget {}) -> (FanSpeed, Outcome) {
   claim job.network.fan_speeds.has(result.0)
   claim is_true_of(job_at(job, result.0), result.1)
 
   // No plan that the search would find is passed over, for a faster one or for a refusal.
   claim every speed in job.network.fan_speeds {
-    if job_at(job, speed) returns slowed and design.design(slowed, effort) returns found {
+    if job_at(job, speed) returns slowed and design.design(slowed, budget) returns found {
       if found is :sized(_) { result.1 is :sized(_) and result.0 <= speed }
     }
   }
@@ -95,7 +96,7 @@ pub fn choose(job: Job, effort: Int = design.default_effort) -> (FanSpeed, Outco
   var refusal: (FanSpeed, Outcome)? = none, may_have_plan = false
   for at, speed in listed {
     invariant every done in 0..at {
-      if job_at(job, listed[done]) returns slowed and design.design(slowed, effort) returns found {
+      if job_at(job, listed[done]) returns slowed and design.design(slowed, budget) returns found {
         found is not :sized(_)
       }
     }
@@ -122,7 +123,7 @@ pub fn choose(job: Job, effort: Int = design.default_effort) -> (FanSpeed, Outco
     has_refusal = refusal is some((_, :unbalanced(_) | :not_found(_)))
     if has_refusal and design.is_hopeless(slowed) { continue }
 
-    outcome = design.design(slowed, effort)
+    outcome = design.design(slowed, budget)
     if outcome is :sized(plan) { return slow_down(job, speed, plan) }
     if outcome is :not_found(_) { may_have_plan = true }
     if not has_refusal { refusal = (speed, outcome) }

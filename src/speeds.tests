@@ -68,8 +68,8 @@ test "a plan that also works at a slower speed, where the search misses it, is g
   set_time_limit(120s)
   var rng = random.new(885)
   job = with_speeds(awkward.plant(edit rng, :wild, 4).job, [100, 99, 10])
-  expect design.design(job_at(job, 99), effort: 0) is :not_found(_)
+  expect design.design(job_at(job, 99), samples.hasty) is :not_found(_)
 
-  (speed, :sized(plan)) = choose(job, effort: 0) else panic("a plan is found at full speed")
+  (speed, :sized(plan)) = choose(job, samples.hasty) else panic("a plan is found at full speed")
   expect speed == 99 and rules.check(job_at(job, 99), plan)
 }
