@@ -31,6 +31,54 @@ pub fn is_hopeless(job: Job) -> Bool {
   Bounds(job, choices.for_job(job)).at_fan() is none
 }
 
+// The search for a plan, in a job that `limits.find` has let through.
+type Search {
+  job: read Job,
+  budget: Budget,
+  options: Choices,
+  bounds: Bounds,
+  best: Attempt,
+  is_ruled_out: Bool = false,  // whether it has been shown that there's no plan
+}
+
+fn Search.new(job: Job, budget: Budget) -> Search {
+  options = choices.for_job(job)
+  bounds = Bounds(job, options)
+  Search { job, budget, best: drafting.first(job, options, bounds, budget), options, bounds }
+}
+
+// This runs even if the draft is a plan, since in a small network it may find one with less metal.
+fn Search.try_every_plan(edit self) -> Plan? {
+  to_beat = if @best.is_plan(@job) { some(@best) } else { none }
+  findings = exhaustive.search(@job, @options, @bounds, to_beat, @budget.exhaustive)
+  if findings.best is some(smallest) {
+    return smallest.plan(@job) else panic("it has passed the check")
+  }
+
+  @is_ruled_out = findings.is_complete
+  none
+}
+
+fn Search.draft_afresh(edit self) -> Plan? {
+  if @is_ruled_out { return none }
+  @best = drafting.afresh(@job, @options, @best, @budget)
+  @best.plan(@job)
+}
+
+// This runs even if every plan is ruled out, since a refusal shows the closest attempt.
+fn Search.find_closest(edit self) -> Plan? {
+  proved require @options.are_the_usable_ones(@job)
+
+  @best = attempt.try_out(@job, closest.find(@job, @options, @best, @budget.closest))
+  @best.plan(@job)
+}
+
+// It only gives a plan, and never another attempt, so the closest is still the one that's shown.
+fn Search.set_dampers(self) -> Plan? {
+  if @is_ruled_out { return none }
+  dampers.set(@job, @options, @best.picks, @budget.dampers)
+}
+
 pub fn design(job: Job, budget: Budget = Budget {}) -> Outcome {
   claim if result is :sized(plan) { rules.check(job, plan) }
   claim if result is :limited(_) {
@@ -52,27 +100,14 @@ pub fn design(job: Job, budget: Budget = Budget {}) -> Outcome {
   }
 
   if limits.find(job) is some(limit) { return :limited(limit) }
-  options = choices.for_job(job)
-  bounds = Bounds(job, options)
 
-  var drafted = drafting.first(job, options, bounds, budget)
-  to_beat = if drafted.is_plan(job) { some(drafted) } else { none }
-  findings = exhaustive.search(job, options, bounds, to_beat, budget.exhaustive)
-  if findings.best is some(best) {
-    return :sized(best.plan(job) else panic("it has passed the check"))
-  }
-
-  if not findings.is_complete {
-    drafted = drafting.afresh(job, options, drafted, budget)
-    if drafted.plan(job) is some(found) { return :sized(found) }
-  }
-
-  shown = attempt.try_out(job, closest.find(job, options, drafted, budget.closest))
-  if shown.plan(job) is some(found) { return :sized(found) }
-  if not findings.is_complete
-      and dampers.set(job, options, shown.picks, budget.dampers) is some(found) {
-    return :sized(found)
-  }
+  // It begins with a draft. Each stage goes on from the best attempt so far, until one has a plan.
+  var search = Search(job, budget)
+  found = search.try_every_plan()
+    else search.draft_afresh()
+    else search.find_closest()
+    else search.set_dampers()
+  if found is some(plan) { return :sized(plan) }
 
   prove every plan: Plan {
     if rules.check(job, plan) { sound.is_sound(job, plan) }
@@ -80,6 +115,6 @@ pub fn design(job: Job, budget: Budget = Budget {}) -> Outcome {
     sound.follows_from_check(job, plan)
   }
 
-  cause = blame.find(job, shown)
-  if findings.is_complete { :unbalanced(cause) } else { :not_found(cause) }
+  cause = blame.find(job, search.best)
+  if search.is_ruled_out { :unbalanced(cause) } else { :not_found(cause) }
 }
