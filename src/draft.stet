@@ -19,6 +19,35 @@ const steps = 1024
 // How many of a room's samples are weighed together, to see whether a choice could lower any.
 const block_size = 32
 
+// Costs are in square millimetres of metal, and the penalties are multiples of what an average room
+// needs. That's taken to be at least this, so that ducts with no length still have penalties.
+const least_room_metal = 100.0
+
+// Being out of tolerance, or short of pressure even with the damper open, would spoil the plan. So
+// each weighs this many times as much as being near the edge of the tolerance.
+const fault_weight = 4.0
+
+// A room may always use the first of these shares of its tolerance without a penalty, and at first
+// the second too. That leaves a margin for the airflows not being quite as the draft expects.
+const least_comfort = 0.5
+const extra_comfort = 0.4
+
+// Each strike, which is an attempt with a fault in the section, multiplies these into its extra
+// comfort and its penalty.
+const comfort_per_strike = 0.8
+const penalty_per_strike = 2.0
+
+// With each strike, a trunk has to have room for this share of the tolerance more air than
+// expected.
+const headroom_per_strike = 0.05
+
+// With no lean, the pull is too small to outweigh any metal. It picks among a size's settings.
+const least_pull = 1.0
+
+// Keeping a pick is worth this share of a room's metal, as every change moves the airflows that are
+// expected.
+const keeping_discount = 0.1
+
 // The terms on which one section's choices are weighed.
 data Terms {
   is_room: Bool,
@@ -71,9 +100,8 @@ inline fn Terms.room_cost(self, offer: Offer, low: F64, high: F64) -> F64 {
   strain = max(max(least, -most), 0.0)
   astray = max(max(least - @lean, @lean - most), 0.0)
   starved = if high + @credit < offer.open_loss { 1.0 } else { 0.0 }
-  trouble = leveled(strain - @comfort) + 4.0 * leveled(strain - 1.0) + 4.0 * starved
-
-  // With no lean, the pull is too small to outweigh any metal. It picks among a size's settings.
+  trouble =
+    leveled(strain - @comfort) + fault_weight * leveled(strain - 1.0) + fault_weight * starved
   offer.price + (@penalty * trouble + @pull * leveled(astray))
 }
 
@@ -161,7 +189,7 @@ fn Drafter.new(job: Job, options: Choices, lessons: Lessons, fan_pressure: F64) 
     job,
     options,
     lessons,
-    room_metal: max(least_metal / F64(rooms), 100.0),
+    room_metal: max(least_metal / F64(rooms), least_room_metal),
     step: max(fan_pressure, 1.0) / F64(steps),
     by_area: sizes.sorted_by(size => duct.fine_area(job.stock[size].shape)),
   }
@@ -172,10 +200,10 @@ fn Drafter.terms(self, at: Size) -> Terms {
   strikes = F64(@lessons.strikes[at])
   Terms {
     is_room: @job.network.sections[at].room is not none,
-    comfort: 0.5 + 0.4 * (0.8).pow(strikes),
-    penalty: (2.0).pow(strikes) * @room_metal,
+    comfort: least_comfort + extra_comfort * comfort_per_strike.pow(strikes),
+    penalty: penalty_per_strike.pow(strikes) * @room_metal,
     lean: @lessons.leans[at],
-    pull: 1.0 + @lessons.leans[at].abs() * @room_metal,
+    pull: least_pull + @lessons.leans[at].abs() * @room_metal,
     credit: @lessons.credits[at],
     step: @step,
   }
@@ -185,13 +213,12 @@ fn Drafter.offers(self, at: Size, terms: Terms) -> List<Offer> {
   section = @job.network.sections[at]
   flow = @lessons.flows[at]
   (_, most) = rules.tolerated_flows(@job.network, section.required)
-  headroom = F64(most - section.required) * 0.05 * F64(@lessons.strikes[at])
+  headroom = F64(most - section.required) * headroom_per_strike * F64(@lessons.strikes[at])
   peak = min(flow + headroom, F64(most))
   possible = @options.by_section[at].filter(choice => @options.is_possible(at, choice.pick.size))
   possible.map(choice => {
-    // Keeping a pick is worth a little, as every change moves the airflows that are expected.
     base = choice.metal
-      - if @lessons.picks.get(at) == choice.pick { 0.1 * @room_metal } else { 0.0 }
+      - if @lessons.picks.get(at) == choice.pick { keeping_discount * @room_metal } else { 0.0 }
     if terms.is_room { return Offer(choice, base, F64(choice.loss)) }
 
     is_tight = flow < F64(choice.flows.low) or peak > F64(choice.flows.high)
@@ -200,25 +227,27 @@ fn Drafter.offers(self, at: Size, terms: Terms) -> List<Offer> {
   })
 }
 
-// Adds the cost of section `at`, and `beyond` it, to the costs at the end of `parent`.
-fn Drafter.add_branch(self, edit junction: Costs, parent: Size, at: Size, beyond: Costs) {
+// Adds the cost of section `at`, and `beyond` it, to the costs at the end of `parent`. With no
+// joint to keep, that's the same whatever size the parent has.
+fn Drafter.add_free_branch(self, edit junction: Costs, parent: Size, at: Size, beyond: Costs) {
   terms = @terms(at)
-  offers = @offers(at, terms)
-  joint = @job.network.sections[at].joint
   var cheapest = Cheapest {}
-  if joint == :any {
-    for offer in offers { cheapest.add(terms, offer, beyond) }
-    is_shared = junction.rows.size == 1
-    for feeder, edit row in junction.rows {
-      if is_shared or @options.is_possible(parent, feeder) { add_to(edit row, cheapest.costs) }
-    }
-
-    return
+  for offer in @offers(at, terms) { cheapest.add(terms, offer, beyond) }
+  is_shared = junction.rows.size == 1
+  for feeder, edit row in junction.rows {
+    if is_shared or @options.is_possible(parent, feeder) { add_to(edit row, cheapest.costs) }
   }
+}
+
+// The same, for a section with a joint to keep, which has a row of costs for each size of feeder.
+fn Drafter.add_jointed_branch(self, edit junction: Costs, parent: Size, at: Size, beyond: Costs) {
+  terms = @terms(at)
+  joint = @job.network.sections[at].joint
+  by_size = @offers(at, terms).group_by(offer => offer.choice.pick.size)
+  var rows = List.filled(@job.stock.size, List<F64>())
 
   // A reducing joint lets a feeder have all that a smaller one can, so those costs are carried on.
-  by_size = offers.group_by(offer => offer.choice.pick.size)
-  var rows = List.filled(@job.stock.size, List<F64>()), next = 0
+  var cheapest = Cheapest {}, next = 0
   for feeder in @by_area {
     if not @options.is_possible(parent, feeder) { continue }
     if joint == :same { (cheapest, next) = (Cheapest {}, 0) }
@@ -242,7 +271,10 @@ fn Drafter.costs_beyond(self) -> List<Costs> {
   var costs = List.filled(@job.network.sections.size, Costs {})
   for at, section in reverse @job.network.sections {
     parent = section.parent else continue
-    costs.edit_two(parent, at, (junction, beyond) => @add_branch(edit junction, parent, at, beyond))
+    costs.edit_two(parent, at, (junction, beyond) => match section.joint {
+      :any => @add_free_branch(edit junction, parent, at, beyond)
+      :reducing | :same => @add_jointed_branch(edit junction, parent, at, beyond)
+    })
   }
 
   costs
