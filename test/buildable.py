@@ -3,13 +3,16 @@
 import itertools
 
 import jobs
+import judge
+import model
+import program
 
 
 def reducing(sections, sizes):
     for section in reversed(sections):
         section["joint"] = "reducing"
         if section["from"] != "fan":
-            sizes[section["from"]] = max(sizes[section["from"]], sizes[section["name"]], key=jobs.area)
+            sizes[section["from"]] = max(sizes[section["from"]], sizes[section["name"]], key=model.area)
 
 
 def even_corridors(sections, sizes):
@@ -30,15 +33,15 @@ def refit(sections, sizes):
         if section["joint"] == "any":
             section["joint"] = "reducing"
         if index % 7 == 0:
-            section["size"] = jobs.label(size)
+            section["size"] = model.label(size)
         elif index % 3 == 0:
             section["shape"] = "round" if "diameter" in size else "rectangular"
 
 
 def expect_plan_accepted_back(network, catalog):
-    report, sizes, settings = jobs.expect_sound_plan(network, catalog)
+    report, sizes, settings = judge.expect_sound_plan(network, catalog)
     jobs.fix(network, sizes, settings)
-    assert jobs.run(network, catalog).stdout == report
+    assert program.run(network, catalog).stdout == report
 
 
 catalogs = [jobs.make_catalog(damper) for damper in [jobs.FINE_DAMPER, jobs.COARSE_DAMPER]]

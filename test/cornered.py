@@ -1,6 +1,7 @@
 #!/usr/bin/env python3
 """Each of these networks has a plan, but a limit that its rooms share leaves them little play."""
 import jobs
+import judge
 
 catalog = jobs.make_catalog(jobs.FINE_DAMPER)
 
@@ -35,9 +36,9 @@ sections = [
 ]
 for tolerance in [7, 10]:
     fan = [[0, 1000], [185.5, 800], [265, 400], [318, 0]]
-    jobs.expect_sound_plan({"fan": fan, "tolerance_percent": tolerance, "sections": sections}, catalog)
+    judge.expect_sound_plan({"fan": fan, "tolerance_percent": tolerance, "sections": sections}, catalog)
 
 # The largest riser that fits is at its speed limit, so the rooms can't average over their airflows.
 sections = [trunk("riser", "fan", 6, depth=200)] + [room(f"r{i}", "riser", 2 + i, 60) for i in range(12)]
 for shut_off in [90, 120, 210]:
-    jobs.expect_sound_plan({"fan": [[0, shut_off], [2160, 0]], "tolerance_percent": 10, "sections": sections}, catalog)
+    judge.expect_sound_plan({"fan": [[0, shut_off], [2160, 0]], "tolerance_percent": 10, "sections": sections}, catalog)

@@ -3,13 +3,15 @@
 import random
 
 import jobs
+import judge
+import model
 
 catalog = jobs.make_catalog(jobs.FINE_DAMPER)
 
 
 def expect_dampers_set(network):
-    jobs.fix(network, jobs.expect_sound_plan(network, catalog)[1])
-    jobs.expect_sound_plan(network, catalog)
+    jobs.fix(network, judge.expect_sound_plan(network, catalog)[1])
+    judge.expect_sound_plan(network, catalog)
 
 
 print("20 rooms, five without dampers", flush=True)
@@ -26,7 +28,7 @@ def draw_office(rng):
 
     # The rooms without dampers need a trunk's to take up most of the fan's pressure.
     sections[0]["damper"] = True
-    required, pressure, reach = jobs.required_flows(sections)["fan"], rng.choice([200, 300, 400]), rng.choice([2, 3])
+    required, pressure, reach = model.required_flows(sections)["fan"], rng.choice([200, 300, 400]), rng.choice([2, 3])
     return {"fan": [[0, pressure * reach / (reach - 1)], [reach * required, 0]], "tolerance_percent": 10, "sections": sections}
 
 

@@ -1,32 +1,26 @@
 #!/usr/bin/env python3
 """Each of these networks has been spoiled. The report has to name just the sections that are at fault."""
-import re
-
 import jobs
+import model
+import program
 
 catalog = jobs.make_catalog(jobs.FINE_DAMPER)
 
 
 def refusal(network):
-    outcome = jobs.run(network, catalog)
-    assert outcome.returncode == 1, (outcome.returncode, outcome.stdout, outcome.stderr)
-    return outcome.stdout.split("\n\n")
-
-
-def table(text):
-    return [re.split(r"  +", line) for line in text.strip().split("\n")[1:]]
+    return program.expect_exit(1, network, catalog).split("\n\n")
 
 
 def fitting(section, flow):
     return [
         size for size in catalog
-        if jobs.height(size) <= section["depth"] and flow * 1000 / jobs.area(size) <= section["max_speed"]
+        if model.height(size) <= section["depth"] and flow * 1000 / model.area(size) <= section["max_speed"]
     ]
 
 
 def expect_shallow_sections_named(network):
     sections = network["sections"]
-    required = jobs.required_flows(sections)
+    required = model.required_flows(sections)
     for section in sections[::3]:
         section["depth"] = 120
 
@@ -36,10 +30,10 @@ def expect_shallow_sections_named(network):
 
 def expect_starved_paths_named(network):
     sections = network["sections"]
-    required, lost, paths = jobs.required_flows(sections), {"fan": 0}, {"fan": []}
+    required, lost, paths = model.required_flows(sections), {"fan": 0}, {"fan": []}
     for section in sections:
         name, flow = section["name"], required[section["name"]]
-        least = min(jobs.loss(section, size, jobs.open_setting(section), flow) for size in fitting(section, flow))
+        least = min(model.loss(section, size, model.open_setting(section), flow) for size in fitting(section, flow))
         lost[name], paths[name] = lost[section["from"]] + least, paths[section["from"]] + [name]
 
     # This fan is too weak for about half of the rooms.
@@ -49,16 +43,15 @@ def expect_starved_paths_named(network):
     network["fan"] = [[0, pressure], [2 * required["fan"], pressure]]
 
     _, room_table, section_table = refusal(network)
-    assert sorted(row[1] for row in table(room_table)) == sorted(starved)
-    assert all(abs(float(row[2].split()[0]) - lost[row[1]]) < 0.006 for row in table(room_table))
-    assert sorted(row[0] for row in table(section_table)) == sorted({s for room in starved for s in paths[room]})
+    room_rows, section_rows = program.table(room_table), program.table(section_table)
+    assert sorted(row[1] for row in room_rows) == sorted(starved)
+    assert all(abs(float(row[2].split()[0]) - lost[row[1]]) < 0.006 for row in room_rows)
+    assert sorted(row[0] for row in section_rows) == sorted({s for room in starved for s in paths[room]})
 
 
 def expect_flooded_room_named(network):
-    # With no length, outlet or damper, nothing holds this room's air back.
-    room = next(s for s in network["sections"] if "room" in s)
-    room.update(length=0.5, bends=[], damper=False)
-    rows = table(refusal(network)[1])
+    room = jobs.flood_a_room(network)
+    rows = program.table(refusal(network)[1])
     assert [row[-1] for row in rows if row[0] == room["name"]] == ["too much air"]
 
 

@@ -4,6 +4,8 @@ import re
 from decimal import ROUND_HALF_UP, Decimal
 
 import jobs
+import judge
+import program
 
 catalog = jobs.make_catalog(jobs.FINE_DAMPER)
 EVERY_SPEED = list(range(100, 0, -1))
@@ -23,29 +25,27 @@ def plant_at_70(seed, rooms):
 
 
 def named_speed(network, speeds, code):
-    outcome = jobs.run({**network, "fan_speeds": speeds}, catalog)
-    assert outcome.returncode == code, (outcome.returncode, outcome.stdout, outcome.stderr)
-    first, rest = outcome.stdout.split("\n", 1)
+    first, rest = program.expect_exit(code, {**network, "fan_speeds": speeds}, catalog).split("\n", 1)
     speed = int(re.fullmatch(r"Fan speed: (\d+)%", first)[1])
-    alone = jobs.run(retyped(network, speed), catalog)
+    alone = program.run(retyped(network, speed), catalog)
     assert speed in speeds and (alone.returncode, alone.stdout) == (code, rest)
     return speed
 
 
 def expect_slowest_plan(network, speeds):
     speed = named_speed(network, speeds, 0)
-    jobs.expect_sound_plan(retyped(network, speed), catalog)
+    judge.expect_sound_plan(retyped(network, speed), catalog)
     assert speed <= 70
-    assert all(jobs.run(retyped(network, slower), catalog).returncode in [1, 3] for slower in speeds if slower < speed)
+    for slower in (each for each in speeds if each < speed):
+        assert program.run(retyped(network, slower), catalog).returncode in [1, 3]
 
 
 def expect_slowest_strong_refusal(network, speeds):
-    # With no length, outlet or damper, nothing holds this room's air back at any speed.
-    next(s for s in network["sections"] if "room" in s).update(length=0.5, bends=[], damper=False)
+    jobs.flood_a_room(network)
     speed = named_speed(network, speeds, 1)
-    assert jobs.run(retyped(network, speed), catalog).stdout.startswith("Nothing fits: no sizes and settings")
+    assert program.run(retyped(network, speed), catalog).stdout.startswith("Nothing fits: no sizes and settings")
     for slower in (each for each in speeds if each < speed):
-        assert jobs.run(retyped(network, slower), catalog).stdout.startswith("Nothing fits: the fan")
+        assert program.run(retyped(network, slower), catalog).stdout.startswith("Nothing fits: the fan")
 
 
 for seed, (rooms, speeds) in enumerate([(6, [100, 85, 70, 40]), (40, EVERY_SPEED), (200, EVERY_SPEED)]):

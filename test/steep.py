@@ -6,6 +6,9 @@ import random
 import re
 
 import jobs
+import judge
+import model
+import program
 
 OFFICE_REPORT = """\
 Every room gets its air, within 10%.
@@ -40,32 +43,32 @@ office["fan"] = [[0, 1000], [345, 1000], [345.01, 0]]
 sizes = ["315 round", "300x150", "160 round", "250 round", "250 round", "200 round", "250x100"]
 for section, size, setting in zip(office["sections"], sizes, [None, None, "3", "4", "1", "4", "5"]):
     section.update(size=size, setting=setting)
-outcome = jobs.run(office, json.loads((examples / "catalog.json").read_text())["sizes"])
+outcome = program.run(office, json.loads((examples / "catalog.json").read_text())["sizes"])
 assert (outcome.returncode, outcome.stdout) == (0, OFFICE_REPORT), outcome
 
 print("100 rooms, with 10,000 combinations", flush=True)
 catalog = jobs.make_catalog(jobs.FINE_DAMPER)
 sections = jobs.make_tree(random.Random(1), 100, 10)
 network = {"fan": [[0, 200], [13328, 200]], "tolerance_percent": 10, "sections": sections}
-jobs.fix(network, *jobs.expect_sound_plan(network, catalog)[1:])
+jobs.fix(network, *judge.expect_sound_plan(network, catalog)[1:])
 for section in [s for s in sections if "room" in s][:4]:
     del section["setting"]
 network["fan"] = [[0, 1000], [6664, 1000], [6664.001, 0]]
-jobs.expect_sound_plan(network, catalog, seconds=60)
+judge.expect_sound_plan(network, catalog, seconds=60)
 
 
 def expect_plan_with_any_drop(network):
     """Fixes a plan, and gives it fans that drop through the point where it runs."""
-    _, sizes, settings = jobs.expect_sound_plan(network, catalog)
+    _, sizes, settings = judge.expect_sound_plan(network, catalog)
     jobs.fix(network, sizes, settings)
     sections = network["sections"]
-    held = round(max(jobs.settle(network, sizes, settings)["fan"], jobs.required_flows(sections)["fan"]), 6)
+    held = round(max(model.settle(network, sizes, settings)["fan"], model.required_flows(sections)["fan"]), 6)
     for top, width in [(10000, 0.000001), (1000000, 0.000001), (10000, 0.001), (10000, 0.1)]:
         network["fan"] = [[0, top], [held, top], [held + width, 0]]
-        report, _, _ = jobs.expect_sound_plan(network, catalog)
-        flows = jobs.settle(network, sizes, settings)
+        report, _, _ = judge.expect_sound_plan(network, catalog)
+        flows = model.settle(network, sizes, settings)
         path = sections[:1 + next(at for at, s in enumerate(sections) if "room" in s)]
-        lost = sum(jobs.loss(s, sizes[s["name"]], settings[s["name"]], flows[s["name"]]) for s in path)
+        lost = sum(model.loss(s, sizes[s["name"]], settings[s["name"]], flows[s["name"]]) for s in path)
         assert abs(float(re.search(r"the fan runs at \S+ L/s and (\S+) Pa", report)[1]) - lost) < 0.0051, lost
 
 

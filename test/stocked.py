@@ -3,6 +3,9 @@
 import random
 
 import jobs
+import judge
+import model
+import program
 
 SECONDS = 60  # This allows for a slow and busy machine.
 catalog = jobs.make_catalog(jobs.FINE_DAMPER, jobs.FULL_STOCK)
@@ -13,12 +16,12 @@ many_settings = jobs.make_catalog([0.3 * 1.08 ** step for step in range(70)], jo
 for rooms, stock, joint in [(100, catalog, "reducing"), (300, catalog, "reducing"), (60, many_sizes, "reducing"), (60, many_settings, "any")]:
     print(f"{rooms} rooms, {len(stock)} sizes, {len(stock[0]['damper'])} settings and {joint} joints", flush=True)
     sections = jobs.make_tree(random.Random(1), rooms, 10)
-    required = jobs.required_flows(sections)["fan"]
+    required = model.required_flows(sections)["fan"]
     fan = [[0, 500], [required, 500], [1.01 * required, 0]]
     network = {"fan": fan, "tolerance_percent": 10, "joint": joint, "sections": sections}
-    assert jobs.run(network, stock, SECONDS).returncode in [0, 3]
+    assert program.run(network, stock, SECONDS).returncode in [0, 3]
 
 # Giving up sooner mustn't lose the plans that are there to be found.
 for seed, (rooms, tolerance) in enumerate([(20, 3), (100, 3), (100, 10), (300, 5)]):
     print(f"seed {seed}: {rooms} rooms, within {tolerance}%", flush=True)
-    jobs.expect_sound_plan(jobs.plant(seed, rooms, 10, tolerance, catalog), catalog, SECONDS)
+    judge.expect_sound_plan(jobs.plant(seed, rooms, 10, tolerance, catalog), catalog, SECONDS)
